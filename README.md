@@ -1,0 +1,3 @@
+# sitefiles
+
+Explains a hosted site's file listing as known software releases plus leftovers.

@@ -1,0 +1,64 @@
+// Paths on the hosted site, which are only ever text: none of them is opened.
+//
+// Each path has one spelling, so equal texts mean the same file. A folder is spelled with a
+// trailing slash and the top of the listing as "", so that `folder + relative` is a path.
+
+// Returns the path's one spelling, or none if it names nothing or has a ".." that would hide which
+// file it is.
+pub fn normalize(raw: [u8]) -> Text? {
+  var path = if raw.starts_with("/") { "/" } else { "" }
+  for name in raw.split('/') {
+    if name == "..".bytes { return none }
+    if name.is_empty() or name == ".".bytes { continue }
+    add_printable(edit path, name)
+    path.push('/')
+  }
+
+  _ = path.pop()
+  if path.is_empty() { none } else { path }
+}
+
+// Old accounts have names in other encodings, and hacked ones have names with control characters.
+// Escaping the backslash too keeps different names different.
+fn add_printable(edit text: Text, name: [u8]) {
+  var at = 0
+  while at < name.size {
+    if name.decode_char(at) is some((char, size)) and not char.is_unsafe_to_print() {
+      if char == '\\' { text.push('\\') }
+      text.push_char(char)
+      at += size
+    } else {
+      text.add("\\x{Int(name[at]).hex(2)}")
+      at += 1
+    }
+  }
+}
+
+// Returns the folders that hold the path, from the innermost out to "".
+pub fn folders_above(path: Str) -> List<Str> {
+  var folders = List<Str>()
+  for at in reverse 0..path.size {
+    if path[at] == '/' { folders.push(path[..at + 1]) }
+  }
+
+  folders.push("")
+  folders
+}
+
+expect normalize("./a//b/./c.php") == "a/b/c.php"
+expect normalize("/home/ann/x") == "/home/ann/x"
+expect normalize("a/../b") == none
+expect normalize(each("", ".", "/", "./")) == none
+expect normalize("café") == "café"
+expect normalize(['c', 'a', 'f', 0xe9, '\n']) == `caf\xe9\x0a`
+expect normalize(`caf\xe9`) == `caf\\xe9`
+expect folders_above("a/b/c.php") == ["a/b/", "a/", ""]
+expect folders_above("c.php") == [""]
+
+test "a name is safe to print, and can't be taken for another" (a: List<u8>, b: List<u8>) {
+  var first = "", second = ""
+  add_printable(edit first, a)
+  add_printable(edit second, b)
+  expect not first.has_controls()
+  expect (first == second) == (a == b)
+}
