@@ -1,17 +1,22 @@
-// sitefiles LISTING
+// sitefiles LISTING RELEASES...
 //
 // Reads the arguments and the files, and prints the report. No other module uses a port.
 import cli
 import io
 import system
+import ./catalog { Catalog }
 import ./checksums { EntryReader, Fingerprint, Problem }
+import ./release_lists { ListReader }
 
 // Explains a site's file listing as known software releases plus leftovers.
 data Options {
-  listing: cli.FileOrDash,  // the site's fingerprints and paths, or - for standard input
+  listing: cli.FileOrDash,   // the site's fingerprints and paths, or - for standard input
+  releases: ReleaseSources,  // release lists, or folders of them
 }
 
-Options is cli.Cli { listing as "LISTING" }
+type ReleaseSources = List<cli.File> where it.size > 0
+
+Options is cli.Cli { listing as "LISTING", releases as "RELEASES" }
 
 // The ways that a run can fail. Each one holds the message for the user.
 type Failure = bad_input(Text) | write_failed(Text)
@@ -37,10 +42,39 @@ fn read_listing(source: cli.FileOrDash, edit entries: EntryReader) -> Map<Text, 
   files
 }
 
+// Returns the file itself, or all that are below the folder, apart from hidden ones such as .git.
+fn release_list_paths(source: Path) -> List<Path> {
+  if io.stat(source)?.kind != :folder { return [source] }
+  io
+    .walk(source, below => not is_hidden(below))
+    .filter(entry => entry.stat.kind != :folder and not is_hidden(entry.name))
+    .map(entry => entry.path)
+}
+
+fn is_hidden(below: Str) -> Bool { below.starts_with(".") or below.contains("/.") }
+
+fn read_catalog(sources: [cli.File], edit entries: EntryReader) -> Catalog {
+  var reader = ListReader.new()
+  for source in sources {
+    paths = release_list_paths(source.path()) catch e { fail Failure.bad_input("{e.unquoted()}") }
+    for path in paths {
+      read_lines(path, line => reader.read_line(line, edit entries))
+      reader.end_section() catch _ {
+        fail Failure.bad_input("{path}: the last release has no files")
+      }
+    }
+  }
+
+  known = reader.into_catalog()
+  if known.products.is_empty() { fail Failure.bad_input("no releases were given") }
+  known
+}
+
 fn run(options: Options) {
   var entries = EntryReader.new()
+  known = read_catalog(options.releases, edit entries)
   files = read_listing(options.listing, edit entries)
-  io.with_stdout(add => add("{files.size.with_noun("file", "files")}\n")) catch e {
+  io.with_stdout(add => add("files: {files.size}, products: {known.products.size}\n")) catch e {
     fail Failure.write_failed("the report is incomplete: {e.text()}")
   }
 }

@@ -1,8 +1,18 @@
 // These tests run the real main on a simulated machine.
-import server/scenarios { CommandResult, run_command, start_command }
+import server/scenarios { CommandResult, run_command, start_command, write_file }
 
 fn with_tool(scene: fn()) {
-  scenarios.run(main, autostart: false, files: [("site", "a1  ./index.php\nb1  ./b.php\n")], scene)
+  scenarios.run(
+    main,
+    autostart: false,
+    files: [
+      ("site", "a1  ./index.php\nb1  ./b.php\n"),
+      ("known/quill/1.list", "release Quill 1\na1  index.php\n"),
+      ("known/shop.list", "release Shop 1\nc1  shop.php\n"),
+      ("known/.git/HEAD", "not a release list"),
+    ],
+    scene,
+  )
 }
 
 fn refusal(message: Str) -> CommandResult {
@@ -11,22 +21,39 @@ fn refusal(message: Str) -> CommandResult {
 
 test "the listing comes from a file or from standard input" with scenarios {
   with_tool(() => {
-    expect run_command("site") == CommandResult { stdout: "2 files\n" }
-    expect run_command("-", input: "# a note\r\n\r\na1  a\r\n").stdout == "1 file\n"
+    expect run_command("site known") == CommandResult { stdout: "files: 2, products: 2\n" }
+    expect run_command("- known/shop.list", input: "# a note\r\n\r\na1  a\r\n").stdout
+      == "files: 1, products: 1\n"
   })
 }
 
 test "a bad listing is refused, with its line" with scenarios {
   with_tool(() => {
-    expect run_command("nowhere") == refusal("nowhere: no such file or folder")
-    expect run_command("-", input: "a1  a\n\noops\n")
+    expect run_command("nowhere known") == refusal("nowhere: no such file or folder")
+    expect run_command("- known", input: "a1  a\n\noops\n")
       == refusal("standard input:3: expected a hexadecimal fingerprint, a space and a path")
+  })
+}
+
+test "bad release lists are refused" with scenarios {
+  with_tool(() => {
+    expect run_command("site").exit_code == 2
+    expect run_command("site nowhere") == refusal("nowhere: no such file or folder")
+    write_file("list", "")
+    expect run_command("site list") == refusal("no releases were given")
+    write_file("list", "release Empty 1\n")
+    expect run_command("site list") == refusal("list: the last release has no files")
+    write_file("list", "a1  a\n")
+    expect run_command("site known list")
+      == refusal(`list:1: expected "release NAME VERSION" before any files`)
+    write_file("list", "release Long 1\na1a1  a\n")
+    expect run_command("site list").stderr.contains("site:1: this fingerprint's length differs")
   })
 }
 
 test "a reader that goes away ends the tool with 141" with scenarios {
   with_tool(() => {
-    process = start_command("site")
+    process = start_command("site known")
     process.close_output()
     expect process.wait_for_exit(1m) == 141
   })

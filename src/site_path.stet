@@ -10,7 +10,7 @@ pub fn normalize(raw: [u8]) -> Text? {
   for name in raw.split('/') {
     if name == "..".bytes { return none }
     if name.is_empty() or name == ".".bytes { continue }
-    add_printable(edit path, name)
+    path.add(printable(name))
     path.push('/')
   }
 
@@ -20,8 +20,8 @@ pub fn normalize(raw: [u8]) -> Text? {
 
 // Old accounts have names in other encodings, and hacked ones have names with control characters.
 // Escaping the backslash too keeps different names different.
-fn add_printable(edit text: Text, name: [u8]) {
-  var at = 0
+pub fn printable(name: [u8]) -> Text {
+  var text = "", at = 0
   while at < name.size {
     if name.decode_char(at) is some((char, size)) and not char.is_unsafe_to_print() {
       if char == '\\' { text.push('\\') }
@@ -32,6 +32,8 @@ fn add_printable(edit text: Text, name: [u8]) {
       at += 1
     }
   }
+
+  text
 }
 
 // Returns the folders that hold the path, from the innermost out to "".
@@ -56,9 +58,6 @@ expect folders_above("a/b/c.php") == ["a/b/", "a/", ""]
 expect folders_above("c.php") == [""]
 
 test "a name is safe to print, and can't be taken for another" (a: List<u8>, b: List<u8>) {
-  var first = "", second = ""
-  add_printable(edit first, a)
-  add_printable(edit second, b)
-  expect not first.has_controls()
-  expect (first == second) == (a == b)
+  expect not printable(a).has_controls()
+  expect (printable(a) == printable(b)) == (a == b)
 }

@@ -6,6 +6,7 @@ mkdir site
 echo home > site/index.php
 echo odd > "site/$(printf 'line\nbreak\351')"
 (cd site && find . -type f -exec sha256sum {} +) > listing
+(echo 'release Home 1' && cd site && sha256sum index.php) > home.list
 
-"$PROGRAM" listing > out
-echo '2 files' | diff - out
+"$PROGRAM" listing home.list > out
+echo 'files: 2, products: 1' | diff - out

@@ -1,0 +1,46 @@
+// The known releases, and indexes for finding them by their files.
+import ./checksums { Fingerprint }
+
+pub data Release { version: Text, files: Map<Text, Fingerprint> }
+
+// A program or a plugin. Its paths are relative to the folder that it's installed in.
+pub type Product {
+  pub readonly name: Text,
+  // Oldest first. Other modules refer to a release by its position here.
+  pub readonly releases: List<Release>,
+  // What any release declares, since customers' files stay put when a release moves the folder.
+  pub readonly upload_folders: List<Text>,
+  // For each path and fingerprint, the releases that ship them.
+  pub readonly history: Map<Text, Map<Fingerprint, List<Size>>>,
+}
+
+pub type Catalog {
+  // In order of name. Other modules refer to a product by its position here.
+  pub readonly products: List<Product>,
+  // For each fingerprint and path, the products that ship them.
+  pub readonly sources: Map<Fingerprint, Map<Text, List<Size>>>,
+}
+
+pub fn Product.new(name: Str, take releases: List<Release>, upload_folders: [Text]) -> Product {
+  var history = Map<Text, Map<Fingerprint, List<Size>>>()
+  for at, release in releases {
+    for path, fingerprint in release.files {
+      history.get_or_insert(path, Map()).get_or_insert(fingerprint, []).push(at)
+    }
+  }
+
+  Product { name, releases, upload_folders: copy upload_folders, history }
+}
+
+pub fn Catalog.new(take products: List<Product>) -> Catalog {
+  var sources = Map<Fingerprint, Map<Text, List<Size>>>()
+  for at, product in products {
+    for path, variants in product.history {
+      for fingerprint, _ in variants {
+        sources.get_or_insert(fingerprint, Map()).get_or_insert(path, []).push(at)
+      }
+    }
+  }
+
+  Catalog { products, sources }
+}

@@ -1,0 +1,33 @@
+// The order of releases, which decides what's obsolete and which way an upgrade goes.
+
+// Versions compare by these fields in turn, so 1.9 < 1.10 and 2.0-rc2 < 2.0-rc10 < 2.0 < 2.0.1.
+pub data Order { numbers: List<u64>, is_final: Bool, stage: Text, stage_number: u64 }
+
+Order is Ordered
+
+const digits = ascii_set("0123456789")
+
+// Reads numbers with dots between them, and an optional label for a pre-release, as in 2.0-rc1.
+// Other styles give none, since a wrong guess at their order would reverse an upgrade.
+pub fn order_of(version: Str) -> Order? {
+  (dotted, label) = version.cut('-')
+  var numbers = List<u64>()
+  for number in dotted.split('.') { numbers.push(try number.to_u64()) }
+  while numbers.last() == 0 { _ = numbers.pop() }  // 2.0 and 2.0.0 are the same version.
+
+  some(text) = label else return Order { numbers, is_final: true, stage: "", stage_number: 0 }
+  stage = text.trim_end_chars(digits)
+  if not (try stage.get(0)).is_letter() { return none }
+  stage_number = if stage.size == text.size { u64(0) } else { try text[stage.size..].to_u64() }
+  Order { numbers, is_final: false, stage: stage.lower_ascii(), stage_number }
+}
+
+test "versions rise" {
+  rising = ["0", "0.9", "1.9", "1.10", "2.0-beta", "2.0-RC2", "2.0-rc10", "2.0", "2.0.1", "10"]
+  orders = rising.filter_map(version => order_of(version))
+  expect orders.size == rising.size
+  for at in 1..orders.size { expect orders[at - 1] < orders[at] }
+}
+
+expect order_of("2") == order_of("2.0.0")
+expect order_of(each("", "1.", "1..2", "v1", "1.0b", "1.0-", "1.0-2", "latest")) == none
