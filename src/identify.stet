@@ -1,4 +1,4 @@
-// Decides which of a product's releases best explains the files in one folder.
+// Decides which of a product's releases, or which mixture of two, best explains one folder.
 import bitset { BitSet }
 import ./catalog { Product }
 import ./checksums { Fingerprint }
@@ -15,6 +15,8 @@ type Fit {
   matched: BitSet = BitSet(),
   // The matched files, and the ones that an older release shipped at a path that this one dropped.
   explained: BitSet = BitSet(),
+  // The files that are some other release's version of one of this release's.
+  differing: BitSet = BitSet(),
   missing: BitSet = BitSet(),
 }
 
@@ -24,25 +26,64 @@ pub data Score { explained: Size, matched: Size, missing: Size }
 // delete parts of a release.
 pub fn Score.rank(self) -> (Int, Int, Int) { (@explained, @matched, -@missing) }
 
-// One way to explain the folder.
-pub data Candidate { release: Size, score: Score }
+// One way to explain the folder: as a release, or as an unfinished upgrade to it.
+pub data Candidate { release: Size, upgraded_from: Size?, score: Score }
 
 // Returns the best explanations, which all have the same score, in order of release.
 pub fn best_candidates(product: Product, look: fn(Str) -> Seen) -> List<Candidate> {
   fits = measure(product, look)
-  var singles = List<Candidate>()
-  for release, fit in fits {
-    if is_outdone_by_older(fits, release) { continue }
-    score = Score {
-      explained: fit.explained.count(),
-      matched: fit.matched.count(),
-      missing: fit.missing.count(),
-    }
+  arrived = List.filled_by(fits.size, at => at).filter(at => not is_outdone_by_older(fits, at))
+  singles = keep_best(arrived.map(release => single(release, fits[release])))
+  to_beat = singles[0].score  // Nothing is older than the first release, so there's always one.
 
-    singles.push(Candidate { release, score })
+  var mixtures = List<Candidate>()
+  for release, newer in fits {
+    for origin in arrived {
+      if origin >= release { break }
+      if not is_unfinished_upgrade(fits[origin], newer) { continue }
+      score = mixture_score(fits[origin], newer)
+      if is_worth_a_mixture(score, to_beat) {
+        mixtures.push(Candidate { release, upgraded_from: origin, score })
+      }
+    }
   }
 
-  keep_best(singles)
+  if mixtures.is_empty() { singles } else { keep_best(mixtures) }
+}
+
+fn single(release: Size, fit: Fit) -> Candidate {
+  score = Score {
+    explained: fit.explained.count(),
+    matched: fit.matched.count(),
+    missing: fit.missing.count(),
+  }
+
+  Candidate { release, upgraded_from: none, score }
+}
+
+// An upgrade has begun, the old release hasn't gone, and there's something left to copy. If only
+// the old release's dropped files remain, the upgrade is finished and they're obsolete.
+fn is_unfinished_upgrade(older: Fit, newer: Fit) -> Bool {
+  if older.explained.has_all(newer.matched) or newer.matched.has_all(older.matched) { return false }
+  older.matched.has_any(newer.differing) or not older.missing.has_all(newer.missing)
+}
+
+// A file that only one of the two ships isn't missing: the upgrade hasn't added it, or removed it.
+fn mixture_score(older: Fit, newer: Fit) -> Score {
+  Score {
+    explained: union_size(older.explained, newer.matched),
+    matched: union_size(older.matched, newer.matched),
+    missing: older.missing.count_shared(newer.missing),
+  }
+}
+
+fn union_size(a: BitSet, b: BitSet) -> Size { a.count() + b.count() - a.count_shared(b) }
+
+// A release often equals a mixture of its neighbors, so the simpler story wins unless the mixture
+// explains more files, or turns both leftovers and missing files into one upgrade's work.
+fn is_worth_a_mixture(mixed: Score, alone: Score) -> Bool {
+  if mixed.explained != alone.explained { return mixed.explained > alone.explained }
+  mixed.matched > alone.matched and mixed.missing < alone.missing
 }
 
 fn measure(product: Product, look: fn(Str) -> Seen) -> List<Fit> {
@@ -57,8 +98,12 @@ fn measure(product: Product, look: fn(Str) -> Seen) -> List<Fit> {
         }
 
         shipping = releases_shipping(variants)
-        for release in matching[0]..fits.size {
-          if not shipping.has(release) { fits[release].explained.add(at) }
+        for release, edit fit in fits {
+          if not shipping.has(release) {
+            if matching[0] < release { fit.explained.add(at) }
+          } else if not fit.matched.has(at) {
+            fit.differing.add(at)
+          }
         }
       }
       :absent => for release in releases_shipping(variants).iter() { fits[release].missing.add(at) }

@@ -1,5 +1,10 @@
 import ./samples { catalog_of, files_of }
 
+fn describe(candidate: Candidate) -> Text {
+  target = "{candidate.release + 1}"
+  if candidate.upgraded_from is some(origin) { "{origin + 1} to {target}" } else { target }
+}
+
 // Identifies the site among releases 1, 2 and so on of one product.
 fn identify(releases: [Str], site: Str) -> Text {
   var numbered = List<Text>()
@@ -11,7 +16,7 @@ fn identify(releases: [Str], site: Str) -> Text {
   } else {
     :absent
   })
-    .map(candidate => "{candidate.release + 1}")
+    .map(candidate => describe(candidate))
     .join(" or ")
 }
 
@@ -40,4 +45,40 @@ test "many leftovers don't hide a small finished upgrade" {
 test "deleting files that a later release drops doesn't make it that release" {
   expect identify(["a=1 x=1 y=1 z=1", "a=2"], "a=1") == "1"
   expect identify(["a=1 x=1 y=1", "a=1"], "a=1 x=1") == "1"
+}
+
+test "old and new versions side by side are an unfinished upgrade" {
+  expect identify(["a=1 b=1", "a=2 b=2", "a=3 b=3"], "a=2 b=1") == "1 to 2"
+  expect identify(["a=1 b=1", "a=2 b=2", "a=3 b=3"], "a=3 b=1") == "1 to 3"
+  expect identify(["a=1", "a=2 n=1"], "a=1 n=1") == "1 to 2"
+}
+
+test "an upgrade is unfinished while old files remain and new ones haven't come" {
+  expect identify(["a=1 x=1", "a=2 n=1"], "a=2 x=1") == "1 to 2"
+  expect identify(["a=1 x=1", "a=2 n=1"], "a=2 x=1 n=1") == "2"
+  expect identify(["a=1 x=1", "a=2 n=1"], "a=2") == "2"
+}
+
+test "a release isn't mistaken for a mixture of its neighbors" {
+  releases = ["a=1 b=1 x=1", "a=2 b=1 n=1", "a=2 b=2"]
+  expect identify(releases, each("a=2 b=1 n=1", "a=2 b=1 n=1 x=1", "a=2 b=1")) == "2"
+}
+
+test "an edited file isn't a sign of an upgrade" {
+  expect identify(["a=1 b=1", "a=2 b=2"], "a=e b=1") == "1"
+}
+
+test "upgrades that haven't reached the files that differ are reported together" {
+  expect identify(["a=1 b=1 c=1", "a=2 b=2 c=1", "a=2 b=2 c=3"], "a=2 b=1 c=1")
+    == "1 to 2 or 1 to 3"
+  expect identify(["a=1 b=1", "a=2 b=1", "a=3 b=3"], "a=3 b=1") == "1 to 3 or 2 to 3"
+}
+
+test "leftovers from an earlier upgrade don't hide the current one" {
+  expect identify(["a=1 b=1 x=1 y=1 z=1", "a=2 b=2", "a=3 b=3"], "a=3 b=2 x=1 y=1 z=1") == "2 to 3"
+}
+
+test "a later rewrite doesn't turn a working site into its leftovers" {
+  expect identify(["a=1 b=1 k=1", "a=2 b=2 k=1", "k=1 n=1"], "a=2 b=1 k=1") == "1 to 2"
+  expect identify(["a=1 b=1", "m=1 n=1"], "a=1 b=1 m=1") == "1 to 2"
 }
