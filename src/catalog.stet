@@ -3,6 +3,10 @@ import ./checksums { Fingerprint }
 
 pub data Release { version: Text, files: Map<Text, Fingerprint> }
 
+pub fn Release.ships(self, path: Str, fingerprint: Str) -> Bool {
+  @files.get(path) is some(shipped) and shipped == fingerprint
+}
+
 // A program or a plugin. Its paths are relative to the folder that it's installed in.
 pub type Product {
   pub readonly name: Text,
@@ -43,4 +47,9 @@ pub fn Catalog.new(take products: List<Product>) -> Catalog {
   }
 
   Catalog { products, sources }
+}
+
+// True if only one product has a file with this fingerprint, and only at one path.
+pub fn Catalog.is_unique(self, fingerprint: Str) -> Bool {
+  @sources.get(fingerprint) is some(paths) and paths.size == 1 and paths.value_at(0).size == 1
 }

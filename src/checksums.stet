@@ -6,6 +6,9 @@ pub type Fingerprint = Text
 
 pub data Entry { path: Text, fingerprint: Fingerprint }
 
+// The site's files, by path.
+pub type Listing = Map<Text, Fingerprint>
+
 // What can be wrong with a line of input.
 pub table Problem  | message: Str {
   not_an_entry     | "expected a hexadecimal fingerprint, a space and a path"
