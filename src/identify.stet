@@ -1,6 +1,6 @@
 // Decides which of a product's releases, or which mixture of two, best explains one folder.
 import bitset { BitSet }
-import ./catalog { Product }
+import ./catalog { Catalog, Product }
 import ./checksums { Fingerprint }
 
 // What the listing has at one of the product's paths.
@@ -22,18 +22,20 @@ type Fit {
 
 pub data Score { explained: Size, matched: Size, missing: Size }
 
+// One way to explain the folder: as a release, or as an unfinished upgrade to it.
+pub data Candidate { product: Size, release: Size, upgraded_from: Size?, score: Score }
+
 // Higher is better. Files that are there count before files that aren't, because people often
 // delete parts of a release.
-pub fn Score.rank(self) -> (Int, Int, Int) { (@explained, @matched, -@missing) }
-
-// One way to explain the folder: as a release, or as an unfinished upgrade to it.
-pub data Candidate { release: Size, upgraded_from: Size?, score: Score }
+fn Candidate.rank(self) -> (Int, Bool, Int, Int) {
+  (@score.explained, @upgraded_from is none, @score.matched, -@score.missing)
+}
 
 // Returns the best explanations, which all have the same score, in order of release.
-pub fn best_candidates(product: Product, look: fn(Str) -> Seen) -> List<Candidate> {
-  fits = measure(product, look)
+pub fn best_candidates(known: Catalog, product: Size, look: fn(Str) -> Seen) -> List<Candidate> {
+  fits = measure(known.products[product], look)
   arrived = List.filled_by(fits.size, at => at).filter(at => not is_outdone_by_older(fits, at))
-  singles = keep_best(arrived.map(release => single(release, fits[release])))
+  singles = keep_best(arrived.map(release => single(product, release, fits[release])))
   to_beat = singles[0].score  // Nothing is older than the first release, so there's always one.
 
   var mixtures = List<Candidate>()
@@ -43,7 +45,7 @@ pub fn best_candidates(product: Product, look: fn(Str) -> Seen) -> List<Candidat
       if not is_unfinished_upgrade(fits[origin], newer) { continue }
       score = mixture_score(fits[origin], newer)
       if is_worth_a_mixture(score, to_beat) {
-        mixtures.push(Candidate { release, upgraded_from: origin, score })
+        mixtures.push(Candidate { product, release, upgraded_from: origin, score })
       }
     }
   }
@@ -51,14 +53,14 @@ pub fn best_candidates(product: Product, look: fn(Str) -> Seen) -> List<Candidat
   if mixtures.is_empty() { singles } else { keep_best(mixtures) }
 }
 
-fn single(release: Size, fit: Fit) -> Candidate {
+fn single(product: Size, release: Size, fit: Fit) -> Candidate {
   score = Score {
     explained: fit.explained.count(),
     matched: fit.matched.count(),
     missing: fit.missing.count(),
   }
 
-  Candidate { release, upgraded_from: none, score }
+  Candidate { product, release, upgraded_from: none, score }
 }
 
 // An upgrade has begun, the old release hasn't gone, and there's something left to copy. If only
@@ -133,6 +135,6 @@ fn is_outdone_by_older(fits: [Fit], release: Size) -> Bool {
 }
 
 pub fn keep_best(candidates: [Candidate]) -> List<Candidate> {
-  best = candidates.max_by(candidate => candidate.score.rank()) else return []
-  candidates.filter(candidate => candidate.score == best.score)
+  best = candidates.max_by(candidate => candidate.rank()) else return []
+  candidates.filter(candidate => candidate.rank() == best.rank())
 }

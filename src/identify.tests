@@ -11,7 +11,7 @@ fn identify(releases: [Str], site: Str) -> Text {
   for at, release in releases { numbered.push("Q {at + 1}: {release}") }
   known = catalog_of(numbered.map(release => release[..]))
   files = files_of(site)
-  best_candidates(known.products[0], path => if files.get(path) is some(fingerprint) {
+  best_candidates(known, 0, path => if files.get(path) is some(fingerprint) {
     :file(fingerprint)
   } else {
     :absent

@@ -5,8 +5,10 @@ import cli
 import io
 import system
 import ./catalog { Catalog }
-import ./checksums { EntryReader, Fingerprint, Problem }
+import ./checksums { EntryReader, Listing, Problem }
+import ./locate
 import ./release_lists { ListReader }
+import ./report
 
 // Explains a site's file listing as known software releases plus leftovers.
 data Options {
@@ -36,8 +38,8 @@ fn read_lines(path: Path?, handle: fn([u8]) fails Problem) {
   }
 }
 
-fn read_listing(source: cli.FileOrDash, edit entries: EntryReader) -> Map<Text, Fingerprint> {
-  var files = Map<Text, Fingerprint>()
+fn read_listing(source: cli.FileOrDash, edit entries: EntryReader) -> Listing {
+  var files: Listing = Map()
   read_lines(source.path(), line => checksums.add_entry(edit files, entries.read(line)))
   files
 }
@@ -73,8 +75,9 @@ fn read_catalog(sources: [cli.File], edit entries: EntryReader) -> Catalog {
 fn run(options: Options) {
   var entries = EntryReader.new()
   known = read_catalog(options.releases, edit entries)
-  files = read_listing(options.listing, edit entries)
-  io.with_stdout(add => add("files: {files.size}, products: {known.products.size}\n")) catch e {
+  listing = read_listing(options.listing, edit entries)
+  text = report.render(locate.locate(listing, known), known)
+  io.with_stdout(add => add(text)) catch e {
     fail Failure.write_failed("the report is incomplete: {e.text()}")
   }
 }

@@ -21,9 +21,9 @@ fn refusal(message: Str) -> CommandResult {
 
 test "the listing comes from a file or from standard input" with scenarios {
   with_tool(() => {
-    expect run_command("site known") == CommandResult { stdout: "files: 2, products: 2\n" }
-    expect run_command("- known/shop.list", input: "# a note\r\n\r\na1  a\r\n").stdout
-      == "files: 1, products: 1\n"
+    expect run_command("site known") == CommandResult { stdout: "./: Quill 1\n" }
+    expect run_command("- known/shop.list", input: "# a note\r\n\r\nc1  a/shop.php\r\n").stdout
+      == "a/: Shop 1\n"
   })
 }
 

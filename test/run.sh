@@ -9,4 +9,4 @@ echo odd > "site/$(printf 'line\nbreak\351')"
 (echo 'release Home 1' && cd site && sha256sum index.php) > home.list
 
 "$PROGRAM" listing home.list > out
-echo 'files: 2, products: 1' | diff - out
+echo './: Home 1' | diff - out

@@ -1,0 +1,97 @@
+// Turns overlapping sightings into installations, so that no file is evidence for two of them.
+import ./catalog { Catalog }
+import ./checksums { Listing }
+import ./identify { Candidate, Seen }
+import ./sightings { Sighting }
+import ./site_path
+
+// A release that an installation may be. If `upgraded_from` isn't empty, it's the target of an
+// unfinished upgrade from one of those releases.
+pub data Reading { product: Size, release: Size, upgraded_from: List<Size> }
+
+// It has several readings if the listing can't tell them apart.
+pub data Installation { root: Text, readings: List<Reading> } where readings.size > 0
+
+pub type Layout {
+  // Innermost first, and the best supported first within one folder.
+  pub readonly installations: List<Installation>,
+  by_root: Map<Text, List<Size>>,
+}
+
+// Returns the installations whose folders hold the path, in the order of `installations`.
+pub fn Layout.around(self, path: Str) -> List<Size> {
+  var enclosing = List<Size>()
+  for root in site_path.folders_above(path) { enclosing.extend(@by_root.get(root) else continue) }
+  enclosing
+}
+
+// True if the path is one of a product's that's installed further in than `root`. A plugin that
+// came with a release is upgraded on its own, so the release has no say in which files it lacks.
+pub fn Layout.is_left_to_nested(self, known: Catalog, root: Str, path: Str) -> Bool {
+  @around(path).any(at => {
+    inner = @installations[at]
+    inner.root.size > root.size and inner.readings.any(reading => {
+      known.products[reading.product].history.has(path[inner.root.size..])
+    })
+  })
+}
+
+type Search { listing: read Listing, known: read Catalog, layout: Layout, taken: Set<Text> }
+
+pub fn locate(listing: Listing, known: Catalog) -> Layout {
+  layout = Layout { installations: [], by_root: Map() }
+  var search = Search { listing, known, layout, taken: Set() }
+  found = sightings.find(listing, known).sorted_by(sighting => (-sighting.root.size, sighting.root))
+  for rivals in found.chunks_by(sighting => sighting.root) { search.settle_folder(copy rivals) }
+  search.layout
+}
+
+// The product that recognizes the most files takes them, and the rest try again with what's left.
+fn Search.settle_folder(edit self, take rivals: List<Sighting>) {
+  loop {
+    rivals = rivals.filter_map(rival => @without_taken(rival))
+    leader = rivals.max_by(rival => rival.paths.size) else return
+    readings = @best_readings(rivals.filter(rival => rival.paths == leader.paths))
+    @layout.by_root.get_or_insert(leader.root, []).push(@layout.installations.size)
+    @layout.installations.push(Installation { root: leader.root, readings })
+    for path in leader.paths { @taken.add(path) }
+  }
+}
+
+fn Search.without_taken(self, sighting: Sighting) -> Sighting? {
+  from sighting
+
+  rest = Sighting { ..sighting, paths: sighting.paths.filter(path => not @taken.has(path)) }
+  if rest.paths.size == sighting.paths.size or rest.is_convincing(@listing, @known) {
+    rest
+  } else {
+    none
+  }
+}
+
+// Several products recognize the same files if one is a fork or an edition of another.
+fn Search.best_readings(self, rivals: [Sighting]) -> List<Reading> {
+  var candidates = List<Candidate>()
+  for rival in rivals {
+    candidates.append(
+      identify.best_candidates(@known, rival.product, path => @look(rival.root, path))
+    )
+  }
+
+  var readings = List<Reading>()
+  for tied in identify.keep_best(candidates).chunks_by(best => (best.product, best.release)) {
+    upgraded_from = tied.filter_map(candidate => candidate.upgraded_from)
+    readings.push(Reading { product: tied[0].product, release: tied[0].release, upgraded_from })
+  }
+
+  readings
+}
+
+fn Search.look(self, root: Str, relative: Str) -> Seen {
+  path = root + relative
+  if @listing.get(path) is some(fingerprint) {
+    return if @taken.has(path) { :foreign } else { :file(fingerprint) }
+  }
+
+  if @layout.is_left_to_nested(@known, root, path) { :foreign } else { :absent }
+}

@@ -1,0 +1,53 @@
+import ./samples { catalog_of, files_of }
+
+// Gives "Q2@blog/" for Q 2 in blog/, "Q1>2" for an unfinished upgrade, and "Q1|Q2" for a tie.
+fn located(releases: [Str], site: Str) -> Text {
+  known = catalog_of(releases)
+  locate(files_of(site), known).installations
+    .map(found => {
+      names = found.readings.map(reading => {
+        origins = reading.upgraded_from.map(origin => "{origin + 1}>").join("")
+        "{known.products[reading.product].name}{origins}{reading.release + 1}"
+      })
+
+      "{names.join("|")}@{found.root}"
+    })
+    .join(" ")
+}
+
+test "nested installations are identified separately" {
+  releases = ["Q 1: a=1 b=2", "Q 2: a=3 b=4", "P 1: p=5"]
+  site = "a=3 b=4 old/a=1 old/b=2 old/plugins/p/p=5 test/a=3 test/b=2"
+  expect located(releases, site) == "P1@old/plugins/p/ Q1>2@test/ Q1@old/ Q2@"
+}
+
+test "upgrading a bundled plugin isn't an upgrade of the release that brought it" {
+  releases = ["Q 1: a=1 b=2 p/p=5 p/x=7", "Q 2: a=3 b=2 p/p=6", "P 1: p=5 x=7", "P 2: p=6"]
+  expect located(releases, "a=1 b=2 p/p=6") == "P2@p/ Q1@"
+}
+
+test "two products can share a folder" {
+  releases = ["P 1: index=1 p=2", "Q 1: index=3 a=4 b=5"]
+  expect located(releases, "index=1 p=2 a=4 b=5") == "P1@ Q1@"
+  expect located(releases, "index=3 p=2 a=4 b=5") == "Q1@ P1@"
+}
+
+test "the same files never make two installations" {
+  releases = ["Full 1: a=1 b=2 c=3 d=4 f=5", "Lite 1: a=1 b=2 c=3 d=4"]
+  expect located(releases, "a=1 b=2 c=3 d=4 f=5") == "Full1@"
+  expect located(releases, "a=1 b=2 c=3 d=4") == "Lite1@"
+}
+
+test "products that the listing can't tell apart are reported together" {
+  releases = ["P 1: a=1 brand=2", "Q 1: a=1 brand=3"]
+  expect located(releases, "a=1 brand=e") == "P1|Q1@"
+  expect located(releases, "a=1 brand=3") == "Q1@"
+}
+
+test "one product's release beats another's mixture" {
+  expect located(["P 1: a=1 b=2", "P 2: a=3 b=4", "Q 1: a=3 b=2"], "a=3 b=2") == "Q1@"
+}
+
+test "an upgrade's possible origins are kept together" {
+  expect located(["Q 1: a=1 b=4", "Q 2: a=2 b=4", "Q 3: a=3 b=5"], "a=3 b=4") == "Q1>2>3@"
+}
