@@ -1,5 +1,5 @@
 // Turns overlapping sightings into installations, so that no file is evidence for two of them.
-import ./catalog { Catalog }
+import ./catalog { Catalog, Release }
 import ./checksums { Listing }
 import ./identify { Candidate, Seen }
 import ./sightings { Sighting }
@@ -8,6 +8,10 @@ import ./site_path
 // A release that an installation may be. If `upgraded_from` isn't empty, it's the target of an
 // unfinished upgrade from one of those releases.
 pub data Reading { product: Size, release: Size, upgraded_from: List<Size> }
+
+pub fn Reading.release_in(self, known: Catalog) -> read Release {
+  known.products[@product].releases[@release]
+}
 
 // It has several readings if the listing can't tell them apart.
 pub data Installation { root: Text, readings: List<Reading> } where readings.size > 0

@@ -1,0 +1,91 @@
+// Gives each file in the listing to one installation, or to none, and says what it is.
+import ./catalog { Catalog }
+import ./checksums { Listing }
+import ./locate { Installation, Layout }
+import ./site_path
+import ./status { Status }
+
+// `statuses` has one for each of the owner's readings, or just one if there's no owner.
+pub data File { path: Text, owner: Size?, statuses: List<Status> }
+
+// Returns the files in the listing's order. `named_uploads` are upload folders that staff know of.
+pub fn attribute(
+  listing: Listing,
+  known: Catalog,
+  layout: Layout,
+  named_uploads: [Text],
+) -> List<File> {
+  uploads = upload_folders(known, layout.installations, named_uploads)
+  var files = List<File>()
+  for path, fingerprint in listing {
+    is_upload = site_path.folders_above(path).any(folder => uploads.has(folder))
+    files.push(attribute_file(path, fingerprint, is_upload, known, layout))
+  }
+
+  files
+}
+
+fn upload_folders(known: Catalog, installations: [Installation], named: [Text]) -> Set<Text> {
+  var folders = Set.of(named)
+  for installation in installations {
+    for reading in installation.readings {
+      for folder in known.products[reading.product].upload_folders {
+        folders.add(installation.root + folder)
+      }
+    }
+  }
+
+  folders
+}
+
+// One installation's view of a file that's inside its folder.
+data Bid { installation: Size, depth: Size, statuses: List<Status>, is_shipped: Bool }
+
+fn attribute_file(
+  path: Str,
+  fingerprint: Str,
+  is_upload: Bool,
+  known: Catalog,
+  layout: Layout,
+) -> File {
+  bids = layout.around(path).map(at => bid(at, layout.installations[at], path, fingerprint, known))
+  winner = bids.max_by(offer => offer.rank())
+    else return File { path, owner: none, statuses: [if is_upload { :upload } else { :unknown }] }
+  is_shipped = bids.any(offer => offer.is_shipped)
+  statuses = winner.statuses.map(judged => protect(judged, is_upload, is_shipped))
+  File { path, owner: winner.installation, statuses }
+}
+
+fn bid(at: Size, installation: Installation, path: Str, fingerprint: Str, known: Catalog) -> Bid {
+  relative = path[installation.root.size..]
+  Bid {
+    installation: at,
+    depth: installation.root.size,
+    statuses: installation.readings.map(reading => {
+      status.judge(known.products[reading.product], reading.release, relative, fingerprint)
+    }),
+    is_shipped: installation.readings.any(reading => reading.release_in(known).files.has(relative)),
+  }
+}
+
+// The installation that knows the file best gets it, and of those that know it equally well, the
+// innermost. So an unknown file goes to the nearest installation around it.
+fn Bid.rank(self) -> (Int, Int, Bool, Bool) {
+  familiarity = @statuses.map(judged => familiarity_of(judged)).max() else panic("it has a reading")
+  (familiarity, @depth, @statuses.has(:intact), @is_shipped)
+}
+
+table familiarity_of(judged: Status) -> Int {
+  :intact or :outdated => 3
+  :obsolete or :newer  => 2
+  :edited              => 1
+  else                 => 0
+}
+
+// `is_shipped` says whether any reported release has a file at this path.
+table protect(judged: Status, is_upload: Bool, is_shipped: Bool) -> Status {
+  :obsolete or :unknown | true  | _     => :upload
+  :edited or :newer     | true  | false => :upload
+  :obsolete             | false | true  => :disputed
+  _                     | _     | _     => judged
+}

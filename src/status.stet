@@ -1,0 +1,32 @@
+// What one file is, measured against one release.
+import ./catalog { Product }
+
+// In the order that the report lists them.
+pub type Status =
+  | intact     // It's the release's own file.
+  | outdated   // It's an older release's version of the release's file, so it's safe to overwrite.
+  | newer      // It's from a later release, and may be a fix that someone copied in.
+  | edited     // This or an older release has the path, but no release has these contents there.
+  | missing    // The release ships it, and the listing lacks it.
+  | blocked    // It's missing, and adding it would replace a folder, or a file on the way to it.
+  | elsewhere  // The release ships other contents, but the file is another installation's.
+  | obsolete   // It's an older release's file, unchanged, which this release dropped.
+  | disputed   // It would be obsolete, but another reported release still ships the path.
+  | unknown
+  | upload
+
+// Judges a file that's in the listing, with no regard to upload folders or other installations.
+pub fn judge(product: Product, release: Size, path: Str, fingerprint: Str) -> Status {
+  if not product.history.has(path) { return :unknown }
+  current = product.releases[release]
+  if current.ships(path, fingerprint) { return :intact }
+
+  older = product.releases[..release]
+  if older.any(other => other.ships(path, fingerprint)) {
+    return if current.files.has(path) { :outdated } else { :obsolete }
+  }
+
+  if product.releases[release..].any(other => other.ships(path, fingerprint)) { return :newer }
+  if current.files.has(path) or older.any(other => other.files.has(path)) { return :edited }
+  :unknown
+}
