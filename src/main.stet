@@ -1,24 +1,30 @@
-// sitefiles LISTING RELEASES...
+// sitefiles [--all] [--uploads FOLDER]... LISTING RELEASES...
 //
 // Reads the arguments and the files, and prints the report. No other module uses a port.
 import cli
 import io
 import system
+import ./attribute
 import ./catalog { Catalog }
 import ./checksums { EntryReader, Listing, Problem }
 import ./locate
 import ./release_lists { ListReader }
 import ./report
+import ./site_path
 
 // Explains a site's file listing as known software releases plus leftovers.
 data Options {
   listing: cli.FileOrDash,   // the site's fingerprints and paths, or - for standard input
   releases: ReleaseSources,  // release lists, or folders of them
+  uploads: List<Text>,       // another upload folder, spelled as in the listing
+  all: Bool,                 // list intact files and uploads too
 }
 
 type ReleaseSources = List<cli.File> where it.size > 0
 
-Options is cli.Cli { listing as "LISTING", releases as "RELEASES" }
+Options is cli.Cli {
+  listing as "LISTING", releases as "RELEASES", uploads as "--uploads FOLDER"
+}
 
 // The ways that a run can fail. Each one holds the message for the user.
 type Failure = bad_input(Text) | write_failed(Text)
@@ -72,11 +78,24 @@ fn read_catalog(sources: [cli.File], edit entries: EntryReader) -> Catalog {
   known
 }
 
+// A misspelled folder would protect nothing, so it has to be one that the listing has.
+fn upload_folder(name: Str, listing: Listing) -> Text {
+  if site_path.normalize(name) is some(path) {
+    folder = "{path}/"
+    if listing.any((file, _) => file.starts_with(folder)) { return folder }
+  }
+
+  fail Failure.bad_input("--uploads {name}: the listing has no such folder")
+}
+
 fn run(options: Options) {
   var entries = EntryReader.new()
   known = read_catalog(options.releases, edit entries)
   listing = read_listing(options.listing, edit entries)
-  text = report.render(locate.locate(listing, known), known)
+  uploads = options.uploads.map(name => upload_folder(name, listing))
+  layout = locate.locate(listing, known)
+  files = attribute.attribute(listing, known, layout, uploads)
+  text = report.render(layout, files, known, options.all)
   io.with_stdout(add => add(text)) catch e {
     fail Failure.write_failed("the report is incomplete: {e.text()}")
   }

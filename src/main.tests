@@ -6,7 +6,7 @@ fn with_tool(scene: fn()) {
     main,
     autostart: false,
     files: [
-      ("site", "a1  ./index.php\nb1  ./b.php\n"),
+      ("site", "a1  ./index.php\nb1  ./pics/cat.png\n"),
       ("known/quill/1.list", "release Quill 1\na1  index.php\n"),
       ("known/shop.list", "release Shop 1\nc1  shop.php\n"),
       ("known/.git/HEAD", "not a release list"),
@@ -15,15 +15,28 @@ fn with_tool(scene: fn()) {
   )
 }
 
+fn report(findings: Str) -> Text { "2 files, 1 installation\n\n./: Quill 1\n  {findings}\n" }
+
 fn refusal(message: Str) -> CommandResult {
   CommandResult { exit_code: 2, stderr: "sitefiles: {message}\n" }
 }
 
 test "the listing comes from a file or from standard input" with scenarios {
   with_tool(() => {
-    expect run_command("site known") == CommandResult { stdout: "./: Quill 1\n" }
+    expect run_command("site known")
+      == CommandResult { stdout: report("1 intact, 1 unknown\n  unknown    pics/cat.png") }
     expect run_command("- known/shop.list", input: "# a note\r\n\r\nc1  a/shop.php\r\n").stdout
-      == "a/: Shop 1\n"
+      == "1 file, 1 installation\n\na/: Shop 1\n  1 intact\n"
+  })
+}
+
+test "--uploads names an upload folder, and --all lists every file" with scenarios {
+  with_tool(() => {
+    expect run_command("site known --uploads ./pics/").stdout == report("1 intact, 1 upload")
+    expect run_command("site known --uploads pics --all").stdout
+      == report("1 intact, 1 upload\n  intact     index.php\n  upload     pics/cat.png")
+    expect run_command("site known --uploads pic")
+      == refusal("--uploads pic: the listing has no such folder")
   })
 }
 

@@ -1,9 +1,33 @@
 // Words the result for support staff.
+import ./attribute { File }
 import ./catalog { Catalog }
 import ./locate { Installation, Layout, Reading }
+import ./status { Status }
 
-pub fn render(layout: Layout, known: Catalog) -> Text {
-  layout.installations.map(found => heading(found, known) + "\n").sorted().join("")
+// Unless `lists_all` is set, files that need no attention are only counted.
+pub fn render(layout: Layout, files: [File], known: Catalog, lists_all: Bool) -> Text {
+  var owned = List.filled(layout.installations.size, List<read File>()), loose = List<read File>()
+  for file in files {
+    if file.owner is some(at) { owned[at].push(file) } else { loose.push(file) }
+  }
+
+  found = layout.installations.size.with_noun("installation", "installations")
+  var text = "{files.size.with_noun("file", "files")}, {found}\n"
+  for at in List
+      .filled_by(owned.size, at => at)
+      .sorted_by(at => layout.installations[at].root[..]) {
+    installation = layout.installations[at]
+    names = installation.readings.map(reading => release_name(reading, known))
+    text.add("\n{heading(installation, known)}\n")
+    text.add(findings(owned[at], names, lists_all))
+  }
+
+  if not loose.is_empty() {
+    text.add("\nOutside any installation\n")
+    text.add(findings(loose, [""], lists_all))
+  }
+
+  text
 }
 
 fn heading(installation: Installation, known: Catalog) -> Text {
@@ -12,10 +36,66 @@ fn heading(installation: Installation, known: Catalog) -> Text {
   "{folder}: {names}"
 }
 
+fn release_name(reading: Reading, known: Catalog) -> Text {
+  "{known.products[reading.product].name} {reading.release_in(known).version}"
+}
+
 fn describe(reading: Reading, known: Catalog) -> Text {
-  product = known.products[reading.product]
-  name = "{product.name} {product.releases[reading.release].version}"
+  name = release_name(reading, known)
   if reading.upgraded_from.is_empty() { return name }
-  origins = reading.upgraded_from.map(origin => product.releases[origin].version).join(" or ")
+  releases = known.products[reading.product].releases
+  origins = reading.upgraded_from.map(origin => releases[origin].version).join(" or ")
   "{name} (unfinished upgrade from {origins})"
+}
+
+// `names` has one for each reading.
+fn findings(files: [read File], names: [Text], lists_all: Bool) -> Text {
+  var counts = List.filled(Status.all.size, List.filled(names.size, 0)), lines = Lines {}
+  for file in files {
+    for reading, judged in file.statuses {
+      counts[Int(judged)][reading] += 1
+      if lists_all or judged is not :intact | :upload {
+        lines.add(Int(judged), judged.name, file.path, reading)
+      }
+    }
+  }
+
+  summary = Status.all
+    .filter(judged => counts[Int(judged)].any(count => count > 0))
+    .map(judged => "{span(counts[Int(judged)])} {judged.name}")
+  "  {summary.join(", ")}\n" + lines.render("  ", names)
+}
+
+// Gives "3", or "3 to 5" if the readings disagree.
+fn span(counts: [Int]) -> Text {
+  (some(low), some(high)) = (counts.min(), counts.max()) else panic("there's always a reading")
+  if low == high { "{low}" } else { "{low} to {high}" }
+}
+
+// A labeled list of paths, which says once what several readings agree on.
+type Lines { readings: Map<Line, List<Size>> = Map() }
+
+data Line { group: Int, path: Text, label: Text }
+
+Line is Ordered
+
+const label_width = 11
+
+fn Lines.add(edit self, group: Int, label: Str, path: Str, reading: Size) {
+  @readings.get_or_insert(Line { group, path, label }, []).push(reading)
+}
+
+fn Lines.render(self, indent: Str, names: [Text]) -> Text {
+  var text = ""
+  for line in @readings.keys().sorted() {
+    text.add("{indent}{line.label.pad_end(label_width)}{line.path}")
+    readings = @readings[line]
+    if readings.size < names.size {
+      text.add("  (only if {readings.map(reading => names[reading][..]).join(" or ")})")
+    }
+
+    text.push('\n')
+  }
+
+  text
 }

@@ -9,4 +9,10 @@ echo odd > "site/$(printf 'line\nbreak\351')"
 (echo 'release Home 1' && cd site && sha256sum index.php) > home.list
 
 "$PROGRAM" listing home.list > out
-echo './: Home 1' | diff - out
+diff - out <<'END'
+2 files, 1 installation
+
+./: Home 1
+  1 intact, 1 unknown
+  unknown    line\x0abreak\xe9
+END

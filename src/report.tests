@@ -1,0 +1,46 @@
+import ./attribute
+import ./locate
+import ./samples { catalog_of, files_of }
+
+fn reported(releases: [Str], site: Str) -> Text {
+  known = catalog_of(releases)
+  listing = files_of(site)
+  layout = locate.locate(listing, known)
+  render(layout, attribute.attribute(listing, known, layout, []), known, false).trim_end()
+}
+
+test "installations come in order of folder, and files in order of status and path" {
+  releases = ["Q 1: a=1 b=2 x=3 up/", "Q 2: a=4 b=2 up/", "P 1: p=5"]
+  site = "z=e q/z=e q/y=e q/x=3 q/p/p=5 q/b=e q/a=4 q/up/cat=e"
+  expect reported(releases, site) == """
+    8 files, 2 installations
+
+    q/: Q 2
+      1 intact, 1 edited, 1 obsolete, 2 unknown, 1 upload
+      edited     q/b
+      obsolete   q/x
+      unknown    q/y
+      unknown    q/z
+
+    q/p/: P 1
+      1 intact
+
+    Outside any installation
+      1 unknown
+      unknown    z
+    """
+}
+
+test "what depends on the release says so" {
+  expect reported(["Q 1: a=1 b=2", "Q 2: a=1 b=2 c=3"], "a=1 b=e c=e") == """
+    3 files, 1 installation
+
+    ./: Q 1 or Q 2
+      1 intact, 1 to 2 edited, 0 to 1 unknown
+      edited     b
+      edited     c  (only if Q 2)
+      unknown    c  (only if Q 1)
+    """
+}
+
+expect reported(["Q 1: a=1"], "") == "0 files, 0 installations"
