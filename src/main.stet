@@ -4,10 +4,9 @@
 import cli
 import io
 import system
-import ./attribute
 import ./catalog { Catalog }
 import ./checksums { EntryReader, Listing, Problem }
-import ./locate
+import ./explain
 import ./release_lists { ListReader }
 import ./report
 import ./site_path
@@ -93,9 +92,7 @@ fn run(options: Options) {
   known = read_catalog(options.releases, edit entries)
   listing = read_listing(options.listing, edit entries)
   uploads = options.uploads.map(name => upload_folder(name, listing))
-  layout = locate.locate(listing, known)
-  files = attribute.attribute(listing, known, layout, uploads)
-  text = report.render(layout, files, known, options.all)
+  text = report.render(explain.explain(listing, known, uploads), known, options.all)
   io.with_stdout(add => add(text)) catch e {
     fail Failure.write_failed("the report is incomplete: {e.text()}")
   }

@@ -1,30 +1,42 @@
 // Words the result for support staff.
 import ./attribute { File }
 import ./catalog { Catalog }
-import ./locate { Installation, Layout, Reading }
+import ./explain { Explanation }
+import ./gaps { Gap }
+import ./locate { Installation, Reading }
 import ./status { Status }
 
+// What the report says under one heading. `names` has one for each reading.
+type Section { names: List<Text>, files: List<read File>, gaps: [Gap] }
+
+fn Section.each_finding(self, visit: fn(Str, Size, Status)) {
+  for file in @files {
+    for reading, judged in file.statuses { visit(file.path, reading, judged) }
+  }
+
+  for gap in @gaps { visit(gap.path, gap.reading, gap.status) }
+}
+
 // Unless `lists_all` is set, files that need no attention are only counted.
-pub fn render(layout: Layout, files: [File], known: Catalog, lists_all: Bool) -> Text {
-  var owned = List.filled(layout.installations.size, List<read File>()), loose = List<read File>()
-  for file in files {
+pub fn render(explanation: Explanation, known: Catalog, lists_all: Bool) -> Text {
+  installations = explanation.layout.installations
+  var owned = List.filled(installations.size, List<read File>()), loose = List<read File>()
+  for file in explanation.files {
     if file.owner is some(at) { owned[at].push(file) } else { loose.push(file) }
   }
 
-  found = layout.installations.size.with_noun("installation", "installations")
-  var text = "{files.size.with_noun("file", "files")}, {found}\n"
-  for at in List
-      .filled_by(owned.size, at => at)
-      .sorted_by(at => layout.installations[at].root[..]) {
-    installation = layout.installations[at]
-    names = installation.readings.map(reading => release_name(reading, known))
-    text.add("\n{heading(installation, known)}\n")
-    text.add(findings(owned[at], names, lists_all))
+  found = installations.size.with_noun("installation", "installations")
+  var text = "{explanation.files.size.with_noun("file", "files")}, {found}\n"
+  for at in List.filled_by(owned.size, at => at).sorted_by(at => installations[at].root[..]) {
+    names = installations[at].readings.map(reading => release_name(reading, known))
+    section = Section { names, files: owned[at], gaps: explanation.gaps[at] }
+    text.add("\n{heading(installations[at], known)}\n")
+    text.add(findings(section, lists_all))
   }
 
   if not loose.is_empty() {
     text.add("\nOutside any installation\n")
-    text.add(findings(loose, [""], lists_all))
+    text.add(findings(Section { names: [""], files: loose, gaps: [] }, lists_all))
   }
 
   text
@@ -48,22 +60,19 @@ fn describe(reading: Reading, known: Catalog) -> Text {
   "{name} (unfinished upgrade from {origins})"
 }
 
-// `names` has one for each reading.
-fn findings(files: [read File], names: [Text], lists_all: Bool) -> Text {
-  var counts = List.filled(Status.all.size, List.filled(names.size, 0)), lines = Lines {}
-  for file in files {
-    for reading, judged in file.statuses {
-      counts[Int(judged)][reading] += 1
-      if lists_all or judged is not :intact | :upload {
-        lines.add(Int(judged), judged.name, file.path, reading)
-      }
+fn findings(section: Section, lists_all: Bool) -> Text {
+  var counts = List.filled(Status.all.size, List.filled(section.names.size, 0)), lines = Lines {}
+  section.each_finding((path, reading, judged) => {
+    counts[Int(judged)][reading] += 1
+    if lists_all or judged is not :intact | :upload | :elsewhere {
+      lines.add(Int(judged), judged.name, path, reading)
     }
-  }
+  })
 
   summary = Status.all
     .filter(judged => counts[Int(judged)].any(count => count > 0))
     .map(judged => "{span(counts[Int(judged)])} {judged.name}")
-  "  {summary.join(", ")}\n" + lines.render("  ", names)
+  "  {summary.join(", ")}\n" + lines.render("  ", section.names)
 }
 
 // Gives "3", or "3 to 5" if the readings disagree.

@@ -1,12 +1,9 @@
-import ./attribute
-import ./locate
+import ./explain
 import ./samples { catalog_of, files_of }
 
 fn reported(releases: [Str], site: Str) -> Text {
   known = catalog_of(releases)
-  listing = files_of(site)
-  layout = locate.locate(listing, known)
-  render(layout, attribute.attribute(listing, known, layout, []), known, false).trim_end()
+  render(explain.explain(files_of(site), known, []), known, false).trim_end()
 }
 
 test "installations come in order of folder, and files in order of status and path" {
@@ -40,6 +37,18 @@ test "what depends on the release says so" {
       edited     b
       edited     c  (only if Q 2)
       unknown    c  (only if Q 1)
+    """
+}
+
+test "missing files are listed for the releases that ship them" {
+  expect reported(["Q 1: a=1 b=2 c=3 m=4 x=5", "Q 2: a=1 b=2 c=3 m=4 y=6"], "a=1 b=2 c=3") == """
+    3 files, 1 installation
+
+    ./: Q 1 or Q 2
+      3 intact, 2 missing
+      missing    m
+      missing    x  (only if Q 1)
+      missing    y  (only if Q 2)
     """
 }
 

@@ -1,0 +1,20 @@
+// The whole analysis, from a listing to what the report says.
+import ./attribute { File }
+import ./catalog { Catalog }
+import ./checksums { Listing }
+import ./gaps { Gap }
+import ./locate { Layout }
+
+pub data Explanation {
+  layout: Layout,
+  files: List<File>,
+  gaps: List<List<Gap>>,  // One list for each of the layout's installations.
+}
+
+// `named_uploads` are upload folders that staff know of, each ending with a slash.
+pub fn explain(listing: Listing, known: Catalog, named_uploads: [Text]) -> Explanation {
+  layout = locate.locate(listing, known)
+  files = attribute.attribute(listing, known, layout, named_uploads)
+  lacking = gaps.find(listing, files, known, layout)
+  Explanation { layout, files, gaps: lacking }
+}
