@@ -16,6 +16,9 @@ pub fn Reading.release_in(self, known: Catalog) -> read Release {
 // It has several readings if the listing can't tell them apart.
 pub data Installation { root: Text, readings: List<Reading> } where readings.size > 0
 
+// A release always beats a mixture that's as good, so the readings agree on this.
+pub fn Installation.is_upgrading(self) -> Bool { not @readings[0].upgraded_from.is_empty() }
+
 pub type Layout {
   // Innermost first, and the best supported first within one folder.
   pub readonly installations: List<Installation>,

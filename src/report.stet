@@ -5,6 +5,7 @@ import ./explain { Explanation }
 import ./gaps { Gap }
 import ./locate { Installation, Reading }
 import ./status { Status }
+import ./upgrade
 
 // What the report says under one heading. `names` has one for each reading.
 type Section { names: List<Text>, files: List<read File>, gaps: [Gap] }
@@ -32,6 +33,7 @@ pub fn render(explanation: Explanation, known: Catalog, lists_all: Bool) -> Text
     section = Section { names, files: owned[at], gaps: explanation.gaps[at] }
     text.add("\n{heading(installations[at], known)}\n")
     text.add(findings(section, lists_all))
+    if installations[at].is_upgrading() { text.add(steps(section, installations[at], known)) }
   }
 
   if not loose.is_empty() {
@@ -73,6 +75,22 @@ fn findings(section: Section, lists_all: Bool) -> Text {
     .filter(judged => counts[Int(judged)].any(count => count > 0))
     .map(judged => "{span(counts[Int(judged)])} {judged.name}")
   "  {summary.join(", ")}\n" + lines.render("  ", section.names)
+}
+
+fn steps(section: Section, installation: Installation, known: Catalog) -> Text {
+  var copied = List.filled(section.names.size, 0), lines = Lines {}
+  section.each_finding((path, reading, judged) => {
+    relative = path[installation.root.size..]
+    is_changed = upgrade.changes(installation.readings[reading], relative, known)
+    if is_changed and judged is :intact { copied[reading] += 1 }
+    if upgrade.step_for(judged, is_changed) is some(step) {
+      lines.add(Int(step), step.name, path, reading)
+    }
+  })
+
+  noun = if copied.all(count => count == 1) { "file" } else { "files" }
+  "  To finish the upgrade ({span(copied)} {noun} already copied):\n"
+    + lines.render("    ", section.names)
 }
 
 // Gives "3", or "3 to 5" if the readings disagree.
