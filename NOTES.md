@@ -15,4 +15,4 @@
 3. Nothing in a customer's upload folder is ever called obsolete.
 4. Releases that explain the listing equally well are reported together.
 5. A file that a reported release still ships is never called obsolete.
-6. Following an upgrade's steps gives the whole new release, and leaves no upgrade unfinished.
+6. Following an upgrade's steps gives every file of the new release.

@@ -82,3 +82,78 @@ test "a later rewrite doesn't turn a working site into its leftovers" {
   expect identify(["a=1 b=1 k=1", "a=2 b=2 k=1", "k=1 n=1"], "a=2 b=1 k=1") == "1 to 2"
   expect identify(["a=1 b=1", "m=1 n=1"], "a=1 b=1 m=1") == "1 to 2"
 }
+
+// Release 3 could explain this too, but only by calling two files that may be in use obsolete.
+test "a release that only goes back to older files isn't assumed to have arrived" {
+  expect identify(["m=1 c=1 b=1", "m=2 c=2 b=1 a=1", "m=1 c=1"], "m=1 c=1 b=1 a=1") == "1 to 2"
+}
+
+// A slow model of the choice, on three paths. 0 is no file, and 3 is an edit that no release has.
+type Shipped = Int where 0 <= it <= 2
+type OnSite = Int where 0 <= it <= 3
+type History = List<[Shipped; 3]> where 1 <= it.size <= 5
+
+fn count_paths(holds: fn(Int) -> Bool) -> Int { [0, 1, 2].count(path => holds(path)) }
+
+fn model(history: [[Shipped; 3]], site: [OnSite; 3]) -> Text {
+  numbers = List.filled_by(history.size, at => at)
+  matches =
+    history.map(release => [0, 1, 2].map(path => site[path] > 0 and release[path] == site[path]))
+  lacks = history.map(release => [0, 1, 2].map(path => site[path] == 0 and release[path] > 0))
+  explains = numbers.map(at => [0, 1, 2].map(path => {
+    matches[at][path] or (history[at][path] == 0 and matches[..at].any(older => older[path]))
+  }))
+
+  var singles = List<((Int, Int, Int), Text)>(), pairs = List<((Int, Int, Int), Text)>()
+  for to in numbers {
+    for from in 0..=to {
+      is_outdone = matches[..from].any(older => {
+        older != matches[from] and count_paths(path => matches[from][path] and not older[path]) == 0
+      })
+
+      if is_outdone { continue }
+      score = (
+        count_paths(path => explains[from][path] or matches[to][path]),
+        count_paths(path => matches[from][path] or matches[to][path]),
+        -count_paths(path => lacks[from][path] and lacks[to][path]),
+      )
+
+      only_new = count_paths(path => matches[to][path] and not explains[from][path])
+      only_old = count_paths(path => matches[from][path] and not matches[to][path])
+      to_copy = count_paths(path => {
+        history[to][path] > 0
+          and history[to][path] != site[path]
+          and history[from][path] == site[path]
+      })
+
+      if from == to { singles.push((score, "{to + 1}")) }
+      if only_new > 0 and only_old > 0 and to_copy > 0 {
+        pairs.push((score, "{from + 1} to {to + 1}"))
+      }
+    }
+  }
+
+  alone = singles.map(single => single.0).max() else panic("there's a release")
+  pairs.retain(
+    ((mixed, _)) => mixed.0 > alone.0
+      or (mixed.0 == alone.0 and mixed.1 > alone.1 and mixed.2 > alone.2)
+  )
+  choices = if pairs.is_empty() { singles } else { pairs }
+  best = choices.map(choice => choice.0).max()
+  choices.filter(choice => choice.0 == best).map(choice => choice.1).join(" or ")
+}
+
+fn words_of(contents: [Int]) -> Text {
+  var words = "always=9"  // A release can't be empty.
+  for path, fingerprint in contents {
+    if fingerprint > 0 { words.add(" {path}={fingerprint}") }
+  }
+
+  words
+}
+
+test "agrees with a slow model" (history: History, site: [OnSite; 3]) {
+  releases = history.map(release => words_of(release.map(shipped => Int(shipped))))
+  expect identify(releases.map(words => words[..]), words_of(site.map(seen => Int(seen))))
+    == model(history, site)
+}
