@@ -15,6 +15,16 @@ pub fn attribute(
   layout: Layout,
   named_uploads: [Text],
 ) -> List<File> {
+  // Each file comes out once, with room for one owner.
+  claim result.size == listing.size
+  claim every at, file in result { file.path == listing.key_at(at) }
+
+  // Contents that no release has are never given up.
+  claim every at, file in result {
+    known.has_fingerprint(listing.value_at(at))
+      or every judged in file.statuses { not status.is_expendable(judged) }
+  }
+
   uploads = upload_folders(known, layout.installations, named_uploads)
   var files = List<File>()
   for path, fingerprint in listing {
@@ -48,6 +58,11 @@ fn attribute_file(
   known: Catalog,
   layout: Layout,
 ) -> File {
+  claim result.path == path
+  claim known.has_fingerprint(fingerprint)
+    or every judged in result.statuses { not status.is_expendable(judged) }
+  claim if is_upload { not result.statuses.has(:obsolete) }
+
   bids = layout.around(path).map(at => bid(at, layout.installations[at], path, fingerprint, known))
   winner = bids.max_by(offer => offer.rank())
     else return File { path, owner: none, statuses: [if is_upload { :upload } else { :unknown }] }
@@ -57,6 +72,9 @@ fn attribute_file(
 }
 
 fn bid(at: Size, installation: Installation, path: Str, fingerprint: Str, known: Catalog) -> Bid {
+  claim known.has_fingerprint(fingerprint)
+    or every judged in result.statuses { not status.is_expendable(judged) }
+
   relative = path[installation.root.size..]
   Bid {
     installation: at,

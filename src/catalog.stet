@@ -4,6 +4,8 @@ import ./checksums { Fingerprint }
 pub data Release { version: Text, files: Map<Text, Fingerprint> }
 
 pub fn Release.ships(self, path: Str, fingerprint: Str) -> Bool {
+  claim result == (@files.get(path) == fingerprint)
+
   @files.get(path) is some(shipped) and shipped == fingerprint
 }
 
@@ -47,6 +49,17 @@ pub fn Catalog.new(take products: List<Product>) -> Catalog {
   }
 
   Catalog { products, sources }
+}
+
+// True if some release has a file with this fingerprint. It reads the releases and not the indexes.
+pub spec fn Catalog.has_fingerprint(self, fingerprint: Str) -> Bool {
+  any product in @products { product.has_fingerprint(fingerprint) }
+}
+
+pub spec fn Product.has_fingerprint(self, fingerprint: Str) -> Bool {
+  any release in @releases {
+    any _, shipped in release.files { shipped == fingerprint }
+  }
 }
 
 // True if only one product has a file with this fingerprint, and only at one path.

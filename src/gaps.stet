@@ -6,7 +6,8 @@ import ./locate { Layout }
 import ./site_path
 import ./status { Status }
 
-pub data Gap { path: Text, reading: Size, status: Status }
+pub type Lack = Status where it is :missing | :blocked | :elsewhere
+pub data Gap { path: Text, reading: Size, status: Lack }
 
 // Returns a list for each installation. `files` has to be in the listing's order.
 pub fn find(listing: Listing, files: [File], known: Catalog, layout: Layout) -> List<List<Gap>> {

@@ -135,6 +135,11 @@ fn is_outdone_by_older(fits: [Fit], release: Size) -> Bool {
 }
 
 pub fn keep_best(candidates: [Candidate]) -> List<Candidate> {
+  // No tie is broken: a candidate is kept exactly when none is better.
+  claim every candidate in candidates {
+    result.has(candidate) == every other in candidates { other.rank() <= candidate.rank() }
+  }
+
   best = candidates.max_by(candidate => candidate.rank()) else return []
   candidates.filter(candidate => candidate.rank() == best.rank())
 }

@@ -15,8 +15,13 @@ pub type Status =
   | unknown
   | upload
 
+// True if the status tells staff that they may overwrite or remove the file.
+pub spec fn is_expendable(status: Status) -> Bool { status is :outdated | :obsolete }
+
 // Judges a file that's in the listing, with no regard to upload folders or other installations.
 pub fn judge(product: Product, release: Size, path: Str, fingerprint: Str) -> Status {
+  claim if is_expendable(result) { product.has_fingerprint(fingerprint) }
+
   if not product.history.has(path) { return :unknown }
   current = product.releases[release]
   if current.ships(path, fingerprint) { return :intact }

@@ -23,6 +23,12 @@ pub table step_for(judged: Status, is_changed: Bool) -> Step? {
   :intact or :disputed or :unknown or :upload | _     => none
 }
 
+// Only these two steps lose a file's contents, and each follows from one status alone.
+claim every judged: Status, is_changed: Bool {
+  (step_for(judged, is_changed) == :overwrite) == (judged == :outdated)
+    and (step_for(judged, is_changed) == :remove) == (judged == :obsolete)
+}
+
 // True if the upgrade brings new contents to this path, from any of the releases that it may have
 // started at.
 pub fn changes(reading: Reading, path: Str, known: Catalog) -> Bool {
