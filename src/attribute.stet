@@ -1,8 +1,8 @@
 // Gives each file in the listing to one installation, or to none, and says what it is.
 import ./catalog { Catalog }
 import ./checksums { Listing }
-import ./locate { Installation, Layout }
-import ./site_path
+import ./locate { Installation, Layout, Reading }
+import ./site_path { Folder }
 import ./status { Status }
 
 // `statuses` has one for each of the owner's readings, or just one if there's no owner.
@@ -13,7 +13,7 @@ pub fn attribute(
   listing: Listing,
   known: Catalog,
   layout: Layout,
-  named_uploads: [Text],
+  named_uploads: [Folder],
 ) -> List<File> {
   // Each file comes out once, with room for one owner.
   claim result.size == listing.size
@@ -25,18 +25,49 @@ pub fn attribute(
       or every judged in file.statuses { not status.is_expendable(judged) }
   }
 
+  // Nothing is obsolete in an upload folder, whichever installation the file belongs to.
+  claim every file in result {
+    if file.statuses.has(:obsolete) {
+      every folder in named_uploads { not file.path.starts_with(folder) }
+    }
+  }
+
+  claim every file in result {
+    if file.statuses.has(:obsolete) {
+      every installation in layout.installations {
+        every reading in installation.readings {
+          every folder in declared_uploads(reading, known) {
+            not file.path.starts_with(installation.root + folder)
+          }
+        }
+      }
+    }
+  }
+
   uploads = upload_folders(known, layout.installations, named_uploads)
   var files = List<File>()
   for path, fingerprint in listing {
-    is_upload = site_path.folders_above(path).any(folder => uploads.has(folder))
+    is_upload = site_path.is_inside_any(path, uploads)
     files.push(attribute_file(path, fingerprint, is_upload, known, layout))
   }
 
   files
 }
 
-fn upload_folders(known: Catalog, installations: [Installation], named: [Text]) -> Set<Text> {
-  var folders = Set.of(named)
+spec fn declared_uploads(reading: Reading, known: Catalog) -> [Folder] {
+  if known.products.get(reading.product) is some(product) { product.upload_folders } else { [] }
+}
+
+fn upload_folders(known: Catalog, installations: [Installation], named: [Folder]) -> Set<Text> {
+  claim every folder in named { result.has(folder) }
+  claim every installation in installations {
+    every reading in installation.readings {
+      every folder in declared_uploads(reading, known) { result.has(installation.root + folder) }
+    }
+  }
+
+  var folders = Set<Text>()
+  for folder in named { folders.add(folder) }
   for installation in installations {
     for reading in installation.readings {
       for folder in known.products[reading.product].upload_folders {

@@ -2,7 +2,7 @@ import ./locate
 import ./samples { catalog_of, files_of }
 
 // Gives each file that isn't intact as "path:owner:status", with several statuses for a tie.
-fn attributed(releases: [Str], site: Str, named_uploads: List<Text> = []) -> Text {
+fn attributed(releases: [Str], site: Str, named_uploads: List<Folder> = []) -> Text {
   known = catalog_of(releases)
   listing = files_of(site)
   layout = locate.locate(listing, known)

@@ -1,5 +1,6 @@
 // The known releases, and indexes for finding them by their files.
 import ./checksums { Fingerprint }
+import ./site_path { Folder }
 
 pub data Release { version: Text, files: Map<Text, Fingerprint> }
 
@@ -15,7 +16,7 @@ pub type Product {
   // Oldest first. Other modules refer to a release by its position here.
   pub readonly releases: List<Release>,
   // What any release declares, since customers' files stay put when a release moves the folder.
-  pub readonly upload_folders: List<Text>,
+  pub readonly upload_folders: List<Folder>,
   // For each path and fingerprint, the releases that ship them.
   pub readonly history: Map<Text, Map<Fingerprint, List<Size>>>,
 }
@@ -27,7 +28,7 @@ pub type Catalog {
   pub readonly sources: Map<Fingerprint, Map<Text, List<Size>>>,
 }
 
-pub fn Product.new(name: Str, take releases: List<Release>, upload_folders: [Text]) -> Product {
+pub fn Product.new(name: Str, take releases: List<Release>, upload_folders: [Folder]) -> Product {
   var history = Map<Text, Map<Fingerprint, List<Size>>>()
   for at, release in releases {
     for path, fingerprint in release.files {

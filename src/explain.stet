@@ -4,6 +4,7 @@ import ./catalog { Catalog }
 import ./checksums { Listing }
 import ./gaps { Gap }
 import ./locate { Layout }
+import ./site_path { Folder }
 
 pub data Explanation {
   layout: Layout,
@@ -11,8 +12,8 @@ pub data Explanation {
   gaps: List<List<Gap>>,  // One list for each of the layout's installations.
 }
 
-// `named_uploads` are upload folders that staff know of, each ending with a slash.
-pub fn explain(listing: Listing, known: Catalog, named_uploads: [Text]) -> Explanation {
+// `named_uploads` are upload folders that staff know of.
+pub fn explain(listing: Listing, known: Catalog, named_uploads: [Folder]) -> Explanation {
   layout = locate.locate(listing, known)
   files = attribute.attribute(listing, known, layout, named_uploads)
   lacking = gaps.find(listing, files, known, layout)

@@ -9,7 +9,7 @@ import ./checksums { EntryReader, Listing, Problem }
 import ./explain
 import ./release_lists { ListReader }
 import ./report
-import ./site_path
+import ./site_path { Folder }
 
 // Explains a site's file listing as known software releases plus leftovers.
 data Options {
@@ -78,7 +78,7 @@ fn read_catalog(sources: [cli.File], edit entries: EntryReader) -> Catalog {
 }
 
 // A misspelled folder would protect nothing, so it has to be one that the listing has.
-fn upload_folder(name: Str, listing: Listing) -> Text {
+fn upload_folder(name: Str, listing: Listing) -> Folder {
   if site_path.normalize(name) is some(path) {
     folder = "{path}/"
     if listing.any((file, _) => file.starts_with(folder)) { return folder }

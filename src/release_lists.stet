@@ -5,10 +5,10 @@
 //   9f86d081  index.php
 import ./catalog { Catalog, Product, Release }
 import ./checksums { EntryReader, Problem }
-import ./site_path
+import ./site_path { Folder }
 import ./version
 
-type Draft { product: Text, order: version.Order, release: Release, upload_folders: List<Text> }
+type Draft { product: Text, order: version.Order, release: Release, upload_folders: List<Folder> }
 
 pub type ListReader {
   drafts: List<Draft>,
@@ -74,7 +74,7 @@ pub fn ListReader.into_catalog(take self) -> Catalog {
 
 fn into_product(name: Str, take drafts: List<Draft>) -> Product {
   drafts.sort_with((a, b) => a.order < b.order)
-  var releases = List<Release>(), upload_folders = List<Text>()
+  var releases = List<Release>(), upload_folders = List<Folder>()
   for draft in take drafts {
     for folder in draft.upload_folders { upload_folders.push_unique(folder) }
     releases.push(take draft.release)

@@ -3,6 +3,9 @@
 // Each path has one spelling, so equal texts mean the same file. A folder is spelled with a
 // trailing slash and the top of the listing as "", so that `folder + relative` is a path.
 
+// Any folder but the top one.
+pub type Folder = Text where it.ends_with("/")
+
 // Returns the path's one spelling, or none if it names nothing or has a ".." that would hide which
 // file it is.
 pub fn normalize(raw: [u8]) -> Text? {
@@ -38,6 +41,10 @@ pub fn printable(name: [u8]) -> Text {
 
 // Returns the folders that hold the path, from the innermost out to "".
 pub fn folders_above(path: Str) -> List<Str> {
+  claim every end in 0..path.size {
+    if path[end] == '/' { result.has(path[..end + 1]) }
+  }
+
   var folders = List<Str>()
   for at in reverse 0..path.size {
     if path[at] == '/' { folders.push(path[..at + 1]) }
@@ -45,6 +52,14 @@ pub fn folders_above(path: Str) -> List<Str> {
 
   folders.push("")
   folders
+}
+
+pub fn is_inside_any(path: Str, folders: Set<Text>) -> Bool {
+  claim every folder in folders {
+    if folder.ends_with("/") and path.starts_with(folder) { result }
+  }
+
+  folders_above(path).any(folder => folders.has(folder))
 }
 
 expect normalize("./a//b/./c.php") == "a/b/c.php"
