@@ -14,5 +14,34 @@
 2. A file whose fingerprint matches no release is never called safe to overwrite, or obsolete.
 3. Nothing in a customer's upload folder is ever called obsolete.
 4. Releases that explain the listing equally well are reported together.
-5. A file that a reported release still ships is never called obsolete.
-6. Following an upgrade's steps gives every file of the new release.
+5. A file that a reported release still ships is never called obsolete. For an unfinished upgrade,
+   that means the new release.
+6. Following an upgrade's steps gives every file of the new release, apart from those that someone
+   changed or another installation holds.
+
+## Other rules
+- A folder holds an installation if its unchanged files of a product outnumber the files missing
+  from one of that product's releases. Edited files count on neither side. Smaller remains are
+  listed as unknown.
+- If none of those files is unique to the product, as a license isn't, it takes more than three
+  different ones for each missing file.
+- The best release explains the most files, as its own or as an older release's leftovers. Then the
+  most intact files win, and then the fewest missing. A version that isn't in the lists is reported
+  as the nearest one that is, with edits.
+- A release isn't chosen on its own if an older one matches all the same files and more.
+- An upgrade is unfinished if some file is only the old release's, some file is only the new one's,
+  and something is left to copy. If one release explains as many files, it's preferred, unless the
+  upgrade accounts for both its leftovers and its missing files.
+- A file that several installations could claim goes to the one that knows it best, and then to the
+  innermost. So a bundled plugin is reported on its own, and an unknown file under the nearest
+  installation around it.
+- An upload folder that any release of a product declares holds for all its releases. A file that
+  the reported release ships there is checked like any other.
+- An edited file that the new release drops stays edited, and no step removes it.
+- Versions are numbers with dots, and an optional pre-release label, as in 2.0-rc1. 2.0 and 2.0.0
+  are the same. Other styles are refused, as is a release that's listed twice or has no files.
+- Paths are case-sensitive, and use `/`. `./` and doubled slashes are ignored, and `..` is refused.
+  Control characters and bytes that aren't UTF-8 print as `\xNN`, and a backslash is doubled.
+- Blank lines and lines that begin with `#` are skipped. Any other line that can't be read stops the
+  run, as do two fingerprints for one path, and an `--uploads` folder that the listing lacks.
+- A folder of release lists is read with its subfolders, apart from names that begin with a dot.

@@ -1,3 +1,98 @@
 # sitefiles
 
-Explains a hosted site's file listing as known software releases plus leftovers.
+Explains a hosted site's file listing as known software releases plus leftovers. It finds each
+installation, names its release or its unfinished upgrade, and lists the edited, missing, obsolete
+and unknown files. It only reads lists, and never touches the site.
+
+    stet build
+    tmp/main example/site.txt example/releases
+
+```text
+21 files, 3 installations
+
+www/: Quillpress 2.0 (unfinished upgrade from 1.9)
+  2 intact, 2 outdated, 2 edited, 1 missing, 1 obsolete, 1 unknown, 2 upload
+  outdated   www/lib/login.php
+  outdated   www/lib/version.php
+  edited     www/config.php
+  edited     www/themes/plain.css
+  missing    www/lib/feed.php
+  obsolete   www/lib/rss.php
+  unknown    www/lib/x.php
+  To finish the upgrade (2 files already copied):
+    add        www/lib/feed.php
+    overwrite  www/lib/login.php
+    overwrite  www/lib/version.php
+    merge      www/themes/plain.css
+    remove     www/lib/rss.php
+
+www/old/: Quillpress 1.9
+  7 intact, 1 missing
+  missing    www/old/themes/plain.css
+
+www/plugins/snapgrid/: Snapgrid 1.0 or Snapgrid 1.1
+  2 intact, 1 edited
+  edited     www/plugins/snapgrid/snapgrid.php
+
+Outside any installation
+  1 unknown
+  unknown    backup.sql
+```
+
+## Input
+
+    sitefiles [--all] [--uploads FOLDER]... LISTING RELEASES...
+
+LISTING is a file, or `-` for standard input, with a fingerprint and a path on each line. This
+makes one, from the top of the account:
+
+    find . -type f -exec sha256sum {} + > ../listing.txt
+
+Any hexadecimal fingerprint will do, if all the input uses the same kind. Each of RELEASES is a
+release list, or a folder of them. A list has one or more sections like this, with paths relative
+to where the product is installed. `uploads` lines are optional, and name customers' folders.
+
+    release Quillpress 2.0
+    uploads media
+    5d41402abc4b2a76b9719d911017c592  index.php
+
+`--uploads` names one more upload folder, spelled as in the listing. `--all` also lists the files
+that are otherwise only counted. The exit code is 0 for a report, whatever it finds, 2 for bad
+input, and 3 if the report couldn't be written.
+
+## Reading the report
+
+| Status | The file | Step in an upgrade |
+|-|-|-|
+| intact | is the release's own (only counted) | |
+| outdated | is an older release's version, unchanged | `overwrite` |
+| newer | is from a later release | `merge` by hand, if the upgrade changes it |
+| edited | has a release's path, but contents that no release has there | the same |
+| missing | is in the release, but not the listing | `add` |
+| blocked | is missing, and another file or folder is in the way | `unblock` by hand, then add it |
+| elsewhere | differs, but is another installation's (only counted) | `leave`, if the upgrade changes it |
+| obsolete | is an older release's, unchanged, and has been dropped | `remove`, last |
+| disputed | would be obsolete, but another reported release has the path | |
+| unknown | is none of these | |
+| upload | is in an upload folder, and isn't the release's (only counted) | |
+
+Releases that explain a folder equally well are joined by "or". A line that holds for just some of
+them ends with "(only if …)", and a count that differs is given as a range.
+
+## What's proved, and what's tested
+
+These are proved of the function that gives files their owners and statuses, for any listing and
+releases, and whichever installations were found:
+
+- Each listed file comes out exactly once, with at most one owner.
+- A file whose fingerprint is in no release is never outdated or obsolete.
+- No file is obsolete if it's inside a folder named by `--uploads`, or inside an upload folder of
+  any installation that was found.
+
+It's also proved that only an outdated file gets the step `overwrite`, that only an obsolete one
+gets `remove`, and that choosing the best of the scored explanations keeps every tie.
+
+The rest is only tested: reading the input, finding installations, scoring releases and mixtures,
+the other statuses, and printing. Each rule in NOTES.md is checked on generated sites, and the
+choice of release is compared with a slow model. A script checks an account of 552,000 files
+against 5,100 releases, which takes about 8 seconds and 600 MB.

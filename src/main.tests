@@ -21,6 +21,21 @@ fn refusal(message: Str) -> CommandResult {
   CommandResult { exit_code: 2, stderr: "sitefiles: {message}\n" }
 }
 
+const readme: [u8] = embed "../README.md"
+const example_site: [u8] = embed "../example/site.txt"
+const example_quillpress: [u8] = embed "../example/releases/quillpress.txt"
+const example_snapgrid: [u8] = embed "../example/releases/snapgrid.txt"
+
+test "the example prints what the README shows" with scenarios {
+  with_tool(() => {
+    write_file("example", example_site)
+    write_file("quillpress", example_quillpress)
+    write_file("snapgrid", example_snapgrid)
+    printed = run_command("example quillpress snapgrid").stdout
+    expect readme.contains("```text\n{printed}```")
+  })
+}
+
 test "the listing comes from a file or from standard input" with scenarios {
   with_tool(() => {
     expect run_command("site known")
