@@ -3,7 +3,8 @@
 ## Open questions
 - **How much of a mixture is an interrupted upgrade?** A listing can't tell an upgrade that stopped
   after one file from a single file that someone copied in from a later release. Both are reported
-  as an unfinished upgrade, with a count of how far it got, so that staff can judge.
+  as an unfinished upgrade, with a count of how far it got, so that staff can judge. So is a
+  finished upgrade that kept old files, if someone later deleted a file that it added.
 - **Which way was it going?** A listing has no dates, so a mixture is always read as going from the
   older release to the newer one, never as a rollback.
 - **How are upload folders known?** The spec doesn't say. A release list declares them, and staff
