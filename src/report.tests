@@ -101,3 +101,109 @@ test "an upgrade leaves a bundled plugin's files to the plugin" {
 }
 
 expect reported(["Q 1: a=1"], "") == "0 files, 0 installations"
+
+// Gives inc/f01.php and on, up to `last`, as Press 1.0 or 2.0 ships them.
+fn includes(root: Str, major: Int, last: Int) -> Text {
+  numbers = List.filled_by(last, at => (at + 1).zero_pad(2))
+  numbers.map(number => "{root}inc/f{number}.php={major}{number}").join(" ")
+}
+
+// Press has 22 files, and 2.0 changes them all.
+fn reported_with_press(others: [Str], site: Str) -> Text {
+  press = [1, 2].map(major => {
+    "Press {major}.0: media/ index.php={major}a0 version.php={major}b0 {includes("", major, 20)}"
+  })
+
+  reported(press.map(release => release[..]) + others, site)
+}
+
+const old_press_files = "www/index.php=1a0 www/version.php=1b0"
+
+test "a site whose upload stopped early is found by ten unique files, of any releases" {
+  site = "{old_press_files} {includes("www/", 2, 8)} www/media/cat.jpg=eee"
+  expect reported_with_press([], site) == """
+    11 files, 1 installation
+
+    www/: Press 2.0 (unfinished upgrade from 1.0)
+      8 intact, 2 outdated, 12 missing, 1 upload
+      outdated   www/index.php
+      outdated   www/version.php
+      missing    www/inc/f09.php
+      missing    www/inc/f10.php
+      missing    www/inc/f11.php
+      missing    www/inc/f12.php
+      missing    www/inc/f13.php
+      missing    www/inc/f14.php
+      missing    www/inc/f15.php
+      missing    www/inc/f16.php
+      missing    www/inc/f17.php
+      missing    www/inc/f18.php
+      missing    www/inc/f19.php
+      missing    www/inc/f20.php
+      To finish the upgrade (8 files already copied):
+        add        www/inc/f09.php
+        add        www/inc/f10.php
+        add        www/inc/f11.php
+        add        www/inc/f12.php
+        add        www/inc/f13.php
+        add        www/inc/f14.php
+        add        www/inc/f15.php
+        add        www/inc/f16.php
+        add        www/inc/f17.php
+        add        www/inc/f18.php
+        add        www/inc/f19.php
+        add        www/inc/f20.php
+        overwrite  www/index.php
+        overwrite  www/version.php
+    """
+}
+
+test "an edited file, or one that another product ships too, isn't one of the ten" {
+  nothing_found = """
+    10 files, 0 installations
+
+    Outside any installation
+      10 unknown
+      unknown    www/inc/f01.php
+      unknown    www/inc/f02.php
+      unknown    www/inc/f03.php
+      unknown    www/inc/f04.php
+      unknown    www/inc/f05.php
+      unknown    www/inc/f06.php
+      unknown    www/inc/f07.php
+      unknown    www/inc/f08.php
+      unknown    www/index.php
+      unknown    www/version.php
+    """
+
+  nine = "{old_press_files} {includes("www/", 2, 7)}"
+  expect reported_with_press([], "{nine} www/inc/f08.php=eee") == nothing_found
+  shop = "Shop 1.0: shop.php=5a0 lib/mail.php=208"
+  expect reported_with_press([shop], "{nine} www/inc/f08.php=208") == nothing_found
+}
+
+test "a half-uploaded site's upload folder is protected" {
+  grid = ["Grid 1.0: grid.php=6a1 old.js=6b1", "Grid 2.0: grid.php=6a2"]
+  site = "{includes("www/", 2, 10)} www/media/grid/grid.php=6a2 www/media/grid/old.js=6b1"
+  expect reported_with_press(grid, site) == """
+    12 files, 2 installations
+
+    www/: Press 2.0
+      10 intact, 12 missing
+      missing    www/inc/f11.php
+      missing    www/inc/f12.php
+      missing    www/inc/f13.php
+      missing    www/inc/f14.php
+      missing    www/inc/f15.php
+      missing    www/inc/f16.php
+      missing    www/inc/f17.php
+      missing    www/inc/f18.php
+      missing    www/inc/f19.php
+      missing    www/inc/f20.php
+      missing    www/index.php
+      missing    www/version.php
+
+    www/media/grid/: Grid 2.0
+      1 intact, 1 upload
+    """
+}
