@@ -192,3 +192,138 @@ test "an upgrade's steps finish it" (made: Releases, from: u8, to: u8, copied: L
     expect not printed(finished, known).contains("unfinished")
   }
 }
+
+// Sites that have lost most of their files. These releases can also have a library, lib/0 to
+// lib/39. What they borrow from a maker's library, at the same path or another, isn't unique.
+const library_size = 40
+
+type Slot = Int where 0 <= it < 16
+type Few<T> = List<T> where it.size <= 3
+
+data Large { made: Made, has_library: Bool, borrowed: Few<(Maker, Slot, Root)> }
+
+type LargeReleases = List<Large> where 1 <= it.size <= 4
+
+// The start of a library, whose files come from two releases, with some of them edited.
+data Remains { root: Root, releases: (u8, u8), switch_at: Slot, size: Left, edited: Few<Slot> }
+
+type Left = Int where 8 <= it <= 14
+
+data Wreck { releases: LargeReleases, actions: Few<Action>, remains: (Remains, Few<Remains>) }
+
+// Every release changes the odd files, and none changes the even ones.
+fn library_file(maker: Maker, release: Size, slot: Int) -> Text {
+  "{Int(maker) + 1}{release * (slot % 2)}{slot.zero_pad(2)}"
+}
+
+// Fingerprints have to be of one length.
+fn widened(files: Listing) -> Listing {
+  Map.of_pairs(files.map((path, fingerprint) => (copy path, fingerprint.pad_start(4, '0'))))
+}
+
+fn Wreck.shipped(self, release: Size) -> Listing {
+  large = @releases[release]
+  var files = widened(large.made.listing())
+  if large.has_library {
+    for slot in 0..library_size {
+      files["lib/{slot}"] = library_file(large.made.maker, release, slot)
+    }
+  }
+
+  for (maker, slot, root) in large.borrowed {
+    files["{root.path}lib/{slot}"] = library_file(maker, 0, slot)
+  }
+
+  files
+}
+
+// Grid is a plugin that a customer keeps a copy of, with a file that Grid 2 dropped.
+fn Wreck.catalog(self) -> Catalog {
+  var lines: List<Text> = ["Grid 1: grid=aaa1 old=bbb1", "Grid 2: grid=aaa2"]
+  for at, large in @releases {
+    files = @shipped(at).map((path, fingerprint) => "{path}={fingerprint}").join(" ")
+    uploads = if large.made.has_uploads { "up/" } else { "" }
+    lines.push("{large.made.maker.name} {at}: {files} {uploads}")
+  }
+
+  catalog_of(lines.map(line => line[..]))
+}
+
+fn Wreck.site(self) -> Listing {
+  var site = widened(site_after(@actions, @releases.map(large => large.made)))
+  for remains in @remains.1 + [@remains.0] {
+    root = remains.root.path
+    for slot in 0..remains.size {
+      choice = if slot < remains.switch_at { remains.releases.0 } else { remains.releases.1 }
+      at = Int(choice) % @releases.size
+      site["{root}lib/{slot}"] = library_file(@releases[at].made.maker, at, slot)
+    }
+
+    for slot in remains.edited { site["{root}lib/{slot}"] = "eeee" }
+    site["{root}up/g/grid"] = "aaa2"
+    site["{root}up/g/old"] = "bbb1"
+  }
+
+  site
+}
+
+// Counts the folder's unchanged files whose contents only this maker ships, and only at that path.
+fn Wreck.unique_files(self, root: Str, maker: Maker) -> Int {
+  var shipments = Map<Text, Set<(Maker, Text)>>()
+  for at, large in @releases {
+    for path, fingerprint in @shipped(at) {
+      shipments.get_or_insert(fingerprint, Set()).add((large.made.maker, path))
+    }
+  }
+
+  @site().count((path, fingerprint) => {
+    relative = path.strip_prefix(root) else return false
+    shipments.get(fingerprint) is some(all) and all.size == 1 and all.has((maker, relative))
+  })
+}
+
+// True if more of the maker's files are in the folder, unchanged, than one of its releases lacks.
+fn Wreck.is_mostly_there(self, root: Str, maker: Maker) -> Bool {
+  site = @site()
+  releases = List
+    .filled_by(@releases.size, at => at)
+    .filter(at => @releases[at].made.maker == maker)
+    .map(at => @shipped(at))
+  unchanged = site.count((path, fingerprint) => {
+    relative = path.strip_prefix(root) else return false
+    releases.any(files => files.get(relative) == fingerprint)
+  })
+
+  releases.any(files => files.count((path, _) => not site.has(root + path)) < unchanged)
+}
+
+test "ten unique files make an installation, and fewer don't if most are missing" (wreck: Wreck) {
+  said = statements(printed(wreck.site(), wreck.catalog()))
+  reported = said.flat_map(line => named_releases(line.heading))
+  for root in Root.all {
+    for maker in Maker.all {
+      is_reported = reported.any(((folder, at)) => {
+        folder == root.path and wreck.releases[at].made.maker == maker
+      })
+
+      if wreck.unique_files(root.path, maker) >= 10 {
+        expect is_reported
+      } else if not wreck.is_mostly_there(root.path, maker) {
+        expect not is_reported
+      }
+    }
+  }
+}
+
+// This goes by what's on the site, and not by which installations the report names.
+test "nothing is obsolete in the upload folder of a site with ten unique files" (wreck: Wreck) {
+  said = statements(printed(wreck.site(), wreck.catalog()))
+  for root in Root.all {
+    for large in wreck.releases {
+      if not large.made.has_uploads { continue }
+      if wreck.unique_files(root.path, large.made.maker) < 10 { continue }
+      uploaded = said.filter(line => line.path.starts_with("{root.path}up/"))
+      expect uploaded.all(line => line.label is not "obsolete" | "remove")
+    }
+  }
+}
