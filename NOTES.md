@@ -19,13 +19,12 @@
    that means the new release.
 6. Following an upgrade's steps gives every file of the new release, apart from those that someone
    changed or another installation holds.
+7. A folder with ten unchanged files that are unique to a product is always reported as an
+   installation of it, and rule 3 covers its upload folders.
 
 ## Other rules
-- A folder holds an installation if its unchanged files of a product outnumber the files missing
-  from one of that product's releases. Edited files count on neither side. Smaller remains are
-  listed as unknown.
-- If none of those files is unique to the product, as a license isn't, it takes more than three
-  different ones for each missing file.
+- If none of a folder's unchanged files is unique to the product, as a license isn't, an
+  installation takes more than three different ones for each missing file.
 - The best release explains the most files, as its own or as an older release's leftovers. Then the
   most intact files win, and then the fewest missing. A version that isn't in the lists is reported
   as the nearest one that is, with edits.

@@ -79,6 +79,17 @@ input, and 3 if the report couldn't be written.
 Releases that explain a folder equally well are joined by "or". A line that holds for just some of
 them ends with "(only if …)", and a count that differs is given as a range.
 
+## Limits
+
+**How little of a site is still found.** Ten unchanged files that are unique to a product are always
+enough, however many are missing, and they may come from different releases. A file is unique if
+only that product ships its contents, and only at that path. Edited files don't count.
+
+With nine or fewer, the folder's unchanged files of the product have to outnumber the files missing
+from one of its releases. Anything smaller isn't found: its files are listed as unknown, and its
+upload folders are only protected if `--uploads` names them. A listing can't always tell a site from
+a stray copy of some of its files, so a copy of ten unique files is reported as an installation too.
+
 ## What's proved, and what's tested
 
 These are proved of the function that gives files their owners and statuses, for any listing and

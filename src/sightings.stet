@@ -28,11 +28,17 @@ pub fn find(listing: Listing, known: Catalog) -> List<Sighting> {
 // folders by chance. With nothing else to go on, it takes this many to outweigh one missing file.
 const common_files_per_missing = 3
 
-// True if the sighting's files outnumber the files that are missing from a release that ships one
-// of them. Edited files count on neither side.
+// This many files that are unique to the product are an installation, however many are missing.
+const enough_unique_files = 10
+
+// True if the sighting has enough unique files, or if its files outnumber the files that are
+// missing from a release that ships one of them. Edited files count on neither side.
 pub fn Sighting.is_convincing(self, listing: Listing, known: Catalog) -> Bool {
   fingerprints = Set.of(@paths.map(path => listing[path][..]))
-  too_many = if fingerprints.any(fingerprint => known.is_unique(fingerprint)) {
+  unique_files = fingerprints.count(fingerprint => known.is_unique(fingerprint))
+  if unique_files >= enough_unique_files { return true }
+
+  too_many = if unique_files > 0 {
     @paths.size
   } else {
     fingerprints.size.ceil_div(common_files_per_missing)
