@@ -207,3 +207,76 @@ test "a half-uploaded site's upload folder is protected" {
       1 intact, 1 upload
     """
 }
+
+const quill_4_1 = "Quill 4.1: a.php=a1 b.php=b1 config.php=c1 version.php=f1"
+const quill_4_3 = "Quill 4.3: a.php=a2 b.php=b3 config.php=c1 version.php=f3"
+
+test "an upgrade that has an edited file to merge may be a release that isn't listed" {
+  site = "www/a.php=a2 www/b.php=b1 www/config.php=c1 www/version.php=f2"
+  expect reported([quill_4_1, quill_4_3], site) == """
+    4 files, 1 installation
+
+    www/: Quill 4.3 (unfinished upgrade from 4.1)
+      2 intact, 1 outdated, 1 edited
+      outdated   www/b.php
+      edited     www/version.php
+      This may instead be a release that isn't in the lists.
+      To finish the upgrade (1 file already copied):
+        overwrite  www/b.php
+        merge      www/version.php
+    """
+}
+
+test "an edited file that the upgrade doesn't change brings no doubt" {
+  site = "www/a.php=a2 www/b.php=b1 www/config.php=ee www/version.php=f1"
+  expect reported([quill_4_1, quill_4_3], site) == """
+    4 files, 1 installation
+
+    www/: Quill 4.3 (unfinished upgrade from 4.1)
+      1 intact, 2 outdated, 1 edited
+      outdated   www/b.php
+      outdated   www/version.php
+      edited     www/config.php
+      To finish the upgrade (1 file already copied):
+        overwrite  www/b.php
+        overwrite  www/version.php
+    """
+}
+
+test "an edited file to merge under just one possible target brings the doubt" {
+  releases = [
+    "Quill 1: a.php=a1 b.php=b1 c.php=c1",
+    "Quill 2: a.php=a2 b.php=b2 c.php=c1",
+    "Quill 3: a.php=a2 b.php=b2 c.php=c3",
+  ]
+
+  expect reported(releases, "www/a.php=a2 www/b.php=b1 www/c.php=ee") == """
+    3 files, 1 installation
+
+    www/: Quill 2 (unfinished upgrade from 1) or Quill 3 (unfinished upgrade from 1)
+      1 intact, 1 outdated, 1 edited
+      outdated   www/b.php
+      edited     www/c.php
+      This may instead be a release that isn't in the lists.
+      To finish the upgrade (1 file already copied):
+        overwrite  www/b.php
+        merge      www/c.php  (only if Quill 3)
+    """
+}
+
+test "a newer file to merge brings no doubt" {
+  releases = ["Q 1: a=1 b=1 c=1 d=1 e=1", "Q 2: a=2 b=2 c=2 d=2 e=2", "Q 3: a=3 b=3 c=3 d=3 e=3"]
+  expect reported(releases, "a=2 b=2 c=1 d=1 e=3") == """
+    5 files, 1 installation
+
+    ./: Q 2 (unfinished upgrade from 1)
+      2 intact, 2 outdated, 1 newer
+      outdated   c
+      outdated   d
+      newer      e
+      To finish the upgrade (2 files already copied):
+        overwrite  c
+        overwrite  d
+        merge      e
+    """
+}
