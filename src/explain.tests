@@ -1,7 +1,7 @@
 // The rules in NOTES.md, checked in the printed report of generated sites. Few names and contents
 // are used, so that products, releases and installations keep running into each other.
 import ./report
-import ./samples { catalog_of }
+import ./samples { catalog_of, files_of }
 
 table Name  | path: Str {
   a         | "a"
@@ -190,6 +190,58 @@ test "an upgrade's steps finish it" (made: Releases, from: u8, to: u8, copied: L
 
     expect wanted.all((path, fingerprint) => finished.get(path) == fingerprint)
     expect not printed(finished, known).contains("unfinished")
+  }
+}
+
+const doubt = "  This may instead be a release that isn't in the lists.\n"
+
+// One product's releases, as the contents of five files. 0 is no file, and no release has a 4.
+type Shipped = Int where 0 <= it <= 3
+type OnSite = Int where 0 <= it <= 4
+type History = List<[Shipped; 5]> where 3 <= it.size <= 5
+
+fn numbered_files(root: Str, contents: [Int]) -> Text {
+  var words = "{root}main=9"
+  for path, fingerprint in contents {
+    if fingerprint > 0 { words.add(" {root}{path}={fingerprint}") }
+  }
+
+  words
+}
+
+fn release_lines(history: History) -> List<Text> {
+  List.filled_by(history.size, at => "q {at}: {numbered_files("", history[at].map(n => Int(n)))}")
+}
+
+test "a healthy site on an unlisted release is never called unfinished without a doubt" (
+  history: History,
+) {
+  for unlisted, contents in history {
+    // Each release has a version file of its own.
+    var lines = release_lines(history)
+    for at, edit line in lines { line.add(" version={at}") }
+    lines.remove(unlisted)
+    site = files_of("{numbered_files("", contents.map(n => Int(n)))} version={unlisted}")
+    text = printed(site, catalog_of(lines.map(line => line[..])))
+    expect text.contains("unfinished") == text.contains(doubt)
+  }
+}
+
+test "the doubt is shown once, above the steps, just where an edited file is to be merged" (
+  history: History,
+  sites: [[OnSite; 5]; 8],
+) {
+  words = List.filled_by(sites.size, at => numbered_files("s{at}/", sites[at].map(n => Int(n))))
+  known = catalog_of(release_lines(history).map(line => line[..]))
+  for section in printed(files_of(words.join(" ")), known).split_text("\n\n") {
+    said = statements(section)
+    edited = said.filter(line => line.label == "edited").map(line => line.path)
+    if said.any(line => line.label == "merge" and edited.has(line.path)) {
+      expect section.count(doubt) == 1
+      expect section.contains("\n{doubt}  To finish the upgrade")
+    } else {
+      expect not section.contains("This may")
+    }
   }
 }
 
