@@ -21,13 +21,16 @@
    changed or another installation holds.
 7. A folder with ten unchanged files that are unique to a product is always reported as an
    installation of it, and rule 3 covers its upload folders.
+8. The line "This may instead be a release that isn't in the lists." is printed just when an edited
+   file gets the step `merge`, and changes no heading, status or step.
 
 ## Other rules
 - If none of a folder's unchanged files is unique to the product, as a license isn't, an
   installation takes more than three different ones for each missing file.
 - The best release explains the most files, as its own or as an older release's leftovers. Then the
-  most intact files win, and then the fewest missing. A version that isn't in the lists is reported
-  as the nearest one that is, with edits.
+  most intact files win, and then the fewest missing.
+- A version that isn't in the lists is scored like any other folder, so it may be reported as a
+  listed release or as an unfinished upgrade, and isn't always doubted. README.md gives the limit.
 - A release isn't chosen on its own if an older one matches all the same files and more.
 - An upgrade is unfinished if some file is only the old release's, some file is only the new one's,
   and something is left to copy. If one release explains as many files, it's preferred, unless the

@@ -19,6 +19,7 @@ www/: Quillpress 2.0 (unfinished upgrade from 1.9)
   missing    www/lib/feed.php
   obsolete   www/lib/rss.php
   unknown    www/lib/x.php
+  This may instead be a release that isn't in the lists.
   To finish the upgrade (2 files already copied):
     add        www/lib/feed.php
     overwrite  www/lib/login.php
@@ -89,6 +90,17 @@ With nine or fewer, the folder's unchanged files of the product have to outnumbe
 from one of its releases. Anything smaller isn't found: its files are listed as unknown, and its
 upload folders are only protected if `--uploads` names them. A listing can't always tell a site from
 a stray copy of some of its files, so a copy of ten unique files is reported as an installation too.
+
+**A release that isn't in the lists** can't be named. A healthy site on it is reported as the listed
+release that explains it best, or often as an unfinished upgrade between two, since a stopped upgrade
+with an edited file looks the same. So if an edited file gets the step `merge`, under any of the
+reported releases, this line stands above the steps:
+
+    This may instead be a release that isn't in the lists.
+
+Nothing else brings the line, so an upgrade without it may still be a healthy site. An unlisted
+release with no contents of its own gets no such line, and nor does one whose own contents are all
+at paths that the upgrade doesn't change.
 
 ## What's proved, and what's tested
 

@@ -77,19 +77,25 @@ fn findings(section: Section, lists_all: Bool) -> Text {
   "  {summary.join(", ")}\n" + lines.render("  ", section.names)
 }
 
+// A release that the lists lack looks like a mixture of its neighbors, and its own contents look
+// like edits to merge. The listing can't tell that from a stopped upgrade with an edited file.
+const unlisted_doubt = "  This may instead be a release that isn't in the lists.\n"
+
 fn steps(section: Section, installation: Installation, known: Catalog) -> Text {
-  var copied = List.filled(section.names.size, 0), lines = Lines {}
+  var copied = List.filled(section.names.size, 0), lines = Lines {}, merges_an_edit = false
   section.each_finding((path, reading, judged) => {
     relative = path[installation.root.size..]
     is_changed = upgrade.changes(installation.readings[reading], relative, known)
     if is_changed and judged is :intact { copied[reading] += 1 }
     if upgrade.step_for(judged, is_changed) is some(step) {
       lines.add(Int(step), step.name, path, reading)
+      if judged is :edited and step is :merge { merges_an_edit = true }
     }
   })
 
   noun = if copied.all(count => count == 1) { "file" } else { "files" }
-  "  To finish the upgrade ({span(copied)} {noun} already copied):\n"
+  doubt = if merges_an_edit { unlisted_doubt } else { "" }
+  "{doubt}  To finish the upgrade ({span(copied)} {noun} already copied):\n"
     + lines.render("    ", section.names)
 }
 

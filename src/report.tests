@@ -71,6 +71,7 @@ test "an unfinished upgrade lists its steps, and never overwrites an edit" {
       blocked    cache/c
       obsolete   gone
       unknown    cache
+      This may instead be a release that isn't in the lists.
       To finish the upgrade (1 file already copied):
         unblock    cache/c
         add        fresh
