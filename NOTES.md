@@ -1,14 +1,7 @@
 # Notes
 
 ## Open questions
-- **How much of a mixture is an interrupted upgrade?** A listing can't tell an upgrade that stopped
-  after one file from a single file that someone copied in from a later release. Both are reported
-  as an unfinished upgrade, with a count of how far it got, so that staff can judge. So is a
-  finished upgrade that kept old files, if someone later deleted a file that it added.
-- **Which way was it going?** A listing has no dates, so a mixture is always read as going from the
-  older release to the newer one, never as a rollback.
-- **How are upload folders known?** The spec doesn't say. A release list declares them, and staff
-  can name more. None is guessed from its name.
+None.
 
 ## Rules that always hold
 1. Every file in the listing is accounted for once, and belongs to at most one installation.
@@ -35,9 +28,14 @@
 - An upgrade is unfinished if some file is only the old release's, some file is only the new one's,
   and something is left to copy. If one release explains as many files, it's preferred, unless the
   upgrade accounts for both its leftovers and its missing files.
+- One file from a later release is enough for an unfinished upgrade, even if someone only copied it
+  in. So is a deleted file that a finished upgrade added, if that upgrade kept old files. The count
+  of files already copied lets staff judge.
+- A mixture is always read as going from the older release to the newer one, never as a rollback.
 - A file that several installations could claim goes to the one that knows it best, and then to the
   innermost. So a bundled plugin is reported on its own, and an unknown file under the nearest
   installation around it.
+- Upload folders are those that a release list declares or staff name. None is guessed from its name.
 - An upload folder that any release of a product declares holds for all its releases. A file that
   the reported release ships there is checked like any other.
 - An edited file that the new release drops stays edited, and no step removes it.
