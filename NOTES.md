@@ -35,7 +35,7 @@ None.
 - A file that several installations could claim goes to the one that knows it best, and then to the
   innermost. So a bundled plugin is reported on its own, and an unknown file under the nearest
   installation around it.
-- Upload folders are those that a release list declares or staff name. None is guessed from its name.
+- Upload folders are declared in a release list or named by staff. None is guessed from its name.
 - An upload folder that any release of a product declares holds for all its releases. A file that
   the reported release ships there is checked like any other.
 - An edited file that the new release drops stays edited, and no step removes it.

@@ -87,14 +87,15 @@ enough, however many are missing, and they may come from different releases. A f
 only that product ships its contents, and only at that path. Edited files don't count.
 
 With nine or fewer, the folder's unchanged files of the product have to outnumber the files missing
-from one of its releases. Anything smaller isn't found: its files are listed as unknown, and its
-upload folders are only protected if `--uploads` names them. A listing can't always tell a site from
-a stray copy of some of its files, so a copy of ten unique files is reported as an installation too.
+from one of its releases, by more than three to one if none is unique. Anything smaller isn't found:
+its files are listed as unknown, and its upload folders have to be named by `--uploads` to be
+protected. A listing can't always tell a site from a stray copy of some of its files, so a copy of
+ten unique files is reported as an installation too.
 
 **A release that isn't in the lists** can't be named. A healthy site on it is reported as the listed
-release that explains it best, or often as an unfinished upgrade between two, since a stopped upgrade
-with an edited file looks the same. So if an edited file gets the step `merge`, under any of the
-reported releases, this line stands above the steps:
+release that explains it best, or often as an unfinished upgrade between two, since a stopped
+upgrade with an edited file looks the same. So if an edited file gets the step `merge`, under any of
+the reported releases, this line stands above the steps:
 
     This may instead be a release that isn't in the lists.
 
@@ -116,6 +117,8 @@ It's also proved that only an outdated file gets the step `overwrite`, that only
 gets `remove`, and that choosing the best of the scored explanations keeps every tie.
 
 The rest is only tested: reading the input, finding installations, scoring releases and mixtures,
-the other statuses, and printing. Each rule in NOTES.md is checked on generated sites, and the
-choice of release is compared with a slow model. A script checks an account of 552,000 files
-against 5,100 releases, which takes about 8 seconds and 600 MB.
+the other statuses, and printing. So a site's upload folders are proved safe from "obsolete" once
+it's found, but that ten unique files always find it is only tested. So is the line about unlisted
+releases. Each numbered rule in NOTES.md is checked on generated sites, or for that line's effect on
+the rest of the report, by examples. The choice of release is compared with a slow model. A script
+checks an account of 552,000 files against 5,100 releases, which takes about 8 seconds and 600 MB.
