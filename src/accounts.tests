@@ -1,0 +1,180 @@
+// Random hosting accounts, for the tests of the rules and of the slow model.
+//
+// They're drawn from a seed and not from a type, since the interesting cases need a history: each
+// release is a change to the last, products fork and bundle each other, and upgrades stop partway.
+import random { Rng }
+import ./checksums { Listing }
+import ./explain
+import ./report
+import ./samples { parse_catalog }
+import ./site_path { Folder }
+
+pub data Shipment { files: Listing, upload_folders: List<Text> }
+
+// Releases are oldest first, and each one's version is its position.
+pub data Software { name: Text, releases: List<Shipment> }
+
+// Products are in order of name. `named_uploads` are for --uploads.
+pub data Account { products: List<Software>, site: Listing, named_uploads: List<Folder> }
+
+// No release has these contents.
+pub const edited_contents = "eee"
+
+// "lib" and "lib/a" get in each other's way, and "upper" only begins like the folder "up/".
+const paths: List<Text> = [
+  "a", "b", "c", "d", "lib", "lib/a", "lib/b", "p/a", "p/b", "up/a", "upper",
+]
+
+const roots: List<Text> = ["", "", "", "p/", "p/", "lib/", "up/", "up/p/", "old/"]
+const upload_folders: List<Text> = ["up/", "up/", "lib/", "p/up/"]
+const names: List<Text> = ["P", "Q", "R"]
+
+// Enough files that ten of them are less than half of a release.
+const library_size = 24
+
+type Dice { rng: Rng, contents_used: Int }
+
+fn Dice.one_in(edit self, n: Int) -> Bool { @rng.below(n) == 0 }
+
+fn Dice.pick<T: Copy>(edit self, items: [T]) -> T { copy items[@rng.below(items.size)] }
+
+fn Dice.unique_contents(edit self) -> Text {
+  @contents_used += 1
+  "{100 + @contents_used}"
+}
+
+fn Dice.contents(edit self) -> Text {
+  if @one_in(2) { "00{@rng.below(3)}" } else { @unique_contents() }
+}
+
+// True if a disk couldn't hold files at both paths.
+pub fn is_in_the_way(a: Str, b: Str) -> Bool { a.starts_with("{b}/") or b.starts_with("{a}/") }
+
+fn place(edit files: Listing, path: Str, contents: Str) {
+  files.retain((other, _) => not is_in_the_way(other, path))
+  files[path] = contents
+}
+
+fn Dice.changed(edit self, take files: Listing, changes: Int) -> Listing {
+  for _ in 0..changes {
+    path = if @one_in(2) or files.is_empty() { @pick(paths) } else { @pick(files.keys()) }
+    if @one_in(3) and files.size > 1 {
+      _ = files.swap_remove(path)
+    } else {
+      place(edit files, path, @contents())
+    }
+  }
+
+  files
+}
+
+fn Dice.files_of_any(edit self, products: [Software]) -> Listing {
+  @pick(@pick(products).releases).files
+}
+
+// A product may be a fork of an earlier one, and may bundle one or have a large library.
+fn Dice.first_release(edit self, earlier: [Software]) -> Listing {
+  if not earlier.is_empty() and @one_in(2) {
+    return @changed(@files_of_any(earlier), @rng.below(5))
+  }
+
+  var files = @changed(Map(), @rng.between(1, 16))
+  if not earlier.is_empty() and @one_in(2) {
+    for path, contents in @files_of_any(earlier) { place(edit files, "p/{path}", contents) }
+  } else if @one_in(5) {
+    for at in 0..library_size { files["big/{at}"] = @unique_contents() }
+  }
+
+  files
+}
+
+fn Dice.software(edit self, name: Str, earlier: [Software]) -> Software {
+  var releases = List<Shipment>(), files = @first_release(earlier)
+  for _ in 0..@rng.between(1, 5) {
+    declared: List<Text> = if @one_in(4) { [@pick(upload_folders)] } else { [] }
+    releases.push(Shipment { files, upload_folders: declared })
+    if @one_in(8) { files = @pick(releases).files }  // The next one goes back to older files.
+    rewritten = @pick([0.0, 0.3, 0.8])
+    for _, edit contents in files {
+      if @rng.chance(rewritten) { contents = @contents() }
+    }
+
+    files = @changed(files, @rng.below(5))
+  }
+
+  Software { name, releases }
+}
+
+// Copies each of the release's files with the given chance.
+fn Dice.upload(edit self, edit site: Listing, root: Str, files: Listing, chance: F64) {
+  for path, contents in files {
+    if @rng.chance(chance) { place(edit site, root + path, contents) }
+  }
+}
+
+fn Dice.install(edit self, edit site: Listing, software: Software) {
+  root = @pick(roots)
+  @upload(edit site, root, @pick(software.releases).files, @pick([1.0, 1.0, 0.8, 0.4]))
+  for _ in 0..@rng.below(4) {
+    @upload(edit site, root, @pick(software.releases).files, @pick([1.0, 0.5, 0.5, 0.2]))
+  }
+
+  for _ in 0..@rng.below(3) {
+    path = root + if @one_in(3) { @pick(paths) } else { @pick(@files_of_any([software]).keys()) }
+    match @rng.below(5) {
+      0 => _ = site.swap_remove(path)
+      1 => place(edit site, "{path}/x", edited_contents)
+      2 => place(edit site, path, @contents())
+      else => place(edit site, path, edited_contents)
+    }
+  }
+}
+
+pub fn Account.random(seed: u64) -> Account {
+  var dice = Dice { rng: random.new(seed), contents_used: 0 }
+  var products = List<Software>(), site: Listing = Map(), named_uploads = List<Folder>()
+  var shuffled = copy names
+  dice.rng.shuffle(edit shuffled)  // A fork's name may come before or after its original's.
+  for name in shuffled.first_items(dice.rng.between(1, 3)) {
+    products.push(dice.software(name, products))
+  }
+
+  for _ in 0..dice.rng.between(1, 4) { dice.install(edit site, dice.pick(products)) }
+  for path, _ in site {
+    if path.cut('/') is (folder, some(_)) and dice.one_in(12) {
+      named_uploads.push_unique("{folder}/")
+    }
+  }
+
+  Account { products: products.sorted_by(product => product.name[..]), site, named_uploads }
+}
+
+// Calls `check` on several accounts, so that a test tries more of them than it's given seeds.
+pub fn each_account<E>(seed: u64, check: fn(Account) fails E) {
+  var seeds = random.new(seed)
+  for _ in 0..10 { check(Account.random(seeds.next())) }
+}
+
+pub fn checksum_lines(files: Listing) -> Text {
+  files.map((path, contents) => "{contents}  {path}\n").join("")
+}
+
+// The newest release comes first, so the program has to put them in order.
+pub fn Account.release_lists(self) -> Text {
+  var text = ""
+  for product in reverse @products {
+    for version, release in reverse product.releases {
+      text.add("release {product.name} {version}\n")
+      for folder in release.upload_folders { text.add("uploads {folder}\n") }
+      text.add(checksum_lines(release.files))
+    }
+  }
+
+  text
+}
+
+// What the program prints with --all.
+pub fn Account.report(self) -> Text {
+  known = parse_catalog(@release_lists()) catch _ { panic("the release lists are valid") }
+  report.render(explain.explain(@site, known, @named_uploads), known, true)
+}

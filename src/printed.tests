@@ -1,0 +1,52 @@
+// Reads a report back, so that tests can check what staff would see.
+
+// A release that a heading names. This reads only one-word names, and versions that are numbers.
+pub data Named { product: Str, version: Int, origins: List<Int> }
+
+// A line that names a path. `only_if` is empty if it holds for all of the heading's releases.
+pub data Line { label: Str, path: Str, only_if: List<Str> }
+
+// The files outside any installation have a section that names no release.
+pub data Section { root: Str, named: List<Named>, findings: List<Line>, steps: List<Line> }
+
+pub fn Line.holds_for(self, named: Named) -> Bool {
+  @only_if.is_empty() or @only_if.has("{named.product} {named.version}")
+}
+
+pub fn sections(report: Str) -> List<Section> {
+  report.split_text("\n\n").list()[1..].map(text => read_section(text.lines()))
+}
+
+fn read_section(lines: [Str]) -> Section {
+  (folder, releases) = lines[0].cut(':')
+  listed = lines[2..].filter(line => line.trim_start()[0] is 'a'..='z')
+  Section {
+    root: folder.trim_prefix("./"),
+    named: read_named(releases else ""),
+    findings: listed.filter(line => not line.starts_with("    ")).map(line => read_line(line)),
+    steps: listed.filter(line => line.starts_with("    ")).map(line => read_line(line)),
+  }
+}
+
+// Reads a list such as "Q 2 (unfinished upgrade from 0 or 1) or Q 3".
+fn read_named(releases: Str) -> List<Named> {
+  words = releases.words().list()
+  var named = List<Named>()
+  for at, word in words {
+    number = word.trim_suffix(")").to_int() else continue
+    if words[at - 1] is "from" | "or" {
+      named[named.size - 1].origins.push(number)
+    } else {
+      named.push(Named { product: words[at - 1], version: number, origins: [] })
+    }
+  }
+
+  named
+}
+
+fn read_line(line: Str) -> Line {
+  (said, condition) = line.cut_text("  (only if ")
+  [label, path] = said.words().list() else panic("a line has a label and a path")
+  only_if = condition.map(names => names.trim_suffix(")").split_text(" or ").list()) else []
+  Line { label, path, only_if }
+}
