@@ -1,6 +1,7 @@
 // The rules in NOTES.md, checked in the printed report of random accounts. Each test says what must
 // or mustn't happen to the site, and leaves the choice of installations to the program.
-import ./accounts { Account, Shipment, Software, each_account }
+import ./accounts { Account, Shipment, Software, each_account, is_in_the_way }
+import ./checksums { Listing }
 import ./printed { Named, Section, sections }
 
 fn software(account: Account, named: Named) -> read Software {
@@ -91,5 +92,127 @@ test "--uploads changes no heading, and nothing outside its folder" (seed: u64) 
       expect (before.findings + before.steps).filter(line => not line.path.starts_with(folder))
         == (after[at].findings + after[at].steps).filter(line => not line.path.starts_with(folder))
     }
+  })
+}
+
+// Takes the steps in their printed order, as staff would if the site is to be `target`.
+fn after_steps(account: Account, section: Section, target: Named) -> Listing {
+  wanted = release(account, target).files
+  var site = copy account.site
+  for step in section.steps.filter(step => step.holds_for(target)) {
+    relative = step.path[section.root.size..]
+    is_obstructed = account.site.any((other, _) => is_in_the_way(other, step.path))
+    expect is_obstructed == (step.label == "unblock")
+    expect account.site.has(step.path) == (step.label is not "unblock" | "add")
+    match step.label {
+      "unblock" => {
+        site.retain((other, _) => not is_in_the_way(other, step.path))
+        site[step.path] = wanted[relative]
+      }
+      "add" | "overwrite" => site[step.path] = wanted[relative]
+      "remove" => _ = site.swap_remove(step.path)
+      else => expect step.label is "merge" | "leave"
+    }
+  }
+
+  site
+}
+
+// True if a release of the target's product, up to the target itself, has this very file.
+fn is_as_shipped(account: Account, target: Named, relative: Str, contents: Str) -> Bool {
+  software(account, target).releases[..=target.version]
+    .any(release => release.files.get(relative) == contents)
+}
+
+fn Section.lists(self, path: Str) -> Bool {
+  @findings.any(line => line.path == path and line.label is not "missing" | "blocked" | "elsewhere")
+}
+
+// True if the path is one of a product's that's installed further in.
+fn is_nested_path(account: Account, report: [Section], root: Str, path: Str) -> Bool {
+  report.any(inner => {
+    relative = path.strip_prefix(inner.root) else return false
+    inner.root.size > root.size and inner.named.any(named => {
+      software(account, named).releases.any(release => release.files.has(relative))
+    })
+  })
+}
+
+// Calls `check` for each release that an unfinished upgrade may be going to.
+fn each_upgrade(account: Account, check: fn([Section], Section, Named)) {
+  text = account.report()
+  report = sections(text)
+  for section in report {
+    for target in section.named {
+      if target.origins.is_empty() {
+        expect section.steps.is_empty()
+      } else {
+        check(report, section, target)
+      }
+    }
+  }
+}
+
+test "the steps give every file of the new release, unless it's changed or another's" (seed: u64) {
+  each_account(seed, account => each_upgrade(account, (report, section, target) => {
+    finished = after_steps(account, section, target)
+    for relative, wanted in release(account, target).files {
+      path = section.root + relative
+      if finished.get(path) == wanted { continue }
+      if account.site.get(path) is some(contents) {
+        expect finished.get(path) == contents
+        expect not section.lists(path) or not is_as_shipped(account, target, relative, contents)
+      } else {
+        expect is_nested_path(account, report, section.root, path)
+      }
+    }
+  }))
+}
+
+test "a file that the upgrade changes and can't overwrite gets `merge` or `leave`" (seed: u64) {
+  each_account(seed, account => each_upgrade(account, (_, section, target) => {
+    releases = software(account, target).releases
+    var expected = Set<(Text, Text)>()
+    for relative, wanted in releases[target.version].files {
+      path = section.root + relative
+      contents = account.site.get(path) else continue
+      if contents == wanted { continue }
+      if target.origins.all(origin => releases[origin].files.get(relative) == wanted) { continue }
+      if not section.lists(path) {
+        expected.add(("leave", path))
+      } else if not is_as_shipped(account, target, relative, contents) {
+        expected.add(("merge", path))
+      }
+    }
+
+    by_hand =
+      section.steps.filter(step => step.holds_for(target) and step.label is "merge" | "leave")
+    expect Set.of(by_hand.map(step => ("{step.label}", "{step.path}"))) == expected
+  }))
+}
+
+// Each account gains a product, of which only ten of forty files are left, from two releases.
+test "the steps finish a site that only its ten unique files revealed" (seed: u64, copied: u8) {
+  each_account(seed, account => {
+    releases = [0, 1].map(version => Shipment {
+      files: Map.of_pairs(
+        List.filled_by(40, at => ("z/{at}", "f{(40 * version + at).zero_pad(2)}"))
+      ),
+      upload_folders: [],
+    })
+
+    var wreck = copy account
+    wreck.products.push(Software { name: "Z", releases })
+    root = ["", "p/", "up/"][account.site.size % 3]
+    for at in 0..10 {
+      wreck.site["{root}z/{at}"] = releases[if at <= copied % 9 { 1 } else { 0 }].files["z/{at}"]
+    }
+
+    text = wreck.report()
+    target = Named { product: "Z", version: 1, origins: [0] }
+    found = sections(text).filter(section => section.root == root and section.named == [target])
+    expect found.size == 1
+    finished = after_steps(wreck, found[0], target)
+    expect releases[1].files.all((path, contents) => finished.get(root + path) == contents)
   })
 }
