@@ -20,6 +20,10 @@ None.
 ## Other rules
 - If none of a folder's unchanged files is unique to the product, as a license isn't, an
   installation takes more than three different ones for each missing file.
+- In one folder, the product with the most unchanged files takes them, and the others are weighed
+  again on what's left. If several have equally many and need the same files to be found at all,
+  their best releases are compared, and ties are joined by "or". A product that's found without the
+  shared files leaves them to one that isn't.
 - The best release explains the most files, as its own or as an older release's leftovers. Then the
   most intact files win, and then the fewest missing.
 - A version that isn't in the lists is scored like any other folder, so it may be reported as a

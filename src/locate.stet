@@ -56,19 +56,26 @@ pub fn locate(listing: Listing, known: Catalog) -> Layout {
 // The product that recognizes the most files takes them, and the rest try again with what's left.
 fn Search.settle_folder(edit self, take rivals: List<Sighting>) {
   loop {
-    rivals = rivals.filter_map(rival => @without_taken(rival))
-    leader = rivals.max_by(rival => rival.paths.size) else return
-    readings = @best_readings(rivals.filter(rival => rival.paths == leader.paths))
-    @layout.by_root.get_or_insert(leader.root, []).push(@layout.installations.size)
-    @layout.installations.push(Installation { root: leader.root, readings })
-    for path in leader.paths { @taken.add(path) }
+    rivals = rivals.filter_map(rival => @without(rival, path => @taken.has(path)))
+    most = rivals.map(rival => rival.paths.size).max() else return
+    contenders = @contenders(rivals.filter(rival => rival.paths.size == most))
+    readings = @best_readings(contenders)
+    for rival in contenders {
+      if not readings.any(reading => reading.product == rival.product) { continue }
+      for path in rival.paths { @taken.add(path) }
+    }
+
+    root = contenders[0].root
+    @layout.by_root.get_or_insert(root, []).push(@layout.installations.size)
+    @layout.installations.push(Installation { root, readings })
   }
 }
 
-fn Search.without_taken(self, sighting: Sighting) -> Sighting? {
+// Returns the rest of the sighting, or none if that's too little to be an installation.
+fn Search.without(self, sighting: Sighting, is_lost: fn(Str) -> Bool) -> Sighting? {
   from sighting
 
-  rest = Sighting { ..sighting, paths: sighting.paths.filter(path => not @taken.has(path)) }
+  rest = Sighting { ..sighting, paths: sighting.paths.filter(path => not is_lost(path)) }
   if rest.paths.size == sighting.paths.size or rest.is_convincing(@listing, @known) {
     rest
   } else {
@@ -76,7 +83,32 @@ fn Search.without_taken(self, sighting: Sighting) -> Sighting? {
   }
 }
 
-// Several products recognize the same files if one is a fork or an edition of another.
+// `leaders` recognize equally many files. Returns the ones that compete for the next installation:
+// one of them, and all that would be ruled out if it took its files, or if one of those did. So
+// only a score can rule a leader out, and never its place in the order of names.
+fn Search.contenders(self, leaders: [Sighting]) -> List<Sighting> {
+  from leaders
+
+  var group: List<Sighting> = [leaders[@neediest(leaders)]]
+  loop {
+    files = Set.of(group.flat_map(rival => rival.paths))
+    ruled_out = leaders.filter(rival => @without(rival, path => files.has(path)) is none)
+    if ruled_out.size == group.size { return ruled_out }
+    group = ruled_out
+  }
+}
+
+// A leader that can't spare the files that it shares goes first, since the others can wait.
+fn Search.neediest(self, leaders: [Sighting]) -> Size {
+  var sharers = Map<Text, Int>()
+  for paths in Set.of(leaders.map(rival => rival.paths)) {
+    for path in paths { sharers.increment(path) }
+  }
+
+  leaders.find_where(rival => @without(rival, path => sharers[path] > 1) is none) else 0
+}
+
+// Several products contend for the same files if one is a fork or an edition of another.
 fn Search.best_readings(self, rivals: [Sighting]) -> List<Reading> {
   var candidates = List<Candidate>()
   for rival in rivals {

@@ -51,3 +51,27 @@ test "one product's release beats another's mixture" {
 test "an upgrade's possible origins are kept together" {
   expect located(["Q 1: a=1 b=4", "Q 2: a=2 b=4", "Q 3: a=3 b=5"], "a=3 b=4") == "Q1>2>3@"
 }
+
+const contested_site = "a=1 b=2 c=3 x=4 y=5"
+
+test "products that recognize equally many files are reported together, though the files differ" {
+  releases = ["P 1: a=1 b=2 c=3 x=4 m=6", "Q 1: a=1 b=2 c=3 y=5 n=7"]
+  expect located(releases, contested_site) == "P1|Q1@"
+}
+
+test "of products that recognize equally many files, the score chooses, and not the name" {
+  (better, worse) = ("a=1 b=2 c=3 x=4 m=6", "a=1 b=2 c=3 y=5 n=7 o=8")
+  expect located(["P 1: {better}", "Q 1: {worse}"], contested_site) == "P1@"
+  expect located(["P 1: {worse}", "Q 1: {better}"], contested_site) == "Q1@"
+}
+
+test "a product that can spare the shared files leaves them to one that can't" {
+  (whole, partial) = ("a=1 b=2 c=3 x=4", "a=1 b=2 c=3 y=5 n=7")
+  expect located(["P 1: {whole}", "Q 1: {partial}"], contested_site) == "Q1@ P1@"
+  expect located(["P 1: {partial}", "Q 1: {whole}"], contested_site) == "P1@ Q1@"
+}
+
+test "a tie reaches a product that shares files with only one of the others" {
+  releases = ["P 1: a=1 b=2 c=3 m=0 n=0", "Q 1: c=3 d=4 e=5 m=0 n=0", "R 1: e=5 f=6 g=7 m=0 n=0"]
+  expect located(releases, "a=1 b=2 c=3 d=4 e=5 f=6 g=7") == "P1|Q1|R1@"
+}

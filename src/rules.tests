@@ -216,3 +216,36 @@ test "the steps finish a site that only its ten unique files revealed" (seed: u6
     expect releases[1].files.all((path, contents) => finished.get(root + path) == contents)
   })
 }
+
+// A product whose every release also ships two files of its own.
+fn branded(product: Software, name: Str, contents: Str) -> Software {
+  var releases = copy product.releases
+  for edit release in releases {
+    release.files["{name}.php"] = "{contents}1"
+    release.files["{name}.css"] = "{contents}2"
+  }
+
+  Software { name, releases }
+}
+
+// The listing says as much for one edition as for the other, so nothing may choose between them.
+test "two editions with equal evidence are reported in the same folders" (seed: u64) {
+  each_account(seed, account => {
+    original = account.products[0]
+    editions = [branded(original, "X", "aa"), branded(original, "Y", "bb")]
+    var mirrored = Account { ..account, products: account.products[1..] + editions }
+    for root in ["", "p/", "up/"] {
+      mirrored.site["{root}X.php"] = "aa1"
+      mirrored.site["{root}Y.php"] = "bb1"
+    }
+
+    text = mirrored.report()
+    folders = ["X", "Y"].map(name => {
+      sections(text)
+        .filter(section => section.named.any(named => named.product == name))
+        .map(section => section.root)
+    })
+
+    expect folders[0] == folders[1]
+  })
+}
