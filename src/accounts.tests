@@ -141,8 +141,8 @@ pub fn Account.random(seed: u64) -> Account {
 
   for _ in 0..dice.rng.between(1, 4) { dice.install(edit site, dice.pick(products)) }
   for path, _ in site {
-    if path.cut('/') is (folder, some(_)) and dice.one_in(12) {
-      named_uploads.push_unique("{folder}/")
+    for end in 0..path.size {
+      if path[end] == '/' and dice.one_in(15) { named_uploads.push_unique("{path[..end]}/") }
     }
   }
 

@@ -1,5 +1,7 @@
 // These tests run the real main on a simulated machine.
 import server/scenarios { CommandResult, run_command, start_command, write_file }
+import ./accounts { Account, checksum_lines }
+import ./model
 
 fn with_tool(scene: fn()) {
   scenarios.run(
@@ -52,6 +54,18 @@ test "--uploads names an upload folder, and --all lists every file" with scenari
       == report("1 intact, 1 upload\n  intact     index.php\n  upload     pics/cat.png")
     expect run_command("site known --uploads pic")
       == refusal("--uploads pic: the listing has no such folder")
+  })
+}
+
+// This goes from the text of the lists and the options to the text that's printed.
+test "the command prints the slow model's report" (seed: u64, lists_all: Bool) with scenarios {
+  account = Account.random(seed)
+  uploads = account.named_uploads.map(folder => " --uploads ./{folder}").join("")
+  with_tool(() => {
+    write_file("site", checksum_lines(account.site))
+    write_file("lists", account.release_lists())
+    expect run_command("site lists{uploads}{if lists_all { " --all" } else { "" }}")
+      == CommandResult { stdout: model.expected_report(account, lists_all) }
   })
 }
 

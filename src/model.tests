@@ -1,6 +1,6 @@
 // A slow model of the whole program, written from NOTES.md and README.md. It works on the account's
 // own sets of paths, and shares no index and no helper with the code.
-import ./accounts { Account, Software, each_account }
+import ./accounts { Account, Software, each_account, is_in_the_way }
 import ./checksums { Listing }
 
 type Paths = Set<Text>
@@ -219,11 +219,183 @@ fn heading(account: Account, found: Found) -> Text {
   "{if found.root.is_empty() { "./" } else { found.root[..] }}: {names.join(" or ")}"
 }
 
-test "the headings are the model's" (seed: u64) {
-  each_account(seed, account => {
-    expected = installations(account).sorted_by(found => found.root[..])
-    text = account.report()
-    expect text.lines().filter(line => line.contains("/: ")).join("\n")
-      == expected.map(found => heading(account, found)).join("\n")
+fn shipped_by(account: Account, guess: Guess) -> read Listing {
+  from account
+
+  account.products[guess.product].releases[guess.version].files
+}
+
+// README.md's table of statuses, for a file that's inside the installation's folder.
+fn plain_status(account: Account, found: Found, guess: Guess, path: Str) -> Text {
+  (relative, contents) = (path[found.root.size..], account.site[path])
+  history = account.products[guess.product].releases.map(release => release.files.get(relative))
+  (earlier, current) = (history[..guess.version], history[guess.version])
+  if current == contents { return "intact" }
+  if earlier.any(each => each == contents) {
+    return if current is none { "obsolete" } else { "outdated" }
+  }
+
+  if history.any(each => each == contents) { return "newer" }
+  if history[..=guess.version].any(each => each is not none) { "edited" } else { "unknown" }
+}
+
+fn ships_path(account: Account, found: Found, path: Str) -> Bool {
+  relative = path.strip_prefix(found.root) else return false
+  found.guesses.any(guess => shipped_by(account, guess).has(relative))
+}
+
+// The installation that knows the file best, then the innermost, then the first that was found.
+fn owner(account: Account, all: [Found], path: Str) -> Int? {
+  numbers(all.size).filter(at => path.starts_with(all[at].root)).max_by(at => {
+    statuses = all[at].guesses.map(guess => plain_status(account, all[at], guess, path))
+    (
+      statuses.any(status => status is "intact" | "outdated"),
+      not statuses.any(status => status is "intact" | "outdated")
+        and statuses.any(status => status is "obsolete" | "newer"),
+      statuses.any(status => status != "unknown"),
+      all[at].root.size,
+      statuses.has("intact"),
+      ships_path(account, all[at], path),
+      -at,
+    )
   })
+}
+
+fn is_uploaded(account: Account, all: [Found], path: Str) -> Bool {
+  declared = all.flat_map(found => found.guesses.flat_map(guess => {
+    releases = account.products[guess.product].releases
+    releases.flat_map(release => release.upload_folders.map(folder => found.root + folder))
+  }))
+
+  declared.any(folder => path.starts_with(folder))
+    or account.named_uploads.any(folder => path.starts_with(folder))
+}
+
+// Every path that the installation has something to say about, if it's the guessed release.
+fn statuses(account: Account, all: [Found], at: Int, guess: Guess) -> Map<Text, Text> {
+  var said = Map<Text, Text>()
+  for path, _ in account.site {
+    if owner(account, all, path) != at { continue }
+    plain = plain_status(account, all[at], guess, path)
+    is_shipped = all.any(found => ships_path(account, found, path))
+    is_checked = is_shipped and plain is not "obsolete" | "unknown"
+    said[path] = if is_uploaded(account, all, path) and not is_checked {
+      "upload"
+    } else if plain == "obsolete" and is_shipped {
+      "disputed"
+    } else {
+      plain
+    }
+  }
+
+  for relative, contents in shipped_by(account, guess) {
+    path = all[at].root + relative
+    if account.site.has(path) {
+      if not said.has(path) and account.site[path] != contents { said[path] = "elsewhere" }
+    } else if not is_nested_path(account, all, all[at].root, path) {
+      is_blocked = account.site.any((other, _) => is_in_the_way(other, path))
+      said[path] = if is_blocked { "blocked" } else { "missing" }
+    }
+  }
+
+  said
+}
+
+fn is_changed(account: Account, guess: Guess, relative: Str) -> Bool {
+  wanted = shipped_by(account, guess).get(relative) else return false
+  guess.origins.any(
+    version => shipped_by(account, Guess { ..guess, version }).get(relative) != wanted
+  )
+}
+
+table step_after(status: Str, changes: Bool) -> Str {
+  "blocked"           | _    => "unblock"
+  "missing"           | _    => "add"
+  "outdated"          | _    => "overwrite"
+  "edited" or "newer" | true => "merge"
+  "elsewhere"         | true => "leave"
+  "obsolete"          | _    => "remove"
+  "intact"            | true => "copied"
+  _                   | _    => ""
+}
+
+// Each release's name, and its label for each path.
+type Labels = List<(Text, Map<Text, Text>)>
+
+fn count_range(labels: Labels, label: Str) -> Text {
+  counts = labels.map(((_, said)) => said.count((_, each) => each == label)).sorted()
+  (low, high) = (counts[0], counts[counts.size - 1])
+  if low == high { "{low}" } else { "{low} to {high}" }
+}
+
+fn lines(indent: Str, order: Str, labels: Labels) -> Text {
+  var text = ""
+  for label in order.words() {
+    paths = labels.flat_map(((_, said)) => paths_where(said, (_, each) => each == label).keys())
+    for path in Set.of(paths).keys().sorted() {
+      names = labels.filter(((_, said)) => said.get(path) == label).map(each => each.0)
+      condition = if names.size == labels.size { "" } else { "  (only if {names.join(" or ")})" }
+      text.add("{indent}{label.pad_end(11)}{path}{condition}\n")
+    }
+  }
+
+  text
+}
+
+const all_statuses =
+  "intact outdated newer edited missing blocked elsewhere obsolete disputed unknown upload"
+
+const listed_statuses = "outdated newer edited missing blocked obsolete disputed unknown"
+
+fn findings(labels: Labels, lists_all: Bool) -> Text {
+  counts = all_statuses.words().map(status => "{count_range(labels, status)} {status}")
+  summary = counts.filter(count => count.starts_with("0 to") or not count.starts_with("0"))
+  "  {summary.join(", ")}\n"
+    + lines("  ", if lists_all { all_statuses } else { listed_statuses }, labels)
+}
+
+fn upgrade_steps(account: Account, found: Found, labels: Labels) -> Text {
+  var steps = copy labels, doubt = ""
+  for at, edit each in steps {
+    for path, edit label in each.1 {
+      step = step_after(label, is_changed(account, found.guesses[at], path[found.root.size..]))
+      if label == "edited" and step == "merge" {
+        doubt = "  This may instead be a release that isn't in the lists.\n"
+      }
+
+      label = "{step}"
+    }
+  }
+
+  copied = count_range(steps, "copied")
+  "{doubt}  To finish the upgrade ({copied} {if copied == "1" { "file" } else { "files" }} already copied):\n"
+    + lines("    ", "unblock add overwrite merge leave remove", steps)
+}
+
+pub fn expected_report(account: Account, lists_all: Bool) -> Text {
+  all = installations(account)
+  var text = "{account.site.size.with_noun("file", "files")}, "
+  text.add("{all.size.with_noun("installation", "installations")}\n")
+  for at in numbers(all.size).sorted_by(at => all[at].root[..]) {
+    found = all[at]
+    labels =
+      found.guesses.map(guess => (name_of(account, guess), statuses(account, all, at, guess)))
+    text.add("\n{heading(account, found)}\n{findings(labels, lists_all)}")
+    if found.guesses.any(guess => not guess.origins.is_empty()) {
+      text.add(upgrade_steps(account, found, labels))
+    }
+  }
+
+  var loose = Map<Text, Text>()
+  for path, _ in account.site {
+    if owner(account, all, path) is not none { continue }
+    loose[path] = if is_uploaded(account, all, path) { "upload" } else { "unknown" }
+  }
+
+  if loose.is_empty() { return text }
+  "{text}\nOutside any installation\n{findings([("", loose)], lists_all)}"
+}
+
+test "the report is the model's" (seed: u64) {
+  each_account(seed, account => { expect account.report() == expected_report(account, true) })
 }
