@@ -16,3 +16,11 @@ diff - out <<'END'
   1 intact, 1 unknown
   unknown    line\x0abreak\xe9
 END
+
+# A report that can't be written mustn't look like a finished one.
+if [ -w /dev/full ]; then
+  code=0
+  "$PROGRAM" listing home.list > /dev/full 2> errors || code=$?
+  test "$code" = 3
+  grep -q '^sitefiles: the report is incomplete' errors
+fi
