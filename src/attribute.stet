@@ -44,6 +44,13 @@ pub fn attribute(
     }
   }
 
+  // Nothing is obsolete while any reported release ships it, whichever installation that's in.
+  claim every file in result {
+    if file.statuses.has(:obsolete) {
+      every installation in layout.installations { not installation.ships(known, file.path) }
+    }
+  }
+
   uploads = upload_folders(known, layout.installations, named_uploads)
   var files = List<File>()
   for path, fingerprint in listing {
@@ -93,6 +100,9 @@ fn attribute_file(
   claim known.has_fingerprint(fingerprint)
     or every judged in result.statuses { not status.is_expendable(judged) }
   claim if is_upload { not result.statuses.has(:obsolete) }
+  claim if result.statuses.has(:obsolete) {
+    every installation in layout.installations { not installation.ships(known, path) }
+  }
 
   bids = layout.around(path).map(at => bid(at, layout.installations[at], path, fingerprint, known))
   winner = bids.max_by(offer => offer.rank())
@@ -105,6 +115,7 @@ fn attribute_file(
 fn bid(at: Size, installation: Installation, path: Str, fingerprint: Str, known: Catalog) -> Bid {
   claim known.has_fingerprint(fingerprint)
     or every judged in result.statuses { not status.is_expendable(judged) }
+  claim if installation.ships(known, path) { result.is_shipped }
 
   relative = path[installation.root.size..]
   Bid {

@@ -3,7 +3,7 @@ import ./catalog { Catalog, Release }
 import ./checksums { Listing }
 import ./identify { Candidate, Seen }
 import ./sightings { Sighting }
-import ./site_path
+import ./site_path { Root }
 
 // A release that an installation may be. If `upgraded_from` isn't empty, it's the target of an
 // unfinished upgrade from one of those releases.
@@ -13,22 +13,66 @@ pub fn Reading.release_in(self, known: Catalog) -> read Release {
   known.products[@product].releases[@release]
 }
 
+// True if the reading's release has a file at this path, whatever its contents.
+pub spec fn Reading.has_path(self, known: Catalog, relative: Str) -> Bool {
+  known.products.get(@product) is some(product)
+    and product.releases.get(@release) is some(release)
+    and release.files.has(relative)
+}
+
 // It has several readings if the listing can't tell them apart.
-pub data Installation { root: Text, readings: List<Reading> } where readings.size > 0
+pub data Installation { root: Root, readings: List<Reading> } where readings.size > 0
 
 // A release always beats a mixture that's as good, so the readings agree on this.
 pub fn Installation.is_upgrading(self) -> Bool { not @readings[0].upgraded_from.is_empty() }
+
+// True if one of the releases that the installation may be has a file at this path of the listing.
+pub spec fn Installation.ships(self, known: Catalog, path: Str) -> Bool {
+  path.starts_with(@root)
+    and any reading in @readings { reading.has_path(known, path[@root.size..]) }
+}
 
 pub type Layout {
   // Innermost first, and the best supported first within one folder.
   pub readonly installations: List<Installation>,
   by_root: Map<Text, List<Size>>,
 }
+  // The index has every installation, under its own folder and no other.
+  claim every at, installation in @installations {
+    @by_root.get(installation.root) is some(positions) and positions.has(at)
+  }
+
+  claim every root, positions in @by_root {
+    every at in positions { at < @installations.size and @installations[at].root == root }
+  }
+
+fn Layout.add(edit self, take installation: Installation) {
+  claim identical(@installations, old @installations + [old installation])
+
+  @by_root.get_or_insert(installation.root, []).push(@installations.size)
+  @installations.push(installation)
+}
 
 // Returns the installations whose folders hold the path, in the order of `installations`.
 pub fn Layout.around(self, path: Str) -> List<Size> {
+  claim every at in result {
+    at < @installations.size and path.starts_with(@installations[at].root)
+  }
+
+  claim every at, installation in @installations {
+    if path.starts_with(installation.root) { result.has(at) }
+  }
+
   var enclosing = List<Size>()
-  for root in site_path.folders_above(path) { enclosing.extend(@by_root.get(root) else continue) }
+  roots = site_path.folders_above(path)
+  for done, root in roots {
+    invariant every at, installation in @installations {
+      if roots[..done].has(installation.root) { enclosing.has(at) }
+    }
+
+    enclosing.extend(@by_root.get(root) else continue)
+  }
+
   enclosing
 }
 
@@ -65,9 +109,7 @@ fn Search.settle_folder(edit self, take rivals: List<Sighting>) {
       for path in rival.paths { @taken.add(path) }
     }
 
-    root = contenders[0].root
-    @layout.by_root.get_or_insert(root, []).push(@layout.installations.size)
-    @layout.installations.push(Installation { root, readings })
+    @layout.add(Installation { root: contenders[0].root, readings })
   }
 }
 

@@ -6,6 +6,9 @@
 // Any folder but the top one.
 pub type Folder = Text where it.ends_with("/")
 
+// Any folder, including the top one.
+pub type Root = Text where it.is_empty() or it.ends_with("/")
+
 // Returns the path's one spelling, or none if it names nothing or has a ".." that would hide which
 // file it is.
 pub fn normalize(raw: [u8]) -> Text? {
@@ -41,13 +44,19 @@ pub fn printable(name: [u8]) -> Text {
 
 // Returns the folders that hold the path, from the innermost out to "".
 pub fn folders_above(path: Str) -> List<Str> {
-  claim every end in 0..path.size {
-    if path[end] == '/' { result.has(path[..end + 1]) }
+  claim every root: Root {
+    if path.starts_with(root) { result.has(root) }
   }
+
+  claim every folder in result { path.starts_with(folder) }
 
   var folders = List<Str>()
   for at in reverse 0..path.size {
     if path[at] == '/' { folders.push(path[..at + 1]) }
+  }
+
+  prove every end in 0..path.size {
+    if path[end] == '/' { folders.has(path[..end + 1]) }
   }
 
   folders.push("")
