@@ -8,6 +8,40 @@ import ./status { Status }
 // `statuses` has one for each of the owner's readings, or just one if there's no owner.
 pub data File { path: Text, owner: Size?, statuses: List<Status> }
 
+// True if there's a status for each reading, and it's right wherever that release has the path.
+pub spec fn are_fair(
+  statuses: [Status],
+  installation: Installation,
+  known: Catalog,
+  path: Str,
+  fingerprint: Str,
+) -> Bool {
+  path.starts_with(installation.root)
+    and statuses.size == installation.readings.size
+    and every at, reading in installation.readings {
+      relative = path[installation.root.size..]
+      if reading.has_path(known, relative) {
+        status.is_fair(
+          statuses[at],
+          known.products[reading.product],
+          reading.release,
+          relative,
+          fingerprint,
+        )
+      }
+    }
+}
+
+// True if the file is judged fairly by its owner, or else is outside every installation.
+pub spec fn File.is_fair(self, fingerprint: Str, known: Catalog, layout: Layout) -> Bool {
+  if @owner is some(at) {
+    layout.installations.get(at) is some(installation)
+      and are_fair(@statuses, installation, known, @path, fingerprint)
+  } else {
+    every installation in layout.installations { not @path.starts_with(installation.root) }
+  }
+}
+
 // Returns the files in the listing's order. `named_uploads` are upload folders that staff know of.
 pub fn attribute(
   listing: Listing,
@@ -18,6 +52,9 @@ pub fn attribute(
   // Each file comes out once, with room for one owner.
   claim result.size == listing.size
   claim every at, file in result { file.path == listing.key_at(at) }
+
+  // Neither an upload folder nor another installation hides what's wrong with a release's own file.
+  claim every at, file in result { file.is_fair(listing.value_at(at), known, layout) }
 
   // Contents that no release has are never given up.
   claim every at, file in result {
@@ -97,6 +134,7 @@ fn attribute_file(
   layout: Layout,
 ) -> File {
   claim result.path == path
+  claim result.is_fair(fingerprint, known, layout)
   claim known.has_fingerprint(fingerprint)
     or every judged in result.statuses { not status.is_expendable(judged) }
   claim if is_upload { not result.statuses.has(:obsolete) }
@@ -116,6 +154,10 @@ fn bid(at: Size, installation: Installation, path: Str, fingerprint: Str, known:
   claim known.has_fingerprint(fingerprint)
     or every judged in result.statuses { not status.is_expendable(judged) }
   claim if installation.ships(known, path) { result.is_shipped }
+  claim result.installation == at
+  claim if path.starts_with(installation.root) {
+    are_fair(result.statuses, installation, known, path, fingerprint)
+  }
 
   relative = path[installation.root.size..]
   Bid {

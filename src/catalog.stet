@@ -20,6 +20,25 @@ pub type Product {
   // For each path and fingerprint, the releases that ship them.
   pub readonly history: Map<Text, Map<Fingerprint, List<Size>>>,
 }
+  // The history has all the releases' files, and no others.
+  claim every release in @releases { is_indexed(release, @history) }
+  claim is_history_of(@history, @releases)
+
+type History = Map<Text, Map<Fingerprint, List<Size>>>
+
+spec fn is_indexed(release: Release, history: History) -> Bool {
+  every path, fingerprint in release.files {
+    history.get(path) is some(variants) and variants.has(fingerprint)
+  }
+}
+
+spec fn is_history_of(history: History, releases: [Release]) -> Bool {
+  every path, variants in history {
+    (any release in releases { release.files.has(path) }) and every fingerprint, _ in variants {
+      any release in releases { release.files.get(path) == fingerprint }
+    }
+  }
+}
 
 pub type Catalog {
   // In order of name. Other modules refer to a product by its position here.
@@ -50,6 +69,16 @@ pub fn Catalog.new(take products: List<Product>) -> Catalog {
   }
 
   Catalog { products, sources }
+}
+
+// True if the release at this position has a file at this path, whatever its contents.
+pub spec fn Product.has_path(self, at: Int, path: Str) -> Bool {
+  @releases.get(at) is some(release) and release.files.has(path)
+}
+
+// True if the release at this position has this very file.
+pub spec fn Product.has_file(self, at: Int, path: Str, fingerprint: Str) -> Bool {
+  @releases.get(at) is some(release) and release.files.get(path) == fingerprint
 }
 
 // True if some release has a file with this fingerprint. It reads the releases and not the indexes.

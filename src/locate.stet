@@ -15,9 +15,7 @@ pub fn Reading.release_in(self, known: Catalog) -> read Release {
 
 // True if the reading's release has a file at this path, whatever its contents.
 pub spec fn Reading.has_path(self, known: Catalog, relative: Str) -> Bool {
-  known.products.get(@product) is some(product)
-    and product.releases.get(@release) is some(release)
-    and release.files.has(relative)
+  known.products.get(@product) is some(product) and product.has_path(@release, relative)
 }
 
 // It has several readings if the listing can't tell them apart.

@@ -18,9 +18,27 @@ pub type Status =
 // True if the status tells staff that they may overwrite or remove the file.
 pub spec fn is_expendable(status: Status) -> Bool { status is :outdated | :obsolete }
 
+// True if the status is right for a file at one of the release's own paths: it's the release's, or
+// an older release's and safe to overwrite, or else someone's change.
+pub spec fn is_fair(
+  judged: Status,
+  product: Product,
+  release: Int,
+  path: Str,
+  fingerprint: Str,
+) -> Bool {
+  if product.has_file(release, path, fingerprint) { return judged == :intact }
+  if any older in 0..release { product.has_file(older, path, fingerprint) } {
+    return judged == :outdated
+  }
+
+  judged is :edited | :newer
+}
+
 // Judges a file that's in the listing, with no regard to upload folders or other installations.
 pub fn judge(product: Product, release: Size, path: Str, fingerprint: Str) -> Status {
   claim if is_expendable(result) { product.has_fingerprint(fingerprint) }
+  claim if product.has_path(release, path) { is_fair(result, product, release, path, fingerprint) }
 
   if not product.history.has(path) { return :unknown }
   current = product.releases[release]
