@@ -3,7 +3,7 @@ import ./attribute { File }
 import ./catalog { Catalog }
 import ./checksums { Listing }
 import ./locate { Layout }
-import ./site_path
+import ./site_path { Root }
 import ./status { Status }
 
 pub type Lack = Status where it is :missing | :blocked | :elsewhere
@@ -11,36 +11,106 @@ pub data Gap { path: Text, reading: Size, status: Lack }
 
 // Returns a list for each installation. `files` has to be in the listing's order.
 pub fn find(listing: Listing, files: [File], known: Catalog, layout: Layout) -> List<List<Gap>> {
+  claim result.size == layout.installations.size
+  claim every at, gaps in result { are_complete(gaps, at, listing, files, known, layout) }
+  claim every gaps in result {
+    every gap in gaps { gap.is_true_of(listing) }
+  }
+
   var folders = Set<Text>()
   for path, _ in listing {
     for folder in site_path.folders_above(path) { folders.add(folder) }
   }
 
   var all_gaps = List<List<Gap>>()
-  for at, installation in layout.installations {
-    var gaps = List<Gap>()
-    for reading, possible in installation.readings {
-      for relative, fingerprint in possible.release_in(known).files {
-        path = installation.root + relative
-        if listing.position(path) is some(position) {
-          if files[position].owner != at and listing.value_at(position) != fingerprint {
-            gaps.push(Gap { path, reading, status: :elsewhere })
-          }
-        } else if not layout.is_left_to_nested(known, installation.root, path) {
-          status: Status = if is_blocked(path, listing, folders) { :blocked } else { :missing }
-          gaps.push(Gap { path, reading, status })
-        }
-      }
-    }
-
-    all_gaps.push(gaps)
+  for at in 0..layout.installations.size {
+    all_gaps.push(gaps_of(at, listing, folders, files, known, layout))
   }
 
   all_gaps
 }
 
+// Above all, copying a missing file into place destroys nothing.
+pub spec fn Gap.is_true_of(self, listing: Listing) -> Bool {
+  listing.has(@path) == (@status == :elsewhere)
+    and (@status != :missing or is_clear(@path, listing))
+}
+
+// True if no listed file is below the path, or is where one of the path's folders would be.
+spec fn is_clear(path: Str, listing: Listing) -> Bool {
+  every other, _ in listing {
+    not other.starts_with(path + "/") and not path.starts_with(other + "/")
+  }
+}
+
+spec fn has_folders_of(listing: Listing, folders: Set<Text>) -> Bool {
+  every path, _ in listing {
+    every root: Root {
+      if path.starts_with(root) { folders.has(root) }
+    }
+  }
+}
+
+// True if no file of any of the installation's releases is overlooked. It has a gap, or it's in the
+// listing and is right or is the installation's to judge, or a nested installation answers for it.
+pub spec fn are_complete(
+  gaps: [Gap],
+  at: Int,
+  listing: Listing,
+  files: [File],
+  known: Catalog,
+  layout: Layout,
+) -> Bool {
+  installation = layout.installations.get(at) else return false
+  every reading, possible in installation.readings {
+    every relative, wanted in possible.files(known) {
+      path = installation.root + relative
+      (any gap in gaps { gap.path == path and gap.reading == reading })
+        or if listing.position(path) is some(position) {
+          listing.get(path) == wanted or (files.get(position) is some(file) and file.owner == at)
+        } else {
+          layout.has_nested_path(known, installation.root, path)
+        }
+    }
+  }
+}
+
+fn gaps_of(
+  at: Size,
+  listing: Listing,
+  folders: Set<Text>,
+  files: [File],
+  known: Catalog,
+  layout: Layout,
+) -> List<Gap> {
+  proved require has_folders_of(listing, folders)
+  claim are_complete(result, at, listing, files, known, layout)
+  claim every gap in result { gap.is_true_of(listing) }
+
+  installation = layout.installations[at]
+  var gaps = List<Gap>()
+  for reading, possible in installation.readings {
+    for relative, fingerprint in possible.release_in(known).files {
+      path = installation.root + relative
+      if listing.position(path) is some(position) {
+        if files[position].owner != at and listing.value_at(position) != fingerprint {
+          gaps.push(Gap { path, reading, status: :elsewhere })
+        }
+      } else if not layout.is_left_to_nested(known, installation.root, path) {
+        status: Status = if is_blocked(path, listing, folders) { :blocked } else { :missing }
+        gaps.push(Gap { path, reading, status })
+      }
+    }
+  }
+
+  gaps
+}
+
 // Copying a file to such a path would destroy something that isn't the release's.
 fn is_blocked(path: Str, listing: Listing, folders: Set<Text>) -> Bool {
+  proved require has_folders_of(listing, folders)
+  claim result or is_clear(path, listing)
+
   folders.has("{path}/")
     or site_path.folders_above(path).any(folder => listing.has(folder.trim_suffix("/")))
 }

@@ -13,6 +13,13 @@ pub fn Reading.release_in(self, known: Catalog) -> read Release {
   known.products[@product].releases[@release]
 }
 
+// The files of the reading's release.
+pub spec fn Reading.files(self, known: Catalog) -> Listing {
+  product = known.products.get(@product) else return Map()
+  release = product.releases.get(@release) else return Map()
+  release.files
+}
+
 // True if the reading's release has a file at this path, whatever its contents.
 pub spec fn Reading.has_path(self, known: Catalog, relative: Str) -> Bool {
   known.products.get(@product) is some(product) and product.has_path(@release, relative)
@@ -74,9 +81,21 @@ pub fn Layout.around(self, path: Str) -> List<Size> {
   enclosing
 }
 
+// The same as `is_left_to_nested`, but it reads the releases and not the indexes.
+pub spec fn Layout.has_nested_path(self, known: Catalog, root: Str, path: Str) -> Bool {
+  any inner in @installations {
+    inner.root.size > root.size and path.starts_with(inner.root) and any reading in inner.readings {
+      known.products.get(reading.product) is some(product)
+        and any release in product.releases { release.files.has(path[inner.root.size..]) }
+    }
+  }
+}
+
 // True if the path is one of a product's that's installed further in than `root`. A plugin that
 // came with a release is upgraded on its own, so the release has no say in which files it lacks.
 pub fn Layout.is_left_to_nested(self, known: Catalog, root: Str, path: Str) -> Bool {
+  claim if result { @has_nested_path(known, root, path) }
+
   @around(path).any(at => {
     inner = @installations[at]
     inner.root.size > root.size and inner.readings.any(reading => {
