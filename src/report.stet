@@ -5,7 +5,7 @@ import ./explain { Explanation }
 import ./gaps { Gap }
 import ./locate { Installation, Reading }
 import ./status { Status }
-import ./upgrade
+import ./upgrade { Action }
 
 // What the report says under one heading. `names` has one for each reading.
 type Section { names: List<Text>, files: List<read File>, gaps: [Gap] }
@@ -26,6 +26,9 @@ pub fn render(explanation: Explanation, known: Catalog, lists_all: Bool) -> Text
     if file.owner is some(at) { owned[at].push(file) } else { loose.push(file) }
   }
 
+  var planned = List.filled(installations.size, List<read Action>())
+  for action in explanation.actions { planned[action.installation].push(action) }
+
   found = installations.size.with_noun("installation", "installations")
   var text = "{explanation.files.size.with_noun("file", "files")}, {found}\n"
   for at in List.filled_by(owned.size, at => at).sorted_by(at => installations[at].root[..]) {
@@ -33,7 +36,9 @@ pub fn render(explanation: Explanation, known: Catalog, lists_all: Bool) -> Text
     section = Section { names, files: owned[at], gaps: explanation.gaps[at] }
     text.add("\n{heading(installations[at], known)}\n")
     text.add(findings(section, lists_all))
-    if installations[at].is_upgrading() { text.add(steps(section, installations[at], known)) }
+    if installations[at].is_upgrading() {
+      text.add(steps(section, planned[at], installations[at], known))
+    }
   }
 
   if not loose.is_empty() {
@@ -81,19 +86,25 @@ fn findings(section: Section, lists_all: Bool) -> Text {
 // like edits to merge. The listing can't tell that from a stopped upgrade with an edited file.
 const unlisted_doubt = "  This may instead be a release that isn't in the lists.\n"
 
-fn steps(section: Section, installation: Installation, known: Catalog) -> Text {
-  var copied = List.filled(section.names.size, 0), lines = Lines {}, merges_an_edit = false
+fn steps(
+  section: Section,
+  actions: [read Action],
+  installation: Installation,
+  known: Catalog,
+) -> Text {
+  var copied = List.filled(section.names.size, 0), lines = Lines {}
   section.each_finding((path, reading, judged) => {
+    if judged is not :intact { return }
     relative = path[installation.root.size..]
-    is_changed = upgrade.changes(installation.readings[reading], relative, known)
-    if is_changed and judged is :intact { copied[reading] += 1 }
-    if upgrade.step_for(judged, is_changed) is some(step) {
-      lines.add(Int(step), step.name, path, reading)
-      if judged is :edited and step is :merge { merges_an_edit = true }
-    }
+    if upgrade.changes(installation.readings[reading], relative, known) { copied[reading] += 1 }
   })
 
+  for action in actions {
+    lines.add(Int(action.step), action.step.name, action.path, action.reading)
+  }
+
   noun = if copied.all(count => count == 1) { "file" } else { "files" }
+  merges_an_edit = actions.any(action => action.status is :edited and action.step is :merge)
   doubt = if merges_an_edit { unlisted_doubt } else { "" }
   "{doubt}  To finish the upgrade ({span(copied)} {noun} already copied):\n"
     + lines.render("    ", section.names)

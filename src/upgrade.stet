@@ -1,6 +1,8 @@
 // What it takes to finish an upgrade.
+import ./attribute { File }
 import ./catalog { Catalog }
-import ./locate { Reading }
+import ./gaps { Gap }
+import ./locate { Layout, Reading }
 import ./status { Status }
 
 // In the order to take them. Files are removed last, because the old code may still use them.
@@ -27,6 +29,43 @@ pub table step_for(judged: Status, is_changed: Bool) -> Step? {
 claim every judged: Status, is_changed: Bool {
   (step_for(judged, is_changed) == :overwrite) == (judged == :outdated)
     and (step_for(judged, is_changed) == :remove) == (judged == :obsolete)
+}
+
+// A step to take if the installation is the given reading, and the status that calls for it.
+pub data Action { installation: Size, reading: Size, path: Text, status: Status, step: Step }
+
+// Returns the steps of all the unfinished upgrades. `gaps` has a list for each installation.
+pub fn plan(files: [File], gaps: [List<Gap>], known: Catalog, layout: Layout) -> List<Action> {
+  var actions = List<Action>()
+  for file in files {
+    at = file.owner else continue
+    for reading, judged in file.statuses {
+      actions.push(action_for(at, reading, file.path, judged, known, layout) else continue)
+    }
+  }
+
+  for at, lacking in gaps {
+    for gap in lacking {
+      actions.push(action_for(at, gap.reading, gap.path, gap.status, known, layout) else continue)
+    }
+  }
+
+  actions
+}
+
+fn action_for(
+  at: Size,
+  reading: Size,
+  path: Str,
+  judged: Status,
+  known: Catalog,
+  layout: Layout,
+) -> Action? {
+  installation = layout.installations[at]
+  target = installation.readings[reading]
+  if target.upgraded_from.is_empty() { return none }
+  step = try step_for(judged, changes(target, path[installation.root.size..], known))
+  Action { installation: at, reading, path, status: judged, step }
 }
 
 // True if the upgrade brings new contents to this path, from any of the releases that it may have
