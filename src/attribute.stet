@@ -56,6 +56,9 @@ pub fn attribute(
   // Neither an upload folder nor another installation hides what's wrong with a release's own file.
   claim every at, file in result { file.is_fair(listing.value_at(at), known, layout) }
 
+  // A listed file is never called missing, which would have it copied over.
+  claim every file in result { not file.statuses.has(:missing) }
+
   // Contents that no release has are never given up.
   claim every at, file in result {
     known.has_fingerprint(listing.value_at(at))
@@ -98,7 +101,7 @@ pub fn attribute(
   files
 }
 
-spec fn declared_uploads(reading: Reading, known: Catalog) -> [Folder] {
+pub spec fn declared_uploads(reading: Reading, known: Catalog) -> [Folder] {
   if known.products.get(reading.product) is some(product) { product.upload_folders } else { [] }
 }
 
@@ -134,6 +137,7 @@ fn attribute_file(
   layout: Layout,
 ) -> File {
   claim result.path == path
+  claim not result.statuses.has(:missing)
   claim result.is_fair(fingerprint, known, layout)
   claim known.has_fingerprint(fingerprint)
     or every judged in result.statuses { not status.is_expendable(judged) }
@@ -155,6 +159,7 @@ fn bid(at: Size, installation: Installation, path: Str, fingerprint: Str, known:
     or every judged in result.statuses { not status.is_expendable(judged) }
   claim if installation.ships(known, path) { result.is_shipped }
   claim result.installation == at
+  claim not result.statuses.has(:missing)
   claim if path.starts_with(installation.root) {
     are_fair(result.statuses, installation, known, path, fingerprint)
   }

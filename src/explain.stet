@@ -14,8 +14,89 @@ pub data Explanation {
   actions: List<upgrade.Action>,
 }
 
+// True if following the steps, for one reading of an upgrade, gives one file of the new release.
+// Someone's change, or another installation's file, is only pointed out, if the upgrade changes it.
+spec fn Explanation.brings_file(
+  self,
+  at: Int,
+  reading: Int,
+  relative: Str,
+  listing: Listing,
+  known: Catalog,
+) -> Bool {
+  installation = @layout.installations.get(at) else return false
+  target = installation.readings.get(reading) else return false
+  product = known.products.get(target.product) else return false
+  path = installation.root + relative
+  position = listing.position(path)
+    else return upgrade.has_step(@actions, at, reading, path, :add)
+      or upgrade.has_step(@actions, at, reading, path, :unblock)
+      or @layout.has_nested_path(known, installation.root, path)
+
+  contents = listing.value_at(position)
+  if product.has_file(target.release, relative, contents) { return true }
+  file = @files.get(position) else return false
+  owner = file.owner else return false
+  if owner == at
+      and any older in 0..target.release { product.has_file(older, relative, contents) } {
+    return upgrade.has_step(@actions, at, reading, path, :overwrite)
+  }
+
+  not upgrade.brings_new(target, relative, known)
+    or upgrade.has_step(@actions, at, reading, path, if owner == at { :merge } else { :leave })
+}
+
+// True if the path is in an upload folder, or a reported release still ships it.
+spec fn is_protected(path: Str, known: Catalog, layout: Layout, named_uploads: [Folder]) -> Bool {
+  (any folder in named_uploads { path.starts_with(folder) })
+    or any installation in layout.installations {
+      installation.ships(known, path) or any reading in installation.readings {
+        any folder in attribute.declared_uploads(reading, known) {
+          path.starts_with(installation.root + folder)
+        }
+      }
+    }
+}
+
 // `named_uploads` are upload folders that staff know of.
 pub fn explain(listing: Listing, known: Catalog, named_uploads: [Folder]) -> Explanation {
+  // Rule 6: an upgrade's steps leave out no file of the new release.
+  claim every at, installation in result.layout.installations {
+    every reading, target in installation.readings {
+      if not target.upgraded_from.is_empty() {
+        every relative, _ in target.files(known) {
+          result.brings_file(at, reading, relative, listing, known)
+        }
+      }
+    }
+  }
+
+  // Rules 3 and 5.
+  claim every file in result.files {
+    if file.statuses.has(:obsolete) {
+      not is_protected(file.path, known, result.layout, named_uploads)
+    }
+  }
+
+  // No step destroys what can't be got back, or what's still needed.
+  claim every action in result.actions {
+    if action.step is :overwrite | :remove {
+      listing.get(action.path) is some(fingerprint) and known.has_fingerprint(fingerprint)
+    }
+  }
+
+  claim every action in result.actions {
+    if action.step is :remove {
+      not is_protected(action.path, known, result.layout, named_uploads)
+    }
+  }
+
+  claim every action in result.actions {
+    if action.step is :add {
+      not listing.has(action.path) and gaps.is_clear(action.path, listing)
+    }
+  }
+
   layout = locate.locate(listing, known)
   files = attribute.attribute(listing, known, layout, named_uploads)
   lacking = gaps.find(listing, files, known, layout)

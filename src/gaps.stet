@@ -37,7 +37,7 @@ pub spec fn Gap.is_true_of(self, listing: Listing) -> Bool {
 }
 
 // True if no listed file is below the path, or is where one of the path's folders would be.
-spec fn is_clear(path: Str, listing: Listing) -> Bool {
+pub spec fn is_clear(path: Str, listing: Listing) -> Bool {
   every other, _ in listing {
     not other.starts_with(path + "/") and not path.starts_with(other + "/")
   }

@@ -34,8 +34,81 @@ claim every judged: Status, is_changed: Bool {
 // A step to take if the installation is the given reading, and the status that calls for it.
 pub data Action { installation: Size, reading: Size, path: Text, status: Status, step: Step }
 
+// True if the path has the step that its status calls for, if any, under one reading of an upgrade.
+pub spec fn is_planned(
+  actions: [Action],
+  at: Size,
+  reading: Size,
+  path: Str,
+  judged: Status,
+  known: Catalog,
+  layout: Layout,
+) -> Bool {
+  step = due_step(at, reading, path, judged, known, layout) else return true
+  has_step(actions, at, reading, path, step)
+}
+
+pub spec fn has_step(actions: [Action], at: Int, reading: Int, path: Str, step: Step) -> Bool {
+  any action in actions {
+    action.installation == at
+      and action.reading == reading
+      and action.path == path
+      and action.step == step
+  }
+}
+
+spec fn due_step(
+  at: Size,
+  reading: Size,
+  path: Str,
+  judged: Status,
+  known: Catalog,
+  layout: Layout,
+) -> Step? {
+  installation = try layout.installations.get(at)
+  target = try installation.readings.get(reading)
+  if target.upgraded_from.is_empty() or not path.starts_with(installation.root) { return none }
+  step_for(judged, brings_new(target, path[installation.root.size..], known))
+}
+
+// The same as `changes`, for claims.
+pub spec fn brings_new(reading: Reading, path: Str, known: Catalog) -> Bool {
+  fingerprint = reading.files(known).get(path) else return false
+  product = known.products.get(reading.product) else return false
+  any origin in reading.upgraded_from { not product.has_file(origin, path, fingerprint) }
+}
+
+// True if the step follows from the status, whether or not the upgrade changes the file.
+pub spec fn Action.suits_status(self) -> Bool { step_for(@status, true) == @step }
+
 // Returns the steps of all the unfinished upgrades. `gaps` has a list for each installation.
 pub fn plan(files: [File], gaps: [List<Gap>], known: Catalog, layout: Layout) -> List<Action> {
+  // Every status gets its step.
+  claim every file in files {
+    if file.owner is some(at) {
+      every reading, judged in file.statuses {
+        is_planned(result, at, reading, file.path, judged, known, layout)
+      }
+    }
+  }
+
+  claim every at, lacking in gaps {
+    every gap in lacking {
+      is_planned(result, at, gap.reading, gap.path, gap.status, known, layout)
+    }
+  }
+
+  // And every step comes from a status.
+  claim every action in result {
+    action.suits_status()
+      and ((any file in files {
+        file.path == action.path and file.statuses.has(action.status)
+      })
+        or any lacking in gaps {
+          any gap in lacking { gap.path == action.path and gap.status == action.status }
+        })
+  }
+
   var actions = List<Action>()
   for file in files {
     at = file.owner else continue
@@ -61,6 +134,18 @@ fn action_for(
   known: Catalog,
   layout: Layout,
 ) -> Action? {
+  claim if due_step(at, reading, path, judged, known, layout) is some(step) {
+    result is some(action) and action.step == step
+  }
+
+  claim if result is some(action) {
+    action.installation == at
+      and action.reading == reading
+      and action.path == path
+      and action.status == judged
+      and action.suits_status()
+  }
+
   installation = layout.installations[at]
   target = installation.readings[reading]
   if target.upgraded_from.is_empty() { return none }
@@ -71,6 +156,8 @@ fn action_for(
 // True if the upgrade brings new contents to this path, from any of the releases that it may have
 // started at.
 pub fn changes(reading: Reading, path: Str, known: Catalog) -> Bool {
+  claim result == brings_new(reading, path, known)
+
   fingerprint = reading.release_in(known).files.get(path) else return false
   releases = known.products[reading.product].releases
   reading.upgraded_from.any(origin => not releases[origin].ships(path, fingerprint))
