@@ -27,20 +27,142 @@ pub data Candidate { product: Size, release: Size, upgraded_from: Size?, score: 
 
 // Higher is better. Files that are there count before files that aren't, because people often
 // delete parts of a release.
-fn Candidate.rank(self) -> (Int, Bool, Int, Int) {
+pub fn Candidate.rank(self) -> (Int, Bool, Int, Int) {
   (@score.explained, @upgraded_from is none, @score.matched, -@score.missing)
 }
 
 // Returns the best explanations, which all have the same score, in order of release.
 pub fn best_candidates(known: Catalog, product: Size, look: fn(Str) -> Seen) -> List<Candidate> {
-  fits = measure(known.products[product], look)
-  arrived = List.filled_by(fits.size, at => at).filter(at => not is_outdone_by_older(fits, at))
-  singles = keep_best(arrived.map(release => single(product, release, fits[release])))
-  to_beat = singles[0].score  // Nothing is older than the first release, so there's always one.
+  choose(product, measure(known.products[product], look))
+}
 
+// `fits` has one for each release.
+fn choose(product: Size, fits: [Fit]) -> List<Candidate> {
+  // No filter drops a tie: whatever scores the same as a chosen candidate is chosen too.
+  claim every chosen in result {
+    every release in 0..fits.size {
+      if chosen.upgraded_from is none and is_release_with(chosen.score, fits, release) {
+        result.has(Candidate { ..chosen, release })
+      }
+    }
+  }
+
+  claim every chosen in result {
+    every release in 0..fits.size {
+      every origin in 0..release {
+        if chosen.upgraded_from is not none
+            and is_upgrade_with(chosen.score, fits, origin, release) {
+          result.has(Candidate { ..chosen, release, upgraded_from: origin })
+        }
+      }
+    }
+  }
+
+  // If the folder compares alike with two releases in a row, neither is chosen without the other.
+  claim every chosen in result {
+    every twin in 0..fits.size {
+      if are_twins(fits, chosen.release, twin) { result.has(Candidate { ..chosen, release: twin }) }
+    }
+  }
+
+  singles = best_releases(product, fits)
+  to_beat = singles[0].score  // Nothing is older than the first release, so there's always one.
+  mixtures = worthy_mixtures(product, fits, to_beat)
+  if mixtures.is_empty() { singles } else { keep_best(mixtures) }
+}
+
+// True if the release may be chosen on its own, and has this score.
+spec fn is_release_with(score: Score, fits: [Fit], release: Int) -> Bool {
+  opaque
+  0 <= release < fits.size
+    and not is_outdone_by_older(fits, release)
+    and single_score(fits[release]) == score
+}
+
+// True if the folder may be an unfinished upgrade between the two, which has this score.
+spec fn is_upgrade_with(score: Score, fits: [Fit], origin: Int, release: Int) -> Bool {
+  opaque
+  0 <= origin < release < fits.size
+    and not is_outdone_by_older(fits, origin)
+    and is_unfinished_upgrade(fits[origin], fits[release])
+    and mixture_score(fits[origin], fits[release]) returns _
+    and mixture_score(fits[origin], fits[release]) == score
+}
+
+spec fn are_twins(fits: [Fit], a: Int, b: Int) -> Bool {
+  0 <= a < fits.size
+    and 0 <= b < fits.size
+    and (a == b + 1 or b == a + 1)
+    and identical(fits[a], fits[b])
+}
+
+fn arrived_releases(fits: [Fit]) -> List<Size> {
+  claim result.is_sorted()
+  claim every at: Size {
+    result.has(at) == (at < fits.size and not is_outdone_by_older(fits, at))
+  }
+
+  List.filled_by(fits.size, at => Size(at)).filter(at => not is_outdone_by_older(fits, at))
+}
+
+fn best_releases(product: Size, fits: [Fit]) -> List<Candidate> {
+  claim every chosen in result {
+    chosen.upgraded_from is none and is_release_with(chosen.score, fits, chosen.release)
+  }
+
+  claim every chosen in result {
+    every release in 0..fits.size {
+      if is_release_with(chosen.score, fits, release) {
+        result.has(Candidate { ..chosen, release })
+      }
+    }
+  }
+
+  singles = arrived_releases(fits).map(release => {
+    Candidate { product, release, upgraded_from: none, score: single_score(fits[release]) }
+  })
+
+  prove every single in singles { single.product == product and single.upgraded_from is none }
+  prove every score: Score, release: Size {
+    if is_release_with(score, fits, release) {
+      singles.has(Candidate { product, release, upgraded_from: none, score })
+    }
+  }
+
+  keep_best(singles)
+}
+
+// Returns the unfinished upgrades that are a better story than one release.
+fn worthy_mixtures(product: Size, fits: [Fit], to_beat: Score) -> List<Candidate> {
+  claim every release in 0..fits.size {
+    every origin in 0..release {
+      has_if_worthy(result, product, fits, origin, release, to_beat)
+    }
+  }
+
+  claim every mixed in result {
+    mixed.product == product
+      and mixed.upgraded_from is some(origin)
+      and is_upgrade_with(mixed.score, fits, origin, mixed.release)
+      and is_worth_a_mixture(mixed.score, to_beat)
+  }
+
+  arrived = arrived_releases(fits)
   var mixtures = List<Candidate>()
   for release, newer in fits {
-    for origin in arrived {
+    invariant every done in 0..release {
+      every origin in 0..done {
+        has_if_worthy(mixtures, product, fits, origin, done, to_beat)
+      }
+    }
+
+    spec earlier = mixtures
+    for at, origin in arrived {
+      invariant every mixed in earlier { mixtures.has(mixed) }
+      invariant every tried in arrived[..at] {
+        has_if_worthy(mixtures, product, fits, tried, release, to_beat)
+      }
+
       if origin >= release { break }
       if not is_unfinished_upgrade(fits[origin], newer) { continue }
       score = mixture_score(fits[origin], newer)
@@ -50,17 +172,30 @@ pub fn best_candidates(known: Catalog, product: Size, look: fn(Str) -> Seen) -> 
     }
   }
 
-  if mixtures.is_empty() { singles } else { keep_best(mixtures) }
+  mixtures
 }
 
-fn single(product: Size, release: Size, fit: Fit) -> Candidate {
-  score = Score {
+spec fn has_if_worthy(
+  mixtures: [Candidate],
+  product: Size,
+  fits: [Fit],
+  origin: Size,
+  release: Size,
+  to_beat: Score,
+) -> Bool {
+  every score: Score {
+    if is_upgrade_with(score, fits, origin, release) and is_worth_a_mixture(score, to_beat) {
+      mixtures.has(Candidate { product, release, upgraded_from: origin, score })
+    }
+  }
+}
+
+fn single_score(fit: Fit) -> Score {
+  Score {
     explained: fit.explained.count(),
     matched: fit.matched.count(),
     missing: fit.missing.count(),
   }
-
-  Candidate { product, release, upgraded_from: none, score }
 }
 
 // An upgrade has begun, the old release hasn't gone, and there's something left to copy. If only
@@ -138,6 +273,11 @@ pub fn keep_best(candidates: [Candidate]) -> List<Candidate> {
   // No tie is broken: a candidate is kept exactly when none is better.
   claim every candidate in candidates {
     result.has(candidate) == every other in candidates { other.rank() <= candidate.rank() }
+  }
+
+  claim every kept in result { candidates.has(kept) }
+  claim every a in result {
+    every b in result { a.rank() == b.rank() }
   }
 
   best = candidates.max_by(candidate => candidate.rank()) else return []

@@ -120,7 +120,7 @@ fn Search.settle_folder(edit self, take rivals: List<Sighting>) {
     rivals = rivals.filter_map(rival => @without(rival, path => @taken.has(path)))
     most = rivals.map(rival => rival.paths.size).max() else return
     contenders = @contenders(rivals.filter(rival => rival.paths.size == most))
-    readings = @best_readings(contenders)
+    readings = best_readings(@candidates(contenders))
     for rival in contenders {
       if not readings.any(reading => reading.product == rival.product) { continue }
       for path in rival.paths { @taken.add(path) }
@@ -148,13 +148,28 @@ fn Search.without(self, sighting: Sighting, is_lost: fn(Str) -> Bool) -> Sightin
 fn Search.contenders(self, leaders: [Sighting]) -> List<Sighting> {
   from leaders
 
+  claim every leader in leaders { result.has(leader) or @survives(leader, all_paths(result)) }
+
   var group: List<Sighting> = [leaders[@neediest(leaders)]]
   loop {
-    files = Set.of(group.flat_map(rival => rival.paths))
-    ruled_out = leaders.filter(rival => @without(rival, path => files.has(path)) is none)
-    if ruled_out.size == group.size { return ruled_out }
+    files = all_paths(group)
+    ruled_out = leaders.filter(rival => not @survives(rival, files))
+    if ruled_out == group { return group }
     group = ruled_out
   }
+}
+
+fn all_paths(group: [Sighting]) -> Set<Text> {
+  var files = Set<Text>()
+  for rival in group {
+    for path in rival.paths { files.add(path) }
+  }
+
+  files
+}
+
+fn Search.survives(self, rival: Sighting, lost: Set<Text>) -> Bool {
+  @without(rival, path => lost.has(path)) is not none
 }
 
 // A leader that can't spare the files that it shares goes first, since the others can wait.
@@ -168,21 +183,76 @@ fn Search.neediest(self, leaders: [Sighting]) -> Size {
 }
 
 // Several products contend for the same files if one is a fork or an edition of another.
-fn Search.best_readings(self, rivals: [Sighting]) -> List<Reading> {
-  var candidates = List<Candidate>()
-  for rival in rivals {
-    candidates.append(
-      identify.best_candidates(@known, rival.product, path => @look(rival.root, path))
-    )
+fn Search.candidates(self, rivals: [Sighting]) -> List<Candidate> {
+  rivals.flat_map(rival => {
+    identify.best_candidates(@known, rival.product, path => @look(rival.root, path))
+  })
+}
+
+// Upgrades to the same release become one reading.
+fn best_readings(candidates: [Candidate]) -> List<Reading> {
+  // Every tie is reported, with every release that its upgrade may have started at.
+  claim every candidate in candidates {
+    if is_best(candidate, candidates) {
+      any reading in result { reading.includes(candidate) }
+    }
   }
 
-  var readings = List<Reading>()
-  for tied in identify.keep_best(candidates).chunks_by(best => (best.product, best.release)) {
-    upgraded_from = tied.filter_map(candidate => candidate.upgraded_from)
-    readings.push(Reading { product: tied[0].product, release: tied[0].release, upgraded_from })
+  // And nothing else is.
+  claim every reading in result {
+    any candidate in candidates {
+      is_best(candidate, candidates) and reading.includes(candidate)
+    }
   }
 
-  readings
+  // `Installation.is_upgrading` relies on this.
+  claim every a in result {
+    every b in result { a.upgraded_from.is_empty() == b.upgraded_from.is_empty() }
+  }
+
+  best = identify.keep_best(candidates)
+  runs = best.chunks_by(candidate => (candidate.product, candidate.release))
+  prove every candidate in best {
+    any run in runs { run.has(candidate) }
+  }
+
+  prove every run in runs {
+    every candidate in run { best.has(candidate) }
+  }
+
+  prove every run in runs { are_alike(run) }
+  runs.map(tied => merge(tied))
+}
+
+spec fn are_alike(tied: [Candidate]) -> Bool {
+  every candidate in tied {
+    candidate.product == tied[0].product
+      and candidate.release == tied[0].release
+      and (candidate.upgraded_from is none) == (tied[0].upgraded_from is none)
+  }
+}
+
+fn merge(tied: [Candidate]) -> Reading {
+  claim if are_alike(tied) {
+    every candidate in tied { result.includes(candidate) }
+  }
+
+  upgraded_from = tied.filter_map(candidate => candidate.upgraded_from)
+  Reading { product: tied[0].product, release: tied[0].release, upgraded_from }
+}
+
+spec fn is_best(candidate: Candidate, candidates: [Candidate]) -> Bool {
+  every other in candidates { other.rank() <= candidate.rank() }
+}
+
+spec fn Reading.includes(self, candidate: Candidate) -> Bool {
+  @product == candidate.product
+    and @release == candidate.release
+    and if candidate.upgraded_from is some(origin) {
+      @upgraded_from.has(origin)
+    } else {
+      @upgraded_from.is_empty()
+    }
 }
 
 fn Search.look(self, root: Str, relative: Str) -> Seen {
