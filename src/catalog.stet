@@ -46,6 +46,29 @@ pub type Catalog {
   // For each fingerprint and path, the products that ship them.
   pub readonly sources: Map<Fingerprint, Map<Text, List<Size>>>,
 }
+  // The index has all the products' files, and no others, and has each of them once.
+  claim is_sources_of(@sources, @products)
+
+type Sources = Map<Fingerprint, Map<Text, List<Size>>>
+
+pub spec fn lists(sources: Sources, fingerprint: Str, path: Str, product: Size) -> Bool {
+  sources.get(fingerprint) is some(paths)
+    and paths.get(path) is some(products)
+    and products.has(product)
+}
+
+spec fn is_tidy(sources: Sources) -> Bool {
+  every _, paths in sources {
+    every _, products in paths { products.size > 0 and products.all_distinct(at => at) }
+  }
+}
+
+spec fn is_sources_of(sources: Sources, products: [Product]) -> Bool {
+  is_tidy(sources) and every fingerprint: Text, path: Text, at: Size {
+    lists(sources, fingerprint, path, at)
+      == (at < products.size and products[at].ever_ships(path, fingerprint))
+  }
+}
 
 pub fn Product.new(name: Str, take releases: List<Release>, upload_folders: [Folder]) -> Product {
   var history = Map<Text, Map<Fingerprint, List<Size>>>()
@@ -59,16 +82,65 @@ pub fn Product.new(name: Str, take releases: List<Release>, upload_folders: [Fol
 }
 
 pub fn Catalog.new(take products: List<Product>) -> Catalog {
-  var sources = Map<Fingerprint, Map<Text, List<Size>>>()
+  claim identical(result.products, old products)
+
+  var sources: Sources = Map()
   for at, product in products {
-    for path, variants in product.history {
-      for fingerprint, _ in variants {
-        sources.get_or_insert(fingerprint, Map()).get_or_insert(path, []).push(at)
-      }
-    }
+    invariant is_sources_of(sources, products[..at])
+
+    add_sources(edit sources, at, product)
   }
 
   Catalog { products, sources }
+}
+
+fn add_sources(edit sources: Sources, at: Size, product: Product) {
+  proved require is_tidy(sources)
+  proved require every fingerprint: Text, path: Text { not lists(sources, fingerprint, path, at) }
+  claim is_tidy(sources)
+  claim every fingerprint: Text, path: Text, other: Size {
+    lists(sources, fingerprint, path, other)
+      == if other == at {
+        product.ever_ships(path, fingerprint)
+      } else {
+        lists(old sources, fingerprint, path, other)
+      }
+  }
+
+  for path, variants in product.history {
+    invariant is_tidy(sources)
+    invariant every f: Text, p: Text, other: Size {
+      lists(sources, f, p, other)
+        == if other == at {
+          not _rest.has(p) and product.history.get(p) is some(shipped) and shipped.has(f)
+        } else {
+          lists(old sources, f, p, other)
+        }
+    }
+
+    spec before = sources
+    for fingerprint, _ in variants {
+      invariant is_tidy(sources)
+      invariant every f: Text, p: Text, other: Size {
+        lists(sources, f, p, other)
+          == (lists(before, f, p, other)
+            or (other == at and p == path and variants.has(f) and not _rest.has(f)))
+      }
+
+      add_source(edit sources, fingerprint, path, at)
+    }
+  }
+}
+
+fn add_source(edit sources: Sources, fingerprint: Str, path: Str, at: Size) {
+  proved require is_tidy(sources) and not lists(sources, fingerprint, path, at)
+  claim is_tidy(sources)
+  claim every f: Text, p: Text, other: Size {
+    lists(sources, f, p, other)
+      == (lists(old sources, f, p, other) or (f == fingerprint and p == path and other == at))
+  }
+
+  sources.get_or_insert(fingerprint, Map()).get_or_insert(path, []).push(at)
 }
 
 // True if the release at this position has a file at this path, whatever its contents.
@@ -79,6 +151,23 @@ pub spec fn Product.has_path(self, at: Int, path: Str) -> Bool {
 // True if the release at this position has this very file.
 pub spec fn Product.has_file(self, at: Int, path: Str, fingerprint: Str) -> Bool {
   @releases.get(at) is some(release) and release.files.get(path) == fingerprint
+}
+
+pub spec fn Product.ever_ships(self, path: Str, fingerprint: Str) -> Bool {
+  any release in @releases { release.files.get(path) == fingerprint }
+}
+
+// True if the product ships this file, and no release of any product has its contents elsewhere.
+pub spec fn Catalog.is_only_source(self, product: Int, path: Str, fingerprint: Str) -> Bool {
+  @products.get(product) is some(shipper)
+    and shipper.ever_ships(path, fingerprint)
+    and every at, other in @products {
+      every release in other.releases {
+        every elsewhere, shipped in release.files {
+          if shipped == fingerprint { at == product and elsewhere == path }
+        }
+      }
+    }
 }
 
 // True if some release has a file with this fingerprint. It reads the releases and not the indexes.
@@ -94,5 +183,38 @@ pub spec fn Product.has_fingerprint(self, fingerprint: Str) -> Bool {
 
 // True if only one product has a file with this fingerprint, and only at one path.
 pub fn Catalog.is_unique(self, fingerprint: Str) -> Bool {
+  claim every product: Size, path: Text {
+    if @is_only_source(product, path, fingerprint) { result }
+  } by {
+    has_one_source(self, product, path, fingerprint)
+  }
+
   @sources.get(fingerprint) is some(paths) and paths.size == 1 and paths.value_at(0).size == 1
+}
+
+proof fn has_one_source(known: Catalog, product: Size, path: Str, fingerprint: Str) {
+  claim if known.is_only_source(product, path, fingerprint) {
+    known.sources.get(fingerprint) is some(paths)
+      and paths.size == 1
+      and paths.value_at(0).size == 1
+  }
+
+  if not known.is_only_source(product, path, fingerprint) { return }
+  prove lists(known.sources, fingerprint, path, product)
+  paths = known.sources[fingerprint]
+  prove every other, shippers in paths {
+    every at in shippers { lists(known.sources, fingerprint, other, at) }
+  }
+
+  prove every other, shippers in paths {
+    every at in shippers { other == path and at == product }
+  }
+
+  prove every other, shippers in paths {
+    shippers.size > 0 and shippers[0] == product and other == path
+  }
+
+  prove paths.key_at(0) == path and paths.key_at(paths.size - 1) == path
+  shippers = paths.value_at(0)
+  prove shippers[0] == product and shippers[shippers.size - 1] == product
 }
