@@ -4,6 +4,7 @@ import ./catalog { Catalog }
 import ./checksums { Listing }
 import ./gaps { Gap }
 import ./locate { Layout }
+import ./sightings
 import ./site_path { Folder }
 import ./upgrade
 
@@ -75,6 +76,23 @@ pub fn explain(listing: Listing, known: Catalog, named_uploads: [Folder]) -> Exp
   claim every file in result.files {
     if file.statuses.has(:obsolete) {
       not is_protected(file.path, known, result.layout, named_uploads)
+    }
+  }
+
+  // Rule 7, which speaks of what's on the site and not of what was found.
+  claim every root: site_path.Root, product: Size {
+    if sightings.has_ten_unique(root, product, listing, known) {
+      result.layout.reports(root, product)
+    }
+  }
+
+  claim every root: site_path.Root, product: Size {
+    if product < known.products.size and sightings.has_ten_unique(root, product, listing, known) {
+      every folder in known.products[product].upload_folders {
+        every file in result.files {
+          if file.path.starts_with(root + folder) { not file.statuses.has(:obsolete) }
+        }
+      }
     }
   }
 

@@ -104,30 +104,140 @@ pub fn Layout.is_left_to_nested(self, known: Catalog, root: Str, path: Str) -> B
   })
 }
 
+// True if an installation at `root` is reported as the product, alone or in a tie.
+pub spec fn Layout.reports(self, root: Str, product: Size) -> Bool {
+  any installation in @installations {
+    installation.root == root
+      and any reading in installation.readings { reading.product == product }
+  }
+}
+
 type Search { listing: read Listing, known: read Catalog, layout: Layout, taken: Set<Text> }
 
 pub fn locate(listing: Listing, known: Catalog) -> Layout {
+  // Rule 7.
+  claim every root: Root, product: Size {
+    if sightings.has_ten_unique(root, product, listing, known) { result.reports(root, product) }
+  }
+
   layout = Layout { installations: [], by_root: Map() }
   var search = Search { listing, known, layout, taken: Set() }
   found = sightings.find(listing, known).sorted_by(sighting => (-sighting.root.size, sighting.root))
-  for rivals in found.chunks_by(sighting => sighting.root) { search.settle_folder(copy rivals) }
+  folders = found.chunks_by(sighting => sighting.root)
+  prove identical(folders.flat_map(rivals => rivals), found)
+  prove every sighting in found {
+    any rivals in folders { rivals.has(sighting) }
+  } by {
+    is_in_a_run(folders, sighting)
+  }
+
+  prove every rivals in folders { are_rivals(rivals, rivals[0].root, listing, known) }
+  for at, rivals in folders {
+    invariant identical(search.listing, listing)
+      and identical(search.known, known)
+      and search.is_sound()
+    invariant every settled in folders[..at] {
+      every rival in settled {
+        if rival.is_certain(listing, known) { search.layout.reports(rival.root, rival.product) }
+      }
+    }
+
+    search.settle_folder(rivals[0].root, copy rivals)
+  }
+
   search.layout
 }
 
+spec fn are_rivals(rivals: [Sighting], root: Str, listing: Listing, known: Catalog) -> Bool {
+  every rival in rivals { rival.root == root and rival.is_genuine(listing, known) }
+}
+
+// True if each unique file that's been taken was taken for its own product.
+spec fn Search.is_sound(self) -> Bool {
+  every path in @taken {
+    every root: Text, product: Size {
+      if sightings.is_unique_file(path, root, product, @listing, @known) {
+        @layout.reports(root, product)
+      }
+    }
+  }
+}
+
+spec fn Search.follows(self, earlier: Search) -> Bool {
+  identical(@listing, earlier.listing)
+    and identical(@known, earlier.known)
+    and @is_sound()
+    and every root: Text, product: Size {
+      if earlier.layout.reports(root, product) { @layout.reports(root, product) }
+    }
+}
+
+// True if the product is reported, or is still in the running with all of its unique files.
+spec fn Search.keeps(self, rivals: [Sighting], root: Str, product: Size) -> Bool {
+  @layout.reports(root, product) or any rival in rivals {
+    rival.product == product and rival.is_certain(@listing, @known)
+  }
+}
+
 // The product that recognizes the most files takes them, and the rest try again with what's left.
-fn Search.settle_folder(edit self, take rivals: List<Sighting>) {
+fn Search.settle_folder(edit self, root: Str, take rivals: List<Sighting>) {
+  proved require @is_sound() and are_rivals(rivals, root, @listing, @known)
+  claim @follows(old self)
+  claim every rival in old rivals {
+    if rival.is_certain(@listing, @known) { @layout.reports(root, rival.product) }
+  }
+
   loop {
-    rivals = rivals.filter_map(rival => @without(rival, path => @taken.has(path)))
-    most = rivals.map(rival => rival.paths.size).max() else return
-    contenders = @contenders(rivals.filter(rival => rival.paths.size == most))
-    readings = best_readings(@candidates(contenders))
-    for rival in contenders {
-      if not readings.any(reading => reading.product == rival.product) { continue }
-      for path in rival.paths { @taken.add(path) }
+    invariant @follows(old self) and are_rivals(rivals, root, @listing, @known)
+    invariant every rival in old rivals {
+      if rival.is_certain(@listing, @known) { @keeps(rivals, root, rival.product) }
     }
 
-    @layout.add(Installation { root: contenders[0].root, readings })
+    rivals = @still_running(root, rivals)
+    most = rivals.map(rival => rival.paths.size).max() else return
+    @install(root, @contenders(rivals.filter(rival => rival.paths.size == most)))
   }
+}
+
+fn Search.still_running(self, root: Str, rivals: [Sighting]) -> List<Sighting> {
+  from rivals
+
+  proved require @is_sound() and are_rivals(rivals, root, @listing, @known)
+  claim are_rivals(result, root, @listing, @known)
+  claim every rival in rivals {
+    if rival.is_certain(@listing, @known) { @keeps(result, root, rival.product) }
+  }
+
+  rivals.filter_map(rival => @without_taken(rival))
+}
+
+fn Search.without_taken(self, sighting: Sighting) -> Sighting? {
+  from sighting
+
+  claim if result is some(rest) {
+    rest.root == sighting.root
+      and rest.product == sighting.product
+      and every path in rest.paths { sighting.paths.has(path) }
+  }
+
+  claim if @is_sound() and sighting.is_certain(@listing, @known) {
+    @layout.reports(sighting.root, sighting.product)
+      or (result is some(rest) and rest.is_certain(@listing, @known))
+  }
+
+  @without(sighting, path => @taken.has(path))
+}
+
+// Adds the best of the contenders as one installation, which takes their files.
+fn Search.install(edit self, root: Str, contenders: [Sighting]) {
+  proved require @is_sound() and are_rivals(contenders, root, @listing, @known)
+  claim @follows(old self)
+
+  readings = best_readings(@candidates(contenders))
+  winners = contenders.filter(rival => readings.any(reading => reading.product == rival.product))
+  @layout.add(Installation { root, readings })
+  prove every winner in winners { @layout.reports(root, winner.product) }
+  @taken.add_all(all_paths(winners))
 }
 
 // Returns the rest of the sighting, or none if that's too little to be an installation.
@@ -148,6 +258,7 @@ fn Search.without(self, sighting: Sighting, is_lost: fn(Str) -> Bool) -> Sightin
 fn Search.contenders(self, leaders: [Sighting]) -> List<Sighting> {
   from leaders
 
+  claim every contender in result { leaders.has(contender) }
   claim every leader in leaders { result.has(leader) or @survives(leader, all_paths(result)) }
 
   var group: List<Sighting> = [leaders[@neediest(leaders)]]
@@ -160,6 +271,10 @@ fn Search.contenders(self, leaders: [Sighting]) -> List<Sighting> {
 }
 
 fn all_paths(group: [Sighting]) -> Set<Text> {
+  claim every path in result {
+    any rival in group { rival.paths.has(path) }
+  }
+
   var files = Set<Text>()
   for rival in group {
     for path in rival.paths { files.add(path) }
@@ -262,4 +377,10 @@ fn Search.look(self, root: Str, relative: Str) -> Seen {
   }
 
   if @layout.is_left_to_nested(@known, root, path) { :foreign } else { :absent }
+}
+
+proof fn is_in_a_run<T: Exact + Equal>(runs: [[T]], item: T) {
+  claim if runs.flat_map(run => run).has(item) {
+    any run in runs { run.has(item) }
+  }
 }
