@@ -71,6 +71,8 @@ spec fn is_sources_of(sources: Sources, products: [Product]) -> Bool {
 }
 
 pub fn Product.new(name: Str, take releases: List<Release>, upload_folders: [Folder]) -> Product {
+  claim result.name == name and result.upload_folders == upload_folders
+
   var history = Map<Text, Map<Fingerprint, List<Size>>>()
   for at, release in releases {
     for path, fingerprint in release.files {

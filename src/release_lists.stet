@@ -20,7 +20,26 @@ pub fn ListReader.new() -> ListReader {
   ListReader { drafts: [], seen: Set(), is_in_section: false }
 }
 
+// True if one of the product's sections has named this upload folder.
+pub spec fn ListReader.declares(self, product: Str, folder: Str) -> Bool {
+  any draft in @drafts {
+    draft.product == product and any declared in draft.upload_folders { declared == folder }
+  }
+}
+
 pub fn ListReader.read_line(edit self, line: [u8], edit entries: EntryReader) {
+  // An `uploads` line is refused, or its folder is noted for the section's product.
+  claim if succeeds and line.strip_prefix("uploads ") is some(folder) {
+    site_path.normalize(folder.trim()) is some(path)
+      and (old @drafts).last() is some(section)
+      and @declares(section.product, path + "/")
+  }
+
+  // No later line undoes that.
+  claim every product: Text, folder: Text {
+    if (old self).declares(product, folder) { @declares(product, folder) }
+  }
+
   if line.strip_prefix("release ") is some(heading) {
     @end_section()
     return @begin_section(site_path.printable(heading.trim()))
@@ -55,30 +74,91 @@ fn ListReader.begin_section(edit self, heading: Str) {
 
 // Call this at the end of each file too, so that a file with no heading can't add to another's.
 pub fn ListReader.end_section(edit self) {
+  claim identical(@drafts, old @drafts)
+
   if @drafts.last() is some(draft) and draft.release.files.is_empty() { fail Problem.empty_release }
   @is_in_section = false
 }
 
 pub fn ListReader.into_catalog(take self) -> Catalog {
-  var by_product = Map<Text, List<Draft>>()
-  for draft in take @drafts {
-    name = copy draft.product
-    by_product.get_or_insert(name, []).push(draft)
+  // Every section's product is in the catalog, with the upload folders of all its sections.
+  claim every draft in old @drafts {
+    any product in result.products { product.name == draft.product }
+  }
+
+  claim every product in result.products {
+    every folder: Folder {
+      if (old self).declares(product.name, folder) { product.upload_folders.has(folder) }
+    }
+  }
+
+  spec all = @drafts
+  groups = by_product(take @drafts).into_list()
+  spec grouped = groups
+  prove every (name, drafts) in groups {
+    every draft in all {
+      if draft.product == name {
+        any kept in drafts { identical(kept, draft) }
+      }
+    }
   }
 
   var products = List<Product>()
-  for (name, drafts) in take by_product.into_list() { products.push(into_product(name, drafts)) }
+  for at, (name, drafts) in take groups {
+    invariant products.size == at and every done in 0..at { products[done].name == grouped[done].0 }
+    invariant every product in products { has_folders_of(product, all) }
+
+    products.push(into_product(name, drafts))
+  }
+
   products.sort_with((a, b) => a.name < b.name)
   Catalog(products)
 }
 
-fn into_product(name: Str, take drafts: List<Draft>) -> Product {
-  drafts.sort_with((a, b) => a.order < b.order)
-  var releases = List<Release>(), upload_folders = List<Folder>()
-  for draft in take drafts {
-    for folder in draft.upload_folders { upload_folders.push_unique(folder) }
-    releases.push(take draft.release)
+spec fn has_folders_of(product: Product, drafts: [Draft]) -> Bool {
+  every draft in drafts {
+    if draft.product == product.name {
+      every folder in draft.upload_folders { product.upload_folders.has(folder) }
+    }
+  }
+}
+
+fn by_product(take drafts: List<Draft>) -> Map<Text, List<Draft>> {
+  claim every draft in old drafts {
+    result.get(draft.product) is some(group) and any kept in group { identical(kept, draft) }
   }
 
+  var groups = Map<Text, List<Draft>>()
+  for draft in take drafts {
+    name = copy draft.product
+    groups.get_or_insert(name, []).push(draft)
+  }
+
+  groups
+}
+
+fn into_product(name: Str, take drafts: List<Draft>) -> Product {
+  claim result.name == name
+  claim every draft in old drafts {
+    every folder in draft.upload_folders { result.upload_folders.has(folder) }
+  }
+
+  drafts.sort_with((a, b) => a.order < b.order)
+  upload_folders = declared_in(drafts)
+  var releases = List<Release>()
+  for draft in take drafts { releases.push(take draft.release) }
   Product(name, releases, upload_folders)
+}
+
+fn declared_in(drafts: [Draft]) -> List<Folder> {
+  claim every draft in drafts {
+    every folder in draft.upload_folders { result.has(folder) }
+  }
+
+  var folders = List<Folder>()
+  for draft in drafts {
+    for folder in draft.upload_folders { folders.push_unique(folder) }
+  }
+
+  folders
 }
