@@ -18,14 +18,17 @@ fn Section.each_finding(self, visit: fn(Str, Size, Status)) {
   for gap in @gaps { visit(gap.path, gap.reading, gap.status) }
 }
 
+spec fn Section.finds(self, path: Str, reading: Size, judged: Status) -> Bool {
+  (any file in @files { file.path == path and file.statuses.get(reading) == judged })
+    or any gap in @gaps {
+      gap.path == path and gap.reading == reading and gap.status == judged
+    }
+}
+
 // Unless `lists_all` is set, files that need no attention are only counted.
 pub fn render(explanation: Explanation, known: Catalog, lists_all: Bool) -> Text {
   installations = explanation.layout.installations
-  var owned = List.filled(installations.size, List<read File>()), loose = List<read File>()
-  for file in explanation.files {
-    if file.owner is some(at) { owned[at].push(file) } else { loose.push(file) }
-  }
-
+  (owned, loose) = by_owner(explanation.files, installations.size)
   var planned = List.filled(installations.size, List<read Action>())
   for action in explanation.actions { planned[action.installation].push(action) }
 
@@ -49,6 +52,20 @@ pub fn render(explanation: Explanation, known: Catalog, lists_all: Bool) -> Text
   text
 }
 
+// Returns each installation's files, and those that are outside them all.
+fn by_owner(files: [File], installations: Size) -> (List<List<read File>>, List<read File>) {
+  claim result.0.size == installations
+  claim every at, owned in result.0 { owned == files.filter(file => file.owner == at) }
+  claim result.1 == files.filter(file => file.owner is none)
+
+  var owned = List.filled(installations, List<read File>()), loose = List<read File>()
+  for file in files {
+    if file.owner is some(at) { owned[at].push(file) } else { loose.push(file) }
+  }
+
+  (owned, loose)
+}
+
 fn heading(installation: Installation, known: Catalog) -> Text {
   folder = if installation.root.is_empty() { "./" } else { installation.root[..] }
   names = installation.readings.map(reading => describe(reading, known)).join(" or ")
@@ -68,18 +85,59 @@ fn describe(reading: Reading, known: Catalog) -> Text {
 }
 
 fn findings(section: Section, lists_all: Bool) -> Text {
-  var counts = List.filled(Status.all.size, List.filled(section.names.size, 0)), lines = Lines {}
-  section.each_finding((path, reading, judged) => {
-    counts[Int(judged)][reading] += 1
-    if lists_all or judged is not :intact | :upload | :elsewhere {
-      lines.add(Int(judged), judged.name, path, reading)
-    }
-  })
-
+  var counts = List.filled(Status.all.size, List.filled(section.names.size, 0))
+  section.each_finding((_, reading, judged) => { counts[Int(judged)][reading] += 1 })
   summary = Status.all
     .filter(judged => counts[Int(judged)].any(count => count > 0))
     .map(judged => "{span(counts[Int(judged)])} {judged.name}")
-  "  {summary.join(", ")}\n" + lines.render("  ", section.names)
+  "  {summary.join(", ")}\n" + status_lines(section, lists_all).render("  ", section.names)
+}
+
+fn status_lines(section: Section, lists_all: Bool) -> Lines {
+  // Each line has a status that the analysis gave to that path, under that reading.
+  claim every line: Line, reading: Size {
+    if result.says(line, reading) {
+      any judged: Status {
+        line.label == judged.name and section.finds(line.path, reading, judged)
+      }
+    }
+  }
+
+  // And none that needs attention is left out.
+  claim every file in section.files {
+    every reading, judged in file.statuses { result.shows(file.path, reading, judged, lists_all) }
+  }
+
+  claim every gap in section.gaps { result.shows(gap.path, gap.reading, gap.status, lists_all) }
+
+  var lines = Lines {}
+  for file in section.files {
+    for reading, judged in file.statuses { lines.add_status(file.path, reading, judged, lists_all) }
+  }
+
+  for gap in section.gaps {
+    lines.add_status(gap.path, gap.reading, gap.status, lists_all)
+  }
+
+  lines
+}
+
+// True if the status has its line, or is one that's only counted.
+spec fn Lines.shows(self, path: Str, reading: Size, judged: Status, lists_all: Bool) -> Bool {
+  (not lists_all and judged is :intact | :upload | :elsewhere) or any line, readings in @readings {
+    line.path == path and line.label == judged.name and readings.has(reading)
+  }
+}
+
+fn Lines.add_status(edit self, path: Str, reading: Size, judged: Status, lists_all: Bool) {
+  claim @shows(path, reading, judged, lists_all)
+  claim every other: Text, at: Size, said: Status {
+    if (old self).shows(other, at, said, lists_all) { @shows(other, at, said, lists_all) }
+  }
+
+  if lists_all or judged is not :intact | :upload | :elsewhere {
+    @add(Int(judged), judged.name, path, reading)
+  }
 }
 
 // A release that the lists lack looks like a mixture of its neighbors, and its own contents look
@@ -92,22 +150,50 @@ fn steps(
   installation: Installation,
   known: Catalog,
 ) -> Text {
-  var copied = List.filled(section.names.size, 0), lines = Lines {}
+  // Rule 8: the doubt stands above the steps just when it's due, and they're the same either way.
+  claim result
+    == if any action in actions { action.status == :edited and action.step == :merge } {
+      unlisted_doubt + checklist(section, actions, installation, known)
+    } else {
+      checklist(section, actions, installation, known)
+    }
+
+  merges_an_edit = actions.any(action => action.status is :edited and action.step is :merge)
+  doubt = if merges_an_edit { unlisted_doubt } else { "" }
+  doubt + checklist(section, actions, installation, known)
+}
+
+fn checklist(
+  section: Section,
+  actions: [read Action],
+  installation: Installation,
+  known: Catalog,
+) -> Text {
+  var copied = List.filled(section.names.size, 0)
   section.each_finding((path, reading, judged) => {
     if judged is not :intact { return }
     relative = path[installation.root.size..]
     if upgrade.changes(installation.readings[reading], relative, known) { copied[reading] += 1 }
   })
 
+  noun = if copied.all(count => count == 1) { "file" } else { "files" }
+  "  To finish the upgrade ({span(copied)} {noun} already copied):\n"
+    + step_lines(actions).render("    ", section.names)
+}
+
+fn step_lines(actions: [read Action]) -> Lines {
+  claim every line: Line, reading: Size {
+    result.says(line, reading) == any action in actions {
+      line.is_for(Int(action.step), action.step.name, action.path) and action.reading == reading
+    }
+  }
+
+  var lines = Lines {}
   for action in actions {
     lines.add(Int(action.step), action.step.name, action.path, action.reading)
   }
 
-  noun = if copied.all(count => count == 1) { "file" } else { "files" }
-  merges_an_edit = actions.any(action => action.status is :edited and action.step is :merge)
-  doubt = if merges_an_edit { unlisted_doubt } else { "" }
-  "{doubt}  To finish the upgrade ({span(copied)} {noun} already copied):\n"
-    + lines.render("    ", section.names)
+  lines
 }
 
 // Gives "3", or "3 to 5" if the readings disagree.
@@ -125,7 +211,20 @@ Line is Ordered
 
 const label_width = 11
 
+spec fn Line.is_for(self, group: Int, label: Str, path: Str) -> Bool {
+  @group == group and @label == label and @path == path
+}
+
+spec fn Lines.says(self, line: Line, reading: Size) -> Bool {
+  @readings.get(line) is some(readings) and readings.has(reading)
+}
+
 fn Lines.add(edit self, group: Int, label: Str, path: Str, reading: Size) {
+  claim every line: Line, other: Size {
+    @says(line, other)
+      == ((old self).says(line, other) or (line.is_for(group, label, path) and other == reading))
+  }
+
   @readings.get_or_insert(Line { group, path, label }, []).push(reading)
 }
 

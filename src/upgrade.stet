@@ -45,7 +45,7 @@ pub spec fn is_planned(
   layout: Layout,
 ) -> Bool {
   step = due_step(at, reading, path, judged, known, layout) else return true
-  has_step(actions, at, reading, path, step)
+  actions.has(Action { installation: at, reading, path, status: judged, step })
 }
 
 pub spec fn has_step(actions: [Action], at: Int, reading: Int, path: Str, step: Step) -> Bool {
@@ -81,6 +81,15 @@ pub spec fn brings_new(reading: Reading, path: Str, known: Catalog) -> Bool {
 // True if the step follows from the status, whether or not the upgrade changes the file.
 pub spec fn Action.suits_status(self) -> Bool { step_for(@status, true) == @step }
 
+pub spec fn Action.has_cause(self, files: [File], gaps: [List<Gap>]) -> Bool {
+  (any file in files {
+    file.path == @path and file.owner == @installation and file.statuses.get(@reading) == @status
+  })
+    or (gaps.get(@installation) is some(lacking) and any gap in lacking {
+      gap.path == @path and gap.reading == @reading and gap.status == @status
+    })
+}
+
 // Returns the steps of all the unfinished upgrades. `gaps` has a list for each installation.
 pub fn plan(files: [File], gaps: [List<Gap>], known: Catalog, layout: Layout) -> List<Action> {
   // Every status gets its step.
@@ -98,16 +107,8 @@ pub fn plan(files: [File], gaps: [List<Gap>], known: Catalog, layout: Layout) ->
     }
   }
 
-  // And every step comes from a status.
-  claim every action in result {
-    action.suits_status()
-      and ((any file in files {
-        file.path == action.path and file.statuses.has(action.status)
-      })
-        or any lacking in gaps {
-          any gap in lacking { gap.path == action.path and gap.status == action.status }
-        })
-  }
+  // And every step comes from a status, under the same installation and reading.
+  claim every action in result { action.suits_status() and action.has_cause(files, gaps) }
 
   var actions = List<Action>()
   for file in files {
