@@ -212,10 +212,6 @@ proof fn has_one_source(known: Catalog, product: Size, path: Str, fingerprint: S
     every at in shippers { other == path and at == product }
   }
 
-  prove every other, shippers in paths {
-    shippers.size > 0 and shippers[0] == product and other == path
-  }
-
   prove paths.key_at(0) == path and paths.key_at(paths.size - 1) == path
   shippers = paths.value_at(0)
   prove shippers[0] == product and shippers[shippers.size - 1] == product

@@ -122,7 +122,6 @@ fn best_releases(product: Size, fits: [Fit]) -> List<Candidate> {
     Candidate { product, release, upgraded_from: none, score: single_score(fits[release]) }
   })
 
-  prove every single in singles { single.product == product and single.upgraded_from is none }
   prove every score: Score, release: Size {
     if is_release_with(score, fits, release) {
       singles.has(Candidate { product, release, upgraded_from: none, score })

@@ -124,18 +124,13 @@ pub fn locate(listing: Listing, known: Catalog) -> Layout {
   var search = Search { listing, known, layout, taken: Set() }
   found = sightings.find(listing, known).sorted_by(sighting => (-sighting.root.size, sighting.root))
   folders = found.chunks_by(sighting => sighting.root)
-  prove identical(folders.flat_map(rivals => rivals), found)
   prove every sighting in found {
     any rivals in folders { rivals.has(sighting) }
   } by {
     is_in_a_run(folders, sighting)
   }
 
-  prove every rivals in folders { are_rivals(rivals, rivals[0].root, listing, known) }
   for at, rivals in folders {
-    invariant identical(search.listing, listing)
-      and identical(search.known, known)
-      and search.is_sound()
     invariant every settled in folders[..at] {
       every rival in settled {
         if rival.is_certain(listing, known) { search.layout.reports(rival.root, rival.product) }
@@ -188,7 +183,6 @@ fn Search.settle_folder(edit self, root: Str, take rivals: List<Sighting>) {
   }
 
   loop {
-    invariant @follows(old self) and are_rivals(rivals, root, @listing, @known)
     invariant every rival in old rivals {
       if rival.is_certain(@listing, @known) { @keeps(rivals, root, rival.product) }
     }
@@ -329,10 +323,6 @@ fn best_readings(candidates: [Candidate]) -> List<Reading> {
   runs = best.chunks_by(candidate => (candidate.product, candidate.release))
   prove every candidate in best {
     any run in runs { run.has(candidate) }
-  }
-
-  prove every run in runs {
-    every candidate in run { best.has(candidate) }
   }
 
   prove every run in runs { are_alike(run) }

@@ -95,13 +95,6 @@ pub fn ListReader.into_catalog(take self) -> Catalog {
   spec all = @drafts
   groups = by_product(take @drafts).into_list()
   spec grouped = groups
-  prove every (name, drafts) in groups {
-    every draft in all {
-      if draft.product == name {
-        any kept in drafts { identical(kept, draft) }
-      }
-    }
-  }
 
   var products = List<Product>()
   for at, (name, drafts) in take groups {

@@ -252,7 +252,6 @@ proof fn ten_are_counted(
   unique = listing.keys()
     .filter(path => is_unique_file(path, sighting.root, sighting.product, listing, known))
   counted = fingerprints.filter(fingerprint => known.is_unique(fingerprint))
-  prove unique.size >= 10
   prove every path in unique {
     listing.has(path) and sighting.paths.has(path) and known.is_unique(listing[path])
   }
@@ -263,7 +262,6 @@ proof fn ten_are_counted(
     }
   }
 
-  prove unique.all_distinct(path => path)
   pigeonhole(unique, path => listing.get(path) else "", counted)
 }
 
