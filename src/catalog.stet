@@ -2,6 +2,8 @@
 import ./checksums { Fingerprint }
 import ./site_path { Folder }
 
+part proofs/catalog
+
 pub data Release { version: Text, files: Map<Text, Fingerprint> }
 
 pub fn Release.ships(self, path: Str, fingerprint: Str) -> Bool {
@@ -18,62 +20,36 @@ pub type Product {
   // What any release declares, since customers' files stay put when a release moves the folder.
   pub readonly upload_folders: List<Folder>,
   // For each path and fingerprint, the releases that ship them.
-  pub readonly history: Map<Text, Map<Fingerprint, List<Size>>>,
+  pub readonly history: History,
 }
   // The history has all the releases' files, and no others.
   claim every release in @releases { is_indexed(release, @history) }
   claim is_history_of(@history, @releases)
 
-type History = Map<Text, Map<Fingerprint, List<Size>>>
-
-spec fn is_indexed(release: Release, history: History) -> Bool {
-  every path, fingerprint in release.files {
-    history.get(path) is some(variants) and variants.has(fingerprint)
-  }
-}
-
-spec fn is_history_of(history: History, releases: [Release]) -> Bool {
-  every path, variants in history {
-    (any release in releases { release.files.has(path) }) and every fingerprint, _ in variants {
-      any release in releases { release.files.get(path) == fingerprint }
-    }
-  }
-}
+pub type History = Map<Text, Map<Fingerprint, List<Size>>>
 
 pub type Catalog {
   // In order of name. Other modules refer to a product by its position here.
   pub readonly products: List<Product>,
   // For each fingerprint and path, the products that ship them.
-  pub readonly sources: Map<Fingerprint, Map<Text, List<Size>>>,
+  pub readonly sources: Sources,
 }
   // The index has all the products' files, and no others, and has each of them once.
   claim is_sources_of(@sources, @products)
 
-type Sources = Map<Fingerprint, Map<Text, List<Size>>>
+pub type Sources = Map<Fingerprint, Map<Text, List<Size>>>
 
+// True if the index says that the product ships these contents at this path.
 pub spec fn lists(sources: Sources, fingerprint: Str, path: Str, product: Size) -> Bool {
   sources.get(fingerprint) is some(paths)
     and paths.get(path) is some(products)
     and products.has(product)
 }
 
-spec fn is_tidy(sources: Sources) -> Bool {
-  every _, paths in sources {
-    every _, products in paths { products.size > 0 and products.all_distinct(at => at) }
-  }
-}
-
-spec fn is_sources_of(sources: Sources, products: [Product]) -> Bool {
-  is_tidy(sources) and every fingerprint: Text, path: Text, at: Size {
-    lists(sources, fingerprint, path, at)
-      == (at < products.size and products[at].ever_ships(path, fingerprint))
-  }
-}
-
 pub fn Product.new(name: Str, take releases: List<Release>, upload_folders: [Folder]) -> Product {
   claim result.name == name and result.upload_folders == upload_folders
 
-  var history = Map<Text, Map<Fingerprint, List<Size>>>()
+  var history: History = Map()
   for at, release in releases {
     for path, fingerprint in release.files {
       history.get_or_insert(path, Map()).get_or_insert(fingerprint, []).push(at)
@@ -192,27 +168,4 @@ pub fn Catalog.is_unique(self, fingerprint: Str) -> Bool {
   }
 
   @sources.get(fingerprint) is some(paths) and paths.size == 1 and paths.value_at(0).size == 1
-}
-
-proof fn has_one_source(known: Catalog, product: Size, path: Str, fingerprint: Str) {
-  claim if known.is_only_source(product, path, fingerprint) {
-    known.sources.get(fingerprint) is some(paths)
-      and paths.size == 1
-      and paths.value_at(0).size == 1
-  }
-
-  if not known.is_only_source(product, path, fingerprint) { return }
-  prove lists(known.sources, fingerprint, path, product)
-  paths = known.sources[fingerprint]
-  prove every other, shippers in paths {
-    every at in shippers { lists(known.sources, fingerprint, other, at) }
-  }
-
-  prove every other, shippers in paths {
-    every at in shippers { other == path and at == product }
-  }
-
-  prove paths.key_at(0) == path and paths.key_at(paths.size - 1) == path
-  shippers = paths.value_at(0)
-  prove shippers[0] == product and shippers[shippers.size - 1] == product
 }

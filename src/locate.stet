@@ -5,6 +5,8 @@ import ./identify { Candidate, Seen }
 import ./sightings { Sighting }
 import ./site_path { Root }
 
+part proofs/locate
+
 // A release that an installation may be. If `upgraded_from` isn't empty, it's the target of an
 // unfinished upgrade from one of those releases.
 pub data Reading { product: Size, release: Size, upgraded_from: List<Size> }
@@ -143,37 +145,6 @@ pub fn locate(listing: Listing, known: Catalog) -> Layout {
   search.layout
 }
 
-spec fn are_rivals(rivals: [Sighting], root: Str, listing: Listing, known: Catalog) -> Bool {
-  every rival in rivals { rival.root == root and rival.is_genuine(listing, known) }
-}
-
-// True if each unique file that's been taken was taken for its own product.
-spec fn Search.is_sound(self) -> Bool {
-  every path in @taken {
-    every root: Text, product: Size {
-      if sightings.is_unique_file(path, root, product, @listing, @known) {
-        @layout.reports(root, product)
-      }
-    }
-  }
-}
-
-spec fn Search.follows(self, earlier: Search) -> Bool {
-  identical(@listing, earlier.listing)
-    and identical(@known, earlier.known)
-    and @is_sound()
-    and every root: Text, product: Size {
-      if earlier.layout.reports(root, product) { @layout.reports(root, product) }
-    }
-}
-
-// True if the product is reported, or is still in the running with all of its unique files.
-spec fn Search.keeps(self, rivals: [Sighting], root: Str, product: Size) -> Bool {
-  @layout.reports(root, product) or any rival in rivals {
-    rival.product == product and rival.is_certain(@listing, @known)
-  }
-}
-
 // The product that recognizes the most files takes them, and the rest try again with what's left.
 fn Search.settle_folder(edit self, root: Str, take rivals: List<Sighting>) {
   proved require @is_sound() and are_rivals(rivals, root, @listing, @known)
@@ -255,6 +226,7 @@ fn Search.contenders(self, leaders: [Sighting]) -> List<Sighting> {
   claim every contender in result { leaders.has(contender) }
   claim every leader in leaders { result.has(leader) or @survives(leader, all_paths(result)) }
 
+  // No rival survives the loss of its own files, so the group only grows, and the loop ends.
   var group: List<Sighting> = [leaders[@neediest(leaders)]]
   loop {
     files = all_paths(group)
@@ -329,14 +301,6 @@ fn best_readings(candidates: [Candidate]) -> List<Reading> {
   runs.map(tied => merge(tied))
 }
 
-spec fn are_alike(tied: [Candidate]) -> Bool {
-  every candidate in tied {
-    candidate.product == tied[0].product
-      and candidate.release == tied[0].release
-      and (candidate.upgraded_from is none) == (tied[0].upgraded_from is none)
-  }
-}
-
 fn merge(tied: [Candidate]) -> Reading {
   claim if are_alike(tied) {
     every candidate in tied { result.includes(candidate) }
@@ -367,10 +331,4 @@ fn Search.look(self, root: Str, relative: Str) -> Seen {
   }
 
   if @layout.is_left_to_nested(@known, root, path) { :foreign } else { :absent }
-}
-
-proof fn is_in_a_run<T: Exact + Equal>(runs: [[T]], item: T) {
-  claim if runs.flat_map(run => run).has(item) {
-    any run in runs { run.has(item) }
-  }
 }
