@@ -75,3 +75,13 @@ test "a tie reaches a product that shares files with only one of the others" {
   releases = ["P 1: a=1 b=2 c=3 m=0 n=0", "Q 1: c=3 d=4 e=5 m=0 n=0", "R 1: e=5 f=6 g=7 m=0 n=0"]
   expect located(releases, "a=1 b=2 c=3 d=4 e=5 f=6 g=7") == "P1|Q1|R1@"
 }
+
+test "a product that's outscored keeps the files that the winner doesn't have" {
+  releases = [
+    "P 1: a=1 b=2 c=3 d=4 m=0 n=0",
+    "Q 1: c=3 d=4 q=9 e=5 m=0 n=0 o=0",
+    "R 1: e=5 f=6 g=7 h=8 m=0 n=0 o=0",
+  ]
+
+  expect located(releases, "a=1 b=2 c=3 d=4 q=9 e=5 f=6 g=7 h=8") == "P1@ R1@"
+}
