@@ -61,6 +61,14 @@ spec fn is_protected(path: Str, known: Catalog, layout: Layout, named_uploads: [
 
 // `named_uploads` are upload folders that staff know of.
 pub fn explain(listing: Listing, known: Catalog, named_uploads: [Folder]) -> Explanation {
+  // Rules 1 and 2.
+  claim result.files.size == listing.size
+  claim every at, file in result.files { file.path == listing.key_at(at) }
+  claim every at, file in result.files {
+    known.has_fingerprint(listing.value_at(at))
+      or not (file.statuses.has(:outdated) or file.statuses.has(:obsolete))
+  }
+
   // Rule 6: an upgrade's steps leave out no file of the new release.
   claim every at, installation in result.layout.installations {
     every reading, target in installation.readings {
