@@ -1,7 +1,12 @@
 # Notes
 
 ## Open questions
-None.
+- Should an upgrade mention a file that the new release bundles for a plugin, if the plugin is
+  reported on its own and the site lacks the file? Today rule 6 counts any path of any of the
+  plugin's releases as held by the plugin, so there's no step, not even `leave`.
+- Should an obsolete file get `remove` if the new release has a folder in its place? Today it does,
+  though `unblock` has moved it by then, and its path names the new folder. The step means only the
+  old file.
 
 ## Rules that always hold
 1. Every file in the listing is accounted for once, and belongs to at most one installation.
@@ -38,7 +43,8 @@ None.
 - A mixture is always read as going from the older release to the newer one, never as a rollback.
 - A file that several installations could claim goes to the one that knows it best, and then to the
   innermost. So a bundled plugin is reported on its own, and an unknown file under the nearest
-  installation around it.
+  installation around it. In one folder, an installation that has the file intact, or else ships its
+  path, comes first. Otherwise it's the one that's listed first.
 - Upload folders are declared in a release list or named by staff. None is guessed from its name.
 - An upload folder that any release of a product declares holds for all its releases. A file that
   the reported release ships there is checked like any other.

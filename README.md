@@ -105,20 +105,48 @@ at paths that the upgrade doesn't change.
 
 ## What's proved, and what's tested
 
-These are proved of the function that gives files their owners and statuses, for any listing and
-releases, and whichever installations were found:
+The proofs hold for every input. They don't rule out a crash, or a run that never ends. The rules
+are numbered as in NOTES.md.
 
-- Each listed file comes out exactly once, with at most one owner.
-- A file whose fingerprint is in no release is never outdated or obsolete.
-- No file is obsolete if it's inside a folder named by `--uploads`, or inside an upload folder of
-  any installation that was found.
+**Proved of the whole analysis** (src/explain.stet), from the listing and releases, once they've
+been read, to the statuses and steps:
 
-It's also proved that only an outdated file gets the step `overwrite`, that only an obsolete one
-gets `remove`, and that choosing the best of the scored explanations keeps every tie.
+- Each listed file comes out exactly once, with at most one owner (1).
+- A file whose fingerprint is in no release is never outdated or obsolete, and never gets
+  `overwrite` or `remove` (2). `add` never names a listed file, or a path that one is in the way of.
+- No file is obsolete, or gets `remove`, if it's in a folder named by `--uploads` or in an upload
+  folder of a reported product (3), or if any reported release ships its path (5).
+- For each release that an unfinished upgrade may be going to, no file is left out (6). An absent
+  one gets `add` or `unblock`, unless its path is one of a nested installation's product. An older
+  release's copy gets `overwrite`. If the upgrade changes the file, someone's change gets `merge`,
+  and a differing file that's another installation's gets `leave`.
+- A folder with ten unique files is reported as that product, and nothing in its upload folders is
+  obsolete (7).
 
-The rest is only tested: reading the input, finding installations, scoring releases and mixtures,
-the other statuses, and printing. So a site's upload folders are proved safe from "obsolete" once
-it's found, but that ten unique files always find it is only tested. So is the line about unlisted
-releases. Each numbered rule in NOTES.md is checked on generated sites, or for that line's effect on
-the rest of the report, by examples. The choice of release is compared with a slow model. A script
-checks an account of 552,000 files against 5,100 releases, which takes about 8 seconds and 600 MB.
+**Proved of one stage.** That each of these is given the right input is only tested.
+
+- An `uploads` line is refused, or its folder is noted for the section's product. No later line
+  loses it, and the catalog has every folder that was noted. Spelling the folder's path is only
+  tested.
+- Ties are kept (4). Among one product's releases, or among its unfinished upgrades, any that scores
+  the same as a chosen one is chosen too, if it qualifies as NOTES.md's other rules say. Of two
+  releases in a row that compare alike with the folder, neither is chosen alone. A product with as
+  many files as the winner is scored against it, or still has enough without the contenders' files.
+  Each best candidate, and no other, becomes one of the installation's releases. Comparing the
+  files, the scores, what qualifies and what's enough are only tested.
+- Files are sorted under their owners. Each line that lists a file has a status or step that it was
+  given, and no step, or status that needs attention, lacks its line. Turning those lines into text
+  is only tested, as are the headings and counts.
+- The line about unlisted releases stands above an installation's steps just when an edited file
+  gets `merge`, and the steps read the same either way (8).
+
+**Only tested:** reading the files and options, the order of versions, finding a site that has nine
+unique files or fewer, which release is best, which installation owns a file, and the statuses that
+the proofs above leave open. For example, no proof says that a dropped file *is* called obsolete.
+
+A slow model of the whole program (src/model.tests) has to give the same report, word for word, on
+thousands of random accounts. They have up to three products, with forks, bundled plugins, nested
+and half-uploaded sites, edited and blocked files, and `--uploads`. The command itself is compared
+with it too. Other tests check the rules in the printed report without the model, and follow each
+upgrade's steps. A script checks an account of 552,000 files against 5,100 releases, which takes
+about 8 seconds and 600 MB.
