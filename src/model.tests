@@ -1,5 +1,5 @@
-// A slow model of the whole program, written from NOTES.md and README.md. It works on the account's
-// own sets of paths, and shares no index and no helper with the code.
+// A slow model of the whole program, by the rules in NOTES.md and README.md. It works on the
+// account's own sets of paths, and shares no index and no helper with the code.
 import ./accounts { Account, Software, each_account, is_in_the_way }
 import ./checksums { Listing }
 
