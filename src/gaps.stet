@@ -17,7 +17,7 @@ pub fn find(listing: Listing, files: [File], known: Catalog, layout: Layout) -> 
     every gap in gaps { gap.is_true_of(listing) }
   }
 
-  var folders = Set<Text>()
+  var folders = Set<Str>()
   for path, _ in listing {
     for folder in site_path.folders_above(path) { folders.add(folder) }
   }
@@ -43,7 +43,7 @@ pub spec fn is_clear(path: Str, listing: Listing) -> Bool {
   }
 }
 
-spec fn has_folders_of(listing: Listing, folders: Set<Text>) -> Bool {
+spec fn has_folders_of(listing: Listing, folders: Set<Str>) -> Bool {
   every path, _ in listing {
     every root: Root {
       if path.starts_with(root) { folders.has(root) }
@@ -78,7 +78,7 @@ pub spec fn are_complete(
 fn gaps_of(
   at: Size,
   listing: Listing,
-  folders: Set<Text>,
+  folders: Set<Str>,
   files: [File],
   known: Catalog,
   layout: Layout,
@@ -107,7 +107,7 @@ fn gaps_of(
 }
 
 // Copying a file to such a path would destroy something that isn't the release's.
-fn is_blocked(path: Str, listing: Listing, folders: Set<Text>) -> Bool {
+fn is_blocked(path: Str, listing: Listing, folders: Set<Str>) -> Bool {
   proved require has_folders_of(listing, folders)
   claim result or is_clear(path, listing)
 

@@ -54,63 +54,97 @@ pub spec fn Sighting.is_certain(self, listing: Listing, known: Catalog) -> Bool 
   }
 }
 
+pub spec fn has_certain(
+  found: [Sighting],
+  root: Str,
+  product: Size,
+  listing: Listing,
+  known: Catalog,
+) -> Bool {
+  any sighting in found {
+    sighting.root == root and sighting.product == product and sighting.is_certain(listing, known)
+  }
+}
+
 // Returns the convincing sightings, in order of product for each root. Their files may overlap.
 pub fn find(listing: Listing, known: Catalog) -> List<Sighting> {
   claim every sighting in result { sighting.is_genuine(listing, known) }
   claim every root: Root, product: Size {
     if has_ten_unique(root, product, listing, known) {
-      any sighting in result {
-        sighting.root == root
-          and sighting.product == product
-          and sighting.is_certain(listing, known)
-      }
+      has_certain(result, root, product, listing, known)
     }
   }
 
-  var found = gather(listing, known)
-  prove every root: Root, product: Size {
+  found = convincing_sightings(listing, known)
+  by_root = found.group_by(sighting => sighting.root)
+  separate = found.filter(sighting => not is_moved_part(sighting, by_root, listing, known))
+  prove every sighting in found {
+    if sighting.is_certain(listing, known) { separate.has(sighting) }
+  }
+
+  separate.sorted_by(sighting => sighting.product)
+}
+
+// Each folder is weighed before the next is gathered. A blank index.php makes a slight sighting of
+// every product that ships one, in every folder that has one, and those wouldn't fit in memory.
+fn convincing_sightings(listing: Listing, known: Catalog) -> List<Sighting> {
+  from listing
+
+  claim every sighting in result { sighting.is_genuine(listing, known) }
+  claim every root: Root, product: Size {
     if has_ten_unique(root, product, listing, known) {
-      found.get((root, product)) is some(sighting) and sighting.is_certain(listing, known)
+      has_certain(result, root, product, listing, known)
     }
+  }
+
+  roots = possible_roots(listing, known)
+  prove every root: Root, product: Size {
+    if has_ten_unique(root, product, listing, known) { roots.has(root) }
   } by {
     has_a_unique_file(root, product, listing, known)
   }
 
-  found.retain((_, sighting) => sighting.is_convincing(listing, known))
-  prove are_genuine(found, listing, known)
-  prove every root: Root, product: Size {
-    if has_ten_unique(root, product, listing, known) {
-      found.get((root, product)) is some(sighting) and sighting.is_certain(listing, known)
+  var found = List<Sighting>()
+  for root, paths in roots {
+    invariant every sighting in found { sighting.is_genuine(listing, known) }
+    invariant every done: Root, product: Size {
+      if not _rest.has(done) and has_ten_unique(done, product, listing, known) {
+        has_certain(found, done, product, listing, known)
+      }
     }
+
+    var here = gather(root, paths, listing, known)
+    prove every product: Size {
+      if (root.is_empty() or root.ends_with("/"))
+          and has_ten_unique(root, product, listing, known) {
+        here.get(product) is some(sighting) and sighting.is_certain(listing, known)
+      }
+    } by {
+      has_a_unique_file(root, product, listing, known)
+    }
+
+    here.retain((_, sighting) => sighting.is_convincing(listing, known))
+    found.append(here.values())
   }
 
-  prove every _, sighting in found {
-    if sighting.is_certain(listing, known) { not is_moved_part(sighting, found) }
-  } by {
-    has_a_unique_file(sighting.root, sighting.product, listing, known)
-  }
-
-  found.values()
-    .filter(sighting => not is_moved_part(sighting, found))
-    .sorted_by(sighting => sighting.product)
+  found
 }
 
-// Sightings, by their root and product.
-type Found = Map<(Str, Size), Sighting>
+// Each folder that some product may be installed in, with the files that suggest it.
+type Roots = Map<Str, List<Str>>
 
-// Returns every sighting, however slight.
-fn gather(listing: Listing, known: Catalog) -> Found {
+fn possible_roots(listing: Listing, known: Catalog) -> Roots {
   from listing
 
-  claim are_genuine(result, listing, known)
+  claim are_inside(result)
   claim every path, _ in listing { has_noted(result, path, listing, known) }
 
-  var found: Found = Map()
+  var roots: Roots = Map()
   for path, fingerprint in listing {
-    invariant are_genuine(found, listing, known)
-    invariant every done, _ in listing { _rest.has(done) or has_noted(found, done, listing, known) }
+    invariant are_inside(roots)
+    invariant every done, _ in listing { _rest.has(done) or has_noted(roots, done, listing, known) }
 
-    spec before_path = found
+    spec before = roots
     prove every root: Root, product: Size {
       is_evidence(path, root, product, listing, known)
         == (path.starts_with(root)
@@ -118,23 +152,49 @@ fn gather(listing: Listing, known: Catalog) -> Found {
     }
 
     shipped_at = known.sources.get(fingerprint) else continue
-    roots = site_path.folders_above(path)
-    for depth, root in roots {
-      invariant are_genuine(found, listing, known) and extends(found, before_path)
-      invariant every done in roots[..depth] {
-        every product: Size {
-          if is_evidence(path, done, product, listing, known) { holds(found, done, product, path) }
-        }
+    folders = site_path.folders_above(path)
+    for depth, root in folders {
+      invariant are_inside(roots) and extends(roots, before)
+      invariant every done in folders[..depth] {
+        if shipped_at.has(path[done.size..]) { holds(roots, done, path) }
       }
 
-      spec before_root = found
-      products = shipped_at.get(path[root.size..]) else continue
-      for at, product in products {
-        invariant are_genuine(found, listing, known) and extends(found, before_root)
-        invariant every done in products[..at] { holds(found, root, done, path) }
+      if shipped_at.has(path[root.size..]) { roots.get_or_insert(root, []).push(path) }
+    }
+  }
 
-        found.get_or_insert((root, product), Sighting { root, product, paths: [] }).paths.push(path)
+  roots
+}
+
+// Returns the folder's sighting of each product, however slight.
+fn gather(root: Str, paths: [Str], listing: Listing, known: Catalog) -> Map<Size, Sighting> {
+  from root, paths
+
+  proved require every path in paths { path.starts_with(root) }
+  claim are_genuine(result, root, listing, known)
+  claim every path in paths { is_gathered(result, path, root, listing, known) }
+
+  var found = Map<Size, Sighting>()
+  for at, path in paths {
+    invariant are_genuine(found, root, listing, known)
+    invariant every done in paths[..at] { is_gathered(found, done, root, listing, known) }
+
+    spec before = found
+    products = known.sources[listing[path]][path[root.size..]]
+    prove every product: Size {
+      is_evidence(path, root, product, listing, known)
+        == catalog.lists(known.sources, listing[path], path[root.size..], product)
+    }
+
+    for next, product in products {
+      invariant are_genuine(found, root, listing, known)
+      invariant every other: Size, held: Text {
+        if has_file(before, other, held) { has_file(found, other, held) }
       }
+
+      invariant every done in products[..next] { has_file(found, done, path) }
+
+      found.get_or_insert(product, Sighting { root, product, paths: [] }).paths.push(path)
     }
   }
 
@@ -185,15 +245,37 @@ fn is_missing_at_least(count: Int, release: Release, root: Str, listing: Listing
 }
 
 // When a release moves its files into a subfolder, that folder looks like an older release.
-fn is_moved_part(inner: Sighting, found: Found) -> Bool {
-  claim if result {
-    any _, outer in found {
-      outer.paths.size > inner.paths.size and every path in inner.paths { outer.paths.has(path) }
+fn is_moved_part(
+  inner: Sighting,
+  by_root: Map<Str, List<Sighting>>,
+  listing: Listing,
+  known: Catalog,
+) -> Bool {
+  proved require every _, group in by_root {
+    every outer in group { outer.is_genuine(listing, known) }
+  }
+
+  claim if inner.is_certain(listing, known) { not result } by {
+    has_a_unique_file(inner.root, inner.product, listing, known)
+  }
+
+  for root in site_path.folders_above(inner.root) {
+    for outer in by_root.get(root) else continue {
+      if outer.product == inner.product
+          and outer.paths.size > inner.paths.size
+          and inner.is_within(outer) {
+        return true
+      }
     }
   }
 
-  site_path.folders_above(inner.root).any(root => {
-    outer = found.get((root, inner.product)) else return false
-    outer.paths.size > inner.paths.size and Set.of(outer.paths).has_all(Set.of(inner.paths))
-  })
+  false
+}
+
+fn Sighting.is_within(self, outer: Sighting) -> Bool {
+  claim if result {
+    outer.root != @root and every path in @paths { outer.paths.has(path) }
+  }
+
+  outer.root != @root and Set.of(outer.paths).has_all(Set.of(@paths))
 }

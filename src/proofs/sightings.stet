@@ -1,25 +1,52 @@
 // Why ten unique files always make a sighting.
 part of sightings
 
-spec fn are_genuine(found: Found, listing: Listing, known: Catalog) -> Bool {
-  every key, sighting in found {
-    key.0 == sighting.root and key.1 == sighting.product and sighting.is_genuine(listing, known)
+spec fn holds(roots: Roots, root: Str, path: Str) -> Bool {
+  roots.get(root) is some(paths) and paths.has(path)
+}
+
+spec fn are_inside(roots: Roots) -> Bool {
+  every root, paths in roots {
+    every path in paths { path.starts_with(root) }
   }
 }
 
-spec fn holds(found: Found, root: Str, product: Size, path: Str) -> Bool {
-  found.get((root, product)) is some(sighting) and sighting.paths.has(path)
-}
-
-spec fn extends(found: Found, earlier: Found) -> Bool {
-  every root: Text, product: Size, path: Text {
-    if holds(earlier, root, product, path) { holds(found, root, product, path) }
+spec fn extends(roots: Roots, earlier: Roots) -> Bool {
+  every root: Text, path: Text {
+    if holds(earlier, root, path) { holds(roots, root, path) }
   }
 }
 
-spec fn has_noted(found: Found, path: Str, listing: Listing, known: Catalog) -> Bool {
+spec fn has_noted(roots: Roots, path: Str, listing: Listing, known: Catalog) -> Bool {
   every root: Root, product: Size {
-    if is_evidence(path, root, product, listing, known) { holds(found, root, product, path) }
+    if is_evidence(path, root, product, listing, known) { holds(roots, root, path) }
+  }
+}
+
+spec fn are_genuine(
+  found: Map<Size, Sighting>,
+  root: Str,
+  listing: Listing,
+  known: Catalog,
+) -> Bool {
+  every product, sighting in found {
+    sighting.root == root and sighting.product == product and sighting.is_genuine(listing, known)
+  }
+}
+
+spec fn has_file(found: Map<Size, Sighting>, product: Size, path: Str) -> Bool {
+  found.get(product) is some(sighting) and sighting.paths.has(path)
+}
+
+spec fn is_gathered(
+  found: Map<Size, Sighting>,
+  path: Str,
+  root: Str,
+  listing: Listing,
+  known: Catalog,
+) -> Bool {
+  every product: Size {
+    if is_evidence(path, root, product, listing, known) { has_file(found, product, path) }
   }
 }
 
