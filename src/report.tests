@@ -281,3 +281,22 @@ test "a newer file to merge brings no doubt" {
         merge      e
     """
 }
+
+test "no step removes a path that `unblock` has already cleared" {
+  expect reported(["Q 1: a=1 b=1 lib=3", "Q 2: a=2 b=2 lib/a=4"], "a=2 b=1 lib=3") == """
+    3 files, 1 installation
+
+    ./: Q 2 (unfinished upgrade from 1)
+      1 intact, 1 outdated, 1 blocked, 1 obsolete
+      outdated   b
+      blocked    lib/a
+      obsolete   lib
+      To finish the upgrade (1 file already copied):
+        unblock    lib/a
+        overwrite  b
+    """
+
+  releases = ["Q 1: a=1 b=1 lib/a=3 libs=5", "Q 2: a=2 b=2 lib=4"]
+  expect reported(releases, "a=2 b=1 lib/a=3 libs=5")
+    .ends_with("    unblock    lib\n    overwrite  b\n    remove     libs")
+}
