@@ -117,6 +117,15 @@ pub fn explain(listing: Listing, known: Catalog, named_uploads: [Folder]) -> Exp
     }
   }
 
+  // Nor does one upgrade, or another, put a new file at, above or below a path that's removed.
+  claim every removal in result.actions {
+    every addition in result.actions {
+      if removal.step is :remove and addition.step is :add | :unblock {
+        removal.path != addition.path and not site_path.clash(removal.path, addition.path)
+      }
+    }
+  }
+
   claim every action in result.actions {
     if action.step is :add {
       not listing.has(action.path) and gaps.is_clear(action.path, listing)

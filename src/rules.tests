@@ -110,7 +110,7 @@ fn after_steps(account: Account, section: Section, target: Named) -> Listing {
         site[step.path] = wanted[relative]
       }
       "add" | "overwrite" => site[step.path] = wanted[relative]
-      "remove" => _ = site.swap_remove(step.path)
+      "remove" => expect site.swap_remove(step.path) == account.site[step.path]
       else => expect step.label is "merge" | "leave"
     }
   }

@@ -71,6 +71,9 @@ pub fn is_inside_any(path: Str, folders: Set<Text>) -> Bool {
   folders_above(path).any(folder => folders.has(folder))
 }
 
+// True if a disk couldn't hold files at both paths, since one needs a folder where the other is.
+pub spec fn clash(a: Str, b: Str) -> Bool { a.starts_with(b + "/") or b.starts_with(a + "/") }
+
 expect normalize("./a//b/./c.php") == "a/b/c.php"
 expect normalize("/home/ann/x") == "/home/ann/x"
 expect normalize("a/../b") == none
