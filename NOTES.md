@@ -4,9 +4,6 @@
 - Should an upgrade mention a file that the new release bundles for a plugin, if the plugin is
   reported on its own and the site lacks the file? Today rule 6 counts any path of any of the
   plugin's releases as held by the plugin, so there's no step, not even `leave`.
-- Should an obsolete file get `remove` if the new release has a folder in its place? Today it does,
-  though `unblock` has moved it by then, and its path names the new folder. The step means only the
-  old file.
 
 ## Rules that always hold
 1. Every file in the listing is accounted for once, and belongs to at most one installation.
@@ -48,6 +45,8 @@
 - Upload folders are declared in a release list or named by staff. None is guessed from its name.
 - An upload folder that any release of a product declares holds for all its releases. A file that
   the reported release ships there is checked like any other.
+- An obsolete file gets no `remove` if it's in the way of any `unblock` in the report, since that
+  step moves it.
 - An edited file that the new release drops stays edited, and no step removes it.
 - Versions are numbers with dots, and an optional pre-release label, as in 2.0-rc1. 2.0 and 2.0.0
   are the same. Other styles are refused, as is a release that's listed twice or has no files.

@@ -72,7 +72,7 @@ input, and 3 if the report couldn't be written.
 | missing | is in the release, but not the listing | `add` |
 | blocked | is missing, and another file or folder is in the way | `unblock` by hand, then add it |
 | elsewhere | differs, but is another installation's (only counted) | `leave`, if the upgrade changes it |
-| obsolete | is an older release's, unchanged, and has been dropped | `remove`, last |
+| obsolete | is an older release's, unchanged, and has been dropped | `remove`, last, unless `unblock` has moved it |
 | disputed | would be obsolete, but another reported release has the path | |
 | unknown | is none of these | |
 | upload | is in an upload folder, and isn't the release's (only counted) | |
@@ -115,7 +115,8 @@ been read, to the statuses and steps:
 - A file whose fingerprint is in no release is never outdated or obsolete, and never gets
   `overwrite` or `remove` (2). `add` never names a listed file, or a path that one is in the way of.
 - No file is obsolete, or gets `remove`, if it's in a folder named by `--uploads` or in an upload
-  folder of a reported product (3), or if any reported release ships its path (5).
+  folder of a reported product (3), or if any reported release ships its path (5). `remove` never
+  names a path at, above or below one that gets `add` or `unblock`.
 - For each release that an unfinished upgrade may be going to, no file is left out (6). An absent
   one gets `add` or `unblock`, unless its path is one of a nested installation's product. An older
   release's copy gets `overwrite`. If the upgrade changes the file, someone's change gets `merge`,

@@ -56,8 +56,10 @@ pub fn attribute(
   // Neither an upload folder nor another installation hides what's wrong with a release's own file.
   claim every at, file in result { file.is_fair(listing.value_at(at), known, layout) }
 
-  // A listed file is never called missing, which would have it copied over.
-  claim every file in result { not file.statuses.has(:missing) }
+  // A listed file is never called missing or blocked, which would have it copied over.
+  claim every file in result {
+    not file.statuses.has(:missing) and not file.statuses.has(:blocked)
+  }
 
   // Contents that no release has are never given up.
   claim every at, file in result {
@@ -137,7 +139,7 @@ fn attribute_file(
   layout: Layout,
 ) -> File {
   claim result.path == path
-  claim not result.statuses.has(:missing)
+  claim not result.statuses.has(:missing) and not result.statuses.has(:blocked)
   claim result.is_fair(fingerprint, known, layout)
   claim known.has_fingerprint(fingerprint)
     or every judged in result.statuses { not status.is_expendable(judged) }
@@ -159,7 +161,7 @@ fn bid(at: Size, installation: Installation, path: Str, fingerprint: Str, known:
     or every judged in result.statuses { not status.is_expendable(judged) }
   claim if installation.ships(known, path) { result.is_shipped }
   claim result.installation == at
-  claim not result.statuses.has(:missing)
+  claim not result.statuses.has(:missing) and not result.statuses.has(:blocked)
   claim if path.starts_with(installation.root) {
     are_fair(result.statuses, installation, known, path, fingerprint)
   }

@@ -135,6 +135,31 @@ pub fn explain(listing: Listing, known: Catalog, named_uploads: [Folder]) -> Exp
   layout = locate.locate(listing, known)
   files = attribute.attribute(listing, known, layout, named_uploads)
   lacking = gaps.find(listing, files, known, layout)
-  actions = upgrade.plan(files, lacking, known, layout)
+  planned = upgrade.plan(files, lacking, known, layout)
+  prove every at, installation in layout.installations {
+    every reading, target in installation.readings {
+      if not target.upgraded_from.is_empty() {
+        every relative, _ in target.files(known) {
+          Explanation { layout, files, gaps: lacking, actions: planned }.brings_file(
+            at, reading, relative, listing, known,
+          )
+        }
+      }
+    }
+  }
+
+  actions = upgrade.without_cleared(planned)
+  prove every action in actions {
+    if action.step is :add | :unblock { not listing.has(action.path) }
+  }
+
+  prove every action in actions {
+    if action.step is :add { gaps.is_clear(action.path, listing) }
+  }
+
+  prove every action in actions {
+    if action.step is :remove { listing.has(action.path) }
+  }
+
   Explanation { layout, files, gaps: lacking, actions }
 }

@@ -3,7 +3,7 @@ import ./attribute { File }
 import ./catalog { Catalog }
 import ./checksums { Listing }
 import ./locate { Layout }
-import ./site_path { Root }
+import ./site_path { Footprint }
 import ./status { Status }
 
 pub type Lack = Status where it is :missing | :blocked | :elsewhere
@@ -17,14 +17,10 @@ pub fn find(listing: Listing, files: [File], known: Catalog, layout: Layout) -> 
     every gap in gaps { gap.is_true_of(listing) }
   }
 
-  var folders = Set<Str>()
-  for path, _ in listing {
-    for folder in site_path.folders_above(path) { folders.add(folder) }
-  }
-
+  occupied = Footprint(listing.map((path, _) => path[..]))
   var all_gaps = List<List<Gap>>()
   for at in 0..layout.installations.size {
-    all_gaps.push(gaps_of(at, listing, folders, files, known, layout))
+    all_gaps.push(gaps_of(at, listing, occupied, files, known, layout))
   }
 
   all_gaps
@@ -38,17 +34,7 @@ pub spec fn Gap.is_true_of(self, listing: Listing) -> Bool {
 
 // True if no listed file is below the path, or is where one of the path's folders would be.
 pub spec fn is_clear(path: Str, listing: Listing) -> Bool {
-  every other, _ in listing {
-    not other.starts_with(path + "/") and not path.starts_with(other + "/")
-  }
-}
-
-spec fn has_folders_of(listing: Listing, folders: Set<Str>) -> Bool {
-  every path, _ in listing {
-    every root: Root {
-      if path.starts_with(root) { folders.has(root) }
-    }
-  }
+  every other, _ in listing { not site_path.clash(other, path) }
 }
 
 // True if no file of any of the installation's releases is overlooked. It has a gap, or it's in the
@@ -78,12 +64,12 @@ pub spec fn are_complete(
 fn gaps_of(
   at: Size,
   listing: Listing,
-  folders: Set<Str>,
+  occupied: Footprint,
   files: [File],
   known: Catalog,
   layout: Layout,
 ) -> List<Gap> {
-  proved require has_folders_of(listing, folders)
+  proved require every path, _ in listing { occupied.files.has(path) }
   claim are_complete(result, at, listing, files, known, layout)
   claim every gap in result { gap.is_true_of(listing) }
 
@@ -97,20 +83,11 @@ fn gaps_of(
           gaps.push(Gap { path, reading, status: :elsewhere })
         }
       } else if not layout.is_left_to_nested(known, installation.root, path) {
-        status: Status = if is_blocked(path, listing, folders) { :blocked } else { :missing }
+        status: Status = if occupied.clashes_with(path) { :blocked } else { :missing }
         gaps.push(Gap { path, reading, status })
       }
     }
   }
 
   gaps
-}
-
-// Copying a file to such a path would destroy something that isn't the release's.
-fn is_blocked(path: Str, listing: Listing, folders: Set<Str>) -> Bool {
-  proved require has_folders_of(listing, folders)
-  claim result or is_clear(path, listing)
-
-  folders.has("{path}/")
-    or site_path.folders_above(path).any(folder => listing.has(folder.trim_suffix("/")))
 }

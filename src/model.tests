@@ -354,7 +354,16 @@ fn findings(labels: Labels, lists_all: Bool) -> Text {
     + lines("  ", if lists_all { all_statuses } else { listed_statuses }, labels)
 }
 
-fn upgrade_steps(account: Account, found: Found, labels: Labels) -> Text {
+// The paths that any upgrade, to any of its possible releases, has to unblock.
+fn unblocked_paths(account: Account, all: [Found]) -> List<Text> {
+  numbers(all.size).flat_map(at => {
+    all[at].guesses.filter(guess => not guess.origins.is_empty()).flat_map(guess => {
+      paths_where(statuses(account, all, at, guess), (_, status) => status == "blocked").keys()
+    })
+  })
+}
+
+fn upgrade_steps(account: Account, found: Found, labels: Labels, unblocked: [Text]) -> Text {
   var steps = copy labels, doubt = ""
   for at, edit each in steps {
     for path, edit label in each.1 {
@@ -363,7 +372,8 @@ fn upgrade_steps(account: Account, found: Found, labels: Labels) -> Text {
         doubt = "  This may instead be a release that isn't in the lists.\n"
       }
 
-      label = "{step}"
+      is_moved_already = step == "remove" and unblocked.any(other => is_in_the_way(other, path))
+      label = if is_moved_already { "" } else { "{step}" }
     }
   }
 
@@ -374,6 +384,7 @@ fn upgrade_steps(account: Account, found: Found, labels: Labels) -> Text {
 
 pub fn expected_report(account: Account, lists_all: Bool) -> Text {
   all = installations(account)
+  unblocked = unblocked_paths(account, all)
   var text = "{account.site.size.with_noun("file", "files")}, "
   text.add("{all.size.with_noun("installation", "installations")}\n")
   for at in numbers(all.size).sorted_by(at => all[at].root[..]) {
@@ -382,7 +393,7 @@ pub fn expected_report(account: Account, lists_all: Bool) -> Text {
       found.guesses.map(guess => (name_of(account, guess), statuses(account, all, at, guess)))
     text.add("\n{heading(account, found)}\n{findings(labels, lists_all)}")
     if found.guesses.any(guess => not guess.origins.is_empty()) {
-      text.add(upgrade_steps(account, found, labels))
+      text.add(upgrade_steps(account, found, labels, unblocked))
     }
   }
 

@@ -74,6 +74,38 @@ pub fn is_inside_any(path: Str, folders: Set<Text>) -> Bool {
 // True if a disk couldn't hold files at both paths, since one needs a folder where the other is.
 pub spec fn clash(a: Str, b: Str) -> Bool { a.starts_with(b + "/") or b.starts_with(a + "/") }
 
+// Some files' paths, and all the folders that hold them.
+pub type Footprint { pub readonly files: Set<Str>, folders: Set<Str> }
+  claim every file in @files {
+    every folder: Root {
+      if file.starts_with(folder) { @folders.has(folder) }
+    }
+  }
+
+  claim every folder in @folders {
+    any file in @files { file.starts_with(folder) }
+  }
+
+pub fn Footprint.new(paths: [Str]) -> Footprint {
+  claim every path: Text { result.files.has(path) == paths.has(path) }
+
+  files = Set.of(paths)
+  var folders = Set<Str>()
+  for path in files {
+    for folder in folders_above(path) { folders.add(folder) }
+  }
+
+  Footprint { files, folders }
+}
+
+pub fn Footprint.clashes_with(self, path: Str) -> Bool {
+  claim result == any file in @files { clash(file, path) }
+
+  @folders.has("{path}/")
+    or folders_above(path)
+      .any(folder => folder.strip_suffix("/") is some(file) and @files.has(file))
+}
+
 expect normalize("./a//b/./c.php") == "a/b/c.php"
 expect normalize("/home/ann/x") == "/home/ann/x"
 expect normalize("a/../b") == none

@@ -37,7 +37,7 @@ pub spec fn is_fair(
 
 // Judges a file that's in the listing, with no regard to upload folders or other installations.
 pub fn judge(product: Product, release: Size, path: Str, fingerprint: Str) -> Status {
-  claim result is not :missing
+  claim result is not :missing | :blocked
   claim if is_expendable(result) { product.has_fingerprint(fingerprint) }
   claim if product.has_path(release, path) { is_fair(result, product, release, path, fingerprint) }
 

@@ -3,6 +3,7 @@ import ./attribute { File }
 import ./catalog { Catalog }
 import ./gaps { Gap }
 import ./locate { Layout, Reading }
+import ./site_path { Footprint }
 import ./status { Status }
 
 // In the order to take them. Files are removed last, because the old code may still use them.
@@ -125,6 +126,32 @@ pub fn plan(files: [File], gaps: [List<Gap>], known: Catalog, layout: Layout) ->
   }
 
   actions
+}
+
+// `unblock` moves whatever is in its way. By the time of `remove`, such a file's path would name
+// nothing, or a folder of new files.
+pub fn without_cleared(actions: [Action]) -> List<Action> {
+  claim every action in result { actions.has(action) and not is_cleared(action, actions) }
+  claim every action in actions { result.has(action) or is_cleared(action, actions) }
+  claim every at: Int, reading: Int, path: Text, step: Step {
+    if step != :remove and has_step(actions, at, reading, path, step) {
+      has_step(result, at, reading, path, step)
+    }
+  }
+
+  unblocked = Footprint(actions.filter_map(action => if action.step is :unblock {
+    action.path[..]
+  } else {
+    none
+  }))
+
+  actions.filter(action => action.step is not :remove or not unblocked.clashes_with(action.path))
+}
+
+pub spec fn is_cleared(action: Action, actions: [Action]) -> Bool {
+  action.step == :remove and any other in actions {
+    other.step == :unblock and site_path.clash(other.path, action.path)
+  }
 }
 
 fn action_for(
