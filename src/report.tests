@@ -300,3 +300,20 @@ test "no step removes a path that `unblock` has already cleared" {
   expect reported(releases, "a=2 b=1 lib/a=3 libs=5")
     .ends_with("    unblock    lib\n    overwrite  b\n    remove     libs")
 }
+
+test "an upgrade mentions a file that it adds to a bundled plugin" {
+  releases = ["Q 1: a=1 b=1 p/p=5", "Q 2: a=2 b=2 p/p=5 p/new=6", "P 1: p=5", "P 2: p=5 new=6"]
+  expect reported(releases, "a=2 b=1 p/p=5") == """
+    3 files, 2 installations
+
+    ./: Q 2 (unfinished upgrade from 1)
+      1 intact, 1 outdated, 1 elsewhere
+      outdated   b
+      To finish the upgrade (1 file already copied):
+        overwrite  b
+        leave      p/new
+
+    p/: P 1
+      1 intact
+    """
+}
