@@ -32,7 +32,9 @@ spec fn Explanation.brings_file(
   position = listing.position(path)
     else return upgrade.has_step(@actions, at, reading, path, :add)
       or upgrade.has_step(@actions, at, reading, path, :unblock)
-      or @layout.has_nested_path(known, installation.root, path)
+      or (@layout.has_nested_path(known, installation.root, path)
+        and (not upgrade.brings_new(target, relative, known)
+          or upgrade.has_step(@actions, at, reading, path, :leave)))
 
   contents = listing.value_at(position)
   if product.has_file(target.release, relative, contents) { return true }

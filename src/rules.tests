@@ -191,6 +191,18 @@ test "a file that the upgrade changes and can't overwrite gets `merge` or `leave
   }))
 }
 
+test "each file that the upgrade brings is already there, or has a step" (seed: u64) {
+  each_account(seed, account => each_upgrade(account, (_, section, target) => {
+    releases = software(account, target).releases
+    for relative, wanted in releases[target.version].files {
+      path = section.root + relative
+      expect account.site.get(path) == wanted
+        or target.origins.all(origin => releases[origin].files.get(relative) == wanted)
+        or section.steps.any(step => step.holds_for(target) and step.path == path)
+    }
+  }))
+}
+
 // Each account gains a product, of which only ten of forty files are left, from two releases.
 test "the steps finish a site that only its ten unique files revealed" (seed: u64, copied: u8) {
   each_account(seed, account => {
