@@ -1,9 +1,7 @@
 # Notes
 
 ## Open questions
-- Should an upgrade mention a file that the new release bundles for a plugin, if the plugin is
-  reported on its own and the site lacks the file? Today rule 6 counts any path of any of the
-  plugin's releases as held by the plugin, so there's no step, not even `leave`.
+None.
 
 ## Rules that always hold
 1. Every file in the listing is accounted for once, and belongs to at most one installation.
@@ -13,7 +11,7 @@
 5. A file that a reported release still ships is never called obsolete. For an unfinished upgrade,
    that means the new release.
 6. Following an upgrade's steps gives every file of the new release, apart from those that someone
-   changed or another installation holds.
+   changed or another installation answers for. If the upgrade changes one of those, a step says so.
 7. A folder with ten unchanged files that are unique to a product is always reported as an
    installation of it, and rule 3 covers its upload folders.
 8. The line "This may instead be a release that isn't in the lists." is printed just when an edited
@@ -42,6 +40,8 @@
   innermost. So a bundled plugin is reported on its own, and an unknown file under the nearest
   installation around it. In one folder, an installation that has the file intact, or else ships its
   path, comes first. Otherwise it's the one that's listed first.
+- A nested installation answers for every path that any release of its product has, even if the
+  file is absent.
 - Upload folders are declared in a release list or named by staff. None is guessed from its name.
 - An upload folder that any release of a product declares holds for all its releases. A file that
   the reported release ships there is checked like any other.

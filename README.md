@@ -71,7 +71,7 @@ input, and 3 if the report couldn't be written.
 | edited | has a release's path, but contents that no release has there | the same |
 | missing | is in the release, but not the listing | `add` |
 | blocked | is missing, and another file or folder is in the way | `unblock` by hand, then add it |
-| elsewhere | differs, but is another installation's (only counted) | `leave`, if the upgrade changes it |
+| elsewhere | differs or is absent, but the path is another installation's (only counted) | `leave`, if the upgrade changes it |
 | obsolete | is an older release's, unchanged, and has been dropped | `remove`, last, unless `unblock` has moved it |
 | disputed | would be obsolete, but another reported release has the path | |
 | unknown | is none of these | |
@@ -120,7 +120,7 @@ been read, to the statuses and steps:
 - For each release that an unfinished upgrade may be going to, no file is left out (6). An absent
   one gets `add` or `unblock`, unless its path is one of a nested installation's product. An older
   release's copy gets `overwrite`. If the upgrade changes the file, someone's change gets `merge`,
-  and a differing file that's another installation's gets `leave`.
+  and a file that's another installation's, or is absent from a nested one, gets `leave`.
 - A folder with ten unique files is reported as that product, and nothing in its upload folders is
   obsolete (7).
 

@@ -8,6 +8,8 @@ import ./sightings
 import ./site_path { Folder }
 import ./upgrade
 
+part proofs/explain
+
 pub data Explanation {
   layout: Layout,
   files: List<File>,
@@ -138,16 +140,18 @@ pub fn explain(listing: Listing, known: Catalog, named_uploads: [Folder]) -> Exp
   files = attribute.attribute(listing, known, layout, named_uploads)
   lacking = gaps.find(listing, files, known, layout)
   planned = upgrade.plan(files, lacking, known, layout)
+  spec draft = Explanation { layout, files, gaps: lacking, actions: planned }
+  prove draft.is_fully_planned(listing, known)
   prove every at, installation in layout.installations {
     every reading, target in installation.readings {
-      if not target.upgraded_from.is_empty() {
-        every relative, _ in target.files(known) {
-          Explanation { layout, files, gaps: lacking, actions: planned }.brings_file(
-            at, reading, relative, listing, known,
-          )
+      every relative, _ in target.files(known) {
+        if not target.upgraded_from.is_empty() {
+          draft.brings_file(at, reading, relative, listing, known)
         }
       }
     }
+  } by {
+    is_brought(draft, at, reading, relative, listing, known)
   }
 
   actions = upgrade.without_cleared(planned)

@@ -28,7 +28,7 @@ pub fn find(listing: Listing, files: [File], known: Catalog, layout: Layout) -> 
 
 // Above all, copying a missing file into place destroys nothing.
 pub spec fn Gap.is_true_of(self, listing: Listing) -> Bool {
-  listing.has(@path) == (@status == :elsewhere)
+  (@status == :elsewhere or not listing.has(@path))
     and (@status != :missing or is_clear(@path, listing))
 }
 
@@ -38,7 +38,8 @@ pub spec fn is_clear(path: Str, listing: Listing) -> Bool {
 }
 
 // True if no file of any of the installation's releases is overlooked. It has a gap, or it's in the
-// listing and is right or is the installation's to judge, or a nested installation answers for it.
+// listing and is right or is the installation's to judge. One that's absent is only left to another
+// installation if that's nested and its product has the path.
 pub spec fn are_complete(
   gaps: [Gap],
   at: Int,
@@ -51,13 +52,23 @@ pub spec fn are_complete(
   every reading, possible in installation.readings {
     every relative, wanted in possible.files(known) {
       path = installation.root + relative
-      (any gap in gaps { gap.path == path and gap.reading == reading })
-        or if listing.position(path) is some(position) {
-          listing.get(path) == wanted or (files.get(position) is some(file) and file.owner == at)
-        } else {
-          layout.has_nested_path(known, installation.root, path)
-        }
+      if listing.position(path) is some(position) {
+        listing.get(path) == wanted
+          or (files.get(position) is some(file) and file.owner == at)
+          or has_gap(gaps, path, reading, :elsewhere)
+      } else {
+        has_gap(gaps, path, reading, :missing)
+          or has_gap(gaps, path, reading, :blocked)
+          or (has_gap(gaps, path, reading, :elsewhere)
+            and layout.has_nested_path(known, installation.root, path))
+      }
     }
+  }
+}
+
+pub spec fn has_gap(gaps: [Gap], path: Str, reading: Int, status: Status) -> Bool {
+  any gap in gaps {
+    gap.path == path and gap.reading == reading and gap.status == status
   }
 }
 
@@ -82,7 +93,9 @@ fn gaps_of(
         if files[position].owner != at and listing.value_at(position) != fingerprint {
           gaps.push(Gap { path, reading, status: :elsewhere })
         }
-      } else if not layout.is_left_to_nested(known, installation.root, path) {
+      } else if layout.is_left_to_nested(known, installation.root, path) {
+        gaps.push(Gap { path, reading, status: :elsewhere })
+      } else {
         status: Status = if occupied.clashes_with(path) { :blocked } else { :missing }
         gaps.push(Gap { path, reading, status })
       }

@@ -21,7 +21,7 @@ test "a missing file is blocked by a folder in its place, or by a file in its fo
 test "a bundled plugin answers for its own files" {
   releases = ["Q 1: a=1 b=2 p/p=3 p/x=4", "P 1: p=3 x=4", "P 2: p=5"]
   expect lacking(releases, "a=1 b=2 p/p=3 p/x=4") == "[][]"
-  expect lacking(releases, "a=1 b=2 p/p=5") == "[][p/p:elsewhere]"
+  expect lacking(releases, "a=1 b=2 p/p=5") == "[][p/p:elsewhere p/x:elsewhere]"
 }
 
 test "a file that another product overwrote is that product's" {

@@ -292,7 +292,9 @@ fn statuses(account: Account, all: [Found], at: Int, guess: Guess) -> Map<Text, 
     path = all[at].root + relative
     if account.site.has(path) {
       if not said.has(path) and account.site[path] != contents { said[path] = "elsewhere" }
-    } else if not is_nested_path(account, all, all[at].root, path) {
+    } else if is_nested_path(account, all, all[at].root, path) {
+      said[path] = "elsewhere"
+    } else {
       is_blocked = account.site.any((other, _) => is_in_the_way(other, path))
       said[path] = if is_blocked { "blocked" } else { "missing" }
     }

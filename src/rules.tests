@@ -102,8 +102,11 @@ fn after_steps(account: Account, section: Section, target: Named) -> Listing {
   for step in section.steps.filter(step => step.holds_for(target)) {
     relative = step.path[section.root.size..]
     is_obstructed = account.site.any((other, _) => is_in_the_way(other, step.path))
-    expect is_obstructed == (step.label == "unblock")
-    expect account.site.has(step.path) == (step.label is not "unblock" | "add")
+    if step.label != "leave" {
+      expect is_obstructed == (step.label == "unblock")
+      expect account.site.has(step.path) == (step.label is not "unblock" | "add")
+    }
+
     match step.label {
       "unblock" => {
         site.retain((other, _) => not is_in_the_way(other, step.path))
@@ -170,14 +173,18 @@ test "the steps give every file of the new release, unless it's changed or anoth
 }
 
 test "a file that the upgrade changes and can't overwrite gets `merge` or `leave`" (seed: u64) {
-  each_account(seed, account => each_upgrade(account, (_, section, target) => {
+  each_account(seed, account => each_upgrade(account, (report, section, target) => {
     releases = software(account, target).releases
     var expected = Set<(Text, Text)>()
     for relative, wanted in releases[target.version].files {
       path = section.root + relative
-      contents = account.site.get(path) else continue
-      if contents == wanted { continue }
       if target.origins.all(origin => releases[origin].files.get(relative) == wanted) { continue }
+      contents = account.site.get(path) else {
+        if is_nested_path(account, report, section.root, path) { expected.add(("leave", path)) }
+        continue
+      }
+
+      if contents == wanted { continue }
       if not section.lists(path) {
         expected.add(("leave", path))
       } else if not is_as_shipped(account, target, relative, contents) {

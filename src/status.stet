@@ -9,7 +9,7 @@ pub type Status =
   | edited     // This or an older release has the path, but no release has these contents there.
   | missing    // The release ships it, and the listing lacks it.
   | blocked    // It's missing, and adding it would replace a folder, or a file on the way to it.
-  | elsewhere  // The release ships other contents, but the file is another installation's.
+  | elsewhere  // The release's file isn't there, but the path is another installation's.
   | obsolete   // It's an older release's file, unchanged, which this release dropped.
   | disputed   // It would be obsolete, but another reported release still ships the path.
   | unknown
