@@ -31,3 +31,8 @@ test "versions rise" {
 
 expect order_of("2") == order_of("2.0.0")
 expect order_of(each("", "1.", "1..2", "v1", "1.0b", "1.0-", "1.0-2", "latest")) == none
+
+test "a label's punctuation doesn't reverse an upgrade" {
+  expect order_of("2.0-rc.1") == order_of("2.0-rc1")
+  expect order_of(each("2.0-rc1.1", "2.0-beta2a", "2.0-rc1+build5", "2.0-rc.")) == none
+}
