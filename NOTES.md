@@ -48,8 +48,9 @@ None.
 - An obsolete file gets no `remove` if it's in the way of any `unblock` in the report, since that
   step moves it.
 - An edited file that the new release drops stays edited, and no step removes it.
-- Versions are numbers with dots, and an optional pre-release label, as in 2.0-rc1. 2.0 and 2.0.0
-  are the same. Other styles are refused, as is a release that's listed twice or has no files.
+- Versions are numbers with dots, and an optional pre-release label, which is a word and perhaps a
+  number. Words go in alphabetical order. 2.0 and 2.0.0 are the same, as are 2.0-rc1, 2.0-rc.1 and
+  2.0-rc-1. Other styles are refused, as is a release that's listed twice or has no files.
 - Paths are case-sensitive, and use `/`. `./` and doubled slashes are ignored, and `..` is refused.
   Control characters and bytes that aren't UTF-8 print as `\xNN`, and a backslash is doubled.
 - Blank lines and lines that begin with `#` are skipped. Any other line that can't be read stops the

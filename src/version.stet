@@ -5,10 +5,11 @@ pub data Order { numbers: List<u64>, is_final: Bool, stage: Text, stage_number: 
 
 Order is Ordered
 
-const digits = ascii_set("0123456789")
+const letters = ascii_set_where(c => c.is_letter())
 
-// Reads numbers with dots between them, and an optional label for a pre-release, as in 2.0-rc1.
-// Other styles give none, since a wrong guess at their order would reverse an upgrade.
+// Reads numbers with dots between them, and an optional label for a pre-release, which is a word
+// and perhaps a number, as in 2.0-rc1 or 2.0-rc.1. Other styles give none, since a wrong guess at
+// their order would reverse an upgrade.
 pub fn order_of(version: Str) -> Order? {
   (dotted, label) = version.cut('-')
   var numbers = List<u64>()
@@ -16,10 +17,12 @@ pub fn order_of(version: Str) -> Order? {
   while numbers.last() == 0 { _ = numbers.pop() }  // 2.0 and 2.0.0 are the same version.
 
   some(text) = label else return Order { numbers, is_final: true, stage: "", stage_number: 0 }
-  stage = text.trim_end_chars(digits)
-  if not (try stage.get(0)).is_letter() { return none }
-  stage_number = if stage.size == text.size { u64(0) } else { try text[stage.size..].to_u64() }
-  Order { numbers, is_final: false, stage: stage.lower_ascii(), stage_number }
+  end = text.skip(0, letters)
+  if end == 0 { return none }
+  rest = text[end..]
+  count = rest.strip_prefix(".") else rest.strip_prefix("-") else rest
+  stage_number = if rest.is_empty() { u64(0) } else { try count.to_u64() }
+  Order { numbers, is_final: false, stage: text[..end].lower_ascii(), stage_number }
 }
 
 test "versions rise" {
@@ -33,6 +36,6 @@ expect order_of("2") == order_of("2.0.0")
 expect order_of(each("", "1.", "1..2", "v1", "1.0b", "1.0-", "1.0-2", "latest")) == none
 
 test "a label's punctuation doesn't reverse an upgrade" {
-  expect order_of("2.0-rc.1") == order_of("2.0-rc1")
+  expect order_of(each("2.0-rc.1", "2.0-rc-1")) == order_of("2.0-rc1")
   expect order_of(each("2.0-rc1.1", "2.0-beta2a", "2.0-rc1+build5", "2.0-rc.")) == none
 }
