@@ -57,6 +57,14 @@ test "--uploads names an upload folder, and --all lists every file" with scenari
   })
 }
 
+test "--uploads can name a folder whose name isn't UTF-8" with scenarios {
+  with_tool(() => {
+    write_file("site", concat(["a1  index.php\nb1  caf", [0xe9], "/cat.png\n"]))
+    typed = system.decode_file_name(concat(["caf", [0xe9]]))
+    expect run_command("site known --uploads {typed}").stdout == report("1 intact, 1 upload")
+  })
+}
+
 // This goes from the text of the lists and the options to the text that's printed.
 test "the command prints the slow model's report" (seed: u64, lists_all: Bool) with scenarios {
   account = Account.random(seed)
