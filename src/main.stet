@@ -79,7 +79,7 @@ fn read_catalog(sources: [cli.File], edit entries: EntryReader) -> Catalog {
 
 // A misspelled folder would protect nothing, so it has to be one that the listing has.
 fn upload_folder(name: Str, listing: Listing) -> Folder {
-  if site_path.normalize(name) is some(path) {
+  if site_path.normalize(system.raw_name_bytes(name)) is some(path) {
     folder = "{path}/"
     if listing.any((file, _) => file.starts_with(folder)) { return folder }
   }
