@@ -85,6 +85,13 @@ test "a bad listing is refused, with its line" with scenarios {
   })
 }
 
+test "a listing from sha256sum --zero is refused" with scenarios {
+  with_tool(() => {
+    expect run_command("- known", input: concat(["a1  index.php", [0], "b1  cat.png", [0]]))
+      == refusal("standard input:1: a line can't have a NUL byte: is this damaged, or from --zero?")
+  })
+}
+
 test "bad release lists are refused" with scenarios {
   with_tool(() => {
     expect run_command("site").exit_code == 2
