@@ -92,6 +92,23 @@ test "a listing from sha256sum --zero is refused" with scenarios {
   })
 }
 
+test "input with zeros written over any part of it is refused" (at: u8, size: u8) with scenarios {
+  with_tool(() => {
+    for (name, text) in [
+      ("listing", "# a note\na1  index.php\n\nb1  pics/cat.png\n"),
+      ("list", "# a note\nrelease Q 1\nuploads pics\na1  index.php\nc1  c.php\n"),
+    ] {
+      var damaged = copy text.bytes
+      start = Int(at) % damaged.size
+      for edit byte in damaged[start..min(start + 1 + Int(size) % 16, text.size)] { byte = 0 }
+      write_file(name, damaged)
+    }
+
+    expect run_command("listing known").exit_code == 2
+    expect run_command("site list").exit_code == 2
+  })
+}
+
 test "bad release lists are refused" with scenarios {
   with_tool(() => {
     expect run_command("site").exit_code == 2
