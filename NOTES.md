@@ -54,5 +54,6 @@ None.
 - Paths are case-sensitive, and use `/`. `./` and doubled slashes are ignored, and `..` is refused.
   Control characters and bytes that aren't UTF-8 print as `\xNN`, and a backslash is doubled.
 - Blank lines and lines that begin with `#` are skipped. Any other line that can't be read stops the
-  run, as do two fingerprints for one path, and an `--uploads` folder that the listing lacks.
+  run, as do a NUL byte, two fingerprints for one path, and an `--uploads` folder that the listing
+  lacks.
 - A folder of release lists is read with its subfolders, apart from names that begin with a dot.

@@ -12,6 +12,7 @@ pub type Listing = Map<Text, Fingerprint>
 // What can be wrong with a line of input.
 pub table Problem  | message: Str {
   not_an_entry     | "expected a hexadecimal fingerprint, a space and a path"
+  nul_byte         | "a line can't have a NUL byte: is this damaged, or from --zero?"
   bad_escape       | "a backslash in an escaped path must come before n, r or another backslash"
   bad_path         | "a path can't be empty or contain \"..\""
   two_fingerprints | "this path was already listed with another fingerprint"

@@ -33,6 +33,7 @@ fn read_lines(path: Path?, handle: fn([u8]) fails Problem) {
   var line_number = 0
   io.reader_or_stdin(path).each_line(line => {
     line_number += 1
+    if line.has(0) { fail Problem.nul_byte }  // No name has one, so it stands for a lost line end.
     if not checksums.is_blank_or_comment(line) { handle(line) }
   }) catch e {
     source = if path is some(named) { "{named}" } else { "standard input" }
