@@ -85,3 +85,31 @@ test "a product that's outscored keeps the files that the winner doesn't have" {
 
   expect located(releases, "a=1 b=2 c=3 d=4 q=9 e=5 f=6 g=7 h=8") == "P1@ R1@"
 }
+
+// Gives the five files of a library that several products ship.
+fn editor(folder: Str, version: Int) -> Text {
+  List.filled_by(5, at => "{folder}editor/{at}={version}{at}").join(" ")
+}
+
+test "a library that two products ship doesn't put one inside the other" {
+  lines = [1, 2].flat_map(version => [
+    "Q {version}: q=a{version} r=b{version} {editor("js/", version)}",
+    "P {version}: p=c{version} {editor("", version)}",
+  ])
+
+  releases = lines.map(line => line[..])
+  expect located(releases, "q=a1 r=b1 {editor("js/", 1)}") == "Q1@"
+  expect located(releases, "q=a2 r=b1 {editor("js/", 1)} js/editor/0=20") == "Q1>2@"
+  expect located(releases, "q=a1 r=b1 {editor("js/", 1)} js/p=c1") == "P1@js/ Q1@"
+}
+
+test "a plugin's files that a release ships as a mixture aren't an unfinished upgrade" {
+  releases = ["Q 1: q=9 p/a=1 p/b=4", "P 1: a=1 b=2", "P 2: a=3 b=4"]
+  expect located(releases, "q=9 p/a=1 p/b=4") == "Q1@"
+}
+
+test "editing the one file that a release didn't move doesn't move the installation" {
+  releases = ["Q 1: a=1 b=2 c=3 d=4 index=5", "Q 2: lib/a=1 lib/b=2 lib/c=3 lib/d=4 index=6"]
+  expect located(releases, "lib/a=1 lib/b=2 lib/c=3 lib/d=4 index=e") == "Q2@"
+  expect located(releases, "lib/a=1 lib/b=2 lib/c=3 lib/d=4 lib/index=e") == "Q1@lib/"
+}
