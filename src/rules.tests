@@ -236,6 +236,35 @@ test "the steps finish a site that only its ten unique files revealed" (seed: u6
   })
 }
 
+// No product has an upload folder here, since one of those is a sign that its product is installed.
+test "a whole release has nothing wrong with it, apart from a file that's edited" (seed: u64) {
+  each_account(seed, account => {
+    var healthy = Account { ..account, named_uploads: [] }
+    for edit product in healthy.products {
+      for edit release in product.releases { release.upload_folders.clear() }
+    }
+
+    root = ["", "p/"][account.site.size % 2]
+    for release in account.products.flat_map(product => product.releases) {
+      healthy.site = Map.of_pairs(release.files.map((path, contents) => (root + path, contents)))
+      expect complaints(healthy).is_empty()
+
+      edited = healthy.site.keys()[account.site.size % healthy.site.size]
+      healthy.site[edited] = accounts.edited_contents
+      expect complaints(healthy)
+        .all(line => line == "edited {edited}" or line == "unknown {edited}")
+    }
+  })
+}
+
+fn complaints(account: Account) -> List<Text> {
+  text = account.report()
+  sections(text)
+    .flat_map(section => section.findings + section.steps)
+    .filter(line => line.label is not "intact" | "elsewhere")
+    .map(line => "{line.label} {line.path}")
+}
+
 // A product whose every release also ships two files of its own.
 fn branded(product: Software, name: Str, contents: Str) -> Software {
   var releases = copy product.releases
