@@ -20,6 +20,11 @@ None.
 ## Other rules
 - If none of a folder's unchanged files is unique to the product, as a license isn't, an
   installation takes more than three different ones for each missing file.
+- A folder isn't an installation if one further out has all its unchanged files, and more, and is
+  either the same product, or ships those files without bundling a whole release, as with a shared
+  library. If the outer one has no more, it wins only if it's a whole release, edits aside. But a
+  folder that's a whole release itself, or has its product's upload folder, gives way only to more
+  files of the same product.
 - In one folder, the product with the most unchanged files takes them, and the others are weighed
   again on what's left. If several have equally many and need the same files to be found at all,
   their best releases are compared, and ties are joined by "or". A product that's found without the

@@ -135,6 +135,12 @@ pub spec fn Product.ever_ships(self, path: Str, fingerprint: Str) -> Bool {
   any release in @releases { release.files.get(path) == fingerprint }
 }
 
+pub fn Product.recognizes(self, path: Str, fingerprint: Str) -> Bool {
+  claim result == @ever_ships(path, fingerprint)
+
+  @history.get(path) is some(variants) and variants.has(fingerprint)
+}
+
 // True if the product ships this file, and no release of any product has its contents elsewhere.
 pub spec fn Catalog.is_only_source(self, product: Int, path: Str, fingerprint: Str) -> Bool {
   @products.get(product) is some(shipper)

@@ -113,3 +113,14 @@ test "editing the one file that a release didn't move doesn't move the installat
   expect located(releases, "lib/a=1 lib/b=2 lib/c=3 lib/d=4 index=e") == "Q2@"
   expect located(releases, "lib/a=1 lib/b=2 lib/c=3 lib/d=4 lib/index=e") == "Q1@lib/"
 }
+
+test "a bundled plugin that has lost a file is still found, even if the release patched it" {
+  releases = ["Q 1: q=9 p/a=1 p/b=2 p/c=3 p/d=4 p/e=5 p/f=f", "P 1: a=1 b=2 c=3 d=4 e=5 f=6"]
+  expect located(releases, "q=9 p/a=1 p/b=2 p/c=3 p/d=4 p/f=f") == "P1@p/ Q1@"
+}
+
+test "a plugin that a release ships in part is found if its upload folder is there" {
+  releases = ["Q 1: q=9 p/a=1 p/b=2 p/c=3 p/d=4", "P 1: a=1 b=2 c=3 d=4 readme=5 up/"]
+  expect located(releases, "q=9 p/a=1 p/b=2 p/c=3 p/d=4") == "Q1@"
+  expect located(releases, "q=9 p/a=1 p/b=2 p/c=3 p/d=4 p/up/cat=e") == "P1@p/ Q1@"
+}

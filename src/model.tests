@@ -60,15 +60,44 @@ fn is_enough_without(account: Account, root: Str, evidence: Evidence, lost: Path
   is_enough(account, root, Evidence { ..evidence, paths: evidence.paths.difference(lost) })
 }
 
-// True if a folder further out has all the same files as the product's own, and more.
-fn is_part_of_outer(account: Account, root: Str, evidence: Evidence) -> Bool {
-  roots(account).any(outer => {
-    below = root.strip_prefix(outer) else return false
-    paths = unchanged(account, evidence.product, outer)
-    paths.size > evidence.paths.size
-      and evidence.paths.all(path => paths.has(below + path))
-      and is_enough(account, outer, Evidence { ..evidence, paths })
+// True if the files include all of one release's paths, and nothing of the product's but its own.
+fn is_whole(product: Software, files: Listing) -> Bool {
+  product.releases.any(release => {
+    Set.of(files.keys()).has_all(Set.of(release.files.keys())) and files.all((path, contents) => {
+      release.files.get(path) == contents or not ever_ships(product, path, contents)
+    })
   })
+}
+
+// True if a folder further out has all the same files, and they're better read as its own.
+fn is_part_of_outer(account: Account, root: Str, evidence: Evidence) -> Bool {
+  (product, here) = (account.products[evidence.product], files_below(account.site, root))
+  uploads = product.releases.flat_map(release => release.upload_folders)
+  stands_alone = is_whole(product, here)
+    or here.any((path, _) => uploads.any(folder => path.starts_with(folder)))
+  for outer in roots(account).filter(outer => outer != root and root.starts_with(outer)) {
+    below = root[outer.size..]
+    for other, software in account.products {
+      paths = unchanged(account, other, outer)
+      if not evidence.paths.all(path => paths.has(below + path)) { continue }
+      if not is_enough(account, outer, Evidence { product: other, paths }) { continue }
+      is_better = if paths.size == evidence.paths.size {
+        not stands_alone and is_whole(software, files_below(account.site, outer))
+      } else {
+        other == evidence.product
+          or (not stands_alone and evidence.paths.all(path => {
+            software.releases.any(release => {
+              shipped = files_below(release.files, below)
+              shipped.get(path) == here[path] and not is_whole(product, shipped)
+            })
+          }))
+      }
+
+      if is_better { return true }
+    }
+  }
+
+  false
 }
 
 // Every folder of the site, with the longer names first, so that each is before those around it.

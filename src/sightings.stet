@@ -1,6 +1,7 @@
 // Finds the folders that hold enough of a product's files to count as an installation of it.
 import ./catalog { Catalog, Product, Release }
 import ./checksums { Fingerprint, Listing }
+import ./nesting
 import ./site_path { Root }
 
 part proofs/sightings
@@ -75,14 +76,8 @@ pub fn find(listing: Listing, known: Catalog) -> List<Sighting> {
     }
   }
 
-  found = convincing_sightings(listing, known)
-  by_root = found.group_by(sighting => sighting.root)
-  separate = found.filter(sighting => not is_moved_part(sighting, by_root, listing, known))
-  prove every sighting in found {
-    if sighting.is_certain(listing, known) { separate.has(sighting) }
-  }
-
-  separate.sorted_by(sighting => sighting.product)
+  nesting.separate(convincing_sightings(listing, known), listing, known)
+    .sorted_by(sighting => sighting.product)
 }
 
 // Each folder is weighed before the next is gathered. A blank index.php makes a slight sighting of
@@ -242,40 +237,4 @@ fn is_missing_at_least(count: Int, release: Release, root: Str, listing: Listing
   }
 
   false
-}
-
-// When a release moves its files into a subfolder, that folder looks like an older release.
-fn is_moved_part(
-  inner: Sighting,
-  by_root: Map<Str, List<Sighting>>,
-  listing: Listing,
-  known: Catalog,
-) -> Bool {
-  proved require every _, group in by_root {
-    every outer in group { outer.is_genuine(listing, known) }
-  }
-
-  claim if inner.is_certain(listing, known) { not result } by {
-    has_a_unique_file(inner.root, inner.product, listing, known)
-  }
-
-  for root in site_path.folders_above(inner.root) {
-    for outer in by_root.get(root) else continue {
-      if outer.product == inner.product
-          and outer.paths.size > inner.paths.size
-          and inner.is_within(outer) {
-        return true
-      }
-    }
-  }
-
-  false
-}
-
-fn Sighting.is_within(self, outer: Sighting) -> Bool {
-  claim if result {
-    outer.root != @root and every path in @paths { outer.paths.has(path) }
-  }
-
-  outer.root != @root and Set.of(outer.paths).has_all(Set.of(@paths))
 }

@@ -75,7 +75,7 @@ pub fn is_inside_any(path: Str, folders: Set<Text>) -> Bool {
 pub spec fn clash(a: Str, b: Str) -> Bool { a.starts_with(b + "/") or b.starts_with(a + "/") }
 
 // Some files' paths, and all the folders that hold them.
-pub type Footprint { pub readonly files: Set<Str>, folders: Set<Str> }
+pub type Footprint { pub readonly files: Set<Str>, pub readonly folders: Set<Str> }
   claim every file in @files {
     every folder: Root {
       if file.starts_with(folder) { @folders.has(folder) }

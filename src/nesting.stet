@@ -1,0 +1,101 @@
+// Tells an installation that's inside another from a folder that's only a part of the other.
+import ./catalog { Catalog, Product }
+import ./checksums { Listing }
+import ./sightings { Sighting }
+import ./site_path { Footprint }
+
+type Site { listing: read Listing, known: read Catalog, occupied: Footprint }
+
+// Returns the sightings that aren't a part of one further out.
+pub fn separate(found: [Sighting], listing: Listing, known: Catalog) -> List<Sighting> {
+  from found
+
+  claim every sighting in result { found.has(sighting) }
+  claim every sighting in found {
+    if sighting.is_certain(listing, known) { result.has(sighting) }
+  }
+
+  site = Site { listing, known, occupied: Footprint(listing.map((path, _) => path[..])) }
+  by_root = found.group_by(sighting => sighting.root)
+  found.filter(inner => not site.is_part_of_any(inner, by_root))
+}
+
+fn Site.is_part_of_any(self, inner: Sighting, by_root: Map<Str, List<Sighting>>) -> Bool {
+  claim if inner.is_certain(@listing, @known) { not result } by {
+    sightings.has_a_unique_file(inner.root, inner.product, @listing, @known)
+  }
+
+  for root in site_path.folders_above(inner.root) {
+    for outer in by_root.get(root) else continue {
+      if @covers(outer, inner) and @explains_better(outer, inner) { return true }
+    }
+  }
+
+  false
+}
+
+// True if the outer sighting has all of the inner one's files.
+fn Site.covers(self, outer: Sighting, inner: Sighting) -> Bool {
+  claim if result {
+    outer.root != inner.root and every path in inner.paths {
+      sightings.is_evidence(path, outer.root, outer.product, @listing, @known)
+    }
+  }
+
+  outer.root != inner.root and inner.paths.all(path => {
+    relative = path.strip_prefix(outer.root) else return false
+    @known.products[outer.product].recognizes(relative, @listing[path])
+  })
+}
+
+// `outer` has all of the inner sighting's files.
+fn Site.explains_better(self, outer: Sighting, inner: Sighting) -> Bool {
+  has_more = outer.paths.size > inner.paths.size
+
+  // When a release moves its files into a subfolder, that folder looks like an older release.
+  if has_more and outer.product == inner.product { return true }
+  if @is_whole(inner) or @has_uploads(inner) { return false }
+  if has_more { @is_shared_code(outer, inner) } else { @is_whole(outer) }
+}
+
+fn Site.is_whole(self, sighting: Sighting) -> Bool {
+  is_whole_release(@known.products[sighting.product], sighting.root, @listing)
+}
+
+// An upload folder shows that its product is installed, and is protected only if that's reported.
+fn Site.has_uploads(self, sighting: Sighting) -> Bool {
+  @known.products[sighting.product].upload_folders.any(
+    folder => @occupied.folders.has(sighting.root + folder)
+  )
+}
+
+// True if the outer product ships all the inner one's files in releases that don't bundle it, as
+// when both include one library.
+fn Site.is_shared_code(self, outer: Sighting, inner: Sighting) -> Bool {
+  subfolder = inner.root[outer.root.size..]
+  unbundled = @known.products[outer.product].releases.filter_map(release => {
+    if is_whole_release(@known.products[inner.product], subfolder, release.files) {
+      none
+    } else {
+      release
+    }
+  })
+
+  inner.paths.all(path => {
+    unbundled.any(release => release.ships(path[outer.root.size..], @listing[path]))
+  })
+}
+
+// True if the folder has a file at each of one release's paths, edited or not, and no file that's
+// only another release's.
+fn is_whole_release(product: Product, folder: Str, files: Listing) -> Bool {
+  unchanged = product.history.filter_map((path, variants) => {
+    fingerprint = try files.get(folder + path)
+    if variants.has(fingerprint) { (path[..], fingerprint[..]) } else { none }
+  })
+
+  product.releases.any(release => {
+    unchanged.all(((path, fingerprint)) => release.ships(path, fingerprint))
+      and release.files.all((path, _) => files.has(folder + path))
+  })
+}
