@@ -113,7 +113,8 @@ been read, to the statuses and steps:
 
 - Each listed file comes out exactly once, with at most one owner (1).
 - A file whose fingerprint is in no release is never outdated or obsolete, and never gets
-  `overwrite` or `remove` (2). `add` never names a listed file, or a path that one is in the way of.
+  `overwrite` or `remove` (2). Those steps only name a file that an earlier release of the product
+  shipped at that very path. `add` never names a listed file, or a path that one is in the way of.
 - No file is obsolete, or gets `remove`, if it's in a folder named by `--uploads` or in an upload
   folder of a reported product (3), or if any reported release ships its path (5). `remove` never
   names a path at, above or below one that gets `add` or `unblock`.

@@ -8,7 +8,8 @@ import ./status { Status }
 // `statuses` has one for each of the owner's readings, or just one if there's no owner.
 pub data File { path: Text, owner: Size?, statuses: List<Status> }
 
-// True if there's a status for each reading, and it's right wherever that release has the path.
+// True if there's a status for each reading, which gives up only an earlier release's file, and is
+// right wherever that release has the path.
 pub spec fn are_fair(
   statuses: [Status],
   installation: Installation,
@@ -20,15 +21,11 @@ pub spec fn are_fair(
     and statuses.size == installation.readings.size
     and every at, reading in installation.readings {
       relative = path[installation.root.size..]
-      if reading.has_path(known, relative) {
-        status.is_fair(
-          statuses[at],
-          known.products[reading.product],
-          reading.release,
-          relative,
-          fingerprint,
-        )
-      }
+      known.products.get(reading.product) is some(product)
+        and status.is_recoverable(statuses[at], product, reading.release, relative, fingerprint)
+        and if reading.has_path(known, relative) {
+          status.is_fair(statuses[at], product, reading.release, relative, fingerprint)
+        }
     }
 }
 

@@ -51,6 +51,22 @@ spec fn Explanation.brings_file(
     or upgrade.has_step(@actions, at, reading, path, if owner == at { :merge } else { :leave })
 }
 
+// True if the step's file is as a release before the upgrade's target shipped it, at that path.
+spec fn is_older_copy(
+  action: upgrade.Action,
+  listing: Listing,
+  known: Catalog,
+  layout: Layout,
+) -> Bool {
+  installation = layout.installations.get(action.installation) else return false
+  target = installation.readings.get(action.reading) else return false
+  product = known.products.get(target.product) else return false
+  contents = listing.get(action.path) else return false
+  action.path.starts_with(installation.root) and any older in 0..target.release {
+    product.has_file(older, action.path[installation.root.size..], contents)
+  }
+}
+
 // True if the path is in an upload folder, or a reported release still ships it.
 spec fn is_protected(path: Str, known: Catalog, layout: Layout, named_uploads: [Folder]) -> Bool {
   (any folder in named_uploads { path.starts_with(folder) })
@@ -113,6 +129,10 @@ pub fn explain(listing: Listing, known: Catalog, named_uploads: [Folder]) -> Exp
     if action.step is :overwrite | :remove {
       listing.get(action.path) is some(fingerprint) and known.has_fingerprint(fingerprint)
     }
+  }
+
+  claim every action in result.actions {
+    if action.step is :overwrite | :remove { is_older_copy(action, listing, known, result.layout) }
   }
 
   claim every action in result.actions {

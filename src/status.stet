@@ -18,6 +18,18 @@ pub type Status =
 // True if the status tells staff that they may overwrite or remove the file.
 pub spec fn is_expendable(status: Status) -> Bool { status is :outdated | :obsolete }
 
+// True if the status keeps the file, or an earlier release has a copy of it at the same path.
+pub spec fn is_recoverable(
+  judged: Status,
+  product: Product,
+  release: Int,
+  path: Str,
+  fingerprint: Str,
+) -> Bool {
+  not is_expendable(judged)
+    or any older in 0..release { product.has_file(older, path, fingerprint) }
+}
+
 // True if the status is right for a file at one of the release's own paths: it's the release's, or
 // an older release's and safe to overwrite, or else someone's change.
 pub spec fn is_fair(
@@ -39,6 +51,7 @@ pub spec fn is_fair(
 pub fn judge(product: Product, release: Size, path: Str, fingerprint: Str) -> Status {
   claim result is not :missing | :blocked
   claim if is_expendable(result) { product.has_fingerprint(fingerprint) }
+  claim is_recoverable(result, product, release, path, fingerprint)
   claim if product.has_path(release, path) { is_fair(result, product, release, path, fingerprint) }
 
   if not product.history.has(path) { return :unknown }
