@@ -1,7 +1,17 @@
 # Notes
 
 ## Open questions
-None.
+- Can a version's label mean "after", as in 2.0-patch1 or 2.0-sp1? Today every label is a
+  pre-release, in alphabetical order, so an upgrade from 2.0 to 2.0-patch1, or from 2.0-dev to
+  2.0-beta, is read backward. The alternative is to refuse all words but alpha, beta and rc.
+- Should a tie be reported if a finished upgrade with leftovers explains the same files as one that
+  stopped on the way to an earlier release? Today the finished one wins, so a file that the earlier
+  release still uses can be called obsolete. A file that every release changes rules this out.
+- Is an upgrade unfinished if all that's left to copy is a bundled plugin's? Today it isn't, since
+  the plugin may be upgraded on its own. Those files are only counted, as `elsewhere`.
+- If two upgrades in one folder both lack the same path, which gets it? Today both say `add`.
+- Should `uploads media cache` or `uploads media/*` be refused? Today each names one folder, just
+  as it's written, and so protects nothing.
 
 ## Rules that always hold
 1. Every file in the listing is accounted for once, and belongs to at most one installation.

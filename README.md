@@ -59,7 +59,7 @@ to where the product is installed. `uploads` lines are optional, and name custom
 
 `--uploads` names one more upload folder, spelled as in the listing. `--all` also lists the files
 that are otherwise only counted. The exit code is 0 for a report, whatever it finds, 2 for bad
-input, and 3 if the report couldn't be written.
+input, 3 if the report couldn't be written, and 141 if its reader went away, as after `| head`.
 
 ## Reading the report
 
@@ -91,6 +91,12 @@ from one of its releases, by more than three to one if none is unique. Anything 
 its files are listed as unknown, and its upload folders have to be named by `--uploads` to be
 protected. A listing can't always tell a site from a stray copy of some of its files, so a copy of
 ten unique files is reported as an installation too.
+
+**A file that the listing leaves out is called missing,** and may get `add`. The command above leaves
+out symbolic links, and files that it can't read, so check that nothing is there before adding one.
+
+**Time** grows with the number of folders that have a common file, such as a blank index.php, times
+the number of products that ship it. 8,000 folders against 2,000 plugins take about 4 seconds.
 
 **A release that isn't in the lists** can't be named. A healthy site on it is reported as the listed
 release that explains it best, or often as an unfinished upgrade between two, since a stopped
@@ -143,12 +149,15 @@ been read, to the statuses and steps:
   gets `merge`, and the steps read the same either way (8).
 
 **Only tested:** reading the files and options, the order of versions, finding a site that has nine
-unique files or fewer, which release is best, which installation owns a file, and the statuses that
-the proofs above leave open. For example, no proof says that a dropped file *is* called obsolete.
+unique files or fewer, telling a nested installation from a part of the one around it, which release
+is best, which installation owns a file, and the statuses that the proofs above leave open. For
+example, no proof says that a dropped file *is* called obsolete, or that `add` names only the new
+release's files.
 
 A slow model of the whole program (src/model.tests) has to give the same report, word for word, on
 thousands of random accounts. They have up to three products, with forks, bundled plugins, nested
 and half-uploaded sites, edited and blocked files, and `--uploads`. The command itself is compared
-with it too. Other tests check the rules in the printed report without the model, and follow each
-upgrade's steps. A script checks an account of 552,000 files against 5,100 releases, which takes
-about 8 seconds and 600 MB.
+with it too. Other tests check the rules in the printed report without the model, follow each
+upgrade's steps, find nothing wrong with a whole release, and limit memory by the input's size. A
+script checks an account of 552,000 files against 5,100 releases, which takes about 3 seconds and
+320 MB.
