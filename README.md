@@ -71,7 +71,7 @@ input, 3 if the report couldn't be written, and 141 if its reader went away, as 
 | edited | has a release's path, but contents that no release has there | the same |
 | missing | is in the release, but not the listing | `add` |
 | blocked | is missing, and another file or folder is in the way | `unblock` by hand, then add it |
-| elsewhere | differs or is absent, but the path is another installation's (only counted) | `leave`, if the upgrade changes it |
+| elsewhere | differs or is absent, and is another installation's (only counted) | `leave`, if the upgrade changes it |
 | obsolete | is an older release's, unchanged, and has been dropped | `remove`, last, unless `unblock` has moved it |
 | disputed | would be obsolete, but another reported release has the path | |
 | unknown | is none of these | |

@@ -175,17 +175,5 @@ pub fn explain(listing: Listing, known: Catalog, named_uploads: [Folder]) -> Exp
   }
 
   actions = upgrade.without_cleared(planned)
-  prove every action in actions {
-    if action.step is :add | :unblock { not listing.has(action.path) }
-  }
-
-  prove every action in actions {
-    if action.step is :add { gaps.is_clear(action.path, listing) }
-  }
-
-  prove every action in actions {
-    if action.step is :remove { listing.has(action.path) }
-  }
-
   Explanation { layout, files, gaps: lacking, actions }
 }

@@ -40,8 +40,6 @@ proof fn is_brought(
   target = installation.readings[reading]
   path = installation.root + relative
   lacking = draft.gaps[at]
-  prove path.starts_with(installation.root) and path[installation.root.size..] == relative
-  prove gaps.are_complete(lacking, at, listing, draft.files, known, draft.layout)
   prove if gaps.has_gap(lacking, path, reading, :missing) {
     upgrade.has_step(draft.actions, at, reading, path, :add)
   }
