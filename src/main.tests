@@ -132,3 +132,87 @@ test "a reader that goes away ends the tool with 141" with scenarios {
     expect process.wait_for_exit(1m) == 141
   })
 }
+
+// Runs the command on a listing and one release list.
+fn run_on(site: Str, releases: Str, options: Str = "") -> CommandResult {
+  write_file("site.txt", site)
+  write_file("releases.txt", releases)
+  run_command("{options} site.txt releases.txt")
+}
+
+// The second release fixes login.php and adds csrf.php, and the site has stopped on the way to it.
+fn run_on_half_fixed(vulnerable: Str, fixed: Str) -> CommandResult {
+  site = "a1  www/index.php\nb2  www/lib/login.php\nc1  www/lib/version.php\nd2  www/lib/csrf.php\n"
+  run_on(site, """
+    release Quill {vulnerable}
+    a1  index.php
+    b1  lib/login.php
+    c1  lib/version.php
+    release Quill {fixed}
+    a1  index.php
+    b2  lib/login.php
+    c2  lib/version.php
+    d2  lib/csrf.php
+    """)
+}
+
+test "an upgrade to a patch, or from dev to beta, isn't read backward" with scenarios {
+  (earlier, later) = each(("2.4.3", "2.4.3-p1"), ("2.0-dev", "2.0-beta1"))
+  with_tool(() => {
+    expect run_on_half_fixed(earlier, later) == CommandResult {
+      stdout: """
+        4 files, 1 installation
+
+        www/: Quill {later} (unfinished upgrade from {earlier})
+          3 intact, 1 outdated
+          outdated   www/lib/version.php
+          To finish the upgrade (2 files already copied):
+            overwrite  www/lib/version.php
+
+        """,
+    }
+  })
+}
+
+test "each kind of label has its place, and is spelled as its list has it" with scenarios {
+  rising = [
+    "2.0-dev5", "2.0-alpha", "2.0-RC1", "2.0", "2.0-patch", "2.0-PL.2", "2.0.0-p10", "2.0.1-dev",
+  ]
+
+  releases =
+    [6, 3, 0, 7, 4, 2, 5, 1].map(at => "release Quill {rising[at]}\na{at}  a.php\nb{at}  b.php\n")
+
+  var site = "", expected = "14 files, 7 installations\n"
+  for at in 1..rising.size {
+    site.add("a{at}  s{at}/a.php\nb{at - 1}  s{at}/b.php\n")
+    expected.add("""
+
+      s{at}/: Quill {rising[at]} (unfinished upgrade from {rising[at - 1]})
+        1 intact, 1 outdated
+        outdated   s{at}/b.php
+        To finish the upgrade (1 file already copied):
+          overwrite  s{at}/b.php
+
+      """)
+  }
+
+  with_tool(() => {
+    expect run_on(site, releases.join("")) == CommandResult { stdout: expected }
+  })
+}
+
+test "a label whose place would be a guess is refused, with the accepted words" with scenarios {
+  with_tool(() => {
+    expect run_on_half_fixed("2.4.3", "2.4.3-" + each("sp1", "a", "pre", "final")) == refusal(
+      "releases.txt:5: a version must look like 2, 2.0.1 or 2.0-rc1, "
+        + "and a label's word must be dev, alpha, beta, rc, patch, p or pl"
+    )
+  })
+}
+
+test "two spellings of one patch are a release that's listed twice" with scenarios {
+  with_tool(() => {
+    expect run_on_half_fixed("2.4.3-p1", "2.4.3-patch.1")
+      == refusal("releases.txt:5: this release was already listed")
+  })
+}
