@@ -6,16 +6,21 @@ import random { Rng }
 import ./checksums { Listing }
 import ./explain
 import ./report
-import ./samples { parse_catalog }
+import ./samples { parse_catalog, rising_versions }
 import ./site_path { Folder }
 
 pub data Shipment { files: Listing, upload_folders: List<Text> }
 
-// Releases are oldest first, and each one's version is its position.
+// Releases are oldest first.
 pub data Software { name: Text, releases: List<Shipment> }
 
 // Products are in order of name. `named_uploads` are for --uploads.
-pub data Account { products: List<Software>, site: Listing, named_uploads: List<Folder> }
+pub data Account {
+  products: List<Software>,
+  site: Listing,
+  named_uploads: List<Folder>,
+  versions: List<Text> = ["0", "1", "2", "3", "4"],  // For each product's releases, by position.
+}
 
 // No release has these contents.
 pub const edited_contents = "eee"
@@ -149,6 +154,15 @@ pub fn Account.random(seed: u64) -> Account {
   Account { products: products.sorted_by(product => product.name[..]), site, named_uploads }
 }
 
+// Gives the releases versions that are close together, so that their labels often decide.
+pub fn Account.with_labels(self, seed: u64) -> Account {
+  var rng = random.new(seed)
+  rising = rising_versions()
+  start = rng.below(rising.size - 25)
+  chosen = rng.sample(List.filled_by(25, at => start + at), @versions.size).sorted()
+  Account { ..self, versions: chosen.map(at => copy rising[at][rng.below(rising[at].size)]) }
+}
+
 // Calls `check` on several accounts, so that a test tries more of them than it's given seeds.
 pub fn each_account<E>(seed: u64, check: fn(Account) fails E) {
   var seeds = random.new(seed)
@@ -160,18 +174,20 @@ pub fn checksum_lines(files: Listing) -> Text {
 }
 
 // The newest release comes first, so the program has to put them in order.
-pub fn Account.release_lists(self) -> Text {
-  var text = ""
+pub fn Account.release_sections(self) -> List<Text> {
+  var sections = List<Text>()
   for product in reverse @products {
-    for version, release in reverse product.releases {
-      text.add("release {product.name} {version}\n")
+    for at, release in reverse product.releases {
+      var text = "release {product.name} {@versions[at]}\n"
       for folder in release.upload_folders { text.add("uploads {folder}\n") }
-      text.add(checksum_lines(release.files))
+      sections.push(text + checksum_lines(release.files))
     }
   }
 
-  text
+  sections
 }
+
+pub fn Account.release_lists(self) -> Text { @release_sections().join("") }
 
 // What the program prints with --all.
 pub fn Account.report(self) -> Text {

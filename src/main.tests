@@ -1,6 +1,7 @@
 // These tests run the real main on a simulated machine.
+import random
 import server/scenarios { CommandResult, run_command, start_command, write_file }
-import ./accounts { Account, checksum_lines }
+import ./accounts { Account, checksum_lines, each_account }
 import ./model
 
 fn with_tool(scene: fn()) {
@@ -75,6 +76,22 @@ test "the command prints the slow model's report" (seed: u64, lists_all: Bool) w
     expect run_command("site lists{uploads}{if lists_all { " --all" } else { "" }}")
       == CommandResult { stdout: model.expected_report(account, lists_all) }
   })
+}
+
+// The model knows which release came first, and never reads a version.
+test "upgrades go forward, whatever the labels and the lists' order" (seed: u64) with scenarios {
+  with_tool(() => each_account(seed, plain => {
+    account = plain.with_labels(seed)
+    var sections = account.release_sections(), rng = random.new(seed)
+    rng.shuffle(edit sections)
+    split = rng.between(0, sections.size)
+    write_file("site", checksum_lines(account.site))
+    write_file("first", sections[..split].join(""))
+    write_file("second", sections[split..].join(""))
+    uploads = account.named_uploads.map(folder => " --uploads {folder}").join("")
+    expect run_command("site first second{uploads}")
+      == CommandResult { stdout: model.expected_report(account, false) }
+  }))
 }
 
 test "a bad listing is refused, with its line" with scenarios {

@@ -235,12 +235,12 @@ fn installations(account: Account) -> List<Found> {
 }
 
 fn name_of(account: Account, guess: Guess) -> Text {
-  "{account.products[guess.product].name} {guess.version}"
+  "{account.products[guess.product].name} {account.versions[guess.version]}"
 }
 
 fn heading(account: Account, found: Found) -> Text {
   names = found.guesses.map(guess => {
-    origins = guess.origins.map(origin => "{origin}").join(" or ")
+    origins = guess.origins.map(origin => account.versions[origin][..]).join(" or ")
     name_of(account, guess)
       + if origins.is_empty() { "" } else { " (unfinished upgrade from {origins})" }
   })

@@ -37,3 +37,43 @@ pub fn catalog_of(releases: [Str]) -> Catalog {
 
   parse_catalog(text)
 }
+
+// The words that a label may have, earliest first, in all their spellings. One stage has no label.
+pub const stage_words: List<List<Text>> = [
+  ["dev"],
+  ["alpha"],
+  ["beta"],
+  ["rc"],
+  [],
+  ["patch", "p", "pl"],
+]
+
+// Versions of every kind, each in all its spellings. They rise by how they're built, and nothing
+// here compares them.
+pub fn rising_versions() -> List<List<Text>> {
+  rising_numbers: List<List<Text>> = [["1.9"], ["1.10"], ["2", "2.0", "2.0.0"], ["2.0.1"]]
+  var versions = List<List<Text>>()
+  for numbers in rising_numbers {
+    for words in stage_words {
+      if words.is_empty() {
+        versions.push(numbers)
+        continue
+      }
+
+      for count in [0, 1, 2, 10] {
+        labels = spellings_of(words, count)
+        versions.push(numbers.flat_map(dotted => labels.map(label => "{dotted}-{label}")))
+      }
+    }
+  }
+
+  versions
+}
+
+fn spellings_of(words: [Text], count: Int) -> List<Text> {
+  var endings: List<Text> = ["{count}", ".{count}", "-{count}"]
+  if count == 0 { endings.push("") }
+  (words + words.map(word => word.upper_ascii())).flat_map(
+    word => endings.map(ending => word + ending)
+  )
+}
