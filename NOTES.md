@@ -1,9 +1,6 @@
 # Notes
 
 ## Open questions
-- Can a version's label mean "after", as in 2.0-patch1 or 2.0-sp1? Today every label is a
-  pre-release, in alphabetical order, so an upgrade from 2.0 to 2.0-patch1, or from 2.0-dev to
-  2.0-beta, is read backward. The alternative is to refuse all words but alpha, beta and rc.
 - Should a tie be reported if a finished upgrade with leftovers explains the same files as one that
   stopped on the way to an earlier release? Today the finished one wins, so a file that the earlier
   release still uses can be called obsolete. A file that every release changes rules this out.
@@ -26,6 +23,8 @@
    installation of it, and rule 3 covers its upload folders.
 8. The line "This may instead be a release that isn't in the lists." is printed just when an edited
    file gets the step `merge`, and changes no heading, status or step.
+9. Any two versions that are accepted are in the order that README.md gives, whatever order the
+   lists give them in, so no step takes a patched file back to the release that it patches.
 
 ## Other rules
 - If none of a folder's unchanged files is unique to the product, as a license isn't, an
@@ -63,9 +62,7 @@
 - An obsolete file gets no `remove` if it's in the way of any `unblock` in the report, since that
   step moves it.
 - An edited file that the new release drops stays edited, and no step removes it.
-- Versions are numbers with dots, and an optional pre-release label, which is a word and perhaps a
-  number. Words go in alphabetical order. 2.0 and 2.0.0 are the same, as are 2.0-rc1, 2.0-rc.1 and
-  2.0-rc-1. Other styles are refused, as is a release that's listed twice or has no files.
+- A release that has no files is refused, as is one that's listed twice, in any spelling.
 - Paths are case-sensitive, and use `/`. `./` and doubled slashes are ignored, and `..` is refused.
   Control characters and bytes that aren't UTF-8 print as `\xNN`, and a backslash is doubled.
 - Blank lines and lines that begin with `#` are skipped. Any other line that can't be read stops the

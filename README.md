@@ -57,6 +57,16 @@ to where the product is installed. `uploads` lines are optional, and name custom
     uploads media
     5d41402abc4b2a76b9719d911017c592  index.php
 
+A version is numbers with dots, and perhaps a dash and a label, which is a word and perhaps a
+number. The numbers decide first. Versions with the same numbers rise in the order `dev`, `alpha`,
+`beta`, `rc`, no label, `patch`, and then by the label's number, which is 0 if it's left out:
+
+    2.0-dev5 < 2.0-alpha < 2.0-beta1 < 2.0-rc1 < 2.0 < 2.0-patch < 2.0-p1 < 2.0-p10 < 2.0.1-dev
+
+`p` and `pl` are other spellings of `patch`. Capitals, a dot or a dash before the label's number,
+and a final `.0` in the numbers are ignored, so 2.0-p1 and 2.0.0-PATCH.1 are one version. The report
+spells it as its list does. Any other word or style is refused, since its place would be a guess.
+
 `--uploads` names one more upload folder, spelled as in the listing. `--all` also lists the files
 that are otherwise only counted. The exit code is 0 for a report, whatever it finds, 2 for bad
 input, 3 if the report couldn't be written, and 141 if its reader went away, as after `| head`.

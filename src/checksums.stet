@@ -19,7 +19,9 @@ pub table Problem  | message: Str {
   mixed_hashes     | "this fingerprint's length differs from the others: use one hash for all input"
   no_heading       | "expected \"release NAME VERSION\" before any files"
   bad_heading      | "a release needs a name and a version"
-  bad_version      | "a version must look like 2, 2.0.1 or 2.0-rc1"
+  bad_version
+    | "a version must look like 2, 2.0.1 or 2.0-rc1, "
+      + "and a label's word must be dev, alpha, beta, rc, patch, p or pl"
   repeated_release | "this release was already listed"
   empty_release    | "the release that ends here has no files"
   absolute_path    | "a release's paths must be relative to the folder that it's installed in"

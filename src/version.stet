@@ -1,14 +1,28 @@
 // The order of releases, which decides what's obsolete and which way an upgrade goes.
 
-// Versions compare by these fields in turn, so 1.9 < 1.10 and 2.0-rc2 < 2.0-rc10 < 2.0 < 2.0.1.
-pub data Order { numbers: List<u64>, is_final: Bool, stage: Text, stage_number: u64 }
+// Versions compare by these fields in turn, so 1.9 < 1.10 and 2.0-rc2 < 2.0-rc10 < 2.0 < 2.0-p1.
+// `stage` is the position of a Stage.
+pub data Order { numbers: List<u64>, stage: Int, stage_number: u64 }
 
 Order is Ordered
 
+// Earliest first.
+type Stage = dev | alpha | beta | rc | unlabeled | patch
+
+// The message for `Problem.bad_version` lists these words.
+table stage_named(word: Str) -> Stage? {
+  "dev"                  => :dev
+  "alpha"                => :alpha
+  "beta"                 => :beta
+  "rc"                   => :rc
+  "patch" or "p" or "pl" => :patch
+  else                   => none
+}
+
 const letters = ascii_set_where(c => c.is_letter())
 
-// Reads numbers with dots between them, and an optional label for a pre-release, which is a word
-// and perhaps a number, as in 2.0-rc1 or 2.0-rc.1. Other styles give none, since a wrong guess at
+// Reads numbers with dots between them, and an optional label, which is a stage's word and perhaps
+// a number, as in 2.0-rc1 or 2.0-patch.1. Other words and styles give none, since a wrong guess at
 // their order would reverse an upgrade.
 pub fn order_of(version: Str) -> Order? {
   (dotted, label) = version.cut('-')
@@ -16,13 +30,13 @@ pub fn order_of(version: Str) -> Order? {
   for number in dotted.split('.') { numbers.push(try number.to_u64()) }
   while numbers.last() == 0 { _ = numbers.pop() }  // 2.0 and 2.0.0 are the same version.
 
-  some(text) = label else return Order { numbers, is_final: true, stage: "", stage_number: 0 }
+  some(text) = label else return Order { numbers, stage: Int(Stage.unlabeled), stage_number: 0 }
   end = text.skip(0, letters)
-  if end == 0 { return none }
+  stage = try stage_named(text[..end].lower_ascii())
   rest = text[end..]
   count = rest.strip_prefix(".") else rest.strip_prefix("-") else rest
   stage_number = if rest.is_empty() { u64(0) } else { try count.to_u64() }
-  Order { numbers, is_final: false, stage: text[..end].lower_ascii(), stage_number }
+  Order { numbers, stage: Int(stage), stage_number }
 }
 
 test "versions rise" {
