@@ -233,3 +233,67 @@ test "two spellings of one patch are a release that's listed twice" with scenari
       == refusal("releases.txt:5: this release was already listed")
   })
 }
+
+// The first release ships a sample in the customer's folder, and the second drops it.
+fn run_on_dropped_sample(declared: Str, folder: Str) -> CommandResult {
+  site = "a2  www/index.php\nb1  www/b.php\ne1  www/{folder}/sample.jpg\nee  www/{folder}/cat.jpg\n"
+  run_on(site, """
+    release Quill 1
+    uploads {declared}
+    a1  index.php
+    b1  b.php
+    e1  {folder}/sample.jpg
+    release Quill 2
+    uploads {declared}
+    a2  index.php
+    b2  b.php
+    """)
+}
+
+const pattern_message = "an upload folder can't have * or ?: name the folder itself"
+
+test "an `uploads` line with a pattern is refused, with its line" with scenarios {
+  (pattern, folder) = each(("media/*", "media"), ("20??", "2019"))
+  with_tool(() => {
+    expect run_on_dropped_sample(pattern, folder) == refusal("releases.txt:2: {pattern_message}")
+  })
+}
+
+test "a space is part of a folder's name, as are * and ? outside `uploads` lines" with scenarios {
+  odd = each("why?", "a*")
+  site = """
+    a2  www/index.php
+    b1  www/b.php
+    e1  www/My Photos/sample.jpg
+    ee  www/My Photos/cat.jpg
+    e2  www/{odd}/sample.jpg
+    """
+
+  releases = """
+    release Quill 1
+    uploads My Photos
+    a1  index.php
+    b1  b.php
+    e1  My Photos/sample.jpg
+    e2  {odd}/sample.jpg
+    release Quill 2
+    uploads My Photos
+    a2  index.php
+    b2  b.php
+    """
+
+  with_tool(() => {
+    expect run_on(site, releases, "--uploads www/{odd}") == CommandResult {
+      stdout: """
+        5 files, 1 installation
+
+        www/: Quill 2 (unfinished upgrade from 1)
+          1 intact, 1 outdated, 3 upload
+          outdated   www/b.php
+          To finish the upgrade (1 file already copied):
+            overwrite  www/b.php
+
+        """,
+    }
+  })
+}
