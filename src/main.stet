@@ -28,6 +28,14 @@ Options is cli.Cli {
 // The ways that a run can fail. Each one holds the message for the user.
 type Failure = bad_input(Text) | write_failed(Text)
 
+// No report follows an `uploads` line with a pattern, or any other line of a list that's refused.
+claim before report.render(_, _, _) {
+  ListReader.read_line never failed
+    and every ListReader.read_line(_, line, _) returned _ {
+      not release_lists.is_uploads_pattern(line)
+    }
+}
+
 // Passes on each line that has content, and says where any problem was.
 fn read_lines(path: Path?, handle: fn([u8]) fails Problem) {
   var line_number = 0

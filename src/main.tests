@@ -297,3 +297,20 @@ test "a space is part of a folder's name, as are * and ? outside `uploads` lines
     }
   })
 }
+
+const name_pieces: List<Text> = ["a", "é", " ", "/", "/./", "\\", "[", "]", "-", "*", "?"]
+
+test "a declared folder is protected, unless it's a pattern and is refused" (picks: [u8; 3])
+    with scenarios {
+  middle = picks.map(pick => name_pieces[Int(pick) % name_pieces.size][..]).join("")
+  with_tool(() => {
+    for name in ["m{middle}", "{middle}m", "m{middle}m"] {
+      ran = run_on_dropped_sample("./{name}/", "./{name}")
+      if name.has('*') or name.has('?') {
+        expect ran == refusal("releases.txt:2: {pattern_message}")
+      } else {
+        expect ran.exit_code == 0 and ran.stdout.contains("  1 intact, 1 outdated, 2 upload\n")
+      }
+    }
+  })
+}

@@ -27,6 +27,10 @@ pub spec fn ListReader.declares(self, product: Str, folder: Str) -> Bool {
   }
 }
 
+pub spec fn is_uploads_pattern(line: [u8]) -> Bool {
+  line.starts_with("uploads ") and any byte in line { byte is '*' | '?' }
+}
+
 pub fn ListReader.read_line(edit self, line: [u8], edit entries: EntryReader) {
   // An `uploads` line is refused, or its folder is noted for the section's product.
   claim if succeeds and line.strip_prefix("uploads ") is some(folder) {
@@ -39,6 +43,9 @@ pub fn ListReader.read_line(edit self, line: [u8], edit entries: EntryReader) {
   claim every product: Text, folder: Text {
     if (old self).declares(product, folder) { @declares(product, folder) }
   }
+
+  // A pattern would be taken for one folder's name, and would protect nothing.
+  claim if is_uploads_pattern(line) { fails }
 
   if line.strip_prefix("release ") is some(heading) {
     @end_section()
