@@ -7,8 +7,6 @@
 - Is an upgrade unfinished if all that's left to copy is a bundled plugin's? Today it isn't, since
   the plugin may be upgraded on its own. Those files are only counted, as `elsewhere`.
 - If two upgrades in one folder both lack the same path, which gets it? Today both say `add`.
-- Should `uploads media cache` or `uploads media/*` be refused? Today each names one folder, just
-  as it's written, and so protects nothing.
 
 ## Rules that always hold
 1. Every file in the listing is accounted for once, and belongs to at most one installation.
@@ -25,6 +23,7 @@
    file gets the step `merge`, and changes no heading, status or step.
 9. Any two versions that are accepted are in the order that README.md gives, whatever order the
    lists give them in, so no step takes a patched file back to the release that it patches.
+10. An `uploads` line with a pattern, which is a `*` or a `?` anywhere, never leads to a report.
 
 ## Other rules
 - If none of a folder's unchanged files is unique to the product, as a license isn't, an

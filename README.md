@@ -57,6 +57,10 @@ to where the product is installed. `uploads` lines are optional, and name custom
     uploads media
     5d41402abc4b2a76b9719d911017c592  index.php
 
+One `uploads` line names one folder, and spaces are part of its name, as in `uploads My Photos`. For
+two folders, write two lines. A line with `*` or `?` is refused, so write `uploads media` and not
+`uploads media/*`. In `--uploads` and in files' paths, those two are ordinary characters.
+
 A version is numbers with dots, and perhaps a dash and a label, which is a word and perhaps a
 number. The numbers decide first. Versions with the same numbers rise in the order `dev`, `alpha`,
 `beta`, `rc`, no label, `patch`, and then by the label's number, which is 0 if it's left out:
@@ -140,6 +144,9 @@ been read, to the statuses and steps:
   and a file that's another installation's, or is absent from a nested one, gets `leave`.
 - A folder with ten unique files is reported as that product, and nothing in its upload folders is
   obsolete (7).
+
+**Proved of the command** (src/main.stet): once it has read an `uploads` line with `*` or `?`, it
+makes no report (10). Splitting the lists into lines, the exit code and the message are only tested.
 
 **Proved of one stage.** That each of these is given the right input is only tested.
 

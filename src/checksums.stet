@@ -25,6 +25,7 @@ pub table Problem  | message: Str {
   repeated_release | "this release was already listed"
   empty_release    | "the release that ends here has no files"
   absolute_path    | "a release's paths must be relative to the folder that it's installed in"
+  uploads_pattern  | "an upload folder can't have * or ?: name the folder itself"
 }
 
 const hex_digits = ascii_set("0123456789abcdefABCDEF")

@@ -55,6 +55,7 @@ pub fn ListReader.read_line(edit self, line: [u8], edit entries: EntryReader) {
   if not @is_in_section { fail Problem.no_heading }
   edit draft = @drafts[@drafts.size - 1]
   if line.strip_prefix("uploads ") is some(folder) {
+    if folder.has('*') or folder.has('?') { fail Problem.uploads_pattern }
     path = site_path.normalize(folder.trim()) else fail Problem.bad_path
     require_relative(path)
     draft.upload_folders.push("{path}/")
