@@ -153,6 +153,9 @@ makes no report (10). Splitting the lists into lines, the exit code and the mess
 - An `uploads` line is refused, or its folder is noted for the section's product. No later line
   loses it, and the catalog has every folder that was noted. Spelling the folder's path is only
   tested.
+- Each product's releases are sorted by version, whatever order the lists give them in, and a patch
+  comes after the release that it patches, if their numbers are spelled alike (9). The rest of the
+  order of versions, and which ones are accepted, are only tested.
 - Ties are kept (4). Among one product's releases, or among its unfinished upgrades, any that scores
   the same as a chosen one is chosen too, if it qualifies as NOTES.md's other rules say. Of two
   releases in a row that compare alike with the folder, neither is chosen alone. A product with as
@@ -165,16 +168,15 @@ makes no report (10). Splitting the lists into lines, the exit code and the mess
 - The line about unlisted releases stands above an installation's steps just when an edited file
   gets `merge`, and the steps read the same either way (8).
 
-**Only tested:** reading the files and options, the order of versions, finding a site that has nine
-unique files or fewer, telling a nested installation from a part of the one around it, which release
-is best, which installation owns a file, and the statuses that the proofs above leave open. For
-example, no proof says that a dropped file *is* called obsolete, or that `add` names only the new
-release's files.
+**Only tested:** reading the files and options, finding a site that has nine unique files or fewer,
+telling a nested installation from a part of the one around it, which release is best, which
+installation owns a file, and the statuses that the proofs above leave open. For example, no proof
+says that a dropped file *is* called obsolete, or that `add` names only the new release's files.
 
 A slow model of the whole program (src/model.tests) has to give the same report, word for word, on
 thousands of random accounts. They have up to three products, with forks, bundled plugins, nested
 and half-uploaded sites, edited and blocked files, and `--uploads`. The command itself is compared
-with it too. Other tests check the rules in the printed report without the model, follow each
-upgrade's steps, find nothing wrong with a whole release, and limit memory by the input's size. A
-script checks an account of 552,000 files against 5,100 releases, which takes about 3 seconds and
-320 MB.
+with it too, with every kind of version label, in shuffled lists. Other tests check the rules in the
+printed report without the model, follow each upgrade's steps, find nothing wrong with a whole
+release, and limit memory by the input's size. A script checks an account of 552,000 files against
+5,100 releases, which takes about 3 seconds and 320 MB.

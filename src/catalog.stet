@@ -48,6 +48,7 @@ pub spec fn lists(sources: Sources, fingerprint: Str, path: Str, product: Size) 
 
 pub fn Product.new(name: Str, take releases: List<Release>, upload_folders: [Folder]) -> Product {
   claim result.name == name and result.upload_folders == upload_folders
+  claim identical(result.releases, old releases)
 
   var history: History = Map()
   for at, release in releases {

@@ -9,6 +9,7 @@ import ./site_path { Folder }
 import ./version
 
 type Draft { product: Text, order: version.Order, release: Release, upload_folders: List<Folder> }
+  claim version.order_of(@release.version) == @order
 
 pub type ListReader {
   drafts: List<Draft>,
@@ -100,6 +101,9 @@ pub fn ListReader.into_catalog(take self) -> Catalog {
     }
   }
 
+  // Each product's releases are oldest first, whatever order their sections came in.
+  claim every product in result.products { are_in_order(product.releases) }
+
   spec all = @drafts
   groups = by_product(take @drafts).into_list()
   spec grouped = groups
@@ -108,12 +112,23 @@ pub fn ListReader.into_catalog(take self) -> Catalog {
   for at, (name, drafts) in take groups {
     invariant products.size == at and every done in 0..at { products[done].name == grouped[done].0 }
     invariant every product in products { has_folders_of(product, all) }
+    invariant every product in products { are_in_order(product.releases) }
 
     products.push(into_product(name, drafts))
   }
 
   products.sort_with((a, b) => a.name < b.name)
   Catalog(products)
+}
+
+spec fn are_in_order(releases: [Release]) -> Bool {
+  every later in 0..releases.size {
+    every earlier in 0..later {
+      version.order_of(releases[earlier].version) is some(a)
+        and version.order_of(releases[later].version) is some(b)
+        and a <= b
+    }
+  }
 }
 
 spec fn has_folders_of(product: Product, drafts: [Draft]) -> Bool {
@@ -139,15 +154,35 @@ fn by_product(take drafts: List<Draft>) -> Map<Text, List<Draft>> {
 }
 
 fn into_product(name: Str, take drafts: List<Draft>) -> Product {
-  claim result.name == name
+  claim result.name == name and are_in_order(result.releases)
   claim every draft in old drafts {
     every folder in draft.upload_folders { result.upload_folders.has(folder) }
   }
 
+  prove every a in drafts {
+    every b in drafts {
+      every c in drafts { version.are_sortable(a.order, b.order, c.order) }
+    }
+  } by {
+    version.all_are_sortable(a.order, b.order, c.order)
+  }
+
   drafts.sort_with((a, b) => a.order < b.order)
   upload_folders = declared_in(drafts)
+  spec sorted = drafts
+  prove every later in 0..sorted.size {
+    every earlier in 0..later { sorted[earlier].order <= sorted[later].order }
+  }
+
   var releases = List<Release>()
-  for draft in take drafts { releases.push(take draft.release) }
+  for at, draft in take drafts {
+    invariant releases.size == at and every done in 0..at {
+      version.order_of(releases[done].version) == sorted[done].order
+    }
+
+    releases.push(take draft.release)
+  }
+
   Product(name, releases, upload_folders)
 }
 

@@ -39,6 +39,23 @@ pub fn order_of(version: Str) -> Order? {
   Order { numbers, stage: Int(stage), stage_number }
 }
 
+// Whatever the numbers, and however the label is spelled. Only a patch's words begin with p.
+pub proof fn a_patch_follows_its_release(release: Str, patch: Str, label: Str) {
+  require not release.has('-') and patch.cut('-') == (release, some(label))
+  require label.starts_with("p") or label.starts_with("P")
+
+  claim if order_of(release) is some(unpatched) and order_of(patch) is some(patched) {
+    unpatched < patched
+  }
+}
+
+// What a sort needs of `<`, for any three items.
+pub spec fn are_sortable(a: Order, b: Order, c: Order) -> Bool {
+  not (a < b and b < a) and (not (a < c) or a < b or b < c)
+}
+
+pub proof fn all_are_sortable(a: Order, b: Order, c: Order) { claim are_sortable(a, b, c) }
+
 test "versions rise" {
   rising = ["0", "0.9", "1.9", "1.10", "2.0-beta", "2.0-RC2", "2.0-rc10", "2.0", "2.0.1", "10"]
   orders = rising.filter_map(version => order_of(version))
