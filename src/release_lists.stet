@@ -159,12 +159,13 @@ fn into_product(name: Str, take drafts: List<Draft>) -> Product {
     every folder in draft.upload_folders { result.upload_folders.has(folder) }
   }
 
+  // The sort needs to know that `<` is a true order.
   prove every a in drafts {
     every b in drafts {
-      every c in drafts { version.are_sortable(a.order, b.order, c.order) }
+      not (a.order < b.order and b.order < a.order) and every c in drafts {
+        not (a.order < c.order) or a.order < b.order or b.order < c.order
+      }
     }
-  } by {
-    version.all_are_sortable(a.order, b.order, c.order)
   }
 
   drafts.sort_with((a, b) => a.order < b.order)

@@ -49,13 +49,6 @@ pub proof fn a_patch_follows_its_release(release: Str, patch: Str, label: Str) {
   }
 }
 
-// What a sort needs of `<`, for any three items.
-pub spec fn are_sortable(a: Order, b: Order, c: Order) -> Bool {
-  not (a < b and b < a) and (not (a < c) or a < b or b < c)
-}
-
-pub proof fn all_are_sortable(a: Order, b: Order, c: Order) { claim are_sortable(a, b, c) }
-
 test "versions rise" {
   rising = ["0", "0.9", "1.9", "1.10", "2.0-beta", "2.0-RC2", "2.0-rc10", "2.0", "2.0.1", "10"]
   orders = rising.filter_map(version => order_of(version))
