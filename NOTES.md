@@ -1,12 +1,7 @@
 # Notes
 
 ## Open questions
-- Should a tie be reported if a finished upgrade with leftovers explains the same files as one that
-  stopped on the way to an earlier release? Today the finished one wins, so a file that the earlier
-  release still uses can be called obsolete. A file that every release changes rules this out.
-- Is an upgrade unfinished if all that's left to copy is a bundled plugin's? Today it isn't, since
-  the plugin may be upgraded on its own. Those files are only counted, as `elsewhere`.
-- If two upgrades in one folder both lack the same path, which gets it? Today both say `add`.
+None.
 
 ## Rules that always hold
 1. Every file in the listing is accounted for once, and belongs to at most one installation.

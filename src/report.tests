@@ -317,3 +317,38 @@ test "an upgrade mentions a file that it adds to a bundled plugin" {
       1 intact
     """
 }
+
+// The next three are limits that README.md warns of, and that the owner has chosen to keep.
+test "a finished upgrade with leftovers wins over a stopped one that explains the same files" {
+  releases = ["Q 1: a=1 b=2 x=3", "Q 2: a=4 b=5 x=3", "Q 3: a=4 b=2"]
+  expect reported(releases, "a=4 b=2 x=3") == """
+    3 files, 1 installation
+
+    ./: Q 3
+      2 intact, 1 obsolete
+      obsolete   x
+    """
+}
+
+test "an upgrade isn't unfinished if only a bundled plugin's files are left to copy" {
+  releases = [
+    "Q 1: a=1 b=2 p/m=3 p/n=4",
+    "Q 2: a=5 b=2 p/m=6 p/n=4",
+    "P 1: m=3 n=4",
+    "P 2: m=6 n=4",
+  ]
+  expect reported(releases, "a=5 b=2 p/m=3 p/n=4") == """
+    4 files, 2 installations
+
+    ./: Q 2
+      2 intact, 1 elsewhere
+
+    p/: P 1
+      2 intact
+    """
+}
+
+test "two upgrades in one folder may both add one path" {
+  releases = ["Q 1: a=1 b=2", "Q 2: a=3 b=4 new=5", "P 1: c=6 d=7", "P 2: c=8 d=9 new=a"]
+  expect reported(releases, "a=3 b=2 c=8 d=7").count("    add        new\n") == 2
+}
