@@ -1,7 +1,12 @@
 # Notes
 
 ## Open questions
-None.
+- What if a patch brings back a file exactly as an older release had it? With just that file copied,
+  a site on the way from 2 to 2-p1 has the same files as one on the way from 1 to 2. Today both are
+  reported (rule 4), or only the second if leftovers of 1 favor it, and under that reading the file
+  gets `overwrite` (rule 6). Should such a step carry a warning?
+- Should an `uploads` line be refused for `[…]` or `{…}` too? Today only `*` and `?` make a pattern,
+  so `uploads 20[12]9` names one folder, just as it's written.
 
 ## Rules that always hold
 1. Every file in the listing is accounted for once, and belongs to at most one installation.
@@ -17,7 +22,8 @@ None.
 8. The line "This may instead be a release that isn't in the lists." is printed just when an edited
    file gets the step `merge`, and changes no heading, status or step.
 9. Any two versions that are accepted are in the order that README.md gives, whatever order the
-   lists give them in, so no step takes a patched file back to the release that it patches.
+   lists give them in, so no step takes a patched file back to the release that it patches. A file
+   that's also an older release's counts as that one's, as the first open question says.
 10. An `uploads` line with a pattern, which is a `*` or a `?` anywhere, never leads to a report.
 
 ## Other rules

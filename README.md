@@ -109,16 +109,21 @@ ten unique files is reported as an installation too.
 **A file that the listing leaves out is called missing,** and may get `add`. The command above leaves
 out symbolic links, and files that it can't read, so check that nothing is there before adding one.
 
-**A finished upgrade with leftovers wins** over a stopped one that explains the same files, so a file
-that the site still uses can be called obsolete. Before removing obsolete files, check that the site
-really was upgraded to the release in the heading.
+**A finished upgrade with leftovers wins** over a stopped one that explains the same files, so a
+file that the site still uses can be called obsolete. Before removing obsolete files, check that the
+site really was upgraded to the release in the heading.
 
 **An upgrade isn't unfinished if only a bundled plugin's files are left to copy,** since the plugin
 may be upgraded on its own. If a release's count has `elsewhere`, list those files with `--all`, and
 check that the plugin's heading has the version that the site needs.
 
-**Two upgrades in one folder may both say `add` for one path,** and the second copy would replace the
-first. Compare their steps before you start, and check which product's file belongs there.
+**Two upgrades in one folder may both say `add` for one path,** and the second copy would replace
+the first. Compare their steps before you start, and check which product's file belongs there.
+
+**A patch that brings back an older release's file** can look just like an unfinished upgrade from
+that older release, whose steps overwrite the file. That upgrade is then reported too, or alone if
+the older release has left other files behind. If the lists have such a patch, check which upgrade
+was under way.
 
 **Time** grows with the number of folders that have a common file, such as a blank index.php, times
 the number of products that ship it. 8,000 folders against 2,000 plugins take about 4 seconds.

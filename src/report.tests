@@ -352,3 +352,23 @@ test "two upgrades in one folder may both add one path" {
   releases = ["Q 1: a=1 b=2", "Q 2: a=3 b=4 new=5", "P 1: c=6 d=7", "P 2: c=8 d=9 new=a"]
   expect reported(releases, "a=3 b=2 c=8 d=7").count("    add        new\n") == 2
 }
+
+test "a patch that brings back an older file ties with the upgrade from that older release" {
+  releases = ["Q 1: login=1 v=2", "Q 2: login=3 v=4", "Q 2-p1: login=1 v=5"]
+  expect reported(releases, "login=1 v=4") == """
+    2 files, 1 installation
+
+    ./: Q 2 (unfinished upgrade from 1) or Q 2-p1 (unfinished upgrade from 2)
+      1 intact, 1 outdated
+      outdated   login  (only if Q 2)
+      outdated   v  (only if Q 2-p1)
+      To finish the upgrade (1 file already copied):
+        overwrite  login  (only if Q 2)
+        overwrite  v  (only if Q 2-p1)
+    """
+}
+
+test "that older upgrade wins if a file that it dropped was left behind" {
+  releases = ["Q 1: login=1 v=2 old=6", "Q 2: login=3 v=4", "Q 2-p1: login=1 v=5"]
+  expect reported(releases, "login=1 v=4 old=6").contains("./: Q 2 (unfinished upgrade from 1)\n")
+}
