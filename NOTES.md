@@ -1,12 +1,9 @@
 # Notes
 
 ## Open questions
-- What if a patch brings back a file exactly as an older release had it? With just that file copied,
-  a site on the way from 2 to 2-p1 has the same files as one on the way from 1 to 2. Today both are
-  reported (rule 4), or only the second if leftovers of 1 favor it, and under that reading the file
-  gets `overwrite` (rule 6). Should such a step carry a warning?
-- Should an `uploads` line be refused for `[…]` or `{…}` too? Today only `*` and `?` make a pattern,
-  so `uploads 20[12]9` names one folder, just as it's written.
+- Should a plan say `unblock` when what's in the way is an upload, or a file that another
+  installation needs? Today it does, as an upgrade does. That step is a move by hand, so it isn't
+  counted as removing the file (rule 12), but nothing warns staff of whose file it is.
 
 ## Rules that always hold
 1. Every file in the listing is accounted for once, and belongs to at most one installation.
@@ -15,16 +12,23 @@
 4. Releases that explain the listing equally well are reported together.
 5. A file that a reported release still ships is never called obsolete. For an unfinished upgrade,
    that means the new release.
-6. Following an upgrade's steps gives every file of the new release, apart from those that someone
-   changed or another installation answers for. If the upgrade changes one of those, a step says so.
+6. Following an upgrade's steps, or a plan, gives every file of the new release, apart from those
+   that someone changed, that another installation answers for, or that are optional and absent. If
+   the upgrade or plan changes one of those, a step says so.
 7. A folder with ten unchanged files that are unique to a product is always reported as an
    installation of it, and rule 3 covers its upload folders.
 8. The line "This may instead be a release that isn't in the lists." is printed just when an edited
-   file gets the step `merge`, and changes no heading, status or step.
+   file would get the step `merge` without `--to`, and changes no heading, status or step.
 9. Any two versions that are accepted are in the order that README.md gives, whatever order the
    lists give them in, so no step takes a patched file back to the release that it patches. A file
-   that's also an older release's counts as that one's, as the first open question says.
+   that's also an older release's counts as that one's, as README.md's limits say.
 10. An `uploads` line with a pattern, which is a `*` or a `?` anywhere, never leads to a report.
+11. A plan only overwrites or removes a file that a release before its target shipped there.
+12. No step removes an upload, or a path that any installation needs. One with a plan needs its
+    target's paths, and any other needs those of all its reported releases.
+13. `--to` changes no heading, owner, count or status, except that an obsolete file is disputed if
+    any plan's target has its path.
+14. An absent optional file never gets `add` or `unblock`. `optional` lines change nothing but steps.
 
 ## Other rules
 - If none of a folder's unchanged files is unique to the product, as a license isn't, an
@@ -59,8 +63,15 @@
 - Upload folders are declared in a release list or named by staff. None is guessed from its name.
 - An upload folder that any release of a product declares holds for all its releases. A file that
   the reported release ships there is checked like any other.
-- An obsolete file gets no `remove` if it's in the way of any `unblock` in the report, since that
-  step moves it.
+- A file gets no `remove` if it's in the way of any `unblock` in the report, since that step moves
+  it. An `unblock` that a plan or an `optional` line has done away with spares nothing.
+- A target's file that another installation has or answers for gets no step, unless the plan changes
+  it. If it does, the step is `leave`, even for an optional file.
+- A heading that names several products gets "No plan" only if one of them has a target.
+- `--to` takes a product's name as its list spells it, capitals included. Naming a product twice is
+  refused even for the same release, but `--to latest` may be repeated.
+- An `optional` line's path is spelled like any other, but spaces around it are ignored. It's never
+  a pattern or a folder.
 - An edited file that the new release drops stays edited, and no step removes it.
 - A release that has no files is refused, as is one that's listed twice, in any spelling.
 - Paths are case-sensitive, and use `/`. `./` and doubled slashes are ignored, and `..` is refused.

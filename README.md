@@ -123,7 +123,10 @@ the first. Compare their steps before you start, and check which product's file 
 **A patch that brings back an older release's file** can look just like an unfinished upgrade from
 that older release, whose steps overwrite the file. That upgrade is then reported too, or alone if
 the older release has left other files behind. If the lists have such a patch, check which upgrade
-was under way.
+was under way, since no step warns of it.
+
+**Brackets and braces in an `uploads` line are ordinary characters,** so `uploads 20[12]9` protects
+only a folder of that very name. Write a line for each folder.
 
 **Time** grows with the number of folders that have a common file, such as a blank index.php, times
 the number of products that ship it. 8,000 folders against 2,000 plugins take about 4 seconds.
