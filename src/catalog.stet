@@ -19,6 +19,8 @@ pub type Product {
   pub readonly releases: List<Release>,
   // What any release declares, since customers' files stay put when a release moves the folder.
   pub readonly upload_folders: List<Folder>,
+  // Files that a site may do without, such as an installer. Any release may name one.
+  pub readonly optional_files: Set<Text>,
   // For each path and fingerprint, the releases that ship them.
   pub readonly history: History,
 }
@@ -46,7 +48,12 @@ pub spec fn lists(sources: Sources, fingerprint: Str, path: Str, product: Size) 
     and products.has(product)
 }
 
-pub fn Product.new(name: Str, take releases: List<Release>, upload_folders: [Folder]) -> Product {
+pub fn Product.new(
+  name: Str,
+  take releases: List<Release>,
+  upload_folders: [Folder],
+  take optional_files: Set<Text>,
+) -> Product {
   claim result.name == name and result.upload_folders == upload_folders
   claim identical(result.releases, old releases)
 
@@ -57,7 +64,7 @@ pub fn Product.new(name: Str, take releases: List<Release>, upload_folders: [Fol
     }
   }
 
-  Product { name, releases, upload_folders: copy upload_folders, history }
+  Product { name, releases, upload_folders: copy upload_folders, optional_files, history }
 }
 
 pub fn Catalog.new(take products: List<Product>) -> Catalog {

@@ -83,6 +83,13 @@ fn read_catalog(sources: [cli.File], edit entries: EntryReader) -> Catalog {
 
   known = reader.into_catalog()
   if known.products.is_empty() { fail Failure.bad_input("no releases were given") }
+  for product in known.products {
+    for path in product.optional_files {
+      if product.history.has(path) { continue }
+      fail Failure.bad_input("optional {path}: no release of {product.name} has such a file")
+    }
+  }
+
   known
 }
 

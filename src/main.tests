@@ -298,7 +298,21 @@ test "a space is part of a folder's name, as are * and ? outside `uploads` lines
   })
 }
 
-const name_pieces: List<Text> = ["a", "é", " ", "/", "/./", "\\", "[", "]", "-", "*", "?"]
+const name_pieces: List<Text> = [
+  "a",
+  "é",
+  " ",
+  "/",
+  "/./",
+  "\\",
+  "[",
+  "]",
+  "\{",
+  "}",
+  "-",
+  "*",
+  "?",
+]
 
 test "a declared folder is protected, unless it's a pattern and is refused" (picks: [u8; 3])
     with scenarios {
@@ -312,5 +326,25 @@ test "a declared folder is protected, unless it's a pattern and is refused" (pic
         expect ran.exit_code == 0 and ran.stdout.contains("  1 intact, 1 outdated, 2 upload\n")
       }
     }
+  })
+}
+
+const with_installer = """
+  release Quill 1.0
+  a1  a.php
+  c1  install.php
+  release Quill 2.0
+  a2  a.php
+  c2  install.php
+
+  """
+
+const installed = "a1  www/a.php\nc1  www/install.php\n"
+
+test "an optional file that none of the product's releases ships is refused" with scenarios {
+  name = each("instal.php", "*.php", "/install.php", "../install.php", "shop.php")
+  with_tool(() => {
+    expect run_on(installed, "{with_installer}optional {name}\nrelease Shop 1\nd1  shop.php\n")
+      == refusal("optional {name}: no release of Quill has such a file")
   })
 }

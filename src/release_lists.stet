@@ -2,13 +2,21 @@
 //
 //   release Quillpress 2.0
 //   uploads content/uploads
+//   optional install.php
 //   9f86d081  index.php
+//   60303ae2  install.php
 import ./catalog { Catalog, Product, Release }
 import ./checksums { EntryReader, Problem }
 import ./site_path { Folder }
 import ./version
 
-type Draft { product: Text, order: version.Order, release: Release, upload_folders: List<Folder> }
+type Draft {
+  product: Text,
+  order: version.Order,
+  release: Release,
+  upload_folders: List<Folder>,
+  optional_files: List<Text>,
+}
   claim version.order_of(@release.version) == @order
 
 pub type ListReader {
@@ -60,6 +68,10 @@ pub fn ListReader.read_line(edit self, line: [u8], edit entries: EntryReader) {
     path = site_path.normalize(folder.trim()) else fail Problem.bad_path
     require_relative(path)
     draft.upload_folders.push("{path}/")
+  } else if line.strip_prefix("optional ") is some(file) {
+    // A bad path is kept as it's written, and is refused by name like any that no release ships.
+    name = file.trim()
+    draft.optional_files.push(site_path.normalize(name) else site_path.printable(name))
   } else {
     entry = entries.read(line)
     require_relative(entry.path)
@@ -77,7 +89,7 @@ fn ListReader.begin_section(edit self, heading: Str) {
   product: Text = name.trim()
   if not @seen.add((product, order)) { fail Problem.repeated_release }
   release = Release { version: number, files: Map() }
-  @drafts.push(Draft { product, order, release, upload_folders: [] })
+  @drafts.push(Draft { product, order, release, upload_folders: [], optional_files: [] })
   @is_in_section = true
 }
 
@@ -170,6 +182,7 @@ fn into_product(name: Str, take drafts: List<Draft>) -> Product {
 
   drafts.sort_with((a, b) => a.order < b.order)
   upload_folders = declared_in(drafts)
+  optional_files = Set.of(drafts.flat_map(draft => copy draft.optional_files))
   spec sorted = drafts
   prove every later in 0..sorted.size {
     every earlier in 0..later { sorted[earlier].order <= sorted[later].order }
@@ -184,7 +197,7 @@ fn into_product(name: Str, take drafts: List<Draft>) -> Product {
     releases.push(take draft.release)
   }
 
-  Product(name, releases, upload_folders)
+  Product(name, releases, upload_folders, optional_files)
 }
 
 fn declared_in(drafts: [Draft]) -> List<Folder> {

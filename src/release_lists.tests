@@ -20,8 +20,24 @@ test "releases are grouped by product, and ordered by version" {
   expect known.sources["b1"]["almanac.php"] == [0]
 }
 
+test "an optional file holds for all of its product's releases, and for no other product" {
+  known = parse_catalog("""
+    release Q 2
+    optional  ./setup//read me.txt
+    a2  install.php
+    release P 1
+    a2  install.php
+    release Q 1
+    b1  setup/read me.txt
+    optional install.php
+    """)
+
+  expect known.products[0].optional_files.is_empty()
+  expect known.products[1].optional_files.keys().join(", ") == "install.php, setup/read me.txt"
+}
+
 test "a list that would be misread is refused" {
-  expect parse_catalog(each("a1  a", "uploads a")) fails :no_heading
+  expect parse_catalog(each("a1  a", "uploads a", "optional a")) fails :no_heading
   expect parse_catalog("release Quill") fails :bad_heading
   expect parse_catalog("release Quill latest") fails :bad_version
   expect parse_catalog(each("release Q 1", "release Q 1\nrelease Q 2\na1  a")) fails :empty_release
