@@ -9,7 +9,7 @@ import ./report
 import ./samples { parse_catalog, rising_versions }
 import ./site_path { Folder }
 
-pub data Shipment { files: Listing, upload_folders: List<Text> }
+pub data Shipment { files: Listing, upload_folders: List<Text>, optional_files: List<Text> = [] }
 
 // Releases are oldest first.
 pub data Software { name: Text, releases: List<Shipment> }
@@ -163,6 +163,20 @@ pub fn Account.with_labels(self, seed: u64) -> Account {
   Account { ..self, versions: chosen.map(at => copy rising[at][rng.below(rising[at].size)]) }
 }
 
+// Has each release call a few files optional, which may be another release's.
+pub fn Account.with_optional_files(self, seed: u64) -> Account {
+  var dice = Dice { rng: random.new(seed), contents_used: 0 }, products = copy @products
+  for at, edit product in products {
+    for edit release in product.releases {
+      for _ in 0..dice.rng.below(3) {
+        release.optional_files.push(dice.pick(dice.files_of_any([@products[at]]).keys()))
+      }
+    }
+  }
+
+  Account { ..self, products }
+}
+
 // Calls `check` on several accounts, so that a test tries more of them than it's given seeds.
 pub fn each_account<E>(seed: u64, check: fn(Account) fails E) {
   var seeds = random.new(seed)
@@ -180,6 +194,7 @@ pub fn Account.release_sections(self) -> List<Text> {
     for at, release in reverse product.releases {
       var text = "release {product.name} {@versions[at]}\n"
       for folder in release.upload_folders { text.add("uploads {folder}\n") }
+      for path in release.optional_files { text.add("optional {path}\n") }
       sections.push(text + checksum_lines(release.files))
     }
   }

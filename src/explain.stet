@@ -18,7 +18,8 @@ pub data Explanation {
 }
 
 // True if following the steps, for one reading of an upgrade, gives one file of the new release.
-// Someone's change, or another installation's file, is only pointed out, if the upgrade changes it.
+// Someone's change, another installation's file or an absent optional one is only pointed out, if
+// the upgrade changes it.
 spec fn Explanation.brings_file(
   self,
   at: Int,
@@ -34,6 +35,9 @@ spec fn Explanation.brings_file(
   position = listing.position(path)
     else return upgrade.has_step(@actions, at, reading, path, :add)
       or upgrade.has_step(@actions, at, reading, path, :unblock)
+      or (target.is_optional(known, relative)
+        and (not upgrade.brings_new(target, relative, known)
+          or upgrade.has_step(@actions, at, reading, path, :skip)))
       or (@layout.has_nested_path(known, installation.root, path)
         and (not upgrade.brings_new(target, relative, known)
           or upgrade.has_step(@actions, at, reading, path, :leave)))

@@ -27,6 +27,10 @@ pub spec fn Reading.has_path(self, known: Catalog, relative: Str) -> Bool {
   known.products.get(@product) is some(product) and product.has_path(@release, relative)
 }
 
+pub spec fn Reading.is_optional(self, known: Catalog, relative: Str) -> Bool {
+  known.products.get(@product) is some(product) and product.optional_files.has(relative)
+}
+
 // It has several readings if the listing can't tell them apart.
 pub data Installation { root: Root, readings: List<Reading> } where readings.size > 0
 

@@ -350,6 +350,23 @@ table step_after(status: Str, changes: Bool) -> Str {
   _                   | _    => ""
 }
 
+fn unless_optional(
+  account: Account,
+  product: Int,
+  relative: Str,
+  step: Str,
+  changes: Bool,
+) -> Text {
+  is_optional = account.products[product].releases.any(each => each.optional_files.has(relative))
+  if not is_optional or step is not "add" | "unblock" { return step }
+  if changes { "skip" } else { "" }
+}
+
+fn upgrade_step(account: Account, guess: Guess, relative: Str, status: Str) -> Text {
+  changes = is_changed(account, guess, relative)
+  unless_optional(account, guess.product, relative, step_after(status, changes), changes)
+}
+
 // Each release's name, and its label for each path.
 type Labels = List<(Text, Map<Text, Text>)>
 
@@ -389,7 +406,9 @@ fn findings(labels: Labels, lists_all: Bool) -> Text {
 fn unblocked_paths(account: Account, all: [Found]) -> List<Text> {
   numbers(all.size).flat_map(at => {
     all[at].guesses.filter(guess => not guess.origins.is_empty()).flat_map(guess => {
-      paths_where(statuses(account, all, at, guess), (_, status) => status == "blocked").keys()
+      paths_where(statuses(account, all, at, guess), (path, status) => {
+        upgrade_step(account, guess, path[all[at].root.size..], status) == "unblock"
+      }).keys()
     })
   })
 }
@@ -398,7 +417,7 @@ fn upgrade_steps(account: Account, found: Found, labels: Labels, unblocked: [Tex
   var steps = copy labels, doubt = ""
   for at, edit each in steps {
     for path, edit label in each.1 {
-      step = step_after(label, is_changed(account, found.guesses[at], path[found.root.size..]))
+      step = upgrade_step(account, found.guesses[at], path[found.root.size..], label)
       if label == "edited" and step == "merge" {
         doubt = "  This may instead be a release that isn't in the lists.\n"
       }
@@ -410,7 +429,7 @@ fn upgrade_steps(account: Account, found: Found, labels: Labels, unblocked: [Tex
 
   copied = count_range(steps, "copied")
   "{doubt}  To finish the upgrade ({copied} {if copied == "1" { "file" } else { "files" }} already copied):\n"
-    + lines("    ", "unblock add overwrite merge leave remove", steps)
+    + lines("    ", "unblock add overwrite merge leave skip remove", steps)
 }
 
 pub fn expected_report(account: Account, lists_all: Bool) -> Text {
@@ -440,4 +459,11 @@ pub fn expected_report(account: Account, lists_all: Bool) -> Text {
 
 test "the report is the model's" (seed: u64) {
   each_account(seed, account => { expect account.report() == expected_report(account, true) })
+}
+
+test "the report is the model's when some files are optional" (seed: u64) {
+  each_account(seed, plain => {
+    account = plain.with_optional_files(seed)
+    expect account.report() == expected_report(account, true)
+  })
 }

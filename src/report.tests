@@ -372,3 +372,25 @@ test "that older upgrade wins if a file that it dropped was left behind" {
   releases = ["Q 1: login=1 v=2 old=6", "Q 2: login=3 v=4", "Q 2-p1: login=1 v=5"]
   expect reported(releases, "login=1 v=4 old=6").contains("./: Q 2 (unfinished upgrade from 1)\n")
 }
+
+test "an upgrade skips an absent optional file if it changes it, and overwrites one that's there" {
+  releases = ["Q 1: a=1 b=2 c=3 same=4 setup=5 same? setup? b?", "Q 2: a=6 b=7 c=3 same=4 setup=8"]
+  expect reported(releases, "a=6 b=2 c=3") == """
+    3 files, 1 installation
+
+    ./: Q 2 (unfinished upgrade from 1)
+      2 intact, 1 outdated, 2 missing
+      outdated   b
+      missing    same
+      missing    setup
+      To finish the upgrade (1 file already copied):
+        overwrite  b
+        skip       setup
+    """
+}
+
+test "an obsolete file that's only in the way of a skipped one is removed" {
+  releases = ["Q 1: a=1 b=2 setup=3", "Q 2: a=4 b=5 setup/run=6 setup/run?"]
+  expect reported(releases, "a=4 b=2 setup=3")
+    .ends_with(":\n    overwrite  b\n    skip       setup/run\n    remove     setup")
+}

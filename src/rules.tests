@@ -17,6 +17,10 @@ fn release(account: Account, named: Named) -> read Shipment {
   software(account, named).releases[named.version]
 }
 
+fn is_optional(account: Account, named: Named, relative: Str) -> Bool {
+  software(account, named).releases.any(release => release.optional_files.has(relative))
+}
+
 // The paths that have one of the labels, as a status or as a step.
 fn labeled(report: [Section], labels: [Str]) -> List<Text> {
   report
@@ -91,6 +95,22 @@ test "--uploads changes no heading, and nothing outside its folder" (seed: u64) 
     for at, before in sections(without) {
       expect (before.findings + before.steps).filter(line => not line.path.starts_with(folder))
         == (after[at].findings + after[at].steps).filter(line => not line.path.starts_with(folder))
+    }
+  })
+}
+
+test "`optional` lines change only steps, and no step puts such a file back" (seed: u64) {
+  each_account(seed, plain => {
+    account = plain.with_optional_files(seed)
+    (before, after) = (plain.report(), account.report())
+    expect before.lines().filter(line => not line.starts_with("    "))
+      == after.lines().filter(line => not line.starts_with("    "))
+    for section in sections(after) {
+      for step in section.steps.filter(step => step.label is "add" | "unblock") {
+        for named in section.named.filter(named => step.holds_for(named)) {
+          expect not is_optional(account, named, step.path[section.root.size..])
+        }
+      }
     }
   })
 }

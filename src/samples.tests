@@ -21,7 +21,8 @@ pub fn files_of(words: Str) -> Map<Text, Fingerprint> {
   files
 }
 
-// Reads releases such as "Quill 1.0: index.php=a1 media/", where media/ is an upload folder.
+// Reads releases such as "Quill 1.0: setup=a1 media/ setup?", where media/ is an upload folder, and
+// setup is optional.
 pub fn catalog_of(releases: [Str]) -> Catalog {
   var text = ""
   for release in releases {
@@ -30,6 +31,7 @@ pub fn catalog_of(releases: [Str]) -> Catalog {
     for word in words.words() {
       text.add(match word.cut('=') {
         (path, some(fingerprint)) => "{fingerprint}  {path}\n"
+        (file, none) if file.ends_with("?") => "optional {file.trim_suffix("?")}\n"
         (folder, none) => "uploads {folder}\n"
       })
     }

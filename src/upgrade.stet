@@ -13,23 +13,26 @@ pub type Step =
   | overwrite
   | merge  // The upgrade changes the file, and copying over it would lose someone's change.
   | leave  // The upgrade changes the file, but it belongs to another installation.
+  | skip   // The upgrade changes the file, but it's optional and the site does without it.
   | remove
 
-pub table step_for(judged: Status, is_changed: Bool) -> Step? {
-  :blocked                                    | _     => :unblock
-  :missing                                    | _     => :add
-  :outdated                                   | _     => :overwrite
-  :edited or :newer                           | true  => :merge
-  :elsewhere                                  | true  => :leave
-  :edited or :newer or :elsewhere             | false => none
-  :obsolete                                   | _     => :remove
-  :intact or :disputed or :unknown or :upload | _     => none
+pub table step_for(judged: Status, is_changed: Bool, is_optional: Bool) -> Step? {
+  :blocked or :missing                        | true  | true  => :skip
+  :blocked or :missing                        | false | true  => none
+  :blocked                                    | _     | false => :unblock
+  :missing                                    | _     | false => :add
+  :outdated                                   | _     | _     => :overwrite
+  :edited or :newer                           | true  | _     => :merge
+  :elsewhere                                  | true  | _     => :leave
+  :edited or :newer or :elsewhere             | false | _     => none
+  :obsolete                                   | _     | _     => :remove
+  :intact or :disputed or :unknown or :upload | _     | _     => none
 }
 
 // Only these two steps lose a file's contents, and each follows from one status alone.
-claim every judged: Status, is_changed: Bool {
-  (step_for(judged, is_changed) == :overwrite) == (judged == :outdated)
-    and (step_for(judged, is_changed) == :remove) == (judged == :obsolete)
+claim every judged: Status, is_changed: Bool, is_optional: Bool {
+  (step_for(judged, is_changed, is_optional) == :overwrite) == (judged == :outdated)
+    and (step_for(judged, is_changed, is_optional) == :remove) == (judged == :obsolete)
 }
 
 // A step to take if the installation is the given reading, and the status that calls for it.
@@ -69,7 +72,8 @@ spec fn due_step(
   installation = try layout.installations.get(at)
   target = try installation.readings.get(reading)
   if target.upgraded_from.is_empty() or not path.starts_with(installation.root) { return none }
-  step_for(judged, brings_new(target, path[installation.root.size..], known))
+  relative = path[installation.root.size..]
+  step_for(judged, brings_new(target, relative, known), target.is_optional(known, relative))
 }
 
 // The same as `changes`, for claims.
@@ -79,8 +83,8 @@ pub spec fn brings_new(reading: Reading, path: Str, known: Catalog) -> Bool {
   any origin in reading.upgraded_from { not product.has_file(origin, path, fingerprint) }
 }
 
-// True if the step follows from the status, whether or not the upgrade changes the file.
-pub spec fn Action.suits_status(self) -> Bool { step_for(@status, true) == @step }
+// True if the step follows from the status, whether or not the file is changed or optional.
+pub spec fn Action.suits_status(self) -> Bool { step_for(@status, true, @step == :skip) == @step }
 
 pub spec fn Action.has_cause(self, files: [File], gaps: [List<Gap>]) -> Bool {
   (any file in files {
@@ -177,7 +181,9 @@ fn action_for(
   installation = layout.installations[at]
   target = installation.readings[reading]
   if target.upgraded_from.is_empty() { return none }
-  step = try step_for(judged, changes(target, path[installation.root.size..], known))
+  relative = path[installation.root.size..]
+  is_optional = known.products[target.product].optional_files.has(relative)
+  step = try step_for(judged, changes(target, relative, known), is_optional)
   Action { installation: at, reading, path, status: judged, step }
 }
 

@@ -40,11 +40,13 @@ proof fn is_brought(
   target = installation.readings[reading]
   path = installation.root + relative
   lacking = draft.gaps[at]
-  prove if gaps.has_gap(lacking, path, reading, :missing) {
+  prove if gaps.has_gap(lacking, path, reading, :missing)
+      and not target.is_optional(known, relative) {
     upgrade.has_step(draft.actions, at, reading, path, :add)
   }
 
-  prove if gaps.has_gap(lacking, path, reading, :blocked) {
+  prove if gaps.has_gap(lacking, path, reading, :blocked)
+      and not target.is_optional(known, relative) {
     upgrade.has_step(draft.actions, at, reading, path, :unblock)
   }
 
