@@ -6,6 +6,7 @@ import ./gaps { Gap }
 import ./locate { Layout }
 import ./sightings
 import ./site_path { Folder }
+import ./targets { Targets }
 import ./upgrade
 
 part proofs/explain
@@ -84,7 +85,12 @@ spec fn is_protected(path: Str, known: Catalog, layout: Layout, named_uploads: [
 }
 
 // `named_uploads` are upload folders that staff know of.
-pub fn explain(listing: Listing, known: Catalog, named_uploads: [Folder]) -> Explanation {
+pub fn explain(
+  listing: Listing,
+  known: Catalog,
+  named_uploads: [Folder],
+  chosen: Targets = Map(),
+) -> Explanation {
   // Rules 1 and 2.
   claim result.files.size == listing.size
   claim every at, file in result.files { file.path == listing.key_at(at) }
@@ -160,7 +166,8 @@ pub fn explain(listing: Listing, known: Catalog, named_uploads: [Folder]) -> Exp
     }
   }
 
-  layout = locate.locate(listing, known)
+  var layout = locate.locate(listing, known)
+  layout.aim_at(chosen)
   files = attribute.attribute(listing, known, layout, named_uploads)
   lacking = gaps.find(listing, files, known, layout)
   planned = upgrade.plan(files, lacking, known, layout)

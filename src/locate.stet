@@ -4,6 +4,7 @@ import ./checksums { Listing }
 import ./identify { Candidate, Seen }
 import ./sightings { Sighting }
 import ./site_path { Root }
+import ./targets { Targets }
 
 part proofs/locate
 
@@ -31,8 +32,24 @@ pub spec fn Reading.is_optional(self, known: Catalog, relative: Str) -> Bool {
   known.products.get(@product) is some(product) and product.optional_files.has(relative)
 }
 
+// What --to means for one installation.
+pub type Aim =
+  | no_target
+  | uncertain      // It may be any of several products, and one of them has a target.
+  | past(Reading)  // Every release that it may be is later than this target.
+
 // It has several readings if the listing can't tell them apart.
-pub data Installation { root: Root, readings: List<Reading> } where readings.size > 0
+pub data Installation { root: Root, readings: List<Reading>, aim: Aim = :no_target }
+  where readings.size > 0
+
+fn aim_for(readings: [Reading], chosen: Targets) -> Aim {
+  if not readings.any(reading => chosen.has(reading.product)) { return :no_target }
+  product = readings[0].product
+  if readings.any(reading => reading.product != product) { return :uncertain }
+
+  target = Reading { product, release: chosen[product], upgraded_from: [] }
+  if readings.all(reading => reading.release > target.release) { :past(target) } else { :no_target }
+}
 
 // A release always beats a mixture that's as good, so the readings agree on this.
 pub fn Installation.is_upgrading(self) -> Bool { not @readings[0].upgraded_from.is_empty() }
@@ -62,6 +79,13 @@ fn Layout.add(edit self, take installation: Installation) {
 
   @by_root.get_or_insert(installation.root, []).push(@installations.size)
   @installations.push(installation)
+}
+
+// This comes after the search, so that a target can't sway what's found.
+pub fn Layout.aim_at(edit self, chosen: Targets) {
+  for edit installation in @installations {
+    installation.aim = aim_for(installation.readings, chosen)
+  }
 }
 
 // Returns the installations whose folders hold the path, in the order of `installations`.

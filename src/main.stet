@@ -1,4 +1,4 @@
-// sitefiles [--all] [--uploads FOLDER]... LISTING RELEASES...
+// sitefiles [--all] [--uploads FOLDER]... [--to RELEASE]... LISTING RELEASES...
 //
 // Reads the arguments and the files, and prints the report. No other module uses a port.
 import cli
@@ -10,19 +10,21 @@ import ./explain
 import ./release_lists { ListReader }
 import ./report
 import ./site_path { Folder }
+import ./targets { Targets }
 
 // Explains a site's file listing as known software releases plus leftovers.
 data Options {
   listing: cli.FileOrDash,   // the site's fingerprints and paths, or - for standard input
   releases: ReleaseSources,  // release lists, or folders of them
   uploads: List<Text>,       // another upload folder, spelled as in the listing
+  to: List<Text>,            // plan the way to a release, as in "Quill 3.0", or to latest
   all: Bool,                 // list intact files and uploads too
 }
 
 type ReleaseSources = List<cli.File> where it.size > 0
 
 Options is cli.Cli {
-  listing as "LISTING", releases as "RELEASES", uploads as "--uploads FOLDER"
+  listing as "LISTING", releases as "RELEASES", uploads as "--uploads FOLDER", to as "--to RELEASE"
 }
 
 // The ways that a run can fail. Each one holds the message for the user.
@@ -103,12 +105,20 @@ fn upload_folder(name: Str, listing: Listing) -> Folder {
   fail Failure.bad_input("--uploads {name}: the listing has no such folder")
 }
 
+fn read_targets(values: [Text], known: Catalog) -> Targets {
+  spelled = values.map(value => site_path.printable(system.raw_name_bytes(value)))
+  targets.choose(spelled, known) catch e {
+    fail Failure.bad_input("--to \"{e.value}\": {e.reason.message}")
+  }
+}
+
 fn run(options: Options) {
   var entries = EntryReader.new()
   known = read_catalog(options.releases, edit entries)
+  chosen = read_targets(options.to, known)
   listing = read_listing(options.listing, edit entries)
   uploads = options.uploads.map(name => upload_folder(name, listing))
-  text = report.render(explain.explain(listing, known, uploads), known, options.all)
+  text = report.render(explain.explain(listing, known, uploads, chosen), known, options.all)
   io.with_stdout(add => add(text)) catch e {
     fail Failure.write_failed("the report is incomplete: {e.text()}")
   }

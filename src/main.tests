@@ -348,3 +348,12 @@ test "an optional file that none of the product's releases ships is refused" wit
       == refusal("optional {name}: no release of Quill has such a file")
   })
 }
+
+test "a target that isn't listed, or a product's second, is refused and quoted" with scenarios {
+  with_tool(() => {
+    expect run_on(installed, with_installer, `--to "Quill 2.5"`)
+      == refusal(`--to "Quill 2.5": expected a listed release, as "NAME VERSION", or latest`)
+    expect run_on(installed, with_installer, `--to "Quill 2.0" --to "Quill 1"`)
+      == refusal(`--to "Quill 1": this product already has a target`)
+  })
+}

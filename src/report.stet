@@ -3,7 +3,7 @@ import ./attribute { File }
 import ./catalog { Catalog }
 import ./explain { Explanation }
 import ./gaps { Gap }
-import ./locate { Installation, Reading }
+import ./locate { Aim, Installation, Reading }
 import ./status { Status }
 import ./upgrade { Action }
 
@@ -42,6 +42,8 @@ pub fn render(explanation: Explanation, known: Catalog, lists_all: Bool) -> Text
     if installations[at].is_upgrading() {
       text.add(steps(section, planned[at], installations[at], known))
     }
+
+    text.add(why_no_plan(installations[at].aim, known))
   }
 
   if not loose.is_empty() {
@@ -179,6 +181,14 @@ fn checklist(
   noun = if copied.all(count => count == 1) { "file" } else { "files" }
   "  To finish the upgrade ({span(copied)} {noun} already copied):\n"
     + step_lines(actions).render("    ", section.names)
+}
+
+fn why_no_plan(aim: Aim, known: Catalog) -> Text {
+  match aim {
+    :no_target => ""
+    :uncertain => "  No plan: the product isn't certain.\n"
+    :past(target) => "  No plan: already past {release_name(target, known)}.\n"
+  }
 }
 
 fn step_lines(actions: [read Action]) -> Lines {

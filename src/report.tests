@@ -1,9 +1,11 @@
 import ./explain
 import ./samples { catalog_of, files_of }
+import ./targets
 
-fn reported(releases: [Str], site: Str) -> Text {
+fn reported(releases: [Str], site: Str, to: List<Text> = []) -> Text {
   known = catalog_of(releases)
-  render(explain.explain(files_of(site), known, []), known, false).trim_end()
+  render(explain.explain(files_of(site), known, [], targets.choose(to, known)), known, false)
+    .trim_end()
 }
 
 test "installations come in order of folder, and files in order of status and path" {
@@ -393,4 +395,19 @@ test "an obsolete file that's only in the way of a skipped one is removed" {
   releases = ["Q 1: a=1 b=2 setup=3", "Q 2: a=4 b=5 setup/run=6 setup/run?"]
   expect reported(releases, "a=4 b=2 setup=3")
     .ends_with(":\n    overwrite  b\n    skip       setup/run\n    remove     setup")
+}
+
+test "an installation that's past its target keeps its steps, and gets no plan" {
+  releases = ["Q 1.0: a=1 b=2", "Q 2.0: a=3 b=4"]
+  site = each("a=3 b=4", "a=3 b=2")
+  expect reported(releases, site, ["Q 1"])
+    == reported(releases, site) + "\n  No plan: already past Q 1.0."
+}
+
+test "a heading with several products gets no plan, if any of them has a target" {
+  releases = ["P 1: a=1 b=2", "Q 0: a=3", "Q 1: a=1 b=2", "R 1: r=5"]
+  usual = reported(releases, "a=1 b=2")
+  expect reported(releases, "a=1 b=2", [each("P 1", "Q 0", "latest")])
+    == usual + "\n  No plan: the product isn't certain."
+  expect reported(releases, "a=1 b=2", ["R 1"]) == usual
 }

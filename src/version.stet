@@ -9,6 +9,8 @@ Order is Ordered
 // Earliest first.
 type Stage = dev | alpha | beta | rc | unlabeled | patch
 
+pub fn Order.is_prerelease(self) -> Bool { @stage < Int(Stage.unlabeled) }
+
 // The message for `Problem.bad_version` lists these words.
 table stage_named(word: Str) -> Stage? {
   "dev"                  => :dev
