@@ -100,6 +100,38 @@ pub fn attribute(
   files
 }
 
+// Judges each file that belongs to an installation with a plan again, against its target. No file
+// changes hands. `files` has to be in the listing's order.
+pub fn against_targets(
+  files: [File],
+  listing: Listing,
+  known: Catalog,
+  goals: Layout,
+  named_uploads: [Folder],
+) -> List<File> {
+  uploads = upload_folders(known, goals.installations, named_uploads)
+  var judged = List<File>()
+  for at, file in files {
+    judged.push(against_target(file, listing.value_at(at), uploads, known, goals))
+  }
+
+  judged
+}
+
+fn against_target(
+  file: File,
+  fingerprint: Str,
+  uploads: Set<Text>,
+  known: Catalog,
+  goals: Layout,
+) -> File {
+  at = file.owner else return file
+  if not goals.installations[at].has_plan() { return file }
+  owner = bid(at, goals.installations[at], file.path, fingerprint, known)
+  bids = bids_for(file.path, fingerprint, known, goals)
+  award(file.path, owner, bids, site_path.is_inside_any(file.path, uploads))
+}
+
 pub spec fn declared_uploads(reading: Reading, known: Catalog) -> [Folder] {
   if known.products.get(reading.product) is some(product) { product.upload_folders } else { [] }
 }
@@ -126,7 +158,13 @@ fn upload_folders(known: Catalog, installations: [Installation], named: [Folder]
 }
 
 // One installation's view of a file that's inside its folder.
-data Bid { installation: Size, depth: Size, statuses: List<Status>, is_shipped: Bool }
+data Bid {
+  installation: Size,
+  depth: Size,
+  statuses: List<Status>,
+  is_shipped: Bool,
+  is_targeted: Bool,
+}
 
 fn attribute_file(
   path: Str,
@@ -145,11 +183,20 @@ fn attribute_file(
     every installation in layout.installations { not installation.ships(known, path) }
   }
 
-  bids = layout.around(path).map(at => bid(at, layout.installations[at], path, fingerprint, known))
+  bids = bids_for(path, fingerprint, known, layout)
   winner = bids.max_by(offer => offer.rank())
     else return File { path, owner: none, statuses: [if is_upload { :upload } else { :unknown }] }
+  award(path, winner, bids, is_upload)
+}
+
+fn bids_for(path: Str, fingerprint: Str, known: Catalog, layout: Layout) -> List<Bid> {
+  layout.around(path).map(at => bid(at, layout.installations[at], path, fingerprint, known))
+}
+
+fn award(path: Str, winner: Bid, bids: [Bid], is_upload: Bool) -> File {
   is_shipped = bids.any(offer => offer.is_shipped)
-  statuses = winner.statuses.map(judged => protect(judged, is_upload, is_shipped))
+  is_targeted = bids.any(offer => offer.is_targeted)
+  statuses = winner.statuses.map(judged => protect(judged, is_upload, is_shipped, is_targeted))
   File { path, owner: winner.installation, statuses }
 }
 
@@ -171,6 +218,8 @@ fn bid(at: Size, installation: Installation, path: Str, fingerprint: Str, known:
       status.judge(known.products[reading.product], reading.release, relative, fingerprint)
     }),
     is_shipped: installation.readings.any(reading => reading.release_in(known).files.has(relative)),
+    is_targeted: installation.aim is :reach(target)
+      and target.release_in(known).files.has(relative),
   }
 }
 
@@ -188,10 +237,12 @@ table familiarity_of(judged: Status) -> Int {
   else                 => 0
 }
 
-// `is_shipped` says whether any reported release has a file at this path.
-table protect(judged: Status, is_upload: Bool, is_shipped: Bool) -> Status {
-  :obsolete or :unknown | true  | _     => :upload
-  :edited or :newer     | true  | false => :upload
-  :obsolete             | false | true  => :disputed
-  _                     | _     | _     => judged
+// `is_shipped` says whether any reported release has a file at this path, and `is_targeted` whether
+// any plan's target has.
+table protect(judged: Status, is_upload: Bool, is_shipped: Bool, is_targeted: Bool) -> Status {
+  :obsolete or :unknown | true  | _     | _    => :upload
+  :edited or :newer     | true  | false | _    => :upload
+  :obsolete             | false | true  | _    => :disputed
+  :obsolete             | false | _     | true => :disputed
+  _                     | _     | _     | _    => judged
 }

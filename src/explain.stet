@@ -15,7 +15,8 @@ pub data Explanation {
   layout: Layout,
   files: List<File>,
   gaps: List<List<Gap>>,  // One list for each of the layout's installations.
-  actions: List<upgrade.Action>,
+  goals: Layout,  // The same installations, with each plan's target in place of its readings.
+  actions: List<upgrade.Action>,  // Each is for one of the readings in `goals`.
 }
 
 // True if following the steps, for one reading of an upgrade, gives one file of the new release.
@@ -170,8 +171,15 @@ pub fn explain(
   layout.aim_at(chosen)
   files = attribute.attribute(listing, known, layout, named_uploads)
   lacking = gaps.find(listing, files, known, layout)
-  planned = upgrade.plan(files, lacking, known, layout)
-  spec draft = Explanation { layout, files, gaps: lacking, actions: planned }
+  goals = layout.goals()
+  planned = if layout.installations.any(installation => installation.has_plan()) {
+    judged = attribute.against_targets(files, listing, known, goals, named_uploads)
+    upgrade.plan(judged, gaps.find(listing, judged, known, goals), known, goals)
+  } else {
+    upgrade.plan(files, lacking, known, layout)
+  }
+
+  spec draft = Explanation { layout, files, gaps: lacking, goals, actions: planned }
   prove draft.is_fully_planned(listing, known)
   prove every at, installation in layout.installations {
     every reading, target in installation.readings {
@@ -186,5 +194,5 @@ pub fn explain(
   }
 
   actions = upgrade.without_cleared(planned)
-  Explanation { layout, files, gaps: lacking, actions }
+  Explanation { layout, files, gaps: lacking, goals, actions }
 }

@@ -35,8 +35,9 @@ pub spec fn Reading.is_optional(self, known: Catalog, relative: Str) -> Bool {
 // What --to means for one installation.
 pub type Aim =
   | no_target
-  | uncertain      // It may be any of several products, and one of them has a target.
-  | past(Reading)  // Every release that it may be is later than this target.
+  | uncertain       // It may be any of several products, and one of them has a target.
+  | past(Reading)   // Every release that it may be is later than this target.
+  | reach(Reading)  // It gets a plan, which is an upgrade from the heading's earlier releases.
 
 // It has several readings if the listing can't tell them apart.
 pub data Installation { root: Root, readings: List<Reading>, aim: Aim = :no_target }
@@ -47,8 +48,16 @@ fn aim_for(readings: [Reading], chosen: Targets) -> Aim {
   product = readings[0].product
   if readings.any(reading => reading.product != product) { return :uncertain }
 
-  target = Reading { product, release: chosen[product], upgraded_from: [] }
-  if readings.all(reading => reading.release > target.release) { :past(target) } else { :no_target }
+  release = chosen[product]
+  named = readings.flat_map(reading => reading.upgraded_from + [reading.release])
+  target = Reading { product, release, upgraded_from: named.filter(each => each < release) }
+  if readings.all(reading => reading.release > release) { :past(target) } else { :reach(target) }
+}
+
+pub fn Installation.has_plan(self) -> Bool { @aim is :reach(_) }
+
+pub fn Installation.gets_steps(self, reading: Reading) -> Bool {
+  @has_plan() or not reading.upgraded_from.is_empty()
 }
 
 // A release always beats a mixture that's as good, so the readings agree on this.
@@ -86,6 +95,17 @@ pub fn Layout.aim_at(edit self, chosen: Targets) {
   for edit installation in @installations {
     installation.aim = aim_for(installation.readings, chosen)
   }
+}
+
+// Returns the same installations, as they're meant to end up: one with a plan has its target as its
+// only reading. So each of them needs just the paths that it ships here.
+pub fn Layout.goals(self) -> Layout {
+  var goals = copy self
+  for edit installation in goals.installations {
+    if installation.aim is :reach(target) { installation.readings = [target] }
+  }
+
+  goals
 }
 
 // Returns the installations whose folders hold the path, in the order of `installations`.

@@ -3,7 +3,7 @@ import ./attribute { File }
 import ./catalog { Catalog }
 import ./explain { Explanation }
 import ./gaps { Gap }
-import ./locate { Aim, Installation, Reading }
+import ./locate { Installation, Reading }
 import ./status { Status }
 import ./upgrade { Action }
 
@@ -39,11 +39,7 @@ pub fn render(explanation: Explanation, known: Catalog, lists_all: Bool) -> Text
     section = Section { names, files: owned[at], gaps: explanation.gaps[at] }
     text.add("\n{heading(installations[at], known)}\n")
     text.add(findings(section, lists_all))
-    if installations[at].is_upgrading() {
-      text.add(steps(section, planned[at], installations[at], known))
-    }
-
-    text.add(why_no_plan(installations[at].aim, known))
+    text.add(steps(section, planned[at], installations[at], known))
   }
 
   if not loose.is_empty() {
@@ -154,15 +150,48 @@ fn steps(
 ) -> Text {
   // Rule 8: the doubt stands above the steps just when it's due, and they're the same either way.
   claim result
-    == if any action in actions { action.status == :edited and action.step == :merge } {
-      unlisted_doubt + checklist(section, actions, installation, known)
+    == if any file in section.files { is_edit_to_merge(file, installation, known) } {
+      unlisted_doubt + advice(section, actions, installation, known)
     } else {
-      checklist(section, actions, installation, known)
+      advice(section, actions, installation, known)
     }
 
-  merges_an_edit = actions.any(action => action.status is :edited and action.step is :merge)
+  merges_an_edit = section.files.any(file => is_edit_to_merge(file, installation, known))
   doubt = if merges_an_edit { unlisted_doubt } else { "" }
-  doubt + checklist(section, actions, installation, known)
+  doubt + advice(section, actions, installation, known)
+}
+
+// This asks about the upgrade in the heading, even if a plan has replaced its steps.
+fn is_edit_to_merge(file: File, installation: Installation, known: Catalog) -> Bool {
+  for reading, judged in file.statuses {
+    if judged is not :edited { continue }
+    relative = file.path[installation.root.size..]
+    if upgrade.changes(installation.readings[reading], relative, known) { return true }
+  }
+
+  false
+}
+
+fn advice(
+  section: Section,
+  actions: [read Action],
+  installation: Installation,
+  known: Catalog,
+) -> Text {
+  ending: Text = match installation.aim {
+    :reach(target) => return plan(release_name(target, known), actions)
+    :past(target) => "  No plan: already past {release_name(target, known)}.\n"
+    :uncertain => "  No plan: the product isn't certain.\n"
+    :no_target => ""
+  }
+
+  if not installation.is_upgrading() { return ending }
+  checklist(section, actions, installation, known) + ending
+}
+
+fn plan(target: Text, actions: [read Action]) -> Text {
+  if actions.is_empty() { return "  Nothing to do for {target}.\n" }
+  "  To reach {target}:\n" + step_lines(actions).render("    ", [target])
 }
 
 fn checklist(
@@ -181,14 +210,6 @@ fn checklist(
   noun = if copied.all(count => count == 1) { "file" } else { "files" }
   "  To finish the upgrade ({span(copied)} {noun} already copied):\n"
     + step_lines(actions).render("    ", section.names)
-}
-
-fn why_no_plan(aim: Aim, known: Catalog) -> Text {
-  match aim {
-    :no_target => ""
-    :uncertain => "  No plan: the product isn't certain.\n"
-    :past(target) => "  No plan: already past {release_name(target, known)}.\n"
-  }
 }
 
 fn step_lines(actions: [read Action]) -> Lines {

@@ -411,3 +411,231 @@ test "a heading with several products gets no plan, if any of them has a target"
     == usual + "\n  No plan: the product isn't certain."
   expect reported(releases, "a=1 b=2", ["R 1"]) == usual
 }
+
+test "a healthy old site gets a plan, which spares edits and uploads" {
+  releases = [
+    "Quill 1.0: media/ index.php=a1 config.php=b1 theme.css=c1 lib/db.php=d1 lib/rss.php=e1 "
+      + "lib/old.php=f1 media/sample.jpg=11 cache=21",
+    "Quill 2.0: media/ index.php=a2 config.php=b1 theme.css=c2 lib/db.php=d1 lib/feed.php=32",
+    "Quill 3.0: media/ index.php=a3 config.php=b1 theme.css=c2 lib/db.php=d1 lib/feed.php=33 "
+      + "contact.php=43 cache/index.php=53 media/logo.png=63",
+  ]
+
+  site = "www/index.php=a1 www/config.php=b9 www/theme.css=c9 www/lib/db.php=d1 www/lib/rss.php=e1"
+    + " www/lib/old.php=f9 www/media/sample.jpg=11 www/cache=21 www/contact.php=49 "
+    + "www/media/logo.png=69"
+  expect reported(releases, site, ["Quill 3"]) == """
+    10 files, 1 installation
+
+    www/: Quill 1.0
+      5 intact, 3 edited, 1 unknown, 1 upload
+      edited     www/config.php
+      edited     www/lib/old.php
+      edited     www/theme.css
+      unknown    www/contact.php
+      To reach Quill 3.0:
+        unblock    www/cache/index.php
+        add        www/lib/feed.php
+        overwrite  www/index.php
+        merge      www/contact.php
+        merge      www/media/logo.png
+        merge      www/theme.css
+        remove     www/lib/rss.php
+    """
+}
+
+test "latest gives a target to each product that has a stable release and isn't named" {
+  releases = [
+    "Forms 1.0-beta1: forms.php=e1",
+    "Forms 1.0-rc1: forms.php=e2",
+    "Quill 1.0: index.php=a1 lib/db.php=b1",
+    "Quill 2.0: index.php=a2 lib/db.php=b2",
+    "Quill 2.0-p1: index.php=a2 lib/db.php=b3",
+    "Quill 3.0-rc1: index.php=a4 lib/db.php=b4",
+    "Snap Grid 1.0: grid.php=c1 grid.js=d1",
+    "Snap Grid 1.1: grid.php=c2 grid.js=d1",
+    "Snap Grid 2.0: grid.php=c3 grid.js=d3",
+  ]
+
+  site = "new/index.php=a2 new/lib/db.php=b3 try/index.php=a4 try/lib/db.php=b4 www/index.php=a1 "
+    + "www/lib/db.php=b1 www/forms/forms.php=e1 www/grid/grid.php=c9 www/grid/grid.js=d1"
+  expect reported(releases, site, ["latest", "Snap Grid 1.1"]) == """
+    9 files, 5 installations
+
+    new/: Quill 2.0-p1
+      2 intact
+      Nothing to do for Quill 2.0-p1.
+
+    try/: Quill 3.0-rc1
+      2 intact
+      No plan: already past Quill 2.0-p1.
+
+    www/: Quill 1.0
+      2 intact
+      To reach Quill 2.0-p1:
+        overwrite  www/index.php
+        overwrite  www/lib/db.php
+
+    www/forms/: Forms 1.0-beta1
+      1 intact
+
+    www/grid/: Snap Grid 1.0 or Snap Grid 1.1
+      1 intact, 1 edited
+      edited     www/grid/grid.php
+      To reach Snap Grid 1.1:
+        merge      www/grid/grid.php
+    """
+}
+
+test "one plan replaces the steps of tied upgrades, and the doubt stays" {
+  releases = [
+    "Quill 1.0: a.php=a1 b.php=b1 c.php=c1 d.php=d1",
+    "Quill 2.0: a.php=a2 b.php=b2 c.php=c2",
+    "Quill 2.1: a.php=a2 b.php=b3 c.php=c2 e.php=e3",
+    "Quill 3.0: a.php=a4 b.php=b4 c.php=c2 e.php=e3",
+  ]
+
+  site = "shop/a.php=a4 shop/b.php=b3 shop/c.php=c2 shop/e.php=e3 www/a.php=a2 www/b.php=b1 "
+    + "www/c.php=c9 www/d.php=d1"
+  expect reported(releases, site, ["Quill 2.0"]) == """
+    8 files, 2 installations
+
+    shop/: Quill 3.0 (unfinished upgrade from 2.1)
+      3 intact, 1 outdated
+      outdated   shop/b.php
+      To finish the upgrade (1 file already copied):
+        overwrite  shop/b.php
+      No plan: already past Quill 2.0.
+
+    www/: Quill 2.0 (unfinished upgrade from 1.0) or Quill 2.1 (unfinished upgrade from 1.0)
+      1 intact, 1 outdated, 1 edited, 0 to 1 missing, 1 obsolete
+      outdated   www/b.php
+      edited     www/c.php
+      missing    www/e.php  (only if Quill 2.1)
+      obsolete   www/d.php
+      This may instead be a release that isn't in the lists.
+      To reach Quill 2.0:
+        overwrite  www/b.php
+        merge      www/c.php
+        remove     www/d.php
+    """
+}
+
+test "a plugin's plan removes no file that the installation around it needs" {
+  releases = [
+    "Grid 1.0: grid.php=c1 grid.js=d1 old.js=e1",
+    "Grid 2.0: grid.php=c2 grid.js=d1 new.js=f2",
+    "Quill 1.0: index.php=a1 db.php=b1 grid/grid.php=c1 grid/grid.js=d1 grid/old.js=e1",
+    "Quill 2.0: index.php=a2 db.php=b1 grid/grid.php=c2 grid/grid.js=d1 grid/new.js=f2",
+    "Till 1.0: till.php=11 cart.php=21 grid/grid.php=c1 grid/grid.js=d1 grid/old.js=e1",
+  ]
+
+  site = "shop/till.php=11 shop/cart.php=21 shop/grid/grid.php=c1 shop/grid/grid.js=d1 "
+    + "shop/grid/old.js=e1 www/index.php=a1 www/db.php=b1 www/grid/grid.php=c1 "
+    + "www/grid/grid.js=d1 www/grid/old.js=e1"
+  expect reported(releases, site, ["Grid 2.0", "Quill 2.0"]) == """
+    10 files, 4 installations
+
+    shop/: Till 1.0
+      2 intact
+
+    shop/grid/: Grid 1.0
+      3 intact
+      To reach Grid 2.0:
+        add        shop/grid/new.js
+        overwrite  shop/grid/grid.php
+
+    www/: Quill 1.0
+      2 intact
+      To reach Quill 2.0:
+        overwrite  www/index.php
+        leave      www/grid/grid.php
+        leave      www/grid/new.js
+
+    www/grid/: Grid 1.0
+      3 intact
+      To reach Grid 2.0:
+        add        www/grid/new.js
+        overwrite  www/grid/grid.php
+        remove     www/grid/old.js
+    """
+}
+
+test "an obsolete file is disputed if the target has its path" {
+  releases = [
+    "Fork 1.0: x.php=11 y.php=21 name.php=32",
+    "Pad 1.0: x.php=11 y.php=21 name.php=31",
+    "Pad 2.0: x.php=13 y.php=23 name.php=33",
+    "Quill 1.0: a.php=a1 b.php=b1 rss.php=c1 ping.php=d1",
+    "Quill 2.0: a.php=a2 b.php=b2",
+    "Quill 3.0: a.php=a3 b.php=b2 rss.php=c1",
+  ]
+
+  site = "pad/x.php=11 pad/y.php=21 pad/name.php=39 www/a.php=a2 www/b.php=b2 www/rss.php=c1 "
+    + "www/ping.php=d1"
+  expect reported(releases, site, ["latest"]) == """
+    7 files, 2 installations
+
+    pad/: Fork 1.0 or Pad 1.0
+      2 intact, 1 edited
+      edited     pad/name.php
+      No plan: the product isn't certain.
+
+    www/: Quill 2.0
+      2 intact, 1 obsolete, 1 disputed
+      obsolete   www/ping.php
+      disputed   www/rss.php
+      To reach Quill 3.0:
+        overwrite  www/a.php
+        remove     www/ping.php
+    """
+}
+
+test "a plan skips an absent optional file, if it changes it" {
+  releases = [
+    "Quill 1.0: install.php? a.php=a1 b.php=b1 install.php=c1",
+    "Quill 2.0: a.php=a2 b.php=b2 install.php=c2",
+    "Quill 3.0: a.php=a3 b.php=b3 install.php=c3",
+  ]
+
+  site = "s1/a.php=a1 s1/b.php=b1 s2/a.php=a1 s2/b.php=b1 s2/install.php=c1 s3/a.php=a2 "
+    + "s3/b.php=b2 s4/a.php=a3 s4/b.php=b2 s5/a.php=a2 s5/install.php=c2"
+  expect reported(releases, site, ["Quill 2.0"]) == """
+    11 files, 5 installations
+
+    s1/: Quill 1.0
+      2 intact, 1 missing
+      missing    s1/install.php
+      To reach Quill 2.0:
+        overwrite  s1/a.php
+        overwrite  s1/b.php
+        skip       s1/install.php
+
+    s2/: Quill 1.0
+      3 intact
+      To reach Quill 2.0:
+        overwrite  s2/a.php
+        overwrite  s2/b.php
+        overwrite  s2/install.php
+
+    s3/: Quill 2.0
+      2 intact, 1 missing
+      missing    s3/install.php
+      Nothing to do for Quill 2.0.
+
+    s4/: Quill 3.0 (unfinished upgrade from 2.0)
+      1 intact, 1 outdated, 1 missing
+      outdated   s4/b.php
+      missing    s4/install.php
+      To finish the upgrade (1 file already copied):
+        overwrite  s4/b.php
+        skip       s4/install.php
+      No plan: already past Quill 2.0.
+
+    s5/: Quill 2.0
+      2 intact, 1 missing
+      missing    s5/b.php
+      To reach Quill 2.0:
+        add        s5/b.php
+    """
+}

@@ -11,7 +11,7 @@ pub type Status =
   | blocked    // It's missing, and adding it would replace a folder, or a file on the way to it.
   | elsewhere  // The release's file isn't there, but the path is another installation's.
   | obsolete   // It's an older release's file, unchanged, which this release dropped.
-  | disputed   // It would be obsolete, but another reported release still ships the path.
+  | disputed   // It would be obsolete, but a reported release or a plan's target has the path.
   | unknown
   | upload
 

@@ -1,4 +1,5 @@
-// What it takes to finish an upgrade.
+// What it takes to finish an upgrade. A plan is an upgrade too, once its target is put in the place
+// of the installation's readings, as `Layout.goals` does.
 import ./attribute { File }
 import ./catalog { Catalog }
 import ./gaps { Gap }
@@ -71,7 +72,7 @@ spec fn due_step(
 ) -> Step? {
   installation = try layout.installations.get(at)
   target = try installation.readings.get(reading)
-  if target.upgraded_from.is_empty() or not path.starts_with(installation.root) { return none }
+  if not installation.gets_steps(target) or not path.starts_with(installation.root) { return none }
   relative = path[installation.root.size..]
   step_for(judged, brings_new(target, relative, known), target.is_optional(known, relative))
 }
@@ -95,7 +96,7 @@ pub spec fn Action.has_cause(self, files: [File], gaps: [List<Gap>]) -> Bool {
     })
 }
 
-// Returns the steps of all the unfinished upgrades. `gaps` has a list for each installation.
+// Returns the steps of all the upgrades and plans. `gaps` has a list for each installation.
 pub fn plan(files: [File], gaps: [List<Gap>], known: Catalog, layout: Layout) -> List<Action> {
   // Every status gets its step.
   claim every file in files {
@@ -180,7 +181,7 @@ fn action_for(
 
   installation = layout.installations[at]
   target = installation.readings[reading]
-  if target.upgraded_from.is_empty() { return none }
+  if not installation.gets_steps(target) { return none }
   relative = path[installation.root.size..]
   is_optional = known.products[target.product].optional_files.has(relative)
   step = try step_for(judged, changes(target, relative, known), is_optional)
