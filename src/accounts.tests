@@ -8,6 +8,7 @@ import ./explain
 import ./report
 import ./samples { parse_catalog, rising_versions }
 import ./site_path { Folder }
+import ./targets
 
 pub data Shipment { files: Listing, upload_folders: List<Text>, optional_files: List<Text> = [] }
 
@@ -20,6 +21,7 @@ pub data Account {
   site: Listing,
   named_uploads: List<Folder>,
   versions: List<Text> = ["0", "1", "2", "3", "4"],  // For each product's releases, by position.
+  targets: Map<Text, Int> = Map(),  // For --to: some products' names, and a release's position.
 }
 
 // No release has these contents.
@@ -177,10 +179,32 @@ pub fn Account.with_optional_files(self, seed: u64) -> Account {
   Account { ..self, products }
 }
 
+// Gives most products a target, which is more often a late release than an early one.
+pub fn Account.with_targets(self, seed: u64) -> Account {
+  var rng = random.new(seed), account = copy self
+  for product in @products {
+    count = product.releases.size
+    if rng.chance(0.8) {
+      account.targets[product.name] = max(rng.below(count), rng.below(count))
+    }
+  }
+
+  account
+}
+
 // Calls `check` on several accounts, so that a test tries more of them than it's given seeds.
 pub fn each_account<E>(seed: u64, check: fn(Account) fails E) {
   var seeds = random.new(seed)
   for _ in 0..10 { check(Account.random(seeds.next())) }
+}
+
+// The same with targets, and in half of the accounts, optional files.
+pub fn each_targeted_account<E>(seed: u64, check: fn(Account) fails E) {
+  var seeds = random.new(seed)
+  for round in 0..10 {
+    account = Account.random(seeds.next()).with_targets(seeds.next())
+    check(if round % 2 == 0 { account } else { account.with_optional_files(seeds.next()) })
+  }
 }
 
 pub fn checksum_lines(files: Listing) -> Text {
@@ -204,8 +228,13 @@ pub fn Account.release_sections(self) -> List<Text> {
 
 pub fn Account.release_lists(self) -> Text { @release_sections().join("") }
 
+pub fn Account.target_names(self) -> List<Text> {
+  @targets.map((product, at) => "{product} {@versions[at]}")
+}
+
 // What the program prints with --all.
 pub fn Account.report(self) -> Text {
   known = parse_catalog(@release_lists()) catch _ { panic("the release lists are valid") }
-  report.render(explain.explain(@site, known, @named_uploads), known, true)
+  chosen = targets.choose(@target_names(), known) catch _ { panic("the targets are listed") }
+  report.render(explain.explain(@site, known, @named_uploads, chosen), known, true)
 }

@@ -1,6 +1,6 @@
 // A slow model of the whole program, by the rules in NOTES.md and README.md. It works on the
 // account's own sets of paths, and shares no index and no helper with the code.
-import ./accounts { Account, Software, each_account, is_in_the_way }
+import ./accounts { Account, Software, each_account, each_targeted_account, is_in_the_way }
 import ./checksums { Listing }
 
 type Paths = Set<Text>
@@ -273,6 +273,35 @@ fn ships_path(account: Account, found: Found, path: Str) -> Bool {
   found.guesses.any(guess => shipped_by(account, guess).has(relative))
 }
 
+fn target_of(account: Account, guess: Guess) -> Guess? {
+  version = try account.targets.get(account.products[guess.product].name)
+  Guess { product: guess.product, version, origins: [] }
+}
+
+fn why_no_plan(account: Account, found: Found) -> Text? {
+  target = try found.guesses.filter_map(guess => target_of(account, guess)).first()
+  if Set.of(found.guesses.map(guess => guess.product)).size > 1 {
+    return "the product isn't certain"
+  }
+
+  if found.guesses.any(guess => guess.version <= target.version) { return none }
+  "already past {name_of(account, target)}"
+}
+
+fn plan_target(account: Account, found: Found) -> Guess? {
+  if why_no_plan(account, found) is none { target_of(account, found.guesses[0]) } else { none }
+}
+
+fn plan_has_path(account: Account, found: Found, path: Str) -> Bool {
+  plan_target(account, found) is some(target)
+    and ships_path(account, Found { ..found, guesses: [target] }, path)
+}
+
+fn needs(account: Account, found: Found, path: Str) -> Bool {
+  if plan_target(account, found) is none { return ships_path(account, found, path) }
+  plan_has_path(account, found, path)
+}
+
 // The installation that knows the file best, then the innermost, then the first that was found.
 fn owner(account: Account, all: [Found], path: Str) -> Int? {
   numbers(all.size).filter(at => path.starts_with(all[at].root)).max_by(at => {
@@ -307,10 +336,11 @@ fn statuses(account: Account, all: [Found], at: Int, guess: Guess) -> Map<Text, 
     if owner(account, all, path) != at { continue }
     plain = plain_status(account, all[at], guess, path)
     is_shipped = all.any(found => ships_path(account, found, path))
+    is_targeted = all.any(found => plan_has_path(account, found, path))
     is_checked = is_shipped and plain is not "obsolete" | "unknown"
     said[path] = if is_uploaded(account, all, path) and not is_checked {
       "upload"
-    } else if plain == "obsolete" and is_shipped {
+    } else if plain == "obsolete" and (is_shipped or is_targeted) {
       "disputed"
     } else {
       plain
@@ -394,6 +424,7 @@ const all_statuses =
   "intact outdated newer edited missing blocked elsewhere obsolete disputed unknown upload"
 
 const listed_statuses = "outdated newer edited missing blocked obsolete disputed unknown"
+const all_steps = "unblock add overwrite merge leave skip remove"
 
 fn findings(labels: Labels, lists_all: Bool) -> Text {
   counts = all_statuses.words().map(status => "{count_range(labels, status)} {status}")
@@ -402,9 +433,86 @@ fn findings(labels: Labels, lists_all: Bool) -> Text {
     + lines("  ", if lists_all { all_statuses } else { listed_statuses }, labels)
 }
 
-// The paths that any upgrade, to any of its possible releases, has to unblock.
+fn shipped_before(account: Account, target: Guess, relative: Str, contents: Str) -> Bool {
+  account.products[target.product].releases[..target.version].any(
+    release => release.files.get(relative) == contents
+  )
+}
+
+// A plan's step for one of its target's files that isn't already right, or "" if it has none.
+fn plan_step(account: Account, all: [Found], at: Int, target: Guess, relative: Str) -> Text {
+  changes = all[at].guesses.flat_map(guess => guess.origins + [guess.version]).any(version => {
+    version < target.version
+      and shipped_by(account, Guess { ..target, version }).get(relative)
+        != shipped_by(account, target)[relative]
+  })
+
+  path = all[at].root + relative
+  is_anothers = if account.site.has(path) {
+    owner(account, all, path) != at
+  } else {
+    is_nested_path(account, all, all[at].root, path)
+  }
+
+  if is_anothers {
+    return if changes { "leave" } else { "" }
+  }
+
+  contents = account.site.get(path) else {
+    step = if account.site.any((other, _) => is_in_the_way(other, path)) {
+      "unblock"
+    } else {
+      "add"
+    }
+
+    return unless_optional(account, target.product, relative, step, changes)
+  }
+
+  if shipped_before(account, target, relative, contents) { return "overwrite" }
+  if changes { "merge" } else { "" }
+}
+
+// Each path's step, before any `unblock` has spared a file.
+fn plan_steps(account: Account, all: [Found], at: Int, target: Guess) -> Map<Text, Text> {
+  var steps = Map<Text, Text>()
+  for relative, wanted in shipped_by(account, target) {
+    path = all[at].root + relative
+    if account.site.get(path) != wanted {
+      steps[path] = plan_step(account, all, at, target, relative)
+    }
+  }
+
+  for path, contents in account.site {
+    if owner(account, all, path) != at or is_uploaded(account, all, path) { continue }
+    if all.any(found => needs(account, found, path)) { continue }
+    if shipped_before(account, target, path[all[at].root.size..], contents) {
+      steps[path] = "remove"
+    }
+  }
+
+  steps
+}
+
+fn plan_text(target: Text, take steps: Map<Text, Text>, unblocked: [Text]) -> Text {
+  steps.retain(
+    (path, step) => step != "remove" or not unblocked.any(other => is_in_the_way(other, path))
+  )
+  listed = lines("    ", all_steps, [(target, steps)])
+  if listed.is_empty() {
+    "  Nothing to do for {target}.\n"
+  } else {
+    "  To reach {target}:\n{listed}"
+  }
+}
+
+// The paths that any plan has to unblock, or any other upgrade, to any of its possible releases.
 fn unblocked_paths(account: Account, all: [Found]) -> List<Text> {
   numbers(all.size).flat_map(at => {
+    if plan_target(account, all[at]) is some(target) {
+      return paths_where(plan_steps(account, all, at, target), (_, step) => step == "unblock")
+        .keys()
+    }
+
     all[at].guesses.filter(guess => not guess.origins.is_empty()).flat_map(guess => {
       paths_where(statuses(account, all, at, guess), (path, status) => {
         upgrade_step(account, guess, path[all[at].root.size..], status) == "unblock"
@@ -413,23 +521,26 @@ fn unblocked_paths(account: Account, all: [Found]) -> List<Text> {
   })
 }
 
+fn is_doubted(account: Account, found: Found, labels: Labels) -> Bool {
+  numbers(labels.size).any(at => labels[at].1.any((path, status) => {
+    status == "edited"
+      and upgrade_step(account, found.guesses[at], path[found.root.size..], status) == "merge"
+  }))
+}
+
 fn upgrade_steps(account: Account, found: Found, labels: Labels, unblocked: [Text]) -> Text {
-  var steps = copy labels, doubt = ""
+  var steps = copy labels
   for at, edit each in steps {
     for path, edit label in each.1 {
       step = upgrade_step(account, found.guesses[at], path[found.root.size..], label)
-      if label == "edited" and step == "merge" {
-        doubt = "  This may instead be a release that isn't in the lists.\n"
-      }
-
       is_moved_already = step == "remove" and unblocked.any(other => is_in_the_way(other, path))
       label = if is_moved_already { "" } else { "{step}" }
     }
   }
 
   copied = count_range(steps, "copied")
-  "{doubt}  To finish the upgrade ({copied} {if copied == "1" { "file" } else { "files" }} already copied):\n"
-    + lines("    ", "unblock add overwrite merge leave skip remove", steps)
+  "  To finish the upgrade ({copied} {if copied == "1" { "file" } else { "files" }} already copied):\n"
+    + lines("    ", all_steps, steps)
 }
 
 pub fn expected_report(account: Account, lists_all: Bool) -> Text {
@@ -442,9 +553,17 @@ pub fn expected_report(account: Account, lists_all: Bool) -> Text {
     labels =
       found.guesses.map(guess => (name_of(account, guess), statuses(account, all, at, guess)))
     text.add("\n{heading(account, found)}\n{findings(labels, lists_all)}")
-    if found.guesses.any(guess => not guess.origins.is_empty()) {
+    if is_doubted(account, found, labels) {
+      text.add("  This may instead be a release that isn't in the lists.\n")
+    }
+
+    if plan_target(account, found) is some(target) {
+      text.add(plan_text(name_of(account, target), plan_steps(account, all, at, target), unblocked))
+    } else if found.guesses.any(guess => not guess.origins.is_empty()) {
       text.add(upgrade_steps(account, found, labels, unblocked))
     }
+
+    if why_no_plan(account, found) is some(reason) { text.add("  No plan: {reason}.\n") }
   }
 
   var loose = Map<Text, Text>()
@@ -464,6 +583,12 @@ test "the report is the model's" (seed: u64) {
 test "the report is the model's when some files are optional" (seed: u64) {
   each_account(seed, plain => {
     account = plain.with_optional_files(seed)
+    expect account.report() == expected_report(account, true)
+  })
+}
+
+test "the report is the model's when some products have targets" (seed: u64) {
+  each_targeted_account(seed, account => {
     expect account.report() == expected_report(account, true)
   })
 }
