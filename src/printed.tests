@@ -6,8 +6,20 @@ pub data Named { product: Str, version: Int, origins: List<Int> }
 // A line that names a path. `only_if` is empty if it holds for all of the heading's releases.
 pub data Line { label: Str, path: Str, only_if: List<Str> }
 
-// The files outside any installation have a section that names no release.
-pub data Section { root: Str, named: List<Named>, findings: List<Line>, steps: List<Line> }
+// The files outside any installation have a section that names no release. `target` is none
+// unless there's a plan.
+pub data Section {
+  root: Str,
+  named: List<Named>,
+  target: Named?,
+  findings: List<Line>,
+  steps: List<Line>,
+}
+
+// The releases that the steps may lead to.
+pub fn Section.goals(self) -> List<Named> {
+  if @target is some(target) { [target] } else { @named }
+}
 
 pub fn Line.holds_for(self, named: Named) -> Bool {
   @only_if.is_empty() or @only_if.has("{named.product} {named.version}")
@@ -23,6 +35,7 @@ fn read_section(lines: [Str]) -> Section {
   Section {
     root: folder.trim_prefix("./"),
     named: read_named(releases else ""),
+    target: lines.filter_map(line => read_target(line)).first(),
     findings: listed.filter(line => not line.starts_with("    ")).map(line => read_line(line)),
     steps: listed.filter(line => line.starts_with("    ")).map(line => read_line(line)),
   }
@@ -42,6 +55,11 @@ fn read_named(releases: Str) -> List<Named> {
   }
 
   named
+}
+
+fn read_target(line: Str) -> Named? {
+  name = try (line.strip_prefix("  To reach ") else line.strip_prefix("  Nothing to do for "))
+  read_named(name[..name.size - 1])[0]
 }
 
 fn read_line(line: Str) -> Line {

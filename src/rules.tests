@@ -1,6 +1,8 @@
 // The rules in NOTES.md, checked in the printed report of random accounts. Each test says what must
 // or mustn't happen to the site, and leaves the choice of installations to the program.
-import ./accounts { Account, Shipment, Software, each_account, is_in_the_way }
+import ./accounts {
+  Account, Shipment, Software, each_account, each_targeted_account, is_in_the_way,
+}
 import ./checksums { Listing }
 import ./printed { Named, Section, sections }
 
@@ -122,7 +124,7 @@ fn after_steps(account: Account, section: Section, target: Named) -> Listing {
   for step in section.steps.filter(step => step.holds_for(target)) {
     relative = step.path[section.root.size..]
     is_obstructed = account.site.any((other, _) => is_in_the_way(other, step.path))
-    if step.label != "leave" {
+    if step.label is not "leave" | "skip" {
       expect is_obstructed == (step.label == "unblock")
       expect account.site.has(step.path) == (step.label is not "unblock" | "add")
     }
@@ -134,6 +136,7 @@ fn after_steps(account: Account, section: Section, target: Named) -> Listing {
       }
       "add" | "overwrite" => site[step.path] = wanted[relative]
       "remove" => expect site.swap_remove(step.path) == account.site[step.path]
+      "skip" => expect is_optional(account, target, relative) and not account.site.has(step.path)
       else => expect step.label is "merge" | "leave"
     }
   }
@@ -315,5 +318,110 @@ test "two editions with equal evidence are reported in the same folders" (seed: 
     })
 
     expect folders[0] == folders[1]
+  })
+}
+
+test "random targets reach every step of a plan, and every way to have none" {
+  var reports = List<Text>()
+  for seed in 0..40 {
+    each_targeted_account(u64(seed), account => reports.push(account.report()))
+  }
+
+  plans = reports.flat_map(text => sections(text)).filter(section => section.target is not none)
+  for step in ["unblock", "add", "overwrite", "merge", "leave", "skip", "remove"] {
+    expect not labeled(plans, [step]).is_empty()
+  }
+
+  for phrase in ["Nothing to do", "already past", "isn't certain", "in the lists.\n  To reach"] {
+    expect reports.any(text => text.contains(phrase))
+  }
+}
+
+test "a plan gives every file of its target, unless it's changed, another's or optional" (
+  seed: u64,
+) {
+  each_targeted_account(seed, account => {
+    text = account.report()
+    report = sections(text)
+    for section in report {
+      target = section.target else continue
+      expect section.steps.all(step => step.only_if.is_empty())
+      finished = after_steps(account, section, target)
+      for relative, wanted in release(account, target).files {
+        path = section.root + relative
+        if account.site.get(path) is some(contents) {
+          is_replaceable =
+            section.lists(path) and is_as_shipped(account, target, relative, contents)
+          expect finished.get(path) == if is_replaceable { wanted } else { contents }
+        } else if is_optional(account, target, relative)
+            or is_nested_path(account, report, section.root, path) {
+          expect not finished.has(path)
+        } else {
+          expect finished.get(path) == wanted
+        }
+      }
+    }
+  })
+}
+
+test "with targets, a step only gives up an older release's copy that's its own" (seed: u64) {
+  each_targeted_account(seed, account => {
+    text = account.report()
+    for section in sections(text) {
+      for step in section.steps.filter(step => step.label is "overwrite" | "remove") {
+        expect section.lists(step.path)
+        for goal in section.goals().filter(goal => step.holds_for(goal)) {
+          expect software(account, goal).releases[..goal.version].any(older => {
+            older.files.get(step.path[section.root.size..]) == account.site[step.path]
+          })
+        }
+      }
+    }
+  })
+}
+
+test "with targets, no step removes an upload or a path that's needed" (seed: u64) {
+  each_targeted_account(seed, account => {
+    text = account.report()
+    report = sections(text)
+    for path in labeled(report, ["remove"]) {
+      expect not account.named_uploads.any(folder => path.starts_with(folder))
+      for section in report {
+        relative = path.strip_prefix(section.root) else continue
+        for goal in section.goals() {
+          expect not release(account, goal).files.has(relative)
+          for any_release in software(account, goal).releases {
+            expect not any_release.upload_folders.any(folder => relative.starts_with(folder))
+          }
+        }
+      }
+    }
+  })
+}
+
+fn headings_and_doubts(report: Str) -> List<Str> {
+  report.lines().filter(line => not line.starts_with(" ") or line.starts_with("  This may instead"))
+}
+
+test "--to changes nothing above the steps, but disputes what a plan's target has" (seed: u64) {
+  each_targeted_account(seed, account => {
+    (usual, text) = (Account { ..account, targets: Map() }.report(), account.report())
+    expect headings_and_doubts(text) == headings_and_doubts(usual)
+    report = sections(text)
+    var targeted = List<Text>()
+    for section in report {
+      target = section.target else continue
+      targeted += release(account, target).files.map((relative, _) => section.root + relative)
+    }
+
+    for at, before in sections(usual) {
+      expected = before.findings.map(line => {
+        is_disputed = line.label == "obsolete" and targeted.has(line.path)
+        printed.Line { ..line, label: if is_disputed { "disputed" } else { line.label } }
+      })
+
+      expect report[at].findings.size == expected.size
+      expect expected.all(line => report[at].findings.has(line))
+    }
   })
 }

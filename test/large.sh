@@ -57,3 +57,12 @@ sort planted > expected
 grep '^site' out | sort | diff expected -
 test "$(grep -c '^    overwrite ' out)" = 40000
 test "$(grep -c ' 10000 upload$' out)" = 40
+
+# Every site is at least ten releases behind, so all its 3,000 files change. A plugin has 30, 20 or
+# 10 files to change, unless it's one of the two on each site that are up to date.
+"$PROGRAM" --to latest listing known > out
+grep '^site' out | sort | diff expected -
+test "$(grep -c '^  To reach Core 1.99:$' out)" = 40
+test "$(grep -c '^  Nothing to do for Plugin[0-9]* 9\.$' out)" = 80
+test "$(grep -c '^    ' out)" = $((40 * (3000 + 19 * 30 + 2 * 20 + 2 * 10)))
+test "$(grep -c '^    overwrite ' out)" = "$(grep -c '^    ' out)"
