@@ -83,10 +83,12 @@ pub fn attribute(
     }
   }
 
-  // Nothing is obsolete while any reported release ships it, whichever installation that's in.
+  // Nothing is obsolete while a reported release or a plan's target ships it, in any installation.
   claim every file in result {
     if file.statuses.has(:obsolete) {
-      every installation in layout.installations { not installation.ships(known, file.path) }
+      every installation in layout.installations {
+        not installation.ships(known, file.path) and not installation.will_ship(known, file.path)
+      }
     }
   }
 
@@ -100,6 +102,23 @@ pub fn attribute(
   files
 }
 
+// True if the path is in an upload folder, or one of the layout's releases ships it.
+pub spec fn is_protected(
+  path: Str,
+  known: Catalog,
+  layout: Layout,
+  named_uploads: [Folder],
+) -> Bool {
+  (any folder in named_uploads { path.starts_with(folder) })
+    or any installation in layout.installations {
+      installation.ships(known, path) or any reading in installation.readings {
+        any folder in declared_uploads(reading, known) {
+          path.starts_with(installation.root + folder)
+        }
+      }
+    }
+}
+
 // Judges each file that belongs to an installation with a plan again, against its target. No file
 // changes hands. `files` has to be in the listing's order.
 pub fn against_targets(
@@ -109,27 +128,94 @@ pub fn against_targets(
   goals: Layout,
   named_uploads: [Folder],
 ) -> List<File> {
-  uploads = upload_folders(known, goals.installations, named_uploads)
-  var judged = List<File>()
-  for at, file in files {
-    judged.push(against_target(file, listing.value_at(at), uploads, known, goals))
+  proved require files.size == listing.size
+  proved require every at, file in files {
+    file.is_fair_unless_planned(listing.value_at(at), known, goals)
   }
 
-  judged
+  claim result.size == files.size
+  claim every at, file in result {
+    file.path == files[at].path and file.owner == files[at].owner
+  }
+
+  claim every at, file in result { file.is_fair(listing.value_at(at), known, goals) }
+
+  // A file that's judged again has all that `attribute` promises.
+  claim every at, file in result {
+    file == files[at] or (not file.statuses.has(:missing) and not file.statuses.has(:blocked))
+  }
+
+  claim every at, file in result {
+    file == files[at]
+      or known.has_fingerprint(listing.value_at(at))
+      or every judged in file.statuses { not status.is_expendable(judged) }
+  }
+
+  claim every at, file in result {
+    if file != files[at] and file.statuses.has(:obsolete) {
+      not is_protected(file.path, known, goals, named_uploads)
+    }
+  }
+
+  uploads = upload_folders(known, goals.installations, named_uploads)
+  var rejudged = List<File>()
+  for at, file in files {
+    invariant rejudged.size == at
+    invariant every done, each in rejudged {
+      if each != files[done] and each.statuses.has(:obsolete) {
+        not is_protected(each.path, known, goals, named_uploads)
+      }
+    }
+
+    is_upload = site_path.is_inside_any(file.path, uploads)
+    next = against_target(file, listing.value_at(at), is_upload, known, goals)
+    prove if next != file and next.statuses.has(:obsolete) {
+      not is_protected(next.path, known, goals, named_uploads)
+    }
+
+    rejudged.push(next)
+  }
+
+  rejudged
+}
+
+pub spec fn File.is_fair_unless_planned(
+  self,
+  fingerprint: Str,
+  known: Catalog,
+  goals: Layout,
+) -> Bool {
+  if @owner is some(at) and goals.installations.get(at) is some(owner) and owner.has_plan() {
+    @path.starts_with(owner.root)
+  } else {
+    @is_fair(fingerprint, known, goals)
+  }
 }
 
 fn against_target(
   file: File,
   fingerprint: Str,
-  uploads: Set<Text>,
+  is_upload: Bool,
   known: Catalog,
   goals: Layout,
 ) -> File {
+  proved require file.is_fair_unless_planned(fingerprint, known, goals)
+  claim result.path == file.path and result.owner == file.owner
+  claim result.is_fair(fingerprint, known, goals)
+  claim result == file or (not result.statuses.has(:missing) and not result.statuses.has(:blocked))
+  claim result == file
+    or known.has_fingerprint(fingerprint)
+    or every judged in result.statuses { not status.is_expendable(judged) }
+  claim if result != file and result.statuses.has(:obsolete) {
+    not is_upload
+      and every installation in goals.installations { not installation.ships(known, file.path) }
+  }
+
   at = file.owner else return file
   if not goals.installations[at].has_plan() { return file }
   owner = bid(at, goals.installations[at], file.path, fingerprint, known)
   bids = bids_for(file.path, fingerprint, known, goals)
-  award(file.path, owner, bids, site_path.is_inside_any(file.path, uploads))
+  award(file.path, owner, bids, is_upload)
 }
 
 pub spec fn declared_uploads(reading: Reading, known: Catalog) -> [Folder] {
@@ -180,7 +266,9 @@ fn attribute_file(
     or every judged in result.statuses { not status.is_expendable(judged) }
   claim if is_upload { not result.statuses.has(:obsolete) }
   claim if result.statuses.has(:obsolete) {
-    every installation in layout.installations { not installation.ships(known, path) }
+    every installation in layout.installations {
+      not installation.ships(known, path) and not installation.will_ship(known, path)
+    }
   }
 
   bids = bids_for(path, fingerprint, known, layout)
@@ -204,6 +292,7 @@ fn bid(at: Size, installation: Installation, path: Str, fingerprint: Str, known:
   claim known.has_fingerprint(fingerprint)
     or every judged in result.statuses { not status.is_expendable(judged) }
   claim if installation.ships(known, path) { result.is_shipped }
+  claim if installation.will_ship(known, path) { result.is_targeted }
   claim result.installation == at
   claim not result.statuses.has(:missing) and not result.statuses.has(:blocked)
   claim if path.starts_with(installation.root) {

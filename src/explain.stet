@@ -1,5 +1,5 @@
 // The whole analysis, from a listing to what the report says.
-import ./attribute { File }
+import ./attribute { File, is_protected }
 import ./catalog { Catalog }
 import ./checksums { Listing }
 import ./gaps { Gap }
@@ -30,7 +30,7 @@ spec fn Explanation.brings_file(
   listing: Listing,
   known: Catalog,
 ) -> Bool {
-  installation = @layout.installations.get(at) else return false
+  installation = @goals.installations.get(at) else return false
   target = installation.readings.get(reading) else return false
   product = known.products.get(target.product) else return false
   path = installation.root + relative
@@ -40,7 +40,7 @@ spec fn Explanation.brings_file(
       or (target.is_optional(known, relative)
         and (not upgrade.brings_new(target, relative, known)
           or upgrade.has_step(@actions, at, reading, path, :skip)))
-      or (@layout.has_nested_path(known, installation.root, path)
+      or (@goals.has_nested_path(known, installation.root, path)
         and (not upgrade.brings_new(target, relative, known)
           or upgrade.has_step(@actions, at, reading, path, :leave)))
 
@@ -73,18 +73,6 @@ spec fn is_older_copy(
   }
 }
 
-// True if the path is in an upload folder, or a reported release still ships it.
-spec fn is_protected(path: Str, known: Catalog, layout: Layout, named_uploads: [Folder]) -> Bool {
-  (any folder in named_uploads { path.starts_with(folder) })
-    or any installation in layout.installations {
-      installation.ships(known, path) or any reading in installation.readings {
-        any folder in attribute.declared_uploads(reading, known) {
-          path.starts_with(installation.root + folder)
-        }
-      }
-    }
-}
-
 // `named_uploads` are upload folders that staff know of.
 pub fn explain(
   listing: Listing,
@@ -100,10 +88,17 @@ pub fn explain(
       or not (file.statuses.has(:outdated) or file.statuses.has(:obsolete))
   }
 
-  // Rule 6: an upgrade's steps leave out no file of the new release.
-  claim every at, installation in result.layout.installations {
+  // The right installations get plans, and the claims below hold a plan to its target.
+  claim every installation in result.layout.installations {
+    locate.is_right_aim(installation.aim, installation.readings, chosen)
+  }
+
+  claim result.goals.are_goals_of(result.layout)
+
+  // Rule 6: an upgrade or a plan leaves out no file of the new release.
+  claim every at, installation in result.goals.installations {
     every reading, target in installation.readings {
-      if not target.upgraded_from.is_empty() {
+      if installation.aim is :reach(_) or not target.upgraded_from.is_empty() {
         every relative, _ in target.files(known) {
           result.brings_file(at, reading, relative, listing, known)
         }
@@ -111,10 +106,11 @@ pub fn explain(
     }
   }
 
-  // Rules 3 and 5.
+  // Rules 3 and 5, and the exception in 13.
   claim every file in result.files {
     if file.statuses.has(:obsolete) {
       not is_protected(file.path, known, result.layout, named_uploads)
+        and not is_protected(file.path, known, result.goals, named_uploads)
     }
   }
 
@@ -135,7 +131,7 @@ pub fn explain(
     }
   }
 
-  // No step destroys what can't be got back, or what's still needed.
+  // Rules 11 and 12: no step destroys what can't be got back, or what's still needed.
   claim every action in result.actions {
     if action.step is :overwrite | :remove {
       listing.get(action.path) is some(fingerprint) and known.has_fingerprint(fingerprint)
@@ -143,12 +139,12 @@ pub fn explain(
   }
 
   claim every action in result.actions {
-    if action.step is :overwrite | :remove { is_older_copy(action, listing, known, result.layout) }
+    if action.step is :overwrite | :remove { is_older_copy(action, listing, known, result.goals) }
   }
 
   claim every action in result.actions {
     if action.step is :remove {
-      not is_protected(action.path, known, result.layout, named_uploads)
+      not is_protected(action.path, known, result.goals, named_uploads)
     }
   }
 
@@ -167,24 +163,53 @@ pub fn explain(
     }
   }
 
+  // Rule 14.
+  claim every action in result.actions { not action.adds_optional(known, result.goals) }
+
   var layout = locate.locate(listing, known)
   layout.aim_at(chosen)
   files = attribute.attribute(listing, known, layout, named_uploads)
   lacking = gaps.find(listing, files, known, layout)
   goals = layout.goals()
+  spec var used_files = files
+  spec var used_gaps = lacking
   planned = if layout.installations.any(installation => installation.has_plan()) {
     judged = attribute.against_targets(files, listing, known, goals, named_uploads)
-    upgrade.plan(judged, gaps.find(listing, judged, known, goals), known, goals)
+    wanted = gaps.find(listing, judged, known, goals)
+    spec used_files = judged
+    spec used_gaps = wanted
+    upgrade.plan(judged, wanted, known, goals)
   } else {
     upgrade.plan(files, lacking, known, layout)
   }
 
-  spec draft = Explanation { layout, files, gaps: lacking, goals, actions: planned }
+  prove used_files.size == listing.size and every at, file in used_files {
+    file.path == listing.key_at(at) and file.is_fair(listing.value_at(at), known, goals)
+  }
+
+  prove every file in used_files {
+    if file.statuses.has(:obsolete) { not is_protected(file.path, known, goals, named_uploads) }
+  }
+
+  prove every file in used_files {
+    not file.statuses.has(:missing) and not file.statuses.has(:blocked)
+  }
+
+  prove every each in used_gaps {
+    every gap in each { gap.is_true_of(listing) }
+  }
+
+  prove every action in planned {
+    action.suits_status() and action.has_cause(used_files, used_gaps)
+  }
+
+  proof are_harmless(planned, used_files, used_gaps, listing, known, goals, named_uploads)
+  spec draft = Explanation { layout, files: used_files, gaps: used_gaps, goals, actions: planned }
   prove draft.is_fully_planned(listing, known)
-  prove every at, installation in layout.installations {
+  prove every at, installation in goals.installations {
     every reading, target in installation.readings {
       every relative, _ in target.files(known) {
-        if not target.upgraded_from.is_empty() {
+        if installation.gets_steps(target) {
           draft.brings_file(at, reading, relative, listing, known)
         }
       }

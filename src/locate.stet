@@ -43,7 +43,29 @@ pub type Aim =
 pub data Installation { root: Root, readings: List<Reading>, aim: Aim = :no_target }
   where readings.size > 0
 
+// True if there's a plan just when the readings are all of one product, and not all past its
+// target, and the plan leads there from every earlier release that they name.
+pub spec fn is_right_aim(aim: Aim, readings: [Reading], chosen: Targets) -> Bool {
+  :reach(target) = aim
+    else return every product, release in chosen { not can_reach(readings, product, release) }
+  chosen.get(target.product) == target.release
+    and can_reach(readings, target.product, target.release)
+    and every origin: Size {
+      target.upgraded_from.has(origin)
+        == (origin < target.release and any reading in readings {
+          reading.release == origin or reading.upgraded_from.has(origin)
+        })
+    }
+}
+
+spec fn can_reach(readings: [Reading], product: Size, release: Size) -> Bool {
+  (every reading in readings { reading.product == product })
+    and any reading in readings { reading.release <= release }
+}
+
 fn aim_for(readings: [Reading], chosen: Targets) -> Aim {
+  claim is_right_aim(result, readings, chosen)
+
   if not readings.any(reading => chosen.has(reading.product)) { return :no_target }
   product = readings[0].product
   if readings.any(reading => reading.product != product) { return :uncertain }
@@ -69,6 +91,11 @@ pub spec fn Installation.ships(self, known: Catalog, path: Str) -> Bool {
     and any reading in @readings { reading.has_path(known, path[@root.size..]) }
 }
 
+// True if the installation has a plan, whose target has a file at this path of the listing.
+pub spec fn Installation.will_ship(self, known: Catalog, path: Str) -> Bool {
+  path.starts_with(@root) and @aim is :reach(target) and target.has_path(known, path[@root.size..])
+}
+
 pub type Layout {
   // Innermost first, and the best supported first within one folder.
   pub readonly installations: List<Installation>,
@@ -92,6 +119,14 @@ fn Layout.add(edit self, take installation: Installation) {
 
 // This comes after the search, so that a target can't sway what's found.
 pub fn Layout.aim_at(edit self, chosen: Targets) {
+  claim every installation in @installations {
+    is_right_aim(installation.aim, installation.readings, chosen)
+  }
+
+  claim every root: Root, product: Size {
+    if (old self).reports(root, product) { @reports(root, product) }
+  }
+
   for edit installation in @installations {
     installation.aim = aim_for(installation.readings, chosen)
   }
@@ -100,12 +135,28 @@ pub fn Layout.aim_at(edit self, chosen: Targets) {
 // Returns the same installations, as they're meant to end up: one with a plan has its target as its
 // only reading. So each of them needs just the paths that it ships here.
 pub fn Layout.goals(self) -> Layout {
+  claim result.are_goals_of(self)
+  claim identical(result, self) or any installation in @installations { installation.has_plan() }
+
   var goals = copy self
   for edit installation in goals.installations {
     if installation.aim is :reach(target) { installation.readings = [target] }
   }
 
   goals
+}
+
+pub spec fn Layout.are_goals_of(self, found: Layout) -> Bool {
+  @installations.size == found.installations.size and every at, goal in @installations {
+    installation = found.installations[at]
+    goal.root == installation.root
+      and goal.aim == installation.aim
+      and if installation.aim is :reach(target) {
+        goal.readings == [target]
+      } else {
+        goal.readings == installation.readings
+      }
+  }
 }
 
 // Returns the installations whose folders hold the path, in the order of `installations`.

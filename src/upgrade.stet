@@ -70,6 +70,7 @@ spec fn due_step(
   known: Catalog,
   layout: Layout,
 ) -> Step? {
+  opaque
   installation = try layout.installations.get(at)
   target = try installation.readings.get(reading)
   if not installation.gets_steps(target) or not path.starts_with(installation.root) { return none }
@@ -86,6 +87,14 @@ pub spec fn brings_new(reading: Reading, path: Str, known: Catalog) -> Bool {
 
 // True if the step follows from the status, whether or not the file is changed or optional.
 pub spec fn Action.suits_status(self) -> Bool { step_for(@status, true, @step == :skip) == @step }
+
+pub spec fn Action.adds_optional(self, known: Catalog, layout: Layout) -> Bool {
+  installation = layout.installations.get(@installation) else return false
+  target = installation.readings.get(@reading) else return false
+  @step is :add | :unblock
+    and @path.starts_with(installation.root)
+    and target.is_optional(known, @path[installation.root.size..])
+}
 
 pub spec fn Action.has_cause(self, files: [File], gaps: [List<Gap>]) -> Bool {
   (any file in files {
@@ -115,6 +124,7 @@ pub fn plan(files: [File], gaps: [List<Gap>], known: Catalog, layout: Layout) ->
 
   // And every step comes from a status, under the same installation and reading.
   claim every action in result { action.suits_status() and action.has_cause(files, gaps) }
+  claim every action in result { not action.adds_optional(known, layout) }
 
   var actions = List<Action>()
   for file in files {
@@ -177,6 +187,7 @@ fn action_for(
       and action.path == path
       and action.status == judged
       and action.suits_status()
+      and not action.adds_optional(known, layout)
   }
 
   installation = layout.installations[at]

@@ -1,22 +1,22 @@
-// Why the planned steps bring each file of the new release.
+// Why the planned steps bring each file of the new release, and destroy nothing.
 part of explain
 
 spec fn Explanation.is_fully_planned(self, listing: Listing, known: Catalog) -> Bool {
   @files.size == listing.size
-    and @gaps.size == @layout.installations.size
+    and @gaps.size == @goals.installations.size
     and (every at, file in @files {
-      file.path == listing.key_at(at) and file.is_fair(listing.value_at(at), known, @layout)
+      file.path == listing.key_at(at) and file.is_fair(listing.value_at(at), known, @goals)
     })
     and (every file in @files {
       if file.owner is some(at) {
         every reading, judged in file.statuses {
-          upgrade.is_planned(@actions, at, reading, file.path, judged, known, @layout)
+          upgrade.is_planned(@actions, at, reading, file.path, judged, known, @goals)
         }
       }
     })
     and every at, lacking in @gaps {
-      gaps.are_complete(lacking, at, listing, @files, known, @layout) and every gap in lacking {
-        upgrade.is_planned(@actions, at, gap.reading, gap.path, gap.status, known, @layout)
+      gaps.are_complete(lacking, at, listing, @files, known, @goals) and every gap in lacking {
+        upgrade.is_planned(@actions, at, gap.reading, gap.path, gap.status, known, @goals)
       }
     }
 }
@@ -30,13 +30,13 @@ proof fn is_brought(
   known: Catalog,
 ) {
   require draft.is_fully_planned(listing, known)
-  require draft.layout.installations.get(at) is some(installation)
+  require draft.goals.installations.get(at) is some(installation)
     and installation.readings.get(reading) is some(target)
-    and not target.upgraded_from.is_empty()
+    and installation.gets_steps(target)
     and target.files(known).has(relative)
   claim draft.brings_file(at, reading, relative, listing, known)
 
-  installation = draft.layout.installations[at]
+  installation = draft.goals.installations[at]
   target = installation.readings[reading]
   path = installation.root + relative
   lacking = draft.gaps[at]
@@ -53,5 +53,50 @@ proof fn is_brought(
   prove if gaps.has_gap(lacking, path, reading, :elsewhere)
       and upgrade.brings_new(target, relative, known) {
     upgrade.has_step(draft.actions, at, reading, path, :leave)
+  }
+}
+
+proof fn are_harmless(
+  actions: [upgrade.Action],
+  files: [File],
+  lacking: [List<Gap>],
+  listing: Listing,
+  known: Catalog,
+  goals: Layout,
+  named_uploads: [Folder],
+) {
+  require files.size == listing.size and every at, file in files {
+    file.path == listing.key_at(at) and file.is_fair(listing.value_at(at), known, goals)
+  }
+
+  require every file in files {
+    if file.statuses.has(:obsolete) { not is_protected(file.path, known, goals, named_uploads) }
+  }
+
+  require every file in files {
+    not file.statuses.has(:missing) and not file.statuses.has(:blocked)
+  }
+
+  require every each in lacking {
+    every gap in each { gap.is_true_of(listing) }
+  }
+
+  require every action in actions { action.suits_status() and action.has_cause(files, lacking) }
+  claim every action in actions {
+    if action.step is :overwrite | :remove { is_older_copy(action, listing, known, goals) }
+  }
+
+  claim every action in actions {
+    if action.step is :remove {
+      listing.has(action.path) and not is_protected(action.path, known, goals, named_uploads)
+    }
+  }
+
+  claim every action in actions {
+    if action.step is :add | :unblock { not listing.has(action.path) }
+  }
+
+  claim every action in actions {
+    if action.step is :add { gaps.is_clear(action.path, listing) }
   }
 }
