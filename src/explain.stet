@@ -163,6 +163,9 @@ pub fn explain(
     }
   }
 
+  // With rule 6, an edited file gets `merge` just when the upgrade changes it, as rule 8 supposes.
+  claim every action in result.actions { not action.merges_needlessly(known, result.goals) }
+
   // Rule 14.
   claim every action in result.actions { not action.adds_optional(known, result.goals) }
 

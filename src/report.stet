@@ -150,26 +150,15 @@ fn steps(
 ) -> Text {
   // Rule 8: the doubt stands above the steps just when it's due, and they're the same either way.
   claim result
-    == if any file in section.files { is_edit_to_merge(file, installation, known) } {
+    == if any file in section.files { upgrade.is_edit_to_merge(file, installation, known) } {
       unlisted_doubt + advice(section, actions, installation, known)
     } else {
       advice(section, actions, installation, known)
     }
 
-  merges_an_edit = section.files.any(file => is_edit_to_merge(file, installation, known))
+  merges_an_edit = section.files.any(file => upgrade.merges_edit(file, installation, known))
   doubt = if merges_an_edit { unlisted_doubt } else { "" }
   doubt + advice(section, actions, installation, known)
-}
-
-// This asks about the upgrade in the heading, even if a plan has replaced its steps.
-fn is_edit_to_merge(file: File, installation: Installation, known: Catalog) -> Bool {
-  for reading, judged in file.statuses {
-    if judged is not :edited { continue }
-    relative = file.path[installation.root.size..]
-    if upgrade.changes(installation.readings[reading], relative, known) { return true }
-  }
-
-  false
 }
 
 fn advice(

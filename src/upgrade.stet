@@ -3,7 +3,7 @@
 import ./attribute { File }
 import ./catalog { Catalog }
 import ./gaps { Gap }
-import ./locate { Layout, Reading }
+import ./locate { Installation, Layout, Reading }
 import ./site_path { Footprint }
 import ./status { Status }
 
@@ -96,6 +96,14 @@ pub spec fn Action.adds_optional(self, known: Catalog, layout: Layout) -> Bool {
     and target.is_optional(known, @path[installation.root.size..])
 }
 
+pub spec fn Action.merges_needlessly(self, known: Catalog, layout: Layout) -> Bool {
+  installation = layout.installations.get(@installation) else return false
+  target = installation.readings.get(@reading) else return false
+  @step == :merge
+    and @path.starts_with(installation.root)
+    and not brings_new(target, @path[installation.root.size..], known)
+}
+
 pub spec fn Action.has_cause(self, files: [File], gaps: [List<Gap>]) -> Bool {
   (any file in files {
     file.path == @path and file.owner == @installation and file.statuses.get(@reading) == @status
@@ -125,6 +133,7 @@ pub fn plan(files: [File], gaps: [List<Gap>], known: Catalog, layout: Layout) ->
   // And every step comes from a status, under the same installation and reading.
   claim every action in result { action.suits_status() and action.has_cause(files, gaps) }
   claim every action in result { not action.adds_optional(known, layout) }
+  claim every action in result { not action.merges_needlessly(known, layout) }
 
   var actions = List<Action>()
   for file in files {
@@ -188,6 +197,7 @@ fn action_for(
       and action.status == judged
       and action.suits_status()
       and not action.adds_optional(known, layout)
+      and not action.merges_needlessly(known, layout)
   }
 
   installation = layout.installations[at]
@@ -207,4 +217,26 @@ pub fn changes(reading: Reading, path: Str, known: Catalog) -> Bool {
   fingerprint = reading.release_in(known).files.get(path) else return false
   releases = known.products[reading.product].releases
   reading.upgraded_from.any(origin => not releases[origin].ships(path, fingerprint))
+}
+
+// The same as `merges_edit`, for claims.
+pub spec fn is_edit_to_merge(file: File, owner: Installation, known: Catalog) -> Bool {
+  relative = file.path.strip_prefix(owner.root) else return false
+  any reading, judged in file.statuses {
+    judged == :edited
+      and owner.readings.get(reading) is some(target)
+      and brings_new(target, relative, known)
+  }
+}
+
+// True if the file is edited, and gets `merge` unless a plan replaces its owner's upgrade.
+pub fn merges_edit(file: File, owner: Installation, known: Catalog) -> Bool {
+  claim result == is_edit_to_merge(file, owner, known)
+
+  relative = file.path.strip_prefix(owner.root) else panic("a file is inside its owner's folder")
+  for reading, judged in file.statuses {
+    if judged is :edited and changes(owner.readings[reading], relative, known) { return true }
+  }
+
+  false
 }
