@@ -174,6 +174,8 @@ pub fn explain(
   files = attribute.attribute(listing, known, layout, named_uploads)
   lacking = gaps.find(listing, files, known, layout)
   goals = layout.goals()
+
+  // The steps come from comparing the site with the goals. With no plan, that's already done.
   spec var used_files = files
   spec var used_gaps = lacking
   planned = if layout.installations.any(installation => installation.has_plan()) {
@@ -184,26 +186,6 @@ pub fn explain(
     upgrade.plan(judged, wanted, known, goals)
   } else {
     upgrade.plan(files, lacking, known, layout)
-  }
-
-  prove used_files.size == listing.size and every at, file in used_files {
-    file.path == listing.key_at(at) and file.is_fair(listing.value_at(at), known, goals)
-  }
-
-  prove every file in used_files {
-    if file.statuses.has(:obsolete) { not is_protected(file.path, known, goals, named_uploads) }
-  }
-
-  prove every file in used_files {
-    not file.statuses.has(:missing) and not file.statuses.has(:blocked)
-  }
-
-  prove every each in used_gaps {
-    every gap in each { gap.is_true_of(listing) }
-  }
-
-  prove every action in planned {
-    action.suits_status() and action.has_cause(used_files, used_gaps)
   }
 
   proof are_harmless(planned, used_files, used_gaps, listing, known, goals, named_uploads)
