@@ -2,7 +2,8 @@
 
 Explains a hosted site's file listing as known software releases plus leftovers. It finds each
 installation, names its release or its unfinished upgrade, and lists the edited, missing, obsolete
-and unknown files. It only reads lists, and never touches the site.
+and unknown files. It can also plan the way to a release that you name. It only reads lists, and
+never touches the site.
 
     stet build
     tmp/main example/site.txt example/releases
@@ -42,7 +43,7 @@ Outside any installation
 
 ## Input
 
-    sitefiles [--all] [--uploads FOLDER]... LISTING RELEASES...
+    sitefiles [--all] [--uploads FOLDER]... [--to RELEASE]... LISTING RELEASES...
 
 LISTING is a file, or `-` for standard input, with a fingerprint and a path on each line. This
 makes one, from the top of the account:
@@ -60,6 +61,10 @@ to where the product is installed. `uploads` lines are optional, and name custom
 One `uploads` line names one folder, and spaces are part of its name, as in `uploads My Photos`. For
 two folders, write two lines. A line with `*` or `?` is refused, so write `uploads media` and not
 `uploads media/*`. In `--uploads` and in files' paths, those two are ordinary characters.
+
+A line such as `optional install.php` names one file that a site may do without, and holds for all
+the product's releases. If the file is absent, it keeps its status, but no step puts it back. The
+line is refused unless one of those releases ships that path.
 
 A version is numbers with dots, and perhaps a dash and a label, which is a word and perhaps a
 number. The numbers decide first. Versions with the same numbers rise in the order `dev`, `alpha`,
@@ -86,13 +91,62 @@ input, 3 if the report couldn't be written, and 141 if its reader went away, as 
 | missing | is in the release, but not the listing | `add` |
 | blocked | is missing, and another file or folder is in the way | `unblock` by hand, then add it |
 | elsewhere | differs or is absent, and is another installation's (only counted) | `leave`, if the upgrade changes it |
+| missing or blocked | is absent, and optional | `skip`, if the upgrade changes it |
 | obsolete | is an older release's, unchanged, and has been dropped | `remove`, last, unless `unblock` has moved it |
-| disputed | would be obsolete, but another reported release has the path | |
+| disputed | would be obsolete, but another reported release or a plan's target has the path | |
 | unknown | is none of these | |
 | upload | is in an upload folder, and isn't the release's (only counted) | |
 
 Releases that explain a folder equally well are joined by "or". A line that holds for just some of
 them ends with "(only if …)", and a count that differs is given as a range.
+
+## Planning the way to a release
+
+`--to "Quillpress 2.0"` sets the target of that product's installations, and may be repeated for
+other products. The version may have any accepted spelling. `--to latest` gives each product that
+isn't named its highest release that isn't `dev`, `alpha`, `beta` or `rc`, if it has one. Naming a
+product twice, or anything but a listed release, is refused. With either of those two, the example's
+healthy old site gets a plan:
+
+```text
+www/old/: Quillpress 1.9
+  7 intact, 1 missing
+  missing    www/old/themes/plain.css
+  To reach Quillpress 2.0:
+    add        www/old/lib/feed.php
+    add        www/old/themes/plain.css
+    overwrite  www/old/index.php
+    overwrite  www/old/lib/db.php
+    overwrite  www/old/lib/login.php
+    overwrite  www/old/lib/version.php
+    remove     www/old/lib/rss.php
+```
+
+A plan takes the place of any "To finish the upgrade", and is one list even if releases are tied.
+With no steps, it's `Nothing to do for Quillpress 2.0.` The rest of the report is as without `--to`,
+except that an obsolete file is disputed if any plan's target has its path.
+
+A plan *changes* a file if some release in the heading, even after "from", is earlier than the
+target and lacks those contents there. For each of the target's files that isn't already right, the
+first row that fits gives the step:
+
+| The file | Step |
+|-|-|
+| is another installation's, or is absent and a nested one answers for it | `leave`, if the plan changes it |
+| is absent and optional | `skip`, if the plan changes it |
+| is absent | `add`, or `unblock` if something is in the way |
+| is as a release before the target shipped it | `overwrite` |
+| is anything else, even unknown or an upload | `merge`, if the plan changes it |
+
+One of the installation's own files gets `remove` if a release before the target shipped it there,
+and the target lacks the path. It's spared if it's in an upload folder, or in the way of any
+`unblock`, or if another installation needs the path. One with a plan needs its target's paths, and
+any other needs those of all its reported releases.
+
+Two kinds of installation get no plan, keep their usual steps, and end with a line. It's
+`No plan: the product isn't certain.` if the heading names several products, or else
+`No plan: already past Quillpress 2.0.` if every reported release is later than the target. For an
+unfinished upgrade, that means the new release.
 
 ## Limits
 
@@ -117,8 +171,11 @@ site really was upgraded to the release in the heading.
 may be upgraded on its own. If a release's count has `elsewhere`, list those files with `--all`, and
 check that the plugin's heading has the version that the site needs.
 
-**Two upgrades in one folder may both say `add` for one path,** and the second copy would replace
-the first. Compare their steps before you start, and check which product's file belongs there.
+**Two upgrades or plans may both say `add` for one path,** and the second copy would replace the
+first. Compare their steps before you start, and check which product's file belongs there.
+
+**A bundled plugin's plan follows its own target.** It removes no path that the release around it
+needs, but may overwrite a file that came with that release. Check that the two versions go together.
 
 **A patch that brings back an older release's file** can look just like an unfinished upgrade from
 that older release, whose steps overwrite the file. That upgrade is then reported too, or alone if
@@ -140,27 +197,32 @@ the reported releases, this line stands above the steps:
 
 Nothing else brings the line, so an upgrade without it may still be a healthy site. An unlisted
 release with no contents of its own gets no such line, and nor does one whose own contents are all
-at paths that the upgrade doesn't change.
+at paths that the upgrade doesn't change. A plan's steps neither bring the line nor take it away.
 
 ## What's proved, and what's tested
 
 The proofs hold for every input. They don't rule out a crash, or a run that never ends. The rules
 are numbered as in NOTES.md.
 
-**Proved of the whole analysis** (src/explain.stet), from the listing and releases, once they've
-been read, to the statuses and steps:
+**Proved of the whole analysis** (src/explain.stet), from the listing, releases and targets, once
+they've been read, to the statuses and steps:
 
 - Each listed file comes out exactly once, with at most one owner (1).
+- An installation gets a plan just when its heading names one product, which has a target, and not
+  all its releases are later than that.
 - A file whose fingerprint is in no release is never outdated or obsolete, and never gets
-  `overwrite` or `remove` (2). Those steps only name a file that an earlier release of the product
-  shipped at that very path. `add` never names a listed file, or a path that one is in the way of.
+  `overwrite` or `remove` (2). Those steps only name a file that a release before the upgrade's or
+  the plan's shipped at that very path (11). `add` never names a listed file, or a path that one is
+  in the way of. Neither `add` nor `unblock` names a file that's optional in its product (14).
 - No file is obsolete, or gets `remove`, if it's in a folder named by `--uploads` or in an upload
-  folder of a reported product (3), or if any reported release ships its path (5). `remove` never
-  names a path at, above or below one that gets `add` or `unblock`.
-- For each release that an unfinished upgrade may be going to, no file is left out (6). An absent
-  one gets `add` or `unblock`, unless its path is one of a nested installation's product. An older
-  release's copy gets `overwrite`. If the upgrade changes the file, someone's change gets `merge`,
-  and a file that's another installation's, or is absent from a nested one, gets `leave`.
+  folder of a reported product (3), or if any installation needs its path (12). Nor is it obsolete
+  if any reported release ships its path (5). `remove` never names a path at, above or below one
+  that gets `add` or `unblock`.
+- For a plan's target, and each release that any other unfinished upgrade may be going to, no file
+  is left out (6). An absent one gets `add` or `unblock`, unless it's optional or its path is one of
+  a nested installation's product. The installation's own copy from an older release gets
+  `overwrite`. If the upgrade or plan changes the file, someone's change gets `merge`, and a file
+  that's another installation's, or is absent and isn't added, gets `leave` or `skip`.
 - A folder with ten unique files is reported as that product, and nothing in its upload folders is
   obsolete (7).
 
@@ -184,18 +246,22 @@ makes no report (10). Splitting the lists into lines, the exit code and the mess
 - Files are sorted under their owners. Each line that lists a file has a status or step that it was
   given, and no step, or status that needs attention, lacks its line. Turning those lines into text
   is only tested, as are the headings and counts.
-- The line about unlisted releases stands above an installation's steps just when an edited file
-  gets `merge`, and the steps read the same either way (8).
+- The line about unlisted releases stands above an installation's steps just when an upgrade in its
+  heading changes an edited file, which is when that gets `merge` without a plan. The steps read
+  the same either way (8).
 
 **Only tested:** reading the files and options, finding a site that has nine unique files or fewer,
 telling a nested installation from a part of the one around it, which release is best, which
 installation owns a file, and the statuses that the proofs above leave open. For example, no proof
 says that a dropped file *is* called obsolete, or that `add` names only the new release's files.
+Choosing the targets, the "No plan" lines, that a plan does remove what its target drops, and that
+`--to` and `optional` leave the rest of the report alone (13, 14) are only tested too.
 
 A slow model of the whole program (src/model.tests) has to give the same report, word for word, on
 thousands of random accounts. They have up to three products, with forks, bundled plugins, nested
-and half-uploaded sites, edited and blocked files, and `--uploads`. The command itself is compared
-with it too, with every kind of version label, in shuffled lists. Other tests check the rules in the
-printed report without the model, follow each upgrade's steps, find nothing wrong with a whole
-release, and limit memory by the input's size. A script checks an account of 552,000 files against
-5,100 releases, which takes about 3 seconds and 320 MB.
+and half-uploaded sites, edited, blocked and optional files, `--uploads` and targets. The command
+itself is compared with it too, with every kind of version label, in shuffled lists. Other tests
+check the rules in the printed report without the model, follow each upgrade's and plan's steps,
+find nothing wrong with a whole release, and limit memory by the input's size. A script checks an
+account of 552,000 files against 5,100 releases, which takes about 3 seconds and 320 MB, or 4
+seconds and 390 MB with `--to latest`.

@@ -36,6 +36,9 @@ test "the example prints what the README shows" with scenarios {
     write_file("snapgrid", example_snapgrid)
     printed = run_command("example quillpress snapgrid").stdout
     expect readme.contains("```text\n{printed}```")
+
+    planned = run_command("example quillpress snapgrid --to " + each("latest", `"Quillpress 2.0"`))
+    expect readme.contains("```text\n{planned.stdout.split_text("\n\n").list()[2]}\n```")
   })
 }
 
