@@ -105,7 +105,7 @@ them ends with "(only if …)", and a count that differs is given as a range.
 `--to "Quillpress 2.0"` sets the target of that product's installations, and may be repeated for
 other products. The version may have any accepted spelling. `--to latest` gives each product that
 isn't named its highest release that isn't `dev`, `alpha`, `beta` or `rc`, if it has one. Naming a
-product twice, or anything but a listed release, is refused. With either of those two, the example's
+product twice, or anything but a listed release, is refused. With `--to latest`, the example's
 healthy old site gets a plan:
 
 ```text
