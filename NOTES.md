@@ -1,9 +1,7 @@
 # Notes
 
 ## Open questions
-- Should a plan say `unblock` when what's in the way is an upload, or a file that another
-  installation needs? Today it does, as an upgrade does. That step is a move by hand, so it isn't
-  counted as removing the file (rule 12), but nothing warns staff of whose file it is.
+None.
 
 ## Rules that always hold
 1. Every file in the listing is accounted for once, and belongs to at most one installation.

@@ -174,6 +174,9 @@ check that the plugin's heading has the version that the site needs.
 **Two upgrades or plans may both say `add` for one path,** and the second copy would replace the
 first. Compare their steps before you start, and check which product's file belongs there.
 
+**`unblock` gives no warning if what's in the way is an upload,** or another installation's file.
+Check whose file it is before you move it.
+
 **A bundled plugin's plan follows its own target.** It removes no path that the release around it
 needs, but may overwrite a file that came with that release. Check that the two versions go together.
 
