@@ -1,7 +1,11 @@
 # Notes
 
 ## Open questions
-None.
+- Should `--ignore` hide a step that the new release depends on? Its ticket says that an ignored
+  file has no step, but doesn't name rule 6, which says that the steps leave out no file of the new
+  release. Today the rule wins: an ignored file loses `remove`, and keeps `overwrite`, `merge` and
+  `leave`. Otherwise a site with old code in an ignored folder could be told "Nothing to do". To
+  hide those steps too, rules 6 and 8 would need an exception.
 
 ## Rules that always hold
 1. Every file in the listing is accounted for once, and belongs to at most one installation.
@@ -12,7 +16,7 @@ None.
    that means the new release.
 6. Following an upgrade's steps, or a plan, gives every file of the new release, apart from those
    that someone changed, that another installation answers for, or that are optional and absent. If
-   the upgrade or plan changes one of those, a step says so.
+   the upgrade or plan changes one of those, a step says so. That holds in ignored folders too.
 7. A folder with ten unchanged files that are unique to a product is always reported as an
    installation of it, and rule 3 covers its upload folders.
 8. The line "This may instead be a release that isn't in the lists." is printed just when an edited
@@ -27,6 +31,9 @@ None.
 13. `--to` changes no heading, owner, count or status, except that an obsolete file is disputed if
     any plan's target has its path.
 14. An absent optional file never gets `add` or `unblock`. `optional` lines change nothing but steps.
+15. `--ignore` changes no installation, release or owner, no count of files already copied, and no
+    status or step of any path but the listing's files in its folders. Those are counted as
+    `ignored`, and have only the steps that rule 6 needs.
 
 ## Other rules
 - If none of a folder's unchanged files is unique to the product, as a license isn't, an
@@ -65,6 +72,9 @@ None.
   it. An `unblock` that a plan or an `optional` line has done away with spares nothing.
 - A target's file that another installation has or answers for gets no step, unless the plan changes
   it. If it does, the step is `leave`, even for an optional file.
+- An ignored file isn't also counted or listed as another installation's `elsewhere`. An absent one
+  still is, since only the listing's files are ignored.
+- An edited file that's ignored still brings rule 8's line, as it still gets `merge`.
 - A heading that names several products gets "No plan" only if one of them has a target.
 - `--to` takes a product's name as its list spells it, capitals included. Naming a product twice is
   refused even for the same release, but `--to latest` may be repeated.
@@ -75,6 +85,6 @@ None.
 - Paths are case-sensitive, and use `/`. `./` and doubled slashes are ignored, and `..` is refused.
   Control characters and bytes that aren't UTF-8 print as `\xNN`, and a backslash is doubled.
 - Blank lines and lines that begin with `#` are skipped. Any other line that can't be read stops the
-  run, as do a NUL byte, two fingerprints for one path, and an `--uploads` folder that the listing
-  lacks.
+  run, as do a NUL byte, two fingerprints for one path, and an `--uploads` or `--ignore` folder that
+  the listing lacks.
 - A folder of release lists is read with its subfolders, apart from names that begin with a dot.
