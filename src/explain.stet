@@ -17,6 +17,7 @@ pub data Explanation {
   gaps: List<List<Gap>>,  // One list for each of the layout's installations.
   goals: Layout,  // The same installations, with each plan's target in place of its readings.
   actions: List<upgrade.Action>,  // Each is for one of the readings in `goals`.
+  ignored: Set<Text> = Set(),  // The paths of the files that staff have set aside.
 }
 
 // True if following the steps, for one reading of an upgrade, gives one file of the new release.
@@ -73,12 +74,14 @@ spec fn is_older_copy(
   }
 }
 
-// `named_uploads` are upload folders that staff know of.
+// `named_uploads` are upload folders that staff know of, and `ignored_folders` are those that
+// they've already looked at.
 pub fn explain(
   listing: Listing,
   known: Catalog,
   named_uploads: [Folder],
   chosen: Targets = Map(),
+  ignored_folders: [Folder] = [],
 ) -> Explanation {
   // Rules 1 and 2.
   claim result.files.size == listing.size
@@ -204,5 +207,22 @@ pub fn explain(
   }
 
   actions = upgrade.without_cleared(planned)
-  Explanation { layout, files, gaps: lacking, goals, actions }
+  var explanation = Explanation { layout, files, gaps: lacking, goals, actions }
+  if not ignored_folders.is_empty() { explanation.ignore(ignored_folders) }
+  explanation
+}
+
+// Sets aside the listing's files in these folders. They keep the statuses that they were judged to
+// have, since the report still counts them as copied, or doubts an upgrade because of them.
+fn Explanation.ignore(edit self, folders: [Folder]) {
+  var named = Set<Text>()
+  for folder in folders { named.add(folder) }
+  for file in @files {
+    if site_path.is_inside_any(file.path, named) { @ignored.add(file.path) }
+  }
+
+  for edit lacking in @gaps { lacking.retain(gap => not @ignored.has(gap.path)) }
+
+  // Any other step is for a file of the new release, which rule 6 doesn't let the steps leave out.
+  @actions.retain(action => action.step is not :remove or not @ignored.has(action.path))
 }

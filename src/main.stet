@@ -1,4 +1,5 @@
-// sitefiles [--all] [--uploads FOLDER]... [--to RELEASE]... LISTING RELEASES...
+// sitefiles [--all] [--uploads FOLDER]... [--ignore FOLDER]... [--to RELEASE]...
+//   LISTING RELEASES...
 //
 // Reads the arguments and the files, and prints the report. No other module uses a port.
 import cli
@@ -17,14 +18,19 @@ data Options {
   listing: cli.FileOrDash,   // the site's fingerprints and paths, or - for standard input
   releases: ReleaseSources,  // release lists, or folders of them
   uploads: List<Text>,       // another upload folder, spelled as in the listing
+  ignore: List<Text>,        // only count this folder's files, unless an upgrade needs them
   to: List<Text>,            // plan the way to a release, as in "Quill 3.0", or to latest
-  all: Bool,                 // list intact files and uploads too
+  all: Bool,                 // list intact files, uploads and ignored files too
 }
 
 type ReleaseSources = List<cli.File> where it.size > 0
 
 Options is cli.Cli {
-  listing as "LISTING", releases as "RELEASES", uploads as "--uploads FOLDER", to as "--to RELEASE"
+  listing as "LISTING",
+  releases as "RELEASES",
+  uploads as "--uploads FOLDER",
+  ignore as "--ignore FOLDER",
+  to as "--to RELEASE"
 }
 
 // The ways that a run can fail. Each one holds the message for the user.
@@ -95,14 +101,14 @@ fn read_catalog(sources: [cli.File], edit entries: EntryReader) -> Catalog {
   known
 }
 
-// A misspelled folder would protect nothing, so it has to be one that the listing has.
-fn upload_folder(name: Str, listing: Listing) -> Folder {
+// A misspelled folder would cover nothing, so it has to be one that the listing has.
+fn listed_folder(option: Str, name: Str, listing: Listing) -> Folder {
   if site_path.normalize(system.raw_name_bytes(name)) is some(path) {
     folder = "{path}/"
     if listing.any((file, _) => file.starts_with(folder)) { return folder }
   }
 
-  fail Failure.bad_input("--uploads {name}: the listing has no such folder")
+  fail Failure.bad_input("{option} {name}: the listing has no such folder")
 }
 
 fn read_targets(values: [Text], known: Catalog) -> Targets {
@@ -117,8 +123,10 @@ fn run(options: Options) {
   known = read_catalog(options.releases, edit entries)
   chosen = read_targets(options.to, known)
   listing = read_listing(options.listing, edit entries)
-  uploads = options.uploads.map(name => upload_folder(name, listing))
-  text = report.render(explain.explain(listing, known, uploads, chosen), known, options.all)
+  uploads = options.uploads.map(name => listed_folder("--uploads", name, listing))
+  ignored = options.ignore.map(name => listed_folder("--ignore", name, listing))
+  explanation = explain.explain(listing, known, uploads, chosen, ignored)
+  text = report.render(explanation, known, options.all)
   io.with_stdout(add => add(text)) catch e {
     fail Failure.write_failed("the report is incomplete: {e.text()}")
   }

@@ -61,11 +61,12 @@ test "--uploads names an upload folder, and --all lists every file" with scenari
   })
 }
 
-test "--uploads can name a folder whose name isn't UTF-8" with scenarios {
+test "--uploads and --ignore can name a folder whose name isn't UTF-8" with scenarios {
   with_tool(() => {
     write_file("site", concat(["a1  index.php\nb1  caf", [0xe9], "/cat.png\n"]))
     typed = system.decode_file_name(concat(["caf", [0xe9]]))
     expect run_command("site known --uploads {typed}").stdout == report("1 intact, 1 upload")
+    expect run_command("site known --ignore {typed}").stdout == report("1 intact, 1 ignored")
   })
 }
 
@@ -368,5 +369,202 @@ test "a target that isn't listed, or a product's second, is refused and quoted" 
       == refusal(`--to "Quill 2.5": expected a listed release, as "NAME VERSION", or latest`)
     expect run_on(installed, with_installer, `--to "Quill 2.0" --to "Quill 1"`)
       == refusal(`--to "Quill 1": this product already has a target`)
+  })
+}
+
+const one_quill = """
+  release Quill 1.0
+  uploads media
+  a1  index.php
+  b1  lib/db.php
+  c1  lib/login.php
+
+  """
+
+const cached_site = """
+  a1  www/index.php
+  b1  www/lib/db.php
+  f0  www/lib/login.php
+  f1  www/cache/a.html
+  f2  www/cache/pages/b.html
+  f3  www/cache2/c.html
+  f4  www/cache.php
+  f5  www/media/p.jpg
+  """
+
+const quill_with_dropped_docs = """
+  release Quill 1.0
+  a1  index.php
+  b1  lib/db.php
+  c1  lib/rss.php
+  e1  docs/guide.txt
+  release Quill 2.0
+  a2  index.php
+  b2  lib/db.php
+  c2  lib/feed.php
+  """
+
+test "--ignore covers a folder and its subfolders, and no name that only begins alike"
+    with scenarios {
+  with_tool(() => {
+    expect run_on(cached_site, one_quill, "--ignore ./www//cache/") == CommandResult {
+      stdout: """
+        8 files, 1 installation
+
+        www/: Quill 1.0
+          2 intact, 1 edited, 2 unknown, 1 upload, 2 ignored
+          edited     www/lib/login.php
+          unknown    www/cache.php
+          unknown    www/cache2/c.html
+
+        """,
+    }
+  })
+}
+
+test "ignored folders may overlap or hold uploads, and --all lists their files last"
+    with scenarios {
+  site = """
+    a1  www/index.php
+    b1  www/lib/db.php
+    c1  www/lib/login.php
+    f1  www/media/p.jpg
+    f2  www/media/thumbs/p.jpg
+    f3  logs/a.log
+    f4  logs/2026/b.log
+    f5  backup.sql
+    """
+
+  options = "--all --ignore logs --ignore logs/2026 --ignore www/media/thumbs"
+  with_tool(() => {
+    expect run_on(site, one_quill, options) == CommandResult {
+      stdout: """
+        8 files, 1 installation
+
+        www/: Quill 1.0
+          3 intact, 1 upload, 1 ignored
+          intact     www/index.php
+          intact     www/lib/db.php
+          intact     www/lib/login.php
+          upload     www/media/p.jpg
+          ignored    www/media/thumbs/p.jpg
+
+        Outside any installation
+          1 unknown, 2 ignored
+          unknown    backup.sql
+          ignored    logs/2026/b.log
+          ignored    logs/a.log
+
+        """,
+    }
+  })
+}
+
+test "an installation in an ignored folder keeps its heading and its missing files" with scenarios {
+  site = """
+    a1  www/index.php
+    b1  www/lib/db.php
+    c1  www/lib/login.php
+    f1  www/plugins/paid/paid.php
+    d1  www/plugins/grid/grid.php
+    d2  www/plugins/grid/grid.js
+    d3  www/plugins/grid/grid.css
+    f2  www/plugins/grid/help.txt
+    """
+
+  releases = one_quill + """
+    release Grid 1.0
+    d1  grid.php
+    d2  grid.js
+    d3  grid.css
+    d4  help.txt
+    d6  icon.png
+    release Grid 1.1
+    d1  grid.php
+    d2  grid.js
+    d3  grid.css
+    d5  help.txt
+    d6  icon.png
+    """
+
+  with_tool(() => {
+    expect run_on(site, releases, "--ignore www/plugins") == CommandResult {
+      stdout: """
+        8 files, 2 installations
+
+        www/: Quill 1.0
+          3 intact, 1 ignored
+
+        www/plugins/grid/: Grid 1.0 or Grid 1.1
+          1 missing, 4 ignored
+          missing    www/plugins/grid/icon.png
+
+        """,
+    }
+  })
+}
+
+test "an upgrade doesn't remove an ignored file" with scenarios {
+  site = """
+    a2  www/index.php
+    b1  www/lib/db.php
+    c1  www/lib/rss.php
+    e1  www/docs/guide.txt
+    f1  www/docs/notes.txt
+    """
+
+  with_tool(() => {
+    expect run_on(site, quill_with_dropped_docs, "--ignore www/docs") == CommandResult {
+      stdout: """
+        5 files, 1 installation
+
+        www/: Quill 2.0 (unfinished upgrade from 1.0)
+          1 intact, 1 outdated, 1 missing, 1 obsolete, 2 ignored
+          outdated   www/lib/db.php
+          missing    www/lib/feed.php
+          obsolete   www/lib/rss.php
+          To finish the upgrade (1 file already copied):
+            add        www/lib/feed.php
+            overwrite  www/lib/db.php
+            remove     www/lib/rss.php
+
+        """,
+    }
+  })
+}
+
+test "a plan that would only remove ignored files has nothing to do" with scenarios {
+  site = """
+    a2  www/index.php
+    b2  www/lib/db.php
+    c2  www/lib/feed.php
+    e1  www/docs/guide.txt
+    """
+
+  with_tool(() => {
+    expect run_on(site, quill_with_dropped_docs, "--to latest --ignore www/docs") == CommandResult {
+      stdout: """
+        4 files, 1 installation
+
+        www/: Quill 2.0
+          3 intact, 1 ignored
+          Nothing to do for Quill 2.0.
+
+        """,
+    }
+  })
+}
+
+test "--ignore refuses anything but one of the listing's folders" with scenarios {
+  name = each("www/cahce", "www/cach", "www/cache.php", "www/lib/../cache", "www/*", ".", "/")
+  with_tool(() => {
+    expect run_on(cached_site, one_quill, "--ignore www/media --ignore {name}")
+      == refusal("--ignore {name}: the listing has no such folder")
+  })
+}
+
+test "--help describes --ignore" with scenarios {
+  with_tool(() => {
+    expect run_command("--help").stdout.contains("--ignore FOLDER")
   })
 }

@@ -8,18 +8,26 @@ import ./status { Status }
 import ./upgrade { Action }
 
 // What the report says under one heading. `names` has one for each reading.
-type Section { names: List<Text>, files: List<read File>, gaps: [Gap] }
+type Section { names: List<Text>, files: List<read File>, gaps: [Gap], ignored: read Set<Text> }
+
+fn Section.shown_status(self, file: File, judged: Status) -> Status {
+  if @ignored.has(file.path) { :ignored } else { judged }
+}
 
 fn Section.each_finding(self, visit: fn(Str, Size, Status)) {
   for file in @files {
-    for reading, judged in file.statuses { visit(file.path, reading, judged) }
+    for reading, judged in file.statuses { visit(file.path, reading, @shown_status(file, judged)) }
   }
 
   for gap in @gaps { visit(gap.path, gap.reading, gap.status) }
 }
 
 spec fn Section.finds(self, path: Str, reading: Size, judged: Status) -> Bool {
-  (any file in @files { file.path == path and file.statuses.get(reading) == judged })
+  (any file in @files {
+    file.path == path
+      and file.statuses.get(reading) is some(own)
+      and judged == if @ignored.has(path) { Status.ignored } else { own }
+  })
     or any gap in @gaps {
       gap.path == path and gap.reading == reading and gap.status == judged
     }
@@ -28,6 +36,7 @@ spec fn Section.finds(self, path: Str, reading: Size, judged: Status) -> Bool {
 // Unless `lists_all` is set, files that need no attention are only counted.
 pub fn render(explanation: Explanation, known: Catalog, lists_all: Bool) -> Text {
   installations = explanation.layout.installations
+  ignored = explanation.ignored
   (owned, loose) = by_owner(explanation.files, installations.size)
   var planned = List.filled(installations.size, List<read Action>())
   for action in explanation.actions { planned[action.installation].push(action) }
@@ -36,7 +45,7 @@ pub fn render(explanation: Explanation, known: Catalog, lists_all: Bool) -> Text
   var text = "{explanation.files.size.with_noun("file", "files")}, {found}\n"
   for at in List.filled_by(owned.size, at => at).sorted_by(at => installations[at].root[..]) {
     names = installations[at].readings.map(reading => release_name(reading, known))
-    section = Section { names, files: owned[at], gaps: explanation.gaps[at] }
+    section = Section { names, files: owned[at], gaps: explanation.gaps[at], ignored }
     text.add("\n{heading(installations[at], known)}\n")
     text.add(findings(section, lists_all))
     text.add(steps(section, planned[at], installations[at], known))
@@ -44,7 +53,7 @@ pub fn render(explanation: Explanation, known: Catalog, lists_all: Bool) -> Text
 
   if not loose.is_empty() {
     text.add("\nOutside any installation\n")
-    text.add(findings(Section { names: [""], files: loose, gaps: [] }, lists_all))
+    text.add(findings(Section { names: [""], files: loose, gaps: [], ignored }, lists_all))
   }
 
   text
@@ -103,14 +112,19 @@ fn status_lines(section: Section, lists_all: Bool) -> Lines {
 
   // And none that needs attention is left out.
   claim every file in section.files {
-    every reading, judged in file.statuses { result.shows(file.path, reading, judged, lists_all) }
+    every reading, own in file.statuses {
+      judged = if section.ignored.has(file.path) { Status.ignored } else { own }
+      result.shows(file.path, reading, judged, lists_all)
+    }
   }
 
   claim every gap in section.gaps { result.shows(gap.path, gap.reading, gap.status, lists_all) }
 
   var lines = Lines {}
   for file in section.files {
-    for reading, judged in file.statuses { lines.add_status(file.path, reading, judged, lists_all) }
+    for reading, judged in file.statuses {
+      lines.add_status(file.path, reading, section.shown_status(file, judged), lists_all)
+    }
   }
 
   for gap in section.gaps {
@@ -122,9 +136,10 @@ fn status_lines(section: Section, lists_all: Bool) -> Lines {
 
 // True if the status has its line, or is one that's only counted.
 spec fn Lines.shows(self, path: Str, reading: Size, judged: Status, lists_all: Bool) -> Bool {
-  (not lists_all and judged is :intact | :upload | :elsewhere) or any line, readings in @readings {
-    line.path == path and line.label == judged.name and readings.has(reading)
-  }
+  (not lists_all and judged is :intact | :upload | :elsewhere | :ignored)
+    or any line, readings in @readings {
+      line.path == path and line.label == judged.name and readings.has(reading)
+    }
 }
 
 fn Lines.add_status(edit self, path: Str, reading: Size, judged: Status, lists_all: Bool) {
@@ -133,7 +148,7 @@ fn Lines.add_status(edit self, path: Str, reading: Size, judged: Status, lists_a
     if (old self).shows(other, at, said, lists_all) { @shows(other, at, said, lists_all) }
   }
 
-  if lists_all or judged is not :intact | :upload | :elsewhere {
+  if lists_all or judged is not :intact | :upload | :elsewhere | :ignored {
     @add(Int(judged), judged.name, path, reading)
   }
 }
@@ -190,11 +205,13 @@ fn checklist(
   known: Catalog,
 ) -> Text {
   var copied = List.filled(section.names.size, 0)
-  section.each_finding((path, reading, judged) => {
-    if judged is not :intact { return }
-    relative = path[installation.root.size..]
-    if upgrade.changes(installation.readings[reading], relative, known) { copied[reading] += 1 }
-  })
+  for file in section.files {
+    relative = file.path[installation.root.size..]
+    for reading, judged in file.statuses {
+      if judged is not :intact { continue }
+      if upgrade.changes(installation.readings[reading], relative, known) { copied[reading] += 1 }
+    }
+  }
 
   noun = if copied.all(count => count == 1) { "file" } else { "files" }
   "  To finish the upgrade ({span(copied)} {noun} already copied):\n"

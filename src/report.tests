@@ -1,11 +1,12 @@
 import ./explain
 import ./samples { catalog_of, files_of }
+import ./site_path { Folder }
 import ./targets
 
-fn reported(releases: [Str], site: Str, to: List<Text> = []) -> Text {
+fn reported(releases: [Str], site: Str, to: List<Text> = [], ignore: List<Folder> = []) -> Text {
   known = catalog_of(releases)
-  render(explain.explain(files_of(site), known, [], targets.choose(to, known)), known, false)
-    .trim_end()
+  chosen = targets.choose(to, known)
+  render(explain.explain(files_of(site), known, [], chosen, ignore), known, false).trim_end()
 }
 
 test "installations come in order of folder, and files in order of status and path" {
@@ -638,4 +639,62 @@ test "a plan skips an absent optional file, if it changes it" {
       To reach Quill 2.0:
         add        s5/b.php
     """
+}
+
+test "an ignored file keeps a step that the new release needs, and counts as copied or doubtful" {
+  releases = [
+    "Q 1: a=1 lib/done=2 lib/stale=3 lib/mine=4 lib/gone=5",
+    "Q 2: a=1 lib/done=6 lib/stale=7 lib/mine=8 lib/fresh=9",
+  ]
+
+  expect reported(releases, "a=1 lib/done=6 lib/stale=3 lib/mine=e lib/gone=5", ignore: ["lib/"])
+    == """
+      5 files, 1 installation
+
+      ./: Q 2 (unfinished upgrade from 1)
+        1 intact, 1 missing, 4 ignored
+        missing    lib/fresh
+        This may instead be a release that isn't in the lists.
+        To finish the upgrade (1 file already copied):
+          add        lib/fresh
+          overwrite  lib/stale
+          merge      lib/mine
+      """
+}
+
+test "a site with old code in an ignored folder isn't told that there's nothing to do" {
+  releases = ["Q 1: a=1 lib/login=2", "Q 2: a=1 lib/login=3"]
+  expect reported(releases, "a=1 lib/login=2", ["latest"], ["lib/"]) == """
+    2 files, 1 installation
+
+    ./: Q 1
+      1 intact, 1 ignored
+      To reach Q 2:
+        overwrite  lib/login
+    """
+}
+
+test "an ignored file is counted only by its owner, though another plan has to leave it" {
+  releases = ["Q 1: a=1 b=2 p/x=3", "Q 2: a=1 b=4 p/x=5", "P 1: x=6 y=7"]
+  site = "a=1 b=2 p/x=6 p/y=7"
+  expect reported(releases, site, ["Q 2"]).contains("  2 intact, 1 elsewhere\n")
+  expect reported(releases, site, ["Q 2"], ["p/"]) == """
+    4 files, 2 installations
+
+    ./: Q 1
+      2 intact
+      To reach Q 2:
+        overwrite  b
+        leave      p/x
+
+    p/: P 1
+      2 ignored
+    """
+}
+
+test "`unblock` says the same whether an upload or an ignored file is in the way" {
+  releases = ["Q 1: a=1 b=2 up/", "Q 2: a=1 b=3 up/x=4"]
+  ignore = each<List<Folder>>([], ["up/"])
+  expect reported(releases, "a=1 b=2 up/x/cat=e", ["latest"], ignore)
+    .ends_with("  To reach Q 2:\n    unblock    up/x\n    overwrite  b")
 }

@@ -28,6 +28,7 @@ pub table step_for(judged: Status, is_changed: Bool, is_optional: Bool) -> Step?
   :edited or :newer or :elsewhere             | false | _     => none
   :obsolete                                   | _     | _     => :remove
   :intact or :disputed or :unknown or :upload | _     | _     => none
+  :ignored                                    | _     | _     => none
 }
 
 // Only these two steps lose a file's contents, and each follows from one status alone.
