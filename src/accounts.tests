@@ -22,6 +22,7 @@ pub data Account {
   named_uploads: List<Folder>,
   versions: List<Text> = ["0", "1", "2", "3", "4"],  // For each product's releases, by position.
   targets: Map<Text, Int> = Map(),  // For --to: some products' names, and a release's position.
+  ignored: List<Folder> = [],  // For --ignore.
 }
 
 // No release has these contents.
@@ -192,6 +193,22 @@ pub fn Account.with_targets(self, seed: u64) -> Account {
   account
 }
 
+// Ignores some of the site's folders, which may overlap.
+fn Account.with_ignored_folders(self, seed: u64) -> Account {
+  var rng = random.new(seed), account = copy self
+  for path, _ in @site {
+    for end in 0..path.size {
+      if path[end] == '/' and rng.chance(0.25) { account.ignored.push_unique("{path[..end]}/") }
+    }
+  }
+
+  account
+}
+
+pub fn Account.ignores(self, path: Str) -> Bool {
+  @site.has(path) and @ignored.any(folder => path.starts_with(folder))
+}
+
 // Calls `check` on several accounts, so that a test tries more of them than it's given seeds.
 pub fn each_account<E>(seed: u64, check: fn(Account) fails E) {
   var seeds = random.new(seed)
@@ -205,6 +222,15 @@ pub fn each_targeted_account<E>(seed: u64, check: fn(Account) fails E) {
     account = Account.random(seeds.next()).with_targets(seeds.next())
     check(if round % 2 == 0 { account } else { account.with_optional_files(seeds.next()) })
   }
+}
+
+// The same with ignored folders, and in half of the accounts, no targets.
+pub fn each_ignoring_account<E>(seed: u64, check: fn(Account) fails E) {
+  var seeds = random.new(seed)
+  each_targeted_account(seeds.next(), targeted => {
+    account = targeted.with_ignored_folders(seeds.next())
+    check(if seeds.chance(0.5) { account } else { Account { ..account, targets: Map() } })
+  })
 }
 
 pub fn checksum_lines(files: Listing) -> Text {
@@ -236,5 +262,5 @@ pub fn Account.target_names(self) -> List<Text> {
 pub fn Account.report(self) -> Text {
   known = parse_catalog(@release_lists()) catch _ { panic("the release lists are valid") }
   chosen = targets.choose(@target_names(), known) catch _ { panic("the targets are listed") }
-  report.render(explain.explain(@site, known, @named_uploads, chosen), known, true)
+  report.render(explain.explain(@site, known, @named_uploads, chosen, @ignored), known, true)
 }

@@ -1,7 +1,9 @@
 // These tests run the real main on a simulated machine.
 import random
 import server/scenarios { CommandResult, run_command, start_command, write_file }
-import ./accounts { Account, checksum_lines, each_account, each_targeted_account }
+import ./accounts {
+  Account, checksum_lines, each_account, each_ignoring_account, each_targeted_account,
+}
 import ./model
 
 fn with_tool(scene: fn()) {
@@ -102,6 +104,16 @@ test "the command prints the slow model's plans, whatever the labels" (seed: u64
   with_tool(() => each_targeted_account(seed, plain => {
     account = plain.with_labels(seed)
     options = account.named_uploads.map(folder => "--uploads {folder}")
+      + account.target_names().map(name => "--to \"{name}\"")
+    expect run_on(checksum_lines(account.site), account.release_lists(), options.join(" "))
+      == CommandResult { stdout: model.expected_report(account, false) }
+  }))
+}
+
+test "the command ignores what the slow model does" (seed: u64) with scenarios {
+  with_tool(() => each_ignoring_account(seed, account => {
+    options = account.named_uploads.map(folder => "--uploads {folder}")
+      + account.ignored.map(folder => "--ignore ./{folder}")
       + account.target_names().map(name => "--to \"{name}\"")
     expect run_on(checksum_lines(account.site), account.release_lists(), options.join(" "))
       == CommandResult { stdout: model.expected_report(account, false) }

@@ -1,6 +1,8 @@
 // A slow model of the whole program, by the rules in NOTES.md and README.md. It works on the
 // account's own sets of paths, and shares no index and no helper with the code.
-import ./accounts { Account, Software, each_account, each_targeted_account, is_in_the_way }
+import ./accounts {
+  Account, Software, each_account, each_ignoring_account, each_targeted_account, is_in_the_way,
+}
 import ./checksums { Listing }
 
 type Paths = Set<Text>
@@ -421,12 +423,20 @@ fn lines(indent: Str, order: Str, labels: Labels) -> Text {
 }
 
 const all_statuses =
-  "intact outdated newer edited missing blocked elsewhere obsolete disputed unknown upload"
+  "intact outdated newer edited missing blocked elsewhere obsolete disputed unknown upload ignored"
 
 const listed_statuses = "outdated newer edited missing blocked obsolete disputed unknown"
 const all_steps = "unblock add overwrite merge leave skip remove"
 
-fn findings(labels: Labels, lists_all: Bool) -> Text {
+// An ignored file is `ignored` under its owner's heading, and is nothing under any other.
+fn findings(account: Account, take labels: Labels, lists_all: Bool) -> Text {
+  for edit each in labels {
+    each.1.retain((path, status) => status != "elsewhere" or not account.ignores(path))
+    for path, edit status in each.1 {
+      if account.ignores(path) { status = "ignored" }
+    }
+  }
+
   counts = all_statuses.words().map(status => "{count_range(labels, status)} {status}")
   summary = counts.filter(count => count.starts_with("0 to") or not count.starts_with("0"))
   "  {summary.join(", ")}\n"
@@ -484,7 +494,7 @@ fn plan_steps(account: Account, all: [Found], at: Int, target: Guess) -> Map<Tex
 
   for path, contents in account.site {
     if owner(account, all, path) != at or is_uploaded(account, all, path) { continue }
-    if all.any(found => needs(account, found, path)) { continue }
+    if account.ignores(path) or all.any(found => needs(account, found, path)) { continue }
     if shipped_before(account, target, path[all[at].root.size..], contents) {
       steps[path] = "remove"
     }
@@ -534,7 +544,11 @@ fn upgrade_steps(account: Account, found: Found, labels: Labels, unblocked: [Tex
     for path, edit label in each.1 {
       step = upgrade_step(account, found.guesses[at], path[found.root.size..], label)
       is_moved_already = step == "remove" and unblocked.any(other => is_in_the_way(other, path))
-      label = if is_moved_already { "" } else { "{step}" }
+
+      // By rule 6, an ignored file keeps its step if it's one of the new release's.
+      is_set_aside = account.ignores(path)
+        and not shipped_by(account, found.guesses[at]).has(path[found.root.size..])
+      label = if is_moved_already or is_set_aside { "" } else { "{step}" }
     }
   }
 
@@ -552,7 +566,7 @@ pub fn expected_report(account: Account, lists_all: Bool) -> Text {
     found = all[at]
     labels =
       found.guesses.map(guess => (name_of(account, guess), statuses(account, all, at, guess)))
-    text.add("\n{heading(account, found)}\n{findings(labels, lists_all)}")
+    text.add("\n{heading(account, found)}\n{findings(account, labels, lists_all)}")
     if is_doubted(account, found, labels) {
       text.add("  This may instead be a release that isn't in the lists.\n")
     }
@@ -573,7 +587,7 @@ pub fn expected_report(account: Account, lists_all: Bool) -> Text {
   }
 
   if loose.is_empty() { return text }
-  "{text}\nOutside any installation\n{findings([("", loose)], lists_all)}"
+  "{text}\nOutside any installation\n{findings(account, [("", loose)], lists_all)}"
 }
 
 test "the report is the model's" (seed: u64) {
@@ -589,6 +603,12 @@ test "the report is the model's when some files are optional" (seed: u64) {
 
 test "the report is the model's when some products have targets" (seed: u64) {
   each_targeted_account(seed, account => {
+    expect account.report() == expected_report(account, true)
+  })
+}
+
+test "the report is the model's when some folders are ignored" (seed: u64) {
+  each_ignoring_account(seed, account => {
     expect account.report() == expected_report(account, true)
   })
 }
