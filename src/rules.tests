@@ -1,7 +1,8 @@
 // The rules in NOTES.md, checked in the printed report of random accounts. Each test says what must
 // or mustn't happen to the site, and leaves the choice of installations to the program.
 import ./accounts {
-  Account, Shipment, Software, each_account, each_targeted_account, is_in_the_way,
+  Account, Shipment, Software, each_account, each_ignoring_account, each_targeted_account,
+  is_in_the_way,
 }
 import ./checksums { Listing }
 import ./printed { Named, Section, sections }
@@ -422,6 +423,79 @@ test "--to changes nothing above the steps, but disputes what a plan's target ha
 
       expect report[at].findings.size == expected.size
       expect expected.all(line => report[at].findings.has(line))
+    }
+  })
+}
+
+test "random ignored folders hide every status of a listed file, and reach every step for one" {
+  var hidden = Set<Text>()
+  for seed in 0..150 {
+    each_ignoring_account(u64(seed), account => {
+      usual = Account { ..account, ignored: [] }.report()
+      for line in sections(usual).flat_map(section => section.findings + section.steps) {
+        if account.ignores(line.path) { hidden.add(line.label) }
+      }
+    })
+  }
+
+  expect hidden.keys().sorted().join(" ")
+    == "disputed edited elsewhere intact leave merge newer obsolete outdated overwrite remove "
+      + "unknown upload"
+}
+
+fn copied_counts(report: Str) -> List<Str> {
+  report.lines().filter(line => line.starts_with("  To finish"))
+}
+
+test "--ignore changes no heading, and nothing about any other path" (seed: u64) {
+  each_ignoring_account(seed, account => {
+    (usual, text) = (Account { ..account, ignored: [] }.report(), account.report())
+    expect headings_and_doubts(text) == headings_and_doubts(usual)
+    expect copied_counts(text) == copied_counts(usual)
+    report = sections(text)
+    for at, before in sections(usual) {
+      after = report[at]
+      expect after.target == before.target
+      expect (after.findings + after.steps).filter(line => not account.ignores(line.path))
+        == (before.findings + before.steps).filter(line => not account.ignores(line.path))
+    }
+  })
+}
+
+test "an ignored file is counted and listed once, under the same heading as before" (seed: u64) {
+  each_ignoring_account(seed, account => {
+    (usual, text) = (Account { ..account, ignored: [] }.report(), account.report())
+    (report, texts) = (sections(text), text.split_text("\n\n").list()[1..])
+    ignored = account.site.keys().filter(path => account.ignores(path)).sorted()
+    expect labeled(report, ["ignored"]).sorted() == ignored
+    for at, before in sections(usual) {
+      own = ignored.filter(path => before.lists(path))
+      expect report[at].findings.filter(line => account.ignores(line.path))
+        == own.map(path => printed.Line { label: "ignored", path, only_if: [] })
+
+      counts = texts[at].lines()[1]
+      expect not counts.is_blank()
+      expect counts.ends_with(" {own.size} ignored") == not own.is_empty()
+    }
+  })
+}
+
+test "with ignored folders, the steps still give the new release, and remove none of their files" (
+  seed: u64,
+) {
+  each_ignoring_account(seed, account => {
+    (usual, text) = (Account { ..account, ignored: [] }.report(), account.report())
+    report = sections(text)
+    expect not labeled(report, ["remove"]).any(path => account.ignores(path))
+    for at, before in sections(usual) {
+      expect labeled([report[at]], ["merge", "leave"]) == labeled([before], ["merge", "leave"])
+      for goal in before.goals() {
+        (expected, finished) =
+          (after_steps(account, before, goal), after_steps(account, report[at], goal))
+        for relative, _ in release(account, goal).files {
+          expect finished.get(before.root + relative) == expected.get(before.root + relative)
+        }
+      }
     }
   })
 }

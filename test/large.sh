@@ -66,3 +66,12 @@ test "$(grep -c '^  To reach Core 1.99:$' out)" = 40
 test "$(grep -c '^  Nothing to do for Plugin[0-9]* 9\.$' out)" = 80
 test "$(grep -c '^    ' out)" = $((40 * (3000 + 19 * 30 + 2 * 20 + 2 * 10)))
 test "$(grep -c '^    overwrite ' out)" = "$(grep -c '^    ' out)"
+
+# Ignoring every site leaves no file to list, but all the same headings and steps.
+grep '^    ' out > steps
+"$PROGRAM" --to latest $(seq -f '--ignore site%g' 0 39) listing known > out
+grep '^site' out | sort | diff expected -
+grep '^    ' out | diff steps -
+test "$(grep -c '^  13000 ignored$' out)" = 40
+test "$(grep -c '^  32 ignored$' out)" = 1000
+test "$(grep -c '^  [a-z]' out)" = 0
