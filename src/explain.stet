@@ -172,6 +172,16 @@ pub fn explain(
   // Rule 14.
   claim every action in result.actions { not action.adds_optional(known, result.goals) }
 
+  // Rule 15: just the listing's files in those folders are ignored, and none of them is removed.
+  claim every path: Text {
+    result.ignored.has(path)
+      == (listing.has(path) and any folder in ignored_folders { path.starts_with(folder) })
+  }
+
+  claim every action in result.actions {
+    if result.ignored.has(action.path) { action.step is not :remove }
+  }
+
   var layout = locate.locate(listing, known)
   layout.aim_at(chosen)
   files = attribute.attribute(listing, known, layout, named_uploads)
@@ -208,19 +218,64 @@ pub fn explain(
 
   actions = upgrade.without_cleared(planned)
   var explanation = Explanation { layout, files, gaps: lacking, goals, actions }
-  if not ignored_folders.is_empty() { explanation.ignore(ignored_folders) }
+  explanation.ignore(files_inside(ignored_folders, listing))
   explanation
 }
 
-// Sets aside the listing's files in these folders. They keep the statuses that they were judged to
-// have, since the report still counts them as copied, or doubts an upgrade because of them.
-fn Explanation.ignore(edit self, folders: [Folder]) {
-  var named = Set<Text>()
-  for folder in folders { named.add(folder) }
-  for file in @files {
-    if site_path.is_inside_any(file.path, named) { @ignored.add(file.path) }
+fn files_inside(folders: [Folder], listing: Listing) -> Set<Text> {
+  claim every path: Text {
+    result.has(path) == (listing.has(path) and any folder in folders { path.starts_with(folder) })
   }
 
+  var named = Set<Text>(), paths = Set<Text>()
+  if folders.is_empty() { return paths }
+  for folder in folders { named.add(folder) }
+  prove every folder in named {
+    any given in folders { given == folder }
+  }
+
+  prove every folder in folders { named.has(folder) }
+  for path, _ in listing {
+    invariant every other: Text {
+      paths.has(other)
+        == (listing.has(other)
+          and not _rest.has(other)
+          and any folder in folders { other.starts_with(folder) })
+    }
+
+    is_inside = site_path.is_inside_any(path, named)
+    prove is_inside == any folder in folders { path.starts_with(folder) }
+    if is_inside { paths.add(path) }
+  }
+
+  paths
+}
+
+// Sets some of the listing's files aside. They keep the statuses that they were judged to have,
+// since the report still counts them as copied, or doubts an upgrade because of them.
+fn Explanation.ignore(edit self, take paths: Set<Text>) {
+  // Rule 15: no installation, release, owner or judgment changes, and nothing of any other path.
+  claim identical(@layout, old @layout) and identical(@goals, old @goals)
+  claim identical(@files, old @files) and identical(@ignored, old paths)
+  claim @gaps.size == (old @gaps).size and every at, lacking in @gaps {
+    lacking == (old @gaps)[at].filter(gap => not @ignored.has(gap.path))
+  }
+
+  claim every action in @actions {
+    (old @actions).has(action) and not (action.step == :remove and @ignored.has(action.path))
+  }
+
+  claim every action in old @actions {
+    @actions.has(action) or (action.step == :remove and @ignored.has(action.path))
+  }
+
+  claim every at: Int, reading: Int, path: Text, step: upgrade.Step {
+    if step != :remove and upgrade.has_step(old @actions, at, reading, path, step) {
+      upgrade.has_step(@actions, at, reading, path, step)
+    }
+  }
+
+  @ignored = paths
   for edit lacking in @gaps { lacking.retain(gap => not @ignored.has(gap.path)) }
 
   // Any other step is for a file of the new release, which rule 6 doesn't let the steps leave out.

@@ -68,6 +68,10 @@ pub fn is_inside_any(path: Str, folders: Set<Text>) -> Bool {
     if folder.ends_with("/") and path.starts_with(folder) { result }
   }
 
+  claim if result {
+    any folder in folders { path.starts_with(folder) }
+  }
+
   folders_above(path).any(folder => folders.has(folder))
 }
 
