@@ -222,6 +222,21 @@ pub fn explain(
   explanation
 }
 
+// Rule 15: ignoring a folder never changes which installations or releases are reported.
+pub proof fn ignoring_keeps_installations(
+  listing: Listing,
+  known: Catalog,
+  named_uploads: [Folder],
+  chosen: Targets,
+  ignored_folders: [Folder],
+) {
+  claim if explain(listing, known, named_uploads, chosen, []) returns usual {
+    if explain(listing, known, named_uploads, chosen, ignored_folders) returns ignoring {
+      ignoring.layout.installations == usual.layout.installations
+    }
+  }
+}
+
 fn files_inside(folders: [Folder], listing: Listing) -> Set<Text> {
   claim every path: Text {
     result.has(path) == (listing.has(path) and any folder in folders { path.starts_with(folder) })
