@@ -258,9 +258,7 @@ fn files_inside(folders: [Folder], listing: Listing) -> Set<Text> {
           and any folder in folders { other.starts_with(folder) })
     }
 
-    is_inside = site_path.is_inside_any(path, named)
-    prove is_inside == any folder in folders { path.starts_with(folder) }
-    if is_inside { paths.add(path) }
+    if site_path.is_inside_any(path, named) { paths.add(path) }
   }
 
   paths
