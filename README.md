@@ -43,7 +43,7 @@ Outside any installation
 
 ## Input
 
-    sitefiles [--all] [--uploads FOLDER]... [--to RELEASE]... LISTING RELEASES...
+    sitefiles [--all] [--uploads FOLDER]... [--ignore FOLDER]... [--to RELEASE]... LISTING RELEASES...
 
 LISTING is a file, or `-` for standard input, with a fingerprint and a path on each line. This
 makes one, from the top of the account:
@@ -76,9 +76,10 @@ number. The numbers decide first. Versions with the same numbers rise in the ord
 and a final `.0` in the numbers are ignored, so 2.0-p1 and 2.0.0-PATCH.1 are one version. The report
 spells it as its list does. Any other word or style is refused, since its place would be a guess.
 
-`--uploads` names one more upload folder, spelled as in the listing. `--all` also lists the files
-that are otherwise only counted. The exit code is 0 for a report, whatever it finds, 2 for bad
-input, 3 if the report couldn't be written, and 141 if its reader went away, as after `| head`.
+`--uploads` names one more upload folder, and `--ignore` a folder to set aside. Each is spelled as in
+the listing, and is refused if the listing lacks it. `--all` also lists the files that are otherwise
+only counted. The exit code is 0 for a report, whatever it finds, 2 for bad input, 3 if the report
+couldn't be written, and 141 if its reader went away, as after `| head`.
 
 ## Reading the report
 
@@ -96,9 +97,24 @@ input, 3 if the report couldn't be written, and 141 if its reader went away, as 
 | disputed | would be obsolete, but another reported release or a plan's target has the path | |
 | unknown | is none of these | |
 | upload | is in an upload folder, and isn't the release's (only counted) | |
+| ignored | is in a folder named by `--ignore` (only counted) | as without `--ignore`, but never `remove` |
 
 Releases that explain a folder equally well are joined by "or". A line that holds for just some of
 them ends with "(only if …)", and a count that differs is given as a range.
+
+## Ignoring a folder
+
+`--ignore www/cache` sets aside a folder that you've already looked at, with its subfolders. It may
+be repeated, and the folders may overlap. Each of the listing's files there is `ignored`, in place
+of any other status, even `upload`. It's counted last, under the same heading as before, and isn't
+also another installation's `elsewhere`. Only `--all` lists it, after the uploads.
+
+An ignored file never gets `remove`, and a plan that's left with no steps has nothing to do. **It
+does keep `overwrite`, `merge` or `leave`,** so that the steps leave out no file of the new release.
+
+The rest of the report is as without `--ignore`. So an installation in an ignored folder keeps its
+heading, a file that's missing from there is still listed, and the count of files already copied and
+the line about unlisted releases don't change.
 
 ## Planning the way to a release
 
@@ -139,9 +155,9 @@ first row that fits gives the step:
 | is anything else, even unknown or an upload | `merge`, if the plan changes it |
 
 One of the installation's own files gets `remove` if a release before the target shipped it there,
-and the target lacks the path. It's spared if it's in an upload folder, or in the way of any
-`unblock`, or if another installation needs the path. One with a plan needs its target's paths, and
-any other needs those of all its reported releases.
+and the target lacks the path. It's spared if it's ignored, or in an upload folder, or in the way of
+any `unblock`, or if another installation needs the path. One with a plan needs its target's paths,
+and any other needs those of all its reported releases.
 
 Two kinds of installation get no plan, keep their usual steps, and end with a line. It's
 `No plan: the product isn't certain.` if the heading names several products, or else
@@ -169,7 +185,8 @@ site really was upgraded to the release in the heading.
 
 **An upgrade isn't unfinished if only a bundled plugin's files are left to copy,** since the plugin
 may be upgraded on its own. If a release's count has `elsewhere`, list those files with `--all`, and
-check that the plugin's heading has the version that the site needs.
+check that the plugin's heading has the version that the site needs. Ignoring the plugin's folder
+takes its files out of that count.
 
 **Two upgrades or plans may both say `add` for one path,** and the second copy would replace the
 first. Compare their steps before you start, and check which product's file belongs there.
@@ -207,8 +224,8 @@ at paths that the upgrade doesn't change. A plan's steps neither bring the line 
 The proofs hold for every input. They don't rule out a crash, or a run that never ends. The rules
 are numbered as in NOTES.md.
 
-**Proved of the whole analysis** (src/explain.stet), from the listing, releases and targets, once
-they've been read, to the statuses and steps:
+**Proved of the whole analysis** (src/explain.stet), from the listing, releases, targets and ignored
+folders, once they've been read, to the statuses and steps:
 
 - Each listed file comes out exactly once, with at most one owner (1).
 - An installation gets a plan just when its heading names one product, which has a target, and not
@@ -228,6 +245,8 @@ they've been read, to the statuses and steps:
   that's another installation's, or is absent and isn't added, gets `leave` or `skip`.
 - A folder with ten unique files is reported as that product, and nothing in its upload folders is
   obsolete (7).
+- The ignored files are just the listing's files in the `--ignore` folders, and none gets `remove`.
+  Ignoring changes no installation or release (15), and all of the above holds with it.
 
 **Proved of the command** (src/main.stet): once it has read an `uploads` line with `*` or `?`, it
 makes no report (10). Splitting the lists into lines, the exit code and the message are only tested.
@@ -246,9 +265,12 @@ makes no report (10). Splitting the lists into lines, the exit code and the mess
   many files as the winner is scored against it, or still has enough without the contenders' files.
   Each best candidate, and no other, becomes one of the installation's releases. Comparing the
   files, the scores, what qualifies and what's enough are only tested.
+- Setting the ignored files aside changes no owner, and no status or step of any other path. It
+  takes away no step but their `remove` (15).
 - Files are sorted under their owners. Each line that lists a file has a status or step that it was
-  given, and no step, or status that needs attention, lacks its line. Turning those lines into text
-  is only tested, as are the headings and counts.
+  given, with `ignored` in place of an ignored file's status. No step lacks its line, and nor does a
+  status that needs attention, unless its file is ignored. Turning those lines into text is only
+  tested, as are the headings and counts.
 - The line about unlisted releases stands above an installation's steps just when an upgrade in its
   heading changes an edited file, which is when that gets `merge` without a plan. The steps read
   the same either way (8).
@@ -258,13 +280,14 @@ telling a nested installation from a part of the one around it, which release is
 installation owns a file, and the statuses that the proofs above leave open. For example, no proof
 says that a dropped file *is* called obsolete, or that `add` names only the new release's files.
 Choosing the targets, the "No plan" lines, that a plan does remove what its target drops, and that
-`--to` and `optional` leave the rest of the report alone (13, 14) are only tested too.
+`--to` and `optional` leave the rest of the report alone (13, 14) are only tested too. So
+are that an ignored file is counted once, and has no status line without `--all`.
 
 A slow model of the whole program (src/model.tests) has to give the same report, word for word, on
 thousands of random accounts. They have up to three products, with forks, bundled plugins, nested
-and half-uploaded sites, edited, blocked and optional files, `--uploads` and targets. The command
-itself is compared with it too, with every kind of version label, in shuffled lists. Other tests
-check the rules in the printed report without the model, follow each upgrade's and plan's steps,
-find nothing wrong with a whole release, and limit memory by the input's size. A script checks an
-account of 552,000 files against 5,100 releases, which takes about 3 seconds and 320 MB, or 4
-seconds and 390 MB with `--to latest`.
+and half-uploaded sites, edited, blocked and optional files, `--uploads`, `--ignore` and targets.
+The command itself is compared with it too, with every kind of version label, in shuffled lists.
+Other tests check the rules in the printed report without the model, follow each upgrade's and
+plan's steps, find nothing wrong with a whole release, and limit memory by the input's size. A
+script checks an account of 552,000 files against 5,100 releases, which takes about 3 seconds and
+320 MB, or 4 seconds and 390 MB with `--to latest`, whether or not its folders are ignored.
