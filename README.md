@@ -224,64 +224,69 @@ at paths that the upgrade doesn't change. A plan's steps neither bring the line 
 The proofs hold for every input. They don't rule out a crash, or a run that never ends. The rules
 are numbered as in NOTES.md.
 
-**Proved of the whole analysis** (src/explain.stet), from the listing, releases, targets and ignored
-folders, once they've been read, to the statuses and steps:
+**The proofs take the report's headings as given.** Apart from the rule of ten unique files, none
+says that a site is found, and none says that its release is the right one. If a site is missed, its
+upload folders and the files that it needs aren't protected. REVIEWS.md has such a case.
+
+**Proved of the whole analysis** (src/explain.stet), from the input, once it's been read, to the
+statuses and steps. All of it holds with `--ignore` too.
 
 - Each listed file comes out exactly once, with at most one owner (1).
+- A folder with ten unique files is reported as that product, perhaps in a tie, and nothing in its
+  upload folders is obsolete (7).
 - An installation gets a plan just when its heading names one product, which has a target, and not
   all its releases are later than that.
-- A file whose fingerprint is in no release is never outdated or obsolete, and never gets
-  `overwrite` or `remove` (2). Those steps only name a file that a release before the upgrade's or
-  the plan's shipped at that very path (11). `add` never names a listed file, or a path that one is
-  in the way of. Neither `add` nor `unblock` names a file that's optional in its product (14).
-- No file is obsolete, or gets `remove`, if it's in a folder named by `--uploads` or in an upload
-  folder of a reported product (3), or if any installation needs its path (12). Nor is it obsolete
-  if any reported release ships its path (5). `remove` never names a path at, above or below one
-  that gets `add` or `unblock`.
-- For a plan's target, and each release that any other unfinished upgrade may be going to, no file
-  is left out (6). An absent one gets `add` or `unblock`, unless it's optional or its path is one of
-  a nested installation's product. The installation's own copy from an older release gets
-  `overwrite`. If the upgrade or plan changes the file, someone's change gets `merge`, and a file
-  that's another installation's, or is absent and isn't added, gets `leave` or `skip`.
-- A folder with ten unique files is reported as that product, and nothing in its upload folders is
-  obsolete (7).
+- A file whose fingerprint is in no release is never outdated or obsolete (2).
+- `overwrite` and `remove` only name a file that's just as an earlier release shipped it there (11).
+- No file is obsolete, or gets `remove`, if it's in an `--uploads` folder or a reported
+  installation's upload folder (3), or if any installation needs its path (12). Nor is it obsolete
+  if any reported release ships its path (5).
+- `remove` never names a path at, above or below one that gets `add` or `unblock`.
+- `add` never names a listed file, or a path that a listed file is in the way of.
+- An optional file never gets `add` or `unblock` from its own product (14).
+- A plan or an unfinished upgrade leaves out no file of the new release (6):
+  - An absent file gets `add` or `unblock`, unless it's optional or a nested installation answers
+    for it.
+  - The installation's own copy from an older release gets `overwrite`.
+  - Any other file that isn't right gets `merge`, `leave` or `skip`, if the plan or upgrade
+    changes it.
 - The ignored files are just the listing's files in the `--ignore` folders, and none gets `remove`.
-  Ignoring changes no installation or release (15), and all of the above holds with it.
+  Ignoring changes no installation or release (15).
 
 **Proved of the command** (src/main.stet): once it has read an `uploads` line with `*` or `?`, it
-makes no report (10). Splitting the lists into lines, the exit code and the message are only tested.
+makes no report (10).
 
-**Proved of one stage.** That each of these is given the right input is only tested.
+**Proved of one stage.** It's only tested that each stage is given the right input, and that its
+answer is used.
 
-- An `uploads` line is refused, or its folder is noted for the section's product. No later line
-  loses it, and the catalog has every folder that was noted. Spelling the folder's path is only
-  tested.
-- Each product's releases are sorted by version, whatever order the lists give them in, and a patch
+- An `uploads` line is either refused, or its folder is kept for that product.
+- Each product's releases are sorted by version, whatever order the lists give them in. A patch
   comes after the release that it patches, if their numbers are spelled alike (9). The rest of the
-  order of versions, and which ones are accepted, are only tested.
-- Ties are kept (4). Among one product's releases, or among its unfinished upgrades, any that scores
-  the same as a chosen one is chosen too, if it qualifies as NOTES.md's other rules say. Of two
-  releases in a row that compare alike with the folder, neither is chosen alone. A product with as
-  many files as the winner is scored against it, or still has enough without the contenders' files.
-  Each best candidate, and no other, becomes one of the installation's releases. Comparing the
-  files, the scores, what qualifies and what's enough are only tested.
-- Setting the ignored files aside changes no owner, and no status or step of any other path. It
-  takes away no step but their `remove` (15).
-- Files are sorted under their owners. Each line that lists a file has a status or step that it was
-  given, with `ignored` in place of an ignored file's status. No step lacks its line, and nor does a
-  status that needs attention, unless its file is ignored. Turning those lines into text is only
-  tested, as are the headings and counts.
-- The line about unlisted releases stands above an installation's steps just when an upgrade in its
-  heading changes an edited file, which is when that gets `merge` without a plan. The steps read
-  the same either way (8).
+  order is only tested.
+- Ties are kept (4). Releases that score the same are reported together, and so are upgrades, if
+  they qualify as NOTES.md's other rules say. If the folder compares alike with two releases in a
+  row, neither is chosen alone. A product with as many files as the winner is scored against it,
+  unless it can spare the files that they share. Comparing and scoring are only tested.
+- Ignoring a file changes no owner, and no status or step of any other path. It takes away no step
+  but that file's `remove` (15).
+- Each file is sorted under its owner, and each line about it has a status or step that it was
+  given. Every step gets a line. So does every status that needs attention, unless the file is
+  ignored.
+- The line about unlisted releases stands above the steps just when an unfinished upgrade changes an
+  edited file. It doesn't alter the steps (8).
 
-**Only tested:** reading the files and options, finding a site that has nine unique files or fewer,
-telling a nested installation from a part of the one around it, which release is best, which
-installation owns a file, and the statuses that the proofs above leave open. For example, no proof
-says that a dropped file *is* called obsolete, or that `add` names only the new release's files.
-Choosing the targets, the "No plan" lines, that a plan does remove what its target drops, and that
-`--to` and `optional` leave the rest of the report alone (13, 14) are only tested too. So
-are that an ignored file is counted once, and has no status line without `--all`.
+**Only tested:**
+
+- Reading the files and options, including how paths and versions are spelled, and choosing targets.
+- Finding a site that has nine unique files or fewer, and telling a nested installation from a part
+  of the one around it.
+- Which release is best, and which installation owns a file.
+- The statuses and steps that the proofs leave open. No proof says that a dropped file *is* called
+  obsolete or gets `remove`, or that `add` names only the new release's files.
+- That `--to` and `optional` leave the rest of the report alone (13, 14).
+- That an ignored file is counted once, and has no status line without `--all`.
+- The printed report: its headings, counts and wording, that each list of steps is printed under its
+  heading, and "Nothing to do" and "No plan". The same goes for error messages and exit codes.
 
 A slow model of the whole program (src/model.tests) has to give the same report, word for word, on
 thousands of random accounts. They have up to three products, with forks, bundled plugins, nested
