@@ -93,3 +93,107 @@ These are known, and may be deliberate:
   that release, the only hint is `elsewhere`, and ignoring its folder takes that away.
 - **A patch that brings back an older file** also gets the older upgrade's `overwrite` for it.
 - **A site that's too small to find, or `uploads 20[12]9`,** leaves the upload folder unprotected.
+
+## 2027-01-09, a second review, at 94f4486
+
+The code is the same, so all of the above still stands, and the numbers go on from it. This review
+tried releases that move, rewrite or bring back files, plugins that share a library, editions, stray
+files, hundreds of add-ons in one folder, 5,000 `--ignore` options, odd headings and versions, very
+deep paths and a full disk. It also ran 50,000 generated accounts with such releases. None panicked,
+and shuffling the input never changed a report. On the 10,000 that had only leftovers and edits,
+every site was found, and following its plan left no steps. Adding stray files showed bug 4 often.
+
+### Bugs, worst first
+
+**4. One stray file turns a site's own subfolder into a second installation, whose plan can remove
+the site's code.** Here 2.0 moved its code into core/, and someone has copied .htaccess there:
+
+    release Quill 1.0        a2  www/index.php
+    uploads media            b1  www/.htaccess
+    a1  index.php            c1  www/core/db.php
+    b1  .htaccess            c2  www/core/login.php
+    c1  db.php               c3  www/core/feed.php
+    c2  login.php            b1  www/core/.htaccess
+    c3  feed.php             99  www/media/cat.jpg
+    release Quill 2.0
+    a2  index.php
+    b1  .htaccess
+    c1  core/db.php
+    c2  core/login.php
+    c3  core/feed.php
+
+- Right: one installation, `www/: Quill 2.0`, with www/core/.htaccess unknown. That release is whole
+  and explains more files. NOTES.md's rule for nested folders doesn't cover a stray file, but no
+  owner would want this answer.
+- Got: also `www/core/: Quill 1.0`. With `--to latest`, it has `add www/core/core/db.php` and so on.
+- **If www/index.php and www/.htaccess are edited too** (`ee` and `ef`), www/ isn't reported at all,
+  and its upload is `unknown`. The plan says `remove` for www/core/db.php, login.php and feed.php,
+  which the site runs on. Without the stray file, it says `Nothing to do for Quill 2.0.`
+- Both happen with 100 files in core/ too.
+- No move is needed. Alpha ships 40 library files in vendor/sdk/, and Beta ships them in sdk/. Each
+  has ten files of its own and a blank index.php. A whole Alpha with an extra blank vendor/index.php
+  got `p/alpha/vendor/: Beta 1.0`, and a plan to add all ten of Beta's own files there.
+
+**5. A stopped upgrade with one newer file is reported as a later rewrite, and all its code is called
+obsolete.** This site stopped between 1.0 and 1.1, and someone has updated its jquery.js by hand:
+
+    release Quill 1.0        b1  www/db.php
+    a1  db.php               a2  www/login.php
+    a2  login.php            d2  www/jquery.js
+    d1  jquery.js
+    release Quill 1.1
+    b1  db.php
+    b2  login.php
+    d1  jquery.js
+    release Quill 2.0
+    c1  src/app.php
+    c2  src/auth.php
+    d2  jquery.js
+
+- Right: an unfinished upgrade, as SPEC.md asks, best as `Quill 1.1 (unfinished upgrade from 1.0)`
+  with jquery.js `newer`. None of 2.0's code is there, so the site can't have finished moving to it.
+- Got: plain `www/: Quill 2.0`, with db.php and login.php `obsolete`, no steps and no line of doubt.
+  `--to "Quill 1.1"` says "No plan: already past Quill 1.1."
+- With 100 files of code, an index.php and two updated scripts, it gave `www/: Quill 2.0` and
+  `2 intact, 1 outdated, 100 missing, 100 obsolete`.
+- This follows NOTES.md's scoring, but goes beyond README.md's limit about a finished upgrade with
+  leftovers, since a finished upgrade would have the new files.
+
+**6. Healthy plugins that share a library take minutes,** if they keep it in different subfolders.
+
+    awk 'function plugin(file, root, p, r,  i) {
+        for (i = 0; i < 200; i++) printf "%08x  %s%ssdk/%d.php\n", i, root, place[p % 3], i > file
+        for (i = 0; i < 20; i++) printf "%08x  %sp%d-%d.php\n", 200 + (p*10 + r)*20 + i, root, p, i > file }
+      BEGIN { place[1] = "vendor/"; place[2] = "includes/"
+        for (p = 0; p < 300; p++) for (r = 0; r < 10; r++) {
+          print "release Plugin" p " 1." r > "releases"; plugin("releases", "", p, r) }
+        for (p = 100; p < 300; p++) plugin("listing", "www/plugins/" p "/", p, 9) }'
+
+- Right: seconds. It's 44,000 files in 200 plugins, against 300 products, which is far less than
+  README.md's examples.
+- Got: a report of 200 installations after 120 s. With the listing's lines reversed, the same report
+  takes 12 s. With 100 plugins installed, it was 86 s against 2 s, depending on the files' order.
+
+**More on bug 1: it needs no upgrade.** Quill has four files of its own, and bundles a listed library
+of 100. With its README and its `optional` install.php deleted, it isn't found, and its upload is
+`unknown`. With the library left out of the lists, it's found, with 102 intact and 2 missing.
+
+### Gaps that could hurt, for the owner to decide
+
+Each was tried, and exits with 0 and no warning.
+
+- **An unlisted plugin is taken for a listed one that bundles the same library.** With 40 library
+  files, 30 unknown ones and none of Beta's own, it was `Beta 1.0`. Its plan overwrote 30 of the
+  library's files and removed ten.
+- **One empty file can turn a whole Quill into Quill Pro,** if only Pro ships it. It was reported
+  with 60 files missing, and the upload folder that only Quill declares was no longer protected.
+- **1.05 is read as 1.5,** so `--to latest` took a site on 1.1 to 1.05, with `overwrite`. For a
+  product that numbers its releases as decimals, that's a downgrade.
+- **A slip in a heading makes another product,** as in `release quill 2.0` or
+  `release Quill 2.0 # 2019`. With `--to latest`, a site on 1.0 is then told "Nothing to do".
+- **A list with three spaces before its paths, or made from one folder too far out,** gives a plan
+  that removes every file, and adds it back as `www/ b.php` or `www/q-2/b.php`.
+- **A file that's renamed only in its capitals** gets `add www/C.php` and then `remove www/c.php`.
+  On a disk that ignores case, that deletes the new file.
+- **An upload folder isn't protected if the listing spells it with other capitals,** or with an
+  accent as a separate character, as some Macs do.
