@@ -1,12 +1,5 @@
 # Notes
 
-## Open questions
-- Should `--ignore` hide a step that the new release depends on? Its ticket says that an ignored
-  file has no step, but doesn't name rule 6, which says that the steps leave out no file of the new
-  release. Today the rule wins: an ignored file loses `remove`, and keeps `overwrite`, `merge` and
-  `leave`. Otherwise a site with old code in an ignored folder could be told "Nothing to do". To
-  hide those steps too, rules 6 and 8 would need an exception.
-
 ## Rules that always hold
 1. Every file in the listing is accounted for once, and belongs to at most one installation.
 2. A file whose fingerprint matches no release is never called safe to overwrite, or obsolete.
