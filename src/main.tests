@@ -580,3 +580,82 @@ test "--help describes --ignore" with scenarios {
     expect run_command("--help").stdout.contains("--ignore FOLDER")
   })
 }
+
+const quill_with_a_rewrite = """
+  release Quill 1.0
+  a1  admin.php
+  a2  db.php
+  a3  feed.php
+  a4  login.php
+  d1  jquery.js
+  release Quill 1.1
+  b1  admin.php
+  b2  db.php
+  b3  feed.php
+  b4  login.php
+  d1  jquery.js
+  release Quill 2.0
+  c1  src/app.php
+  c2  src/auth.php
+  c3  src/db.php
+  d2  jquery.js
+  """
+
+test "a stopped upgrade with one newer script isn't a later rewrite" with scenarios {
+  site = """
+    b1  www/admin.php
+    b2  www/db.php
+    a3  www/feed.php
+    a4  www/login.php
+    d2  www/jquery.js
+    """
+
+  with_tool(() => {
+    expect run_on(site, quill_with_a_rewrite) == CommandResult {
+      stdout: """
+        5 files, 1 installation
+
+        www/: Quill 1.1 (unfinished upgrade from 1.0)
+          2 intact, 2 outdated, 1 newer
+          outdated   www/feed.php
+          outdated   www/login.php
+          newer      www/jquery.js
+          To finish the upgrade (2 files already copied):
+            overwrite  www/feed.php
+            overwrite  www/login.php
+
+        """,
+    }
+  })
+}
+
+test "a rewrite whose files are edited is still there" with scenarios {
+  site = """
+    b1  www/admin.php
+    b2  www/db.php
+    a3  www/feed.php
+    a4  www/login.php
+    d2  www/jquery.js
+    e1  www/src/app.php
+    e2  www/src/auth.php
+    """
+
+  with_tool(() => {
+    expect run_on(site, quill_with_a_rewrite) == CommandResult {
+      stdout: """
+        7 files, 1 installation
+
+        www/: Quill 2.0
+          1 intact, 2 edited, 1 missing, 4 obsolete
+          edited     www/src/app.php
+          edited     www/src/auth.php
+          missing    www/src/db.php
+          obsolete   www/admin.php
+          obsolete   www/db.php
+          obsolete   www/feed.php
+          obsolete   www/login.php
+
+        """,
+    }
+  })
+}
