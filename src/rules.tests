@@ -499,3 +499,19 @@ test "with ignored folders, the steps still give the new release, and remove non
     }
   })
 }
+
+test "a release that's mostly missing never has more obsolete files than intact ones" (seed: u64) {
+  each_account(seed, account => {
+    text = account.report()
+    for section in sections(text) {
+      for named in section.named.filter(named => named.origins.is_empty()) {
+        labels = section.findings.filter(line => line.holds_for(named)).map(line => line.label)
+        missing = labels.count(label => label is "missing" | "blocked")
+        if 2 * missing > release(account, named).files.size {
+          expect labels.count(label => label == "obsolete")
+            <= labels.count(label => label == "intact")
+        }
+      }
+    }
+  })
+}
