@@ -44,7 +44,11 @@
   most intact files win, and then the fewest missing.
 - A version that isn't in the lists is scored like any other folder, so it may be reported as a
   listed release or as an unfinished upgrade, and isn't always doubted. README.md gives the limit.
-- A release isn't chosen on its own if an older one matches all the same files and more.
+- A release isn't chosen on its own, or as an upgrade's start, if an older one matches all the same
+  files and more. Nor is it if more than half of its files are missing, and it would have more
+  obsolete files than intact ones. It may still be an upgrade's new release. For that count, an
+  edited file isn't missing, an absent optional one is, and a leftover in one of the product's own
+  upload folders isn't obsolete. `--uploads` and `--ignore` don't change it.
 - An upgrade is unfinished if some file is only the old release's, some file is only the new one's,
   and something is left to copy. If one release explains as many files, it's preferred, unless the
   upgrade accounts for both its leftovers and its missing files.

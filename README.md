@@ -183,6 +183,13 @@ out symbolic links, and files that it can't read, so check that nothing is there
 file that the site still uses can be called obsolete. Before removing obsolete files, check that the
 site really was upgraded to the release in the heading.
 
+**A few files from a later rewrite can still decide the heading.** The rewrite is only passed over if
+more than half of its files are missing, and it would have more obsolete files than intact ones.
+Edited files aren't missing, so a site that keeps most of the rewrite's paths is taken for it. It
+may also still be an unfinished upgrade's new release, whose steps remove the older code. And a real
+site that has lost most of its release, and kept more leftovers, is read as an older release or as
+an upgrade from one. So check the heading if many files are missing and many are obsolete.
+
 **An upgrade isn't unfinished if only a bundled plugin's files are left to copy,** since the plugin
 may be upgraded on its own. If a release's count has `elsewhere`, list those files with `--all`, and
 check that the plugin's heading has the version that the site needs. Ignoring the plugin's folder

@@ -18,6 +18,8 @@ type Fit {
   // The files that are some other release's version of one of this release's.
   differing: BitSet = BitSet(),
   missing: BitSet = BitSet(),
+  // More than half of the release is missing, and it would have more obsolete files than intact.
+  is_hollow: Bool = false,
 }
 
 pub data Score { explained: Size, matched: Size, missing: Size }
@@ -66,7 +68,7 @@ fn choose(product: Size, fits: [Fit]) -> List<Candidate> {
   }
 
   singles = best_releases(product, fits)
-  to_beat = singles[0].score  // Nothing is older than the first release, so there's always one.
+  to_beat = singles[0].score  // Nothing is older than the first release, so it has always arrived.
   mixtures = worthy_mixtures(product, fits, to_beat)
   if mixtures.is_empty() { singles } else { keep_best(mixtures) }
 }
@@ -74,16 +76,14 @@ fn choose(product: Size, fits: [Fit]) -> List<Candidate> {
 // True if the release may be chosen on its own, and has this score.
 spec fn is_release_with(score: Score, fits: [Fit], release: Int) -> Bool {
   opaque
-  0 <= release < fits.size
-    and not is_outdone_by_older(fits, release)
-    and single_score(fits[release]) == score
+  0 <= release < fits.size and has_arrived(fits, release) and single_score(fits[release]) == score
 }
 
 // True if the folder may be an unfinished upgrade between the two, which has this score.
 spec fn is_upgrade_with(score: Score, fits: [Fit], origin: Int, release: Int) -> Bool {
   opaque
   0 <= origin < release < fits.size
-    and not is_outdone_by_older(fits, origin)
+    and has_arrived(fits, origin)
     and is_unfinished_upgrade(fits[origin], fits[release])
     and mixture_score(fits[origin], fits[release]) returns _
     and mixture_score(fits[origin], fits[release]) == score
@@ -98,11 +98,9 @@ spec fn are_twins(fits: [Fit], a: Int, b: Int) -> Bool {
 
 fn arrived_releases(fits: [Fit]) -> List<Size> {
   claim result.is_sorted()
-  claim every at: Size {
-    result.has(at) == (at < fits.size and not is_outdone_by_older(fits, at))
-  }
+  claim every at: Size { result.has(at) == (at < fits.size and has_arrived(fits, at)) }
 
-  List.filled_by(fits.size, at => Size(at)).filter(at => not is_outdone_by_older(fits, at))
+  List.filled_by(fits.size, at => Size(at)).filter(at => has_arrived(fits, at))
 }
 
 fn best_releases(product: Size, fits: [Fit]) -> List<Candidate> {
@@ -224,9 +222,12 @@ fn is_worth_a_mixture(mixed: Score, alone: Score) -> Bool {
 
 fn measure(product: Product, look: fn(Str) -> Seen) -> List<Fit> {
   var fits = List.filled(product.releases.size, Fit {})
+  var uploads = BitSet()
   for at in 0..product.history.size {
+    path = product.history.key_at(at)
+    if product.upload_folders.any(folder => path.starts_with(folder)) { uploads.add(at) }
     variants = product.history.value_at(at)
-    match look(product.history.key_at(at)) {
+    match look(path) {
       :file(fingerprint) => if variants.get(fingerprint) is some(matching) {
         for release in matching {
           fits[release].matched.add(at)
@@ -247,7 +248,17 @@ fn measure(product: Product, look: fn(Str) -> Seen) -> List<Fit> {
     }
   }
 
+  for release, edit fit in fits {
+    fit.is_hollow = 2 * fit.missing.count() > product.releases[release].files.size
+      and count_obsolete(fit, uploads) > fit.matched.count()
+  }
+
   fits
+}
+
+// A leftover that's in an upload folder is an upload.
+fn count_obsolete(fit: Fit, uploads: BitSet) -> Size {
+  union_size(fit.explained, uploads) - union_size(fit.matched, uploads)
 }
 
 fn releases_shipping(variants: Map<Fingerprint, List<Size>>) -> BitSet {
@@ -259,8 +270,13 @@ fn releases_shipping(variants: Map<Fingerprint, List<Size>>) -> BitSet {
   shipping
 }
 
-// If an older release matches all that this one does and more, nothing shows that this one ever
-// arrived. Without this test, a later rewrite could explain a whole working site as its leftovers.
+// True if the release may be chosen on its own, or as an upgrade's start. Without this test, a
+// later rewrite could explain a whole working site as its leftovers.
+fn has_arrived(fits: [Fit], release: Size) -> Bool {
+  not fits[release].is_hollow and not is_outdone_by_older(fits, release)
+}
+
+// If an older release matches all that this one does and more, nothing shows that this one came.
 fn is_outdone_by_older(fits: [Fit], release: Size) -> Bool {
   matched = fits[release].matched
   fits[..release].any(

@@ -83,12 +83,42 @@ test "a later rewrite doesn't turn a working site into its leftovers" {
   expect identify(["a=1 b=1", "m=1 n=1"], "a=1 b=1 m=1") == "1 to 2"
 }
 
+// The site is halfway from 1 to 2, and has 3's j.
+fn identify_with_rewrite(rewrite: Str, more: Str = "") -> Text {
+  releases = ["a=1 b=1 c=1 d=1 j=1", "a=2 b=2 c=2 d=2 j=1", "j=3 {rewrite}"]
+  identify(releases.map(words => words[..]), "a=2 b=2 c=1 d=1 j=3 {more}")
+}
+
+test "a rewrite is passed over only if more than half of it is missing" {
+  expect identify_with_rewrite("m=3") == "3"
+  expect identify_with_rewrite("m=3 n=3") == "1 to 2"
+  expect identify_with_rewrite("m=3 n=3 o=3", "o=e") == "3"
+}
+
+test "a rewrite is passed over only if it has more obsolete files than intact ones" {
+  rewrite = "k=3 l=3 m=3 n=3 o=3 p=3 q=3 r=3"
+  expect identify_with_rewrite(rewrite, "k=3 l=3 m=3") == "3"
+  expect identify_with_rewrite(rewrite, "k=3 l=3") == "1 to 3 or 2 to 3"
+}
+
+test "leftovers in an upload folder don't count against a release" {
+  (first, second, site) = ("up/a=1 up/b=1", "up/a=2 up/b=2", "up/a=2 up/b=1 j=3")
+  expect identify([first, second, "j=3 m=3 n=3"], site) == "1 to 2 or 1 to 3 or 2 to 3"
+  expect identify([first, second, "j=3 m=3 n=3 up/"], site) == "3"
+}
+
+test "a release that's passed over isn't an upgrade's start, but may be its new release" {
+  releases = ["a=1 b=1 c=1", "j=2 k=2 m=2 n=2 o=2", "j=2 k=3 m=3 n=3 o=3 p=3"]
+  expect identify(releases.map(words => words[..]), "a=1 b=1 c=1 k=2 p=3") == "1 to 2 or 1 to 3"
+}
+
 // Release 3 could explain this too, but only by calling two files that may be in use obsolete.
 test "a release that only goes back to older files isn't assumed to have arrived" {
   expect identify(["m=1 c=1 b=1", "m=2 c=2 b=1 a=1", "m=1 c=1"], "m=1 c=1 b=1 a=1") == "1 to 2"
 }
 
 // A slow model of the choice, on three paths. 0 is no file, and 3 is an edit that no release has.
+// That's too few paths for a release to be hollow, so model.tests covers those.
 type Shipped = Int where 0 <= it <= 2
 type OnSite = Int where 0 <= it <= 3
 type History = List<[Shipped; 3]> where 1 <= it.size <= 5

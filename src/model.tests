@@ -146,12 +146,19 @@ fn stories_of(
       or (not releases[at].has(path) and intact[..at].any(older => older.has(path)))
   }))
 
+  uploads = account.products[product].releases.flat_map(release => release.upload_folders)
+  obsolete = numbers(releases.size).map(at => explained[at].difference(intact[at])
+    .count(path => { not uploads.any(folder => path.starts_with(folder)) }))
+
   var singles = List<Story>(), upgrades = List<Story>()
   for to in 0..releases.size {
     for from in 0..=to {
       if intact[..from].any(older => older.has_all(intact[from]) and older != intact[from]) {
         continue
       }
+
+      is_mostly_missing = missing[from].size > releases[from].size - missing[from].size
+      if is_mostly_missing and obsolete[from] > intact[from].size { continue }
 
       rank = (
         explained[from].union(intact[to]).size,
