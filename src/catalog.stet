@@ -1,5 +1,6 @@
 // The known releases, and indexes for finding them by their files.
 import ./checksums { Fingerprint }
+import ./outline { Outline }
 import ./site_path { Folder }
 
 part proofs/catalog
@@ -23,6 +24,7 @@ pub type Product {
   pub readonly optional_files: Set<Text>,
   // For each path and fingerprint, the releases that ship them.
   pub readonly history: History,
+  pub readonly outline: Outline,
 }
   // The history has all the releases' files, and no others.
   claim every release in @releases { is_indexed(release, @history) }
@@ -64,7 +66,8 @@ pub fn Product.new(
     }
   }
 
-  Product { name, releases, upload_folders: copy upload_folders, optional_files, history }
+  outline = Outline(releases)
+  Product { name, releases, upload_folders: copy upload_folders, optional_files, history, outline }
 }
 
 pub fn Catalog.new(take products: List<Product>) -> Catalog {

@@ -222,19 +222,12 @@ pub fn Sighting.is_convincing(self, listing: Listing, known: Catalog) -> Bool {
     fingerprints.size.ceil_div(common_files_per_missing)
   }
 
-  known.products[@product].releases.any(release => {
-    @paths.any(path => release.ships(path[@root.size..], listing[path]))
-      and not is_missing_at_least(too_many, release, @root, listing)
-  })
-}
-
-// This stops early, because nearly every chance sighting fails at its first few files.
-fn is_missing_at_least(count: Int, release: Release, root: Str, listing: Listing) -> Bool {
-  var missing = 0
-  for path, _ in release.files {
-    if not listing.has(root + path) { missing += 1 }
-    if missing >= count { return true }
-  }
-
-  false
+  product = known.products[@product]
+  product.outline.has_release(
+    too_many,
+    relative => not listing.has(@root + relative),
+    release => {
+      @paths.any(path => product.releases[release].ships(path[@root.size..], listing[path]))
+    },
+  )
 }
