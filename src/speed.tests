@@ -44,3 +44,34 @@ test "folders with common files take no longer if the products have many release
   site = List.filled_by(3000, at => files("media/{at}/common", common_files, 0))
   expect count_installations(releases, site.join(" ")) == 0
 }
+
+// What an account has besides plugins that keep one library in three different places.
+type Sharing = nothing_else | blank_index_too | library_is_listed | copy_above
+
+fn plugin_files(root: Str, product: Int, version: Int, sharing: Sharing) -> List<Text> {
+  place = ["", "vendor/", "includes/"][product % 3]
+  var parts: List<Text> = [
+    files("{root}{place}sdk/", 60, 0),
+    files("{root}p{product}-", 2, 10 + product * 10 + version),
+  ]
+
+  if sharing == :blank_index_too { parts.push(files("{root}index", 1, 1)) }
+  parts
+}
+
+test "a library that many plugins ship isn't weighed again for each pair of them" {
+  (sharing, is_reversed) = (each(Sharing.all), each(false, true))
+  var releases = List.filled_by(450 * 5, at => {
+    (product, version) = (at / 5, at % 5)
+    "P{product} {version}: {in_order(plugin_files("", product, version, sharing), is_reversed)}"
+  })
+
+  var site = List.filled_by(12, at => plugin_files("www/{at}/", 438 + at, 4, sharing)).join([])
+  if sharing == :library_is_listed { releases.push("Sdk 1: {files("", 60, 0)}") }
+  if sharing == :copy_above { site += plugin_files("", 0, 4, sharing) }
+  expect count_installations(releases, in_order(site, is_reversed)) == match sharing {
+    :library_is_listed => 24
+    :copy_above => 13
+    else => 12
+  }
+}
