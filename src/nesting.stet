@@ -4,7 +4,14 @@ import ./checksums { Listing }
 import ./sightings { Sighting }
 import ./site_path { Footprint }
 
-type Site { listing: read Listing, known: read Catalog, occupied: Footprint }
+type Site {
+  listing: read Listing,
+  known: read Catalog,
+  occupied: Footprint,
+  // The folder and product of each sighting that's a whole release. A library that many products
+  // ship brings as many sightings to its folder, so this isn't worked out for each pair.
+  whole: Set<(Str, Size)>,
+}
 
 // Returns the sightings that aren't a part of one further out.
 pub fn separate(found: [Sighting], listing: Listing, known: Catalog) -> List<Sighting> {
@@ -15,7 +22,14 @@ pub fn separate(found: [Sighting], listing: Listing, known: Catalog) -> List<Sig
     if sighting.is_certain(listing, known) { result.has(sighting) }
   }
 
-  site = Site { listing, known, occupied: Footprint(listing.map((path, _) => path[..])) }
+  var whole = Set<(Str, Size)>()
+  for sighting in found {
+    if is_whole_release(known.products[sighting.product], sighting.root, listing) {
+      whole.add((sighting.root, sighting.product))
+    }
+  }
+
+  site = Site { listing, known, occupied: Footprint(listing.map((path, _) => path[..])), whole }
   by_root = found.group_by(sighting => sighting.root)
   found.filter(inner => not site.is_part_of_any(inner, by_root))
 }
@@ -25,9 +39,10 @@ fn Site.is_part_of_any(self, inner: Sighting, by_root: Map<Str, List<Sighting>>)
     sightings.has_a_unique_file(inner.root, inner.product, @listing, @known)
   }
 
+  stands_alone = @is_whole(inner) or @has_uploads(inner)
   for root in site_path.folders_above(inner.root) {
     for outer in by_root.get(root) else continue {
-      if @covers(outer, inner) and @explains_better(outer, inner) { return true }
+      if @takes_in(outer, inner, stands_alone) { return true }
     }
   }
 
@@ -48,19 +63,17 @@ fn Site.covers(self, outer: Sighting, inner: Sighting) -> Bool {
   })
 }
 
-// `outer` has all of the inner sighting's files.
-fn Site.explains_better(self, outer: Sighting, inner: Sighting) -> Bool {
+fn Site.takes_in(self, outer: Sighting, inner: Sighting, stands_alone: Bool) -> Bool {
   has_more = outer.paths.size > inner.paths.size
 
   // When a release moves its files into a subfolder, that folder looks like an older release.
-  if has_more and outer.product == inner.product { return true }
-  if @is_whole(inner) or @has_uploads(inner) { return false }
-  if has_more { @is_shared_code(outer, inner) } else { @is_whole(outer) }
+  if has_more and outer.product == inner.product { return @covers(outer, inner) }
+  if stands_alone { return false }
+  if not has_more { return @is_whole(outer) and @covers(outer, inner) }
+  @covers(outer, inner) and @is_shared_code(outer, inner)
 }
 
-fn Site.is_whole(self, sighting: Sighting) -> Bool {
-  is_whole_release(@known.products[sighting.product], sighting.root, @listing)
-}
+fn Site.is_whole(self, sighting: Sighting) -> Bool { @whole.has((sighting.root, sighting.product)) }
 
 // An upload folder shows that its product is installed, and is protected only if that's reported.
 fn Site.has_uploads(self, sighting: Sighting) -> Bool {
@@ -73,22 +86,26 @@ fn Site.has_uploads(self, sighting: Sighting) -> Bool {
 // when both include one library.
 fn Site.is_shared_code(self, outer: Sighting, inner: Sighting) -> Bool {
   subfolder = inner.root[outer.root.size..]
-  unbundled = @known.products[outer.product].releases.filter_map(release => {
-    if is_whole_release(@known.products[inner.product], subfolder, release.files) {
-      none
-    } else {
-      release
-    }
-  })
+  var left = copy inner.paths
+  for release in @known.products[outer.product].releases {
+    rest = left.filter(path => not release.ships(path[outer.root.size..], @listing[path]))
+    if rest.size == left.size { continue }
+    if is_whole_release(@known.products[inner.product], subfolder, release.files) { continue }
+    if rest.is_empty() { return true }
+    left = rest
+  }
 
-  inner.paths.all(path => {
-    unbundled.any(release => release.ships(path[outer.root.size..], @listing[path]))
-  })
+  false
 }
 
 // True if the folder has a file at each of one release's paths, edited or not, and no file that's
 // only another release's.
 fn is_whole_release(product: Product, folder: Str, files: Listing) -> Bool {
+  // Nearly every folder fails here, at a cost that doesn't grow with the number of releases.
+  if not product.outline.has_release(1, path => not files.has(folder + path), _ => true) {
+    return false
+  }
+
   unchanged = product.history.filter_map((path, variants) => {
     fingerprint = try files.get(folder + path)
     if variants.has(fingerprint) { (path[..], fingerprint[..]) } else { none }
