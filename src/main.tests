@@ -659,3 +659,164 @@ test "a rewrite whose files are edited is still there" with scenarios {
     }
   })
 }
+
+test "a site is still found after its bundled plugin is upgraded" with scenarios {
+  site = """
+    a1  www/index.php
+    a2  www/db.php
+    a3  www/login.php
+    d1  www/grid/grid.php
+    d2  www/grid/grid.js
+    e4  www/grid/icons.svg
+    d1  www/media/g/grid.php
+    d2  www/media/g/grid.js
+    e4  www/media/g/icons.svg
+    e1  www/media/g/a.png
+    """
+
+  releases = """
+    release Quill 1.0
+    uploads media
+    a1  index.php
+    a2  db.php
+    a3  login.php
+    d1  grid/grid.php
+    d2  grid/grid.js
+    e1  grid/a.png
+    e2  grid/b.png
+    e3  grid/c.png
+    release Grid 1.0
+    d1  grid.php
+    d2  grid.js
+    e1  a.png
+    e2  b.png
+    e3  c.png
+    release Grid 2.0
+    d1  grid.php
+    d2  grid.js
+    e4  icons.svg
+    """
+
+  with_tool(() => {
+    expect run_on(site, releases, "--to latest") == CommandResult {
+      stdout: """
+        10 files, 3 installations
+
+        www/: Quill 1.0
+          3 intact, 3 elsewhere
+          Nothing to do for Quill 1.0.
+
+        www/grid/: Grid 2.0
+          3 intact
+          Nothing to do for Grid 2.0.
+
+        www/media/g/: Grid 2.0
+          3 intact, 1 upload
+          Nothing to do for Grid 2.0.
+
+        """,
+    }
+  })
+}
+
+test "a site with a unique file is found by the library that it bundles" with scenarios {
+  site = """
+    00  www/index.php
+    a2  www/db.php
+    d1  www/lib/api.php
+    d2  www/lib/http.php
+    d3  www/lib/json.php
+    99  www/media/cat.jpg
+    00  tools/index.php
+    d1  tools/lib/api.php
+    d2  tools/lib/http.php
+    d3  tools/lib/json.php
+    """
+
+  releases = """
+    release Quill 1.0
+    uploads media
+    optional install.php
+    00  index.php
+    a2  db.php
+    a3  README
+    a4  install.php
+    d1  lib/api.php
+    d2  lib/http.php
+    d3  lib/json.php
+    release Lib 1.0
+    d1  api.php
+    d2  http.php
+    d3  json.php
+    release Blank 1.0
+    00  index.php
+    f1  blank.css
+    """
+
+  with_tool(() => {
+    expect run_on(site, releases) == CommandResult {
+      stdout: """
+        10 files, 3 installations
+
+        tools/lib/: Lib 1.0
+          3 intact
+
+        www/: Quill 1.0
+          2 intact, 2 missing, 1 upload
+          missing    www/README
+          missing    www/install.php
+
+        www/lib/: Lib 1.0
+          3 intact
+
+        Outside any installation
+          1 unknown
+          unknown    tools/index.php
+
+        """,
+    }
+  })
+}
+
+const quill_that_moved_its_code = """
+  release Quill 1.0
+  uploads media
+  a1  index.php
+  b1  .htaccess
+  c1  db.php
+  c2  login.php
+  c3  feed.php
+  release Quill 2.0
+  a2  index.php
+  b1  .htaccess
+  c1  core/db.php
+  c2  core/login.php
+  c3  core/feed.php
+  """
+
+test "files that are a nested copy's of the same product don't make a site" with scenarios {
+  site = """
+    b1  www/.htaccess
+    a1  www/core/index.php
+    b1  www/core/.htaccess
+    c1  www/core/db.php
+    c2  www/core/login.php
+    """
+
+  with_tool(() => {
+    expect run_on(site, quill_that_moved_its_code) == CommandResult {
+      stdout: """
+        5 files, 1 installation
+
+        www/core/: Quill 1.0
+          4 intact, 1 missing
+          missing    www/core/feed.php
+
+        Outside any installation
+          1 unknown
+          unknown    www/.htaccess
+
+        """,
+    }
+  })
+}
