@@ -1,8 +1,9 @@
 // Sites that are built in a known way, so that a test knows the right answer without any rule for
 // finding it. Each test draws one kind of site, in many sizes.
 import random { Rng }
-import ./accounts { Account, Shipment, Software }
+import ./accounts { Account, Shipment, Software, each_targeted_account, is_in_the_way }
 import ./checksums { Listing }
+import ./printed { sections }
 
 // Returns files such as "code0" and "code1". Each `series` has contents of its own.
 fn files(prefix: Str, count: Int, series: Int) -> Listing {
@@ -47,4 +48,56 @@ test "scripts from a rewrite don't make a stopped upgrade's code obsolete" (seed
   report = report_on([quill], site)
   expect headings(report) == ["./: Q 1 (unfinished upgrade from 0)"]
   expect not report.contains("obsolete")
+}
+
+fn moved_to(folder: Str, shipped: Listing) -> Listing {
+  Map.of_pairs(shipped.map((path, contents) => (folder + path, contents)))
+}
+
+// True if the report has Z at the top, and takes nothing from its upload folder.
+fn keeps_site(report: Str) -> Bool {
+  all = sections(report)
+  all.any(section => section.root == "" and section.named.any(named => named.product == "Z"))
+    and all.flat_map(section => section.findings + section.steps).all(line => {
+      not line.path.starts_with("up/") or line.label is not "obsolete" | "remove"
+    })
+}
+
+// The plugin is any product of a random account, so it may have forks or bundle another. The rest
+// of that account stays around the site. Z's own files have contents that no other product has.
+test "upgrading a bundled plugin to any listed release never hides the site" (seed: u64) {
+  var rng = random.new(seed)
+  each_targeted_account(seed, account => {
+    releases = account.products[rng.below(account.products.size)].releases
+    (bundled, upgraded) = (releases[rng.below(releases.size)], releases[rng.below(releases.size)])
+    own = Map.of_pairs(List.filled_by(rng.between(1, 4), at => ("z{at}", "ff{at}")))
+    shipped = joined([own, moved_to("plugin/", bundled.files)])
+
+    var site = joined([account.site, shipped])
+    kept = if rng.chance(0.5) { 0.0 } else { 0.3 }
+    site.retain((path, _) => {
+      relative = path.strip_prefix("plugin/") else return true
+      rng.chance(kept) and not upgraded.files.any((other, _) => is_in_the_way(other, relative))
+    })
+
+    expect keeps_site(
+      Account {
+        ..account,
+        products: account.products + [software("Z", [shipped], ["up/"])],
+        site: joined([site, moved_to("plugin/", upgraded.files)]),
+      }.report()
+    )
+  })
+}
+
+test "listing a bundled library doesn't change whether a site with a unique file is found" (
+  seed: u64,
+) {
+  var rng = random.new(seed)
+  (left, library) = (rng.between(1, 5), files("", rng.between(1, 20), 1))
+  shipped = joined([files("own", left + rng.below(25), 2), moved_to("lib/", library)])
+  site = joined([files("own", left, 2), moved_to("lib/", library)])
+  bundler = software("Z", [shipped], ["up/"])
+  expect keeps_site(report_on([software("L", [library]), bundler], site))
+    == keeps_site(report_on([bundler], site))
 }
