@@ -27,15 +27,25 @@
 15. `--ignore` changes no installation, release or owner, no count of files already copied, and no
     status or step of any path but the listing's files in its folders. Those are counted as
     `ignored`, and have only the steps that rule 6 needs.
+16. Upgrading a bundled plugin to a listed release never hides a site whose own files are intact, if
+    one of them is unique.
+17. The order of the input's lines never changes a report.
 
 ## Other rules
 - If none of a folder's unchanged files is unique to the product, as a license isn't, an
   installation takes more than three different ones for each missing file.
+- In deciding whether a folder is an installation, an absent file isn't missing if a nested
+  installation answers for it. For rule 16, a subfolder that has an intact release of another
+  product answers in the same way, even if it isn't reported as that product.
+- The files that a folder shares with a nested installation of another product count towards finding
+  it, if it has a unique file. A file that a nested installation of the same product has never does,
+  even if it's a library's too. Neither kind counts in ranking the products in one folder.
 - A folder isn't an installation if one further out has all its unchanged files, and more, and is
   either the same product, or ships those files without bundling a whole release, as with a shared
   library. If the outer one has no more, it wins only if it's a whole release, edits aside. But a
   folder that's a whole release itself, or has its product's upload folder, gives way only to more
-  files of the same product.
+  files of the same product. The outer one has to have enough files to be found, and for that only
+  intact releases further in answer for what's absent.
 - In one folder, the product with the most unchanged files takes them, and the others are weighed
   again on what's left. If several have equally many and need the same files to be found at all,
   their best releases are compared, and ties are joined by "or". A product that's found without the

@@ -176,6 +176,13 @@ its files are listed as unknown, and its upload folders have to be named by `--u
 protected. A listing can't always tell a site from a stray copy of some of its files, so a copy of
 ten unique files is reported as an installation too.
 
+An absent file isn't missing there if a nested installation answers for it, so upgrading a bundled
+plugin doesn't hide its site. The files that a nested installation of another product has count for
+the folder too, but only if the folder has a unique file. So a small site without one can still be
+missed if it has lost a file of its own, as can a site whose plugin has changed to a release that
+isn't listed. The other way round, one stray file beside a plugin or library can be enough for a
+product that bundles it: any unique file, or even a blank index.php if the product has no other.
+
 **A file that the listing leaves out is called missing,** and may get `add`. The command above leaves
 out symbolic links, and files that it can't read, so check that nothing is there before adding one.
 

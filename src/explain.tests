@@ -335,24 +335,51 @@ fn Wreck.unique_files(self, root: Str, maker: Maker) -> Int {
 }
 
 // True if more of the maker's files are in the folder, unchanged, than one of its releases lacks.
-fn Wreck.is_mostly_there(self, root: Str, maker: Maker) -> Bool {
-  site = @site()
-  releases = List
-    .filled_by(@releases.size, at => at)
-    .filter(at => @releases[at].made.maker == maker)
-    .map(at => @shipped(at))
+fn Wreck.is_mostly_there(self, root: Str, maker: Maker, answered: Set<Text>) -> Bool {
+  (site, releases) = (@site(), @releases_of(maker))
   unchanged = site.count((path, fingerprint) => {
     relative = path.strip_prefix(root) else return false
     releases.any(files => files.get(relative) == fingerprint)
   })
 
-  releases.any(files => files.count((path, _) => not site.has(root + path)) < unchanged)
+  releases.any(files => {
+    files.count((path, _) => not site.has(root + path) and not answered.has(root + path))
+      < unchanged
+  })
+}
+
+fn Wreck.releases_of(self, maker: Maker) -> List<Listing> {
+  List
+    .filled_by(@releases.size, at => at)
+    .filter(at => @releases[at].made.maker == maker)
+    .map(at => @shipped(at))
+}
+
+// The paths of the makers that are reported further in than `root`, or have an intact release
+// there.
+fn Wreck.answered_paths(self, root: Str, reported: [(Str, Size)]) -> Set<Text> {
+  site = @site()
+  var paths = Set<Text>()
+  for maker in Maker.all {
+    releases = @releases_of(maker)
+    intact = Root.all.map(inner => inner.path).filter(folder => releases.any(files => {
+      files.all((path, fingerprint) => site.get(folder + path) == fingerprint)
+    }))
+
+    named = reported.filter(((_, at)) => @releases[at].made.maker == maker).map(each => each.0)
+    for folder in (intact + named).filter(folder => folder.size > root.size) {
+      for files in releases { paths.extend(files.map((path, _) => folder + path)) }
+    }
+  }
+
+  paths
 }
 
 test "ten unique files make an installation, and fewer don't if most are missing" (wreck: Wreck) {
   said = statements(printed(wreck.site(), wreck.catalog()))
   reported = said.flat_map(line => named_releases(line.heading))
   for root in Root.all {
+    answered = wreck.answered_paths(root.path, reported)
     for maker in Maker.all {
       is_reported = reported.any(((folder, at)) => {
         folder == root.path and wreck.releases[at].made.maker == maker
@@ -360,7 +387,7 @@ test "ten unique files make an installation, and fewer don't if most are missing
 
       if wreck.unique_files(root.path, maker) >= 10 {
         expect is_reported
-      } else if not wreck.is_mostly_there(root.path, maker) {
+      } else if not wreck.is_mostly_there(root.path, maker, answered) {
         expect not is_reported
       }
     }

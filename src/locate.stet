@@ -2,6 +2,8 @@
 import ./catalog { Catalog, Release }
 import ./checksums { Listing }
 import ./identify { Candidate, Seen }
+import ./nesting
+import ./roster { Roster }
 import ./sightings { Sighting }
 import ./site_path { Root }
 import ./targets { Targets }
@@ -213,7 +215,15 @@ pub spec fn Layout.reports(self, root: Str, product: Size) -> Bool {
   }
 }
 
-type Search { listing: read Listing, known: read Catalog, layout: Layout, taken: Set<Text> }
+type Search {
+  listing: read Listing,
+  known: read Catalog,
+  // Each folder that has an intact release. It answers for its product's paths even if a fork or
+  // another folder gets its files, so that upgrading a bundled plugin never hides the site.
+  intact: read Roster,
+  layout: Layout,
+  taken: Set<Text>,
+}
 
 pub fn locate(listing: Listing, known: Catalog) -> Layout {
   // Rule 7.
@@ -221,9 +231,17 @@ pub fn locate(listing: Listing, known: Catalog) -> Layout {
     if sightings.has_ten_unique(root, product, listing, known) { result.reports(root, product) }
   }
 
+  found = sightings.find(listing, known)
+  var intact = Roster()
+  for sighting in found {
+    if sighting.has_intact_release(listing, known) { intact.add(sighting.root, sighting.product) }
+  }
+
   layout = Layout { installations: [], by_root: Map() }
-  var search = Search { listing, known, layout, taken: Set() }
-  found = sightings.find(listing, known).sorted_by(sighting => (-sighting.root.size, sighting.root))
+  var search = Search { listing, known, intact, layout, taken: Set() }
+
+  // Nothing is installed yet, so no folder gives way to one that needs it in order to be found.
+  site = nesting.Site(found, listing, known, sighting => search.is_convincing(sighting))
   folders = found.chunks_by(sighting => sighting.root)
   prove every sighting in found {
     any rivals in folders { rivals.has(sighting) }
@@ -238,10 +256,40 @@ pub fn locate(listing: Listing, known: Catalog) -> Layout {
       }
     }
 
-    search.settle_folder(rivals[0].root, copy rivals)
+    apart = rivals.filter(rival => not site.is_part_of_any(rival))
+    search.settle_folder(rivals[0].root, apart.filter_map(rival => search.beside_nested(rival)))
   }
 
   search.layout
+}
+
+// Returns what the installations further in leave of the sighting, or none if that's too little.
+fn Search.beside_nested(self, sighting: Sighting) -> Sighting? {
+  from sighting
+
+  rest = Sighting {
+    ..sighting,
+    paths: sighting.paths.filter(path => not @taken.has(path)),
+    shared: sighting.paths.filter(path => @taken.has(path) and not @is_nested_copy(sighting, path)),
+  }
+
+  if @is_convincing(rest) { rest } else { none }
+}
+
+// True if the file is also one of an installation of the same product, further in.
+fn Search.is_nested_copy(self, sighting: Sighting, path: Str) -> Bool {
+  @layout.around(path).any(at => {
+    inner = @layout.installations[at]
+    inner.readings.any(reading => reading.product == sighting.product)
+      and @known.products[sighting.product].recognizes(path[inner.root.size..], @listing[path])
+  })
+}
+
+fn Search.is_convincing(self, sighting: Sighting) -> Bool {
+  sighting.is_convincing(@listing, @known, path => {
+    @intact.answers_for(@known, sighting.root, path, except: sighting.product)
+      or @layout.is_left_to_nested(@known, sighting.root, path)
+  })
 }
 
 // The product that recognizes the most files takes them, and the rest try again with what's left.
@@ -309,11 +357,7 @@ fn Search.without(self, sighting: Sighting, is_lost: fn(Str) -> Bool) -> Sightin
   from sighting
 
   rest = Sighting { ..sighting, paths: sighting.paths.filter(path => not is_lost(path)) }
-  if rest.paths.size == sighting.paths.size or rest.is_convincing(@listing, @known) {
-    rest
-  } else {
-    none
-  }
+  if rest.paths.size == sighting.paths.size or @is_convincing(rest) { rest } else { none }
 }
 
 // `leaders` recognize equally many files. Returns the ones that compete for the next installation:

@@ -108,6 +108,11 @@ test "a plugin's files that a release ships as a mixture aren't an unfinished up
   expect located(releases, "q=9 p/a=1 p/b=4") == "Q1@"
 }
 
+test "files that a release moved into a subfolder aren't a nested older release" {
+  releases = ["Q 1: a=1 b=2 c=3 d=4 index=5", "Q 2: lib/a=1 lib/b=2 lib/c=3 lib/d=4 index=6"]
+  expect located(releases, "lib/a=1 lib/b=2 lib/c=3 lib/d=4 index=6") == "Q2@"
+}
+
 test "editing the one file that a release didn't move doesn't move the installation" {
   releases = ["Q 1: a=1 b=2 c=3 d=4 index=5", "Q 2: lib/a=1 lib/b=2 lib/c=3 lib/d=4 index=6"]
   expect located(releases, "lib/a=1 lib/b=2 lib/c=3 lib/d=4 index=e") == "Q2@"
@@ -123,4 +128,44 @@ test "a plugin that a release ships in part is found if its upload folder is the
   releases = ["Q 1: q=9 p/a=1 p/b=2 p/c=3 p/d=4", "P 1: a=1 b=2 c=3 d=4 readme=5 up/"]
   expect located(releases, "q=9 p/a=1 p/b=2 p/c=3 p/d=4") == "Q1@"
   expect located(releases, "q=9 p/a=1 p/b=2 p/c=3 p/d=4 p/up/cat=e") == "P1@p/ Q1@"
+}
+
+test "a site is found though its plugin has changed every file, even with no unique file" {
+  plugin = "p/a=1 p/b=2 p/c=3"
+  releases = ["P 1: a=1 b=2 c=3", "P 2: n=4 o=5 r=6", "Q 1: q=9 {plugin}", "R 1: q=9 r=8"]
+  expect located(releases.map(words => words[..]), "q=9 p/n=4 p/o=5") == "P2@p/ Q1@"
+}
+
+test "a folder that isn't an installation answers for nothing" {
+  releases = ["Lite 1: a=1 b=2 c=3 d=4", "Pro 1: a=1 b=2 c=3 d=4 x=5", "Q 1: q=9 p/x=5"]
+  expect located(releases, "q=9 p/a=1 p/b=2 p/c=3 p/d=4") == "Lite1@p/"
+}
+
+test "a site is found if its plugin's new release is only a library that's listed too" {
+  releases = ["L 1: l=3", "P 1: a=1 b=2", "P 2: lib/l=3", "Q 1: q=9 p/a=1 p/b=2"]
+  expect located(releases, "q=9 p/lib/l=3") == "L1@p/lib/ Q1@"
+}
+
+test "a library's files don't count for a folder if a nested copy of its product has them" {
+  releases = [
+    "L 1: x=1 y=2 z=3",
+    "Q 1: index=4 top=5 lib/x=1 lib/y=2 lib/z=3",
+    "Q 2: index=6 top=5 core/lib/x=1 core/lib/y=2 core/lib/z=3",
+  ]
+
+  site = "top=5 core/index=4 core/top=5 core/lib/x=1 core/lib/y=2 core/lib/z=3"
+  expect located(releases, site) == "L1@core/lib/ Q1@core/"
+}
+
+test "a library still gives way to a site whose plugin has been upgraded" {
+  plugin = List.filled_by(9, at => "g{at}=d{at}")
+  releases = [
+    "G 1: {plugin.join(" ")}",
+    "G 2: g=e1",
+    "P 1: p=c1 {editor("", 1)}",
+    "Q 1: q=a1 {editor("js/", 1)} {plugin.map(file => "plugins/g/{file}").join(" ")}",
+  ]
+
+  site = "q=a1 {editor("js/", 1)} plugins/g/g=e1"
+  expect located(releases.map(words => words[..]), site) == "G2@plugins/g/ Q1@"
 }

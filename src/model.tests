@@ -11,8 +11,9 @@ type Paths = Set<Text>
 data Guess { product: Int, version: Int, origins: List<Int> }
 data Found { root: Text, guesses: List<Guess> }
 
-// A product's unchanged files, relative to the folder that's being settled.
-data Evidence { product: Int, paths: Paths }
+// A product's unchanged files, relative to the folder that's being settled. Those that it shares
+// with a nested installation of another product are in `shared` and not in `paths`.
+data Evidence { product: Int, paths: Paths, shared: Paths = Set() }
 
 fn numbers(size: Size) -> List<Int> { List.filled_by(size, at => at) }
 
@@ -48,18 +49,63 @@ fn is_unique(account: Account, contents: Str) -> Bool {
   places.size == 1
 }
 
-fn is_enough(account: Account, root: Str, evidence: Evidence) -> Bool {
-  contents = evidence.paths.map(path => account.site[root + path])
-  unique = contents.count(each => is_unique(account, each))
-  unique >= 10 or account.products[evidence.product].releases.any(release => {
-    missing = release.files.count((path, _) => not account.site.has(root + path))
-    evidence.paths.any(path => release.files.get(path) == account.site[root + path])
-      and if unique > 0 { contents.size > missing } else { Set.of(contents).size > 3 * missing }
+// True if another product has the path, and has an intact release in a folder further in.
+fn is_plugins_path(account: Account, root: Str, product: Int, relative: Str) -> Bool {
+  numbers(relative.size).filter(at => relative[at] == '/').any(slash => {
+    (folder, rest) = (root + relative[..=slash], relative[slash + 1..])
+    numbers(account.products.size).filter(other => other != product).any(other => {
+      releases = account.products[other].releases
+      releases.any(release => release.files.has(rest)) and releases.any(release => {
+        release.files.all((path, contents) => account.site.get(folder + path) == contents)
+      })
+    })
   })
 }
 
-fn is_enough_without(account: Account, root: Str, evidence: Evidence, lost: Paths) -> Bool {
-  is_enough(account, root, Evidence { ..evidence, paths: evidence.paths.difference(lost) })
+fn is_enough(account: Account, found: [Found], root: Str, evidence: Evidence) -> Bool {
+  unique = evidence.paths.count(path => is_unique(account, account.site[root + path]))
+  counted = if unique > 0 { evidence.paths.union(evidence.shared) } else { evidence.paths }
+  contents = counted.map(path => account.site[root + path])
+  unique >= 10 or account.products[evidence.product].releases.any(release => {
+    if not counted.any(path => release.files.get(path) == account.site[root + path]) {
+      return false
+    }
+
+    missing = release.files.count((path, _) => {
+      not account.site.has(root + path)
+        and not is_nested_path(account, found, root, root + path)
+        and not is_plugins_path(account, root, evidence.product, path)
+    })
+
+    if unique > 0 { contents.size > missing } else { Set.of(contents).size > 3 * missing }
+  })
+}
+
+fn without(evidence: Evidence, lost: Paths) -> Evidence {
+  Evidence { ..evidence, paths: evidence.paths.difference(lost) }
+}
+
+// The products of the installations further in that have this file, unchanged.
+fn nested_products(account: Account, found: [Found], root: Str, path: Str) -> List<Int> {
+  found
+    .filter(inner => inner.root.size > root.size and path.starts_with(inner.root))
+    .flat_map(inner => inner.guesses.map(guess => guess.product).filter(product => {
+      ever_ships(account.products[product], path[inner.root.size..], account.site[path])
+    }))
+}
+
+fn beside_nested(account: Account, found: [Found], root: Str, evidence: Evidence) -> Evidence {
+  var rest = Evidence { product: evidence.product, paths: Set() }
+  for path in evidence.paths {
+    products = nested_products(account, found, root, root + path)
+    if products.is_empty() {
+      rest.paths.add(path)
+    } else if not products.has(evidence.product) {
+      rest.shared.add(path)
+    }
+  }
+
+  rest
 }
 
 // True if the files include all of one release's paths, and nothing of the product's but its own.
@@ -82,7 +128,7 @@ fn is_part_of_outer(account: Account, root: Str, evidence: Evidence) -> Bool {
     for other, software in account.products {
       paths = unchanged(account, other, outer)
       if not evidence.paths.all(path => paths.has(below + path)) { continue }
-      if not is_enough(account, outer, Evidence { product: other, paths }) { continue }
+      if not is_enough(account, [], outer, Evidence { product: other, paths }) { continue }
       is_better = if paths.size == evidence.paths.size {
         not stands_alone and is_whole(software, files_below(account.site, outer))
       } else {
@@ -200,17 +246,17 @@ fn guesses_from(stories: [Story]) -> List<Guess> {
 fn all_paths(group: [Evidence]) -> Paths { Set.of(group.flat_map(each => each.paths.keys())) }
 
 // The products that have the most files, and whose claims to them have to be weighed together.
-fn contest(account: Account, root: Str, rivals: [Evidence]) -> List<Evidence> {
+fn contest(account: Account, found: [Found], root: Str, rivals: [Evidence]) -> List<Evidence> {
   leaders = rivals.filter(rival => rivals.all(other => other.paths.size <= rival.paths.size))
   needy = leaders.filter(leader => {
     others = leaders.filter(other => other.paths != leader.paths)
-    not is_enough_without(account, root, leader, all_paths(others))
+    not is_enough(account, found, root, without(leader, all_paths(others)))
   })
 
   var group = copy (needy + leaders)[..1]
   for _ in leaders {
     lost = all_paths(group)
-    group = leaders.filter(leader => not is_enough_without(account, root, leader, lost))
+    group = leaders.filter(leader => not is_enough(account, found, root, without(leader, lost)))
   }
 
   group
@@ -221,15 +267,16 @@ fn installations(account: Account) -> List<Found> {
   for root in roots(account) {
     sighted = numbers(account.products.size)
       .map(product => Evidence { product, paths: unchanged(account, product, root) })
-      .filter(each => is_enough(account, root, each) and not is_part_of_outer(account, root, each))
+      .filter(each => not each.paths.is_empty() and not is_part_of_outer(account, root, each))
+      .map(each => beside_nested(account, found, root, each))
     loop {
       present = files_below(untaken, root)
       rivals = sighted
         .map(each => Evidence { ..each, paths: each.paths.intersection(Set.of(present.keys())) })
-        .filter(each => is_enough(account, root, each))
+        .filter(each => is_enough(account, found, root, each))
       if rivals.is_empty() { break }
 
-      group = contest(account, root, rivals)
+      group = contest(account, found, root, rivals)
       best = best_of(group.flat_map(each => stories_of(account, each.product, present, path => {
         not account.site.has(root + path) and not is_nested_path(account, found, root, root + path)
       })))

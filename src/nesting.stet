@@ -4,45 +4,48 @@ import ./checksums { Listing }
 import ./sightings { Sighting }
 import ./site_path { Footprint }
 
-type Site {
-  listing: read Listing,
-  known: read Catalog,
+pub type Site {
+  pub readonly listing: read Listing,
+  pub readonly known: read Catalog,
   occupied: Footprint,
-  // The folder and product of each sighting that's a whole release. A library that many products
-  // ship brings as many sightings to its folder, so this isn't worked out for each pair.
-  whole: Set<(Str, Size)>,
+  // The sightings that a folder further in may give way to, by root.
+  hosts: Map<Str, List<Host>>,
 }
 
-// Returns the sightings that aren't a part of one further out.
-pub fn separate(found: [Sighting], listing: Listing, known: Catalog) -> List<Sighting> {
-  from found
+// A library that many products ship brings as many sightings to its folder, so whether one is a
+// whole release isn't worked out for each pair.
+type Host { sighting: read Sighting, is_whole: Bool }
 
-  claim every sighting in result { found.has(sighting) }
-  claim every sighting in found {
-    if sighting.is_certain(listing, known) { result.has(sighting) }
-  }
+pub fn Site.new(
+  found: [Sighting],
+  listing: Listing,
+  known: Catalog,
+  is_host: fn(Sighting) -> Bool,
+) -> Site {
+  from found, listing, known
 
-  var whole = Set<(Str, Size)>()
+  claim identical(result.listing, listing) and identical(result.known, known)
+
+  var hosts = Map<Str, List<Host>>()
   for sighting in found {
-    if is_whole_release(known.products[sighting.product], sighting.root, listing) {
-      whole.add((sighting.root, sighting.product))
-    }
+    if not is_host(sighting) { continue }
+    is_whole = is_whole_release(known.products[sighting.product], sighting.root, listing)
+    hosts.get_or_insert(sighting.root, []).push(Host { sighting, is_whole })
   }
 
-  site = Site { listing, known, occupied: Footprint(listing.map((path, _) => path[..])), whole }
-  by_root = found.group_by(sighting => sighting.root)
-  found.filter(inner => not site.is_part_of_any(inner, by_root))
+  Site { listing, known, occupied: Footprint(listing.map((path, _) => path[..])), hosts }
 }
 
-fn Site.is_part_of_any(self, inner: Sighting, by_root: Map<Str, List<Sighting>>) -> Bool {
+// True if the sighting is only a part of one further out.
+pub fn Site.is_part_of_any(self, inner: Sighting) -> Bool {
   claim if inner.is_certain(@listing, @known) { not result } by {
     sightings.has_a_unique_file(inner.root, inner.product, @listing, @known)
   }
 
   stands_alone = @is_whole(inner) or @has_uploads(inner)
   for root in site_path.folders_above(inner.root) {
-    for outer in by_root.get(root) else continue {
-      if @takes_in(outer, inner, stands_alone) { return true }
+    for host in @hosts.get(root) else continue {
+      if @takes_in(host, inner, stands_alone) { return true }
     }
   }
 
@@ -63,17 +66,20 @@ fn Site.covers(self, outer: Sighting, inner: Sighting) -> Bool {
   })
 }
 
-fn Site.takes_in(self, outer: Sighting, inner: Sighting, stands_alone: Bool) -> Bool {
+fn Site.takes_in(self, host: Host, inner: Sighting, stands_alone: Bool) -> Bool {
+  outer = host.sighting
   has_more = outer.paths.size > inner.paths.size
 
   // When a release moves its files into a subfolder, that folder looks like an older release.
   if has_more and outer.product == inner.product { return @covers(outer, inner) }
   if stands_alone { return false }
-  if not has_more { return @is_whole(outer) and @covers(outer, inner) }
+  if not has_more { return host.is_whole and @covers(outer, inner) }
   @covers(outer, inner) and @is_shared_code(outer, inner)
 }
 
-fn Site.is_whole(self, sighting: Sighting) -> Bool { @whole.has((sighting.root, sighting.product)) }
+fn Site.is_whole(self, sighting: Sighting) -> Bool {
+  is_whole_release(@known.products[sighting.product], sighting.root, @listing)
+}
 
 // An upload folder shows that its product is installed, and is protected only if that's reported.
 fn Site.has_uploads(self, sighting: Sighting) -> Bool {

@@ -90,7 +90,7 @@ test "upgrading a bundled plugin to any listed release never hides the site" (se
   })
 }
 
-test "listing a bundled library doesn't change whether a site with a unique file is found" (
+test "reporting a bundled library doesn't change whether a site with a unique file is found" (
   seed: u64,
 ) {
   var rng = random.new(seed)
@@ -98,6 +98,9 @@ test "listing a bundled library doesn't change whether a site with a unique file
   shipped = joined([files("own", left + rng.below(25), 2), moved_to("lib/", library)])
   site = joined([files("own", left, 2), moved_to("lib/", library)])
   bundler = software("Z", [shipped], ["up/"])
+
+  // This one isn't found in lib/, but it keeps the library's files from being unique to Z too.
+  other = software("L", [moved_to("vendor/", library)])
   expect keeps_site(report_on([software("L", [library]), bundler], site))
-    == keeps_site(report_on([bundler], site))
+    == keeps_site(report_on([other, bundler], site))
 }

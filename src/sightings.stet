@@ -1,13 +1,14 @@
 // Finds the folders that hold enough of a product's files to count as an installation of it.
 import ./catalog { Catalog, Product, Release }
 import ./checksums { Fingerprint, Listing }
-import ./nesting
+import ./roster { Roster }
 import ./site_path { Root }
 
 part proofs/sightings
 
 // The listing's files that some release of `product` ships, unchanged, if it's installed at `root`.
-pub data Sighting { root: Str, product: Size, paths: List<Str> }
+// Once nested installations have taken theirs, `shared` has those of them that may still count.
+pub data Sighting { root: Str, product: Size, paths: List<Str>, shared: List<Str> = [] }
 
 // True if the listed file is unchanged and unique to the product, were that installed at `root`.
 pub spec fn is_unique_file(
@@ -67,22 +68,12 @@ pub spec fn has_certain(
   }
 }
 
-// Returns the convincing sightings, in order of product for each root. Their files may overlap.
-pub fn find(listing: Listing, known: Catalog) -> List<Sighting> {
-  claim every sighting in result { sighting.is_genuine(listing, known) }
-  claim every root: Root, product: Size {
-    if has_ten_unique(root, product, listing, known) {
-      has_certain(result, root, product, listing, known)
-    }
-  }
-
-  nesting.separate(convincing_sightings(listing, known), listing, known)
-    .sorted_by(sighting => sighting.product)
-}
-
+// Returns the sightings that would be convincing if all those further in were installations. They
+// come innermost first, and in order of product for each root. Their files may overlap.
+//
 // Each folder is weighed before the next is gathered. A blank index.php makes a slight sighting of
 // every product that ships one, in every folder that has one, and those wouldn't fit in memory.
-fn convincing_sightings(listing: Listing, known: Catalog) -> List<Sighting> {
+pub fn find(listing: Listing, known: Catalog) -> List<Sighting> {
   from listing
 
   claim every sighting in result { sighting.is_genuine(listing, known) }
@@ -93,22 +84,23 @@ fn convincing_sightings(listing: Listing, known: Catalog) -> List<Sighting> {
   }
 
   roots = possible_roots(listing, known)
+  innermost_first = roots.keys().sorted_by(root => (-root.size, root))
   prove every root: Root, product: Size {
-    if has_ten_unique(root, product, listing, known) { roots.has(root) }
+    if has_ten_unique(root, product, listing, known) { innermost_first.has(root) }
   } by {
     has_a_unique_file(root, product, listing, known)
   }
 
-  var found = List<Sighting>()
-  for root, paths in roots {
+  var found = List<Sighting>(), sighted = Roster()
+  for at, root in innermost_first {
     invariant every sighting in found { sighting.is_genuine(listing, known) }
     invariant every done: Root, product: Size {
-      if not _rest.has(done) and has_ten_unique(done, product, listing, known) {
+      if innermost_first[..at].has(done) and has_ten_unique(done, product, listing, known) {
         has_certain(found, done, product, listing, known)
       }
     }
 
-    var here = gather(root, paths, listing, known)
+    var here = gather(root, roots[root], listing, known)
     prove every product: Size {
       if (root.is_empty() or root.ends_with("/"))
           and has_ten_unique(root, product, listing, known) {
@@ -118,8 +110,12 @@ fn convincing_sightings(listing: Listing, known: Catalog) -> List<Sighting> {
       has_a_unique_file(root, product, listing, known)
     }
 
-    here.retain((_, sighting) => sighting.is_convincing(listing, known))
-    found.append(here.values())
+    here.retain((_, sighting) => {
+      sighting.is_convincing(listing, known, path => sighted.answers_for(known, root, path))
+    })
+
+    for product, _ in here { sighted.add(root, product) }
+    found.append(here.values().sorted_by(sighting => sighting.product))
   }
 
   found
@@ -204,8 +200,14 @@ const common_files_per_missing = 3
 const enough_unique_files = 10
 
 // True if the sighting has enough unique files, or if its files outnumber the files that are
-// missing from a release that ships one of them. Edited files count on neither side.
-pub fn Sighting.is_convincing(self, listing: Listing, known: Catalog) -> Bool {
+// missing from a release that ships one of them. Edited files count on neither side, and nor do
+// absent ones that something further in answers for. `shared` files count only beside a unique one.
+pub fn Sighting.is_convincing(
+  self,
+  listing: Listing,
+  known: Catalog,
+  is_answered_for: fn(Str) -> Bool,
+) -> Bool {
   claim if @is_certain(listing, known) { result }
 
   fingerprints = Set.of(@paths.map(path => listing[path][..]))
@@ -217,7 +219,7 @@ pub fn Sighting.is_convincing(self, listing: Listing, known: Catalog) -> Bool {
   if unique_files >= enough_unique_files { return true }
 
   too_many = if unique_files > 0 {
-    @paths.size
+    @paths.size + @shared.size
   } else {
     fingerprints.size.ceil_div(common_files_per_missing)
   }
@@ -225,9 +227,26 @@ pub fn Sighting.is_convincing(self, listing: Listing, known: Catalog) -> Bool {
   product = known.products[@product]
   product.outline.has_release(
     too_many,
-    relative => not listing.has(@root + relative),
-    release => {
-      @paths.any(path => product.releases[release].ships(path[@root.size..], listing[path]))
+    relative => {
+      path = @root + relative
+      not listing.has(path) and not is_answered_for(path)
+    },
+    at => {
+      release = product.releases[at]
+      ships_any(release, @root, @paths, listing)
+        or (unique_files > 0 and ships_any(release, @root, @shared, listing))
     },
   )
+}
+
+fn ships_any(release: Release, root: Str, paths: [Str], listing: Listing) -> Bool {
+  paths.any(path => release.ships(path[root.size..], listing[path]))
+}
+
+// True if the folder has every file of one release, unchanged.
+pub fn Sighting.has_intact_release(self, listing: Listing, known: Catalog) -> Bool {
+  known.products[@product].releases.any(release => {
+    release.files.size <= @paths.size
+      and release.files.all((relative, fingerprint) => listing.get(@root + relative) == fingerprint)
+  })
 }

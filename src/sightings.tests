@@ -7,7 +7,7 @@ fn sighted(releases: [Str], site: Str) -> Text {
 }
 
 test "a product is found in each folder that holds it" {
-  expect sighted(["Q 1: a=1 lib/b=2"], "a=1 lib/b=2 old/a=1 old/lib/b=2") == "Q@ Q@old/"
+  expect sighted(["Q 1: a=1 lib/b=2"], "a=1 lib/b=2 old/a=1 old/lib/b=2") == "Q@old/ Q@"
   expect sighted(["Q 1: a=1"], "/home/ann/a=1") == "Q@/home/ann/"
   expect sighted(["Q 1: a=1"], "nota=1 b=1") == ""
 }
@@ -31,9 +31,4 @@ test "a license and a blank index don't make an installation" {
 test "products that share nearly everything are both sighted" {
   releases = ["P 1: a=1 b=2 c=3 d=4 p=5", "R 1: a=1 b=2 c=3 d=4 r=6"]
   expect sighted(releases, "a=1 b=2 c=3 d=4") == "P@ R@"
-}
-
-test "files that a release moved into a subfolder aren't a nested older release" {
-  releases = ["Q 1: a=1 b=2 c=3 d=4 index=5", "Q 2: lib/a=1 lib/b=2 lib/c=3 lib/d=4 index=6"]
-  expect sighted(releases, "lib/a=1 lib/b=2 lib/c=3 lib/d=4 index=6") == "Q@"
 }
