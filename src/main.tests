@@ -820,3 +820,102 @@ test "files that are a nested copy's of the same product don't make a site" with
     }
   })
 }
+
+test "a stray file doesn't make a site's code a second installation" with scenarios {
+  site = """
+    a2  www/index.php
+    b1  www/.htaccess
+    c1  www/core/db.php
+    c2  www/core/login.php
+    c3  www/core/feed.php
+    b1  www/core/.htaccess
+    99  www/media/cat.jpg
+    """
+
+  with_tool(() => {
+    expect run_on(site, quill_that_moved_its_code, "--to latest") == CommandResult {
+      stdout: """
+        7 files, 1 installation
+
+        www/: Quill 2.0
+          5 intact, 1 unknown, 1 upload
+          unknown    www/core/.htaccess
+          Nothing to do for Quill 2.0.
+
+        """,
+    }
+  })
+}
+
+test "a stray file doesn't get the code of an edited site removed" with scenarios {
+  site = """
+    ee  www/index.php
+    ef  www/.htaccess
+    c1  www/core/db.php
+    c2  www/core/login.php
+    c3  www/core/feed.php
+    b1  www/core/.htaccess
+    99  www/media/cat.jpg
+    """
+
+  with_tool(() => {
+    expect run_on(site, quill_that_moved_its_code, "--to latest") == CommandResult {
+      stdout: """
+        7 files, 1 installation
+
+        www/: Quill 2.0
+          3 intact, 2 edited, 1 unknown, 1 upload
+          edited     www/.htaccess
+          edited     www/index.php
+          unknown    www/core/.htaccess
+          Nothing to do for Quill 2.0.
+
+        """,
+    }
+  })
+}
+
+test "a blank index.php doesn't make a shared library another plugin" with scenarios {
+  site = """
+    00  p/alpha/index.php
+    a1  p/alpha/alpha.php
+    a2  p/alpha/admin.php
+    d1  p/alpha/vendor/sdk/api.php
+    d2  p/alpha/vendor/sdk/auth.php
+    d3  p/alpha/vendor/sdk/http.php
+    d4  p/alpha/vendor/sdk/json.php
+    00  p/alpha/vendor/index.php
+    """
+
+  releases = """
+    release Alpha 1.0
+    00  index.php
+    a1  alpha.php
+    a2  admin.php
+    d1  vendor/sdk/api.php
+    d2  vendor/sdk/auth.php
+    d3  vendor/sdk/http.php
+    d4  vendor/sdk/json.php
+    release Beta 1.0
+    00  index.php
+    b1  beta.php
+    d1  sdk/api.php
+    d2  sdk/auth.php
+    d3  sdk/http.php
+    d4  sdk/json.php
+    """
+
+  with_tool(() => {
+    expect run_on(site, releases, "--to latest") == CommandResult {
+      stdout: """
+        8 files, 1 installation
+
+        p/alpha/: Alpha 1.0
+          7 intact, 1 unknown
+          unknown    p/alpha/vendor/index.php
+          Nothing to do for Alpha 1.0.
+
+        """,
+    }
+  })
+}
