@@ -104,3 +104,37 @@ test "reporting a bundled library doesn't change whether a site with a unique fi
   expect keeps_site(report_on([software("L", [library]), bundler], site))
     == keeps_site(report_on([other, bundler], site))
 }
+
+// Edits some of the files, or all, or none.
+fn edited(edit rng: Rng, take shipped: Listing) -> Listing {
+  chance = [0.0, 0.5, 1.0][rng.below(3)]
+  for _, edit contents in shipped {
+    if rng.chance(chance) { contents = "eeee" }
+  }
+
+  shipped
+}
+
+// The site is a whole release of Z, whose subfolder has code that another release keeps at its top.
+// That's an older Z or another product. Up to half of its other files have been copied in too.
+test "a few stray files in a whole site's subfolder leave it one site, with nothing to do" (
+  seed: u64,
+) {
+  var rng = random.new(seed)
+  other_count = rng.between(2, 12)
+  (code, others) = (files("code", rng.between(1, 40), 1), files("other", other_count, 2))
+  lookalike = joined([code, others])
+  own = files("own", rng.between(1, 4), 3)
+  whole = joined([own, moved_to("core/", code)])
+  products: List<Software> = if rng.chance(0.5) {
+    [software("Z", [lookalike, whole], ["up/"])]
+  } else {
+    [software("P", [lookalike]), software("Z", [own, whole], ["up/"])]
+  }
+
+  strays = files("core/other", rng.between(1, other_count / 2), 2)
+  site = joined([whole, edited(edit rng, own), strays, files("up/", 1, 4)])
+  report = Account { products, site, named_uploads: [], targets: Map.of_pairs([("Z", 1)]) }.report()
+  expect headings(report) == ["./: Z 1"]
+  expect report.ends_with("  Nothing to do for Z 1.\n")
+}
