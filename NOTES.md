@@ -46,6 +46,11 @@
   folder that's a whole release itself, or has its product's upload folder, gives way only to more
   files of the same product. The outer one has to have enough files to be found, and for that only
   intact releases further in answer for what's absent.
+- A folder also gives way if it has unchanged files that the outer one lacks, when those alone are
+  too few to be found. The outer one must have more unchanged files, or be a whole release, edits
+  aside. That doesn't apply to a whole release, a folder that has its product's upload folder, or a
+  bundled plugin. That's another product whose common files the outer one ships, at least in part,
+  only along with a whole release of it.
 - In one folder, the product with the most unchanged files takes them, and the others are weighed
   again on what's left. If several have equally many and need the same files to be found at all,
   their best releases are compared, and ties are joined by "or". A product that's found without the

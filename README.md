@@ -183,6 +183,14 @@ missed if it has lost a file of its own, as can a site whose plugin has changed 
 isn't listed. The other way round, one stray file beside a plugin or library can be enough for a
 product that bundles it: any unique file, or even a blank index.php if the product has no other.
 
+**A subfolder that looks like another release** is read as a part of the site around it, if what the
+site lacks of its unchanged files is too little to be found alone. That takes a site with more
+unchanged files, or a whole release, edits aside. So a real installation that has lost most of its
+own files can be swallowed, and those that are left are then unknown. The other way round, one stray
+file still makes a false installation if the subfolder then is a whole release, or if it has its
+product's upload folder or is a bundled plugin. So do strays that are enough to be found. Before
+following a nested installation's plan, check that the site around it doesn't run on those files.
+
 **A file that the listing leaves out is called missing,** and may get `add`. The command above leaves
 out symbolic links, and files that it can't read, so check that nothing is there before adding one.
 

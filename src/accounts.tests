@@ -193,6 +193,28 @@ pub fn Account.with_targets(self, seed: u64) -> Account {
   account
 }
 
+// Adds a site whose release keeps all or some of another release's files in p/. It's a later
+// release of the same product, or a product of its own. Then p/ gets some more of those files.
+pub fn Account.with_moved_files(self, seed: u64) -> Account {
+  var dice = Dice { rng: random.new(seed), contents_used: 800 }, account = copy self
+  at = dice.rng.below(@products.size)
+  var files = dice.changed(Map(), dice.rng.between(1, 6))
+  moved = dice.files_of_any([@products[at]])
+  dice.upload(edit files, "p/", moved, dice.pick([1.0, 0.7, 0.5]))
+  shipment = Shipment { files, upload_folders: [] }
+  if @products[at].releases.size < @versions.size and dice.one_in(2) {
+    account.products[at].releases.push(shipment)
+  } else {
+    account.products.push(Software { name: "S", releases: [shipment] })
+  }
+
+  root = dice.pick(["new/", "new/", "", "up/"])
+  dice.upload(edit account.site, root, files, dice.pick([1.0, 1.0, 0.8, 0.5]))
+  strays = if dice.one_in(2) { moved } else { dice.files_of_any([@products[at]]) }
+  dice.upload(edit account.site, "{root}p/", strays, dice.pick([1.0, 0.5, 0.3]))
+  account
+}
+
 // Ignores some of the site's folders, which may overlap.
 fn Account.with_ignored_folders(self, seed: u64) -> Account {
   var rng = random.new(seed), account = copy self

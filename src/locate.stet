@@ -256,8 +256,9 @@ pub fn locate(listing: Listing, known: Catalog) -> Layout {
       }
     }
 
-    apart = rivals.filter(rival => not site.is_part_of_any(rival))
-    search.settle_folder(rivals[0].root, apart.filter_map(rival => search.beside_nested(rival)))
+    root = rivals[0].root
+    apart = site.separate(root, rivals, strays => search.beside_nested(strays) is not none)
+    search.settle_folder(root, apart.filter_map(rival => search.beside_nested(rival)))
   }
 
   search.layout

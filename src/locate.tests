@@ -169,3 +169,43 @@ test "a library still gives way to a site whose plugin has been upgraded" {
   site = "q=a1 {editor("js/", 1)} plugins/g/g=e1"
   expect located(releases.map(words => words[..]), site) == "G2@plugins/g/ Q1@"
 }
+
+// Q's own files, and a library that P ships too.
+const q_with_library = "Q 1: q=a1 r=a2 s=a3 {editor("js/", 1)}"
+
+test "stray files keep a folder apart once they're enough to be found" {
+  releases = ["P 1: x=c1 y=c2 z=c3 {editor("", 1)}", q_with_library]
+  site = "q=a1 r=a2 s=a3 {editor("js/", 1)} js/x=c1"
+  expect located(releases.map(words => words[..]), site) == "Q1@"
+  expect located(releases.map(words => words[..]), "{site} js/y=c2") == "P1@js/ Q1@"
+}
+
+test "a folder with stray files gives way only to more files, or to a whole release" {
+  releases = ["P 1: x=c1 y=c2 {editor("", 1)}", q_with_library]
+  site = "q=a1 {editor("js/", 1)} js/x=c1"
+  expect located(releases.map(words => words[..]), "{site} r=a2") == "Q1@"
+  expect located(releases.map(words => words[..]), "{site} r=e s=e") == "Q1@"
+  expect located(releases.map(words => words[..]), "{site} r=e") == "P1@js/ Q1@"
+}
+
+test "a folder with stray files stays apart if it's whole, has uploads or is a bundled plugin" {
+  plugin = "P 1: x=c1 y=c2 {editor("", 1)} up/"
+  site = "q=a1 r=a2 s=a3 {editor("js/", 1)} js/x=c1"
+  expect located([plugin, q_with_library], site) == "Q1@"
+  expect located([plugin, q_with_library], site + each(" js/y=e", " js/up/cat=e")) == "P1@js/ Q1@"
+
+  bundler = "{q_with_library} js/x=b1 js/y=b2"
+  expect located(["P 0: x=b1 y=b2 {editor("", 1)}", plugin, bundler], site) == "P2@js/ Q1@"
+}
+
+test "a site whose plugin has been upgraded doesn't give way to one that shares a library" {
+  releases = [
+    "G 1: a=d1 b=d2",
+    "G 2: g=e1",
+    "P 1: p=c1 {editor("", 1)} g/a=d1 g/b=d2",
+    q_with_library,
+  ]
+
+  site = "q=a1 r=a2 s=a3 {editor("js/", 1)} js/p=c1 js/g/g=e1"
+  expect located(releases.map(words => words[..]), site) == "G2@js/g/ P1@js/ Q1@"
+}

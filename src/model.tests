@@ -117,8 +117,9 @@ fn is_whole(product: Software, files: Listing) -> Bool {
   })
 }
 
-// True if a folder further out has all the same files, and they're better read as its own.
-fn is_part_of_outer(account: Account, root: Str, evidence: Evidence) -> Bool {
+// True if a folder further out has all the same files, or all but too few to be found, and they're
+// better read as its own.
+fn is_part_of_outer(account: Account, found: [Found], root: Str, evidence: Evidence) -> Bool {
   (product, here) = (account.products[evidence.product], files_below(account.site, root))
   uploads = product.releases.flat_map(release => release.upload_folders)
   stands_alone = is_whole(product, here)
@@ -127,18 +128,25 @@ fn is_part_of_outer(account: Account, root: Str, evidence: Evidence) -> Bool {
     below = root[outer.size..]
     for other, software in account.products {
       paths = unchanged(account, other, outer)
-      if not evidence.paths.all(path => paths.has(below + path)) { continue }
+      common = Set.of(evidence.paths.filter(path => paths.has(below + path)).keys())
+      strays = beside_nested(account, found, root, without(evidence, common))
+      if common.is_empty() or is_enough(account, found, root, strays) { continue }
       if not is_enough(account, [], outer, Evidence { product: other, paths }) { continue }
-      is_better = if paths.size == evidence.paths.size {
-        not stands_alone and is_whole(software, files_below(account.site, outer))
+
+      is_outer_whole = is_whole(software, files_below(account.site, outer))
+      is_bundled = other != evidence.product and not common.all(path => {
+        software.releases.any(release => {
+          shipped = files_below(release.files, below)
+          shipped.get(path) == here[path] and not is_whole(product, shipped)
+        })
+      })
+
+      is_better = if common != evidence.paths {
+        not stands_alone and not is_bundled and (paths.size > evidence.paths.size or is_outer_whole)
+      } else if paths.size == evidence.paths.size {
+        not stands_alone and is_outer_whole
       } else {
-        other == evidence.product
-          or (not stands_alone and evidence.paths.all(path => {
-            software.releases.any(release => {
-              shipped = files_below(release.files, below)
-              shipped.get(path) == here[path] and not is_whole(product, shipped)
-            })
-          }))
+        other == evidence.product or not (stands_alone or is_bundled)
       }
 
       if is_better { return true }
@@ -267,7 +275,9 @@ fn installations(account: Account) -> List<Found> {
   for root in roots(account) {
     sighted = numbers(account.products.size)
       .map(product => Evidence { product, paths: unchanged(account, product, root) })
-      .filter(each => not each.paths.is_empty() and not is_part_of_outer(account, root, each))
+      .filter(
+        each => not each.paths.is_empty() and not is_part_of_outer(account, found, root, each)
+      )
       .map(each => beside_nested(account, found, root, each))
     loop {
       present = files_below(untaken, root)
@@ -651,6 +661,13 @@ test "the report is the model's" (seed: u64) {
 test "the report is the model's when some files are optional" (seed: u64) {
   each_account(seed, plain => {
     account = plain.with_optional_files(seed)
+    expect account.report() == expected_report(account, true)
+  })
+}
+
+test "the report is the model's when a subfolder looks like another release" (seed: u64) {
+  each_account(seed, plain => {
+    account = plain.with_moved_files(seed ^ u64(plain.site.size))
     expect account.report() == expected_report(account, true)
   })
 }

@@ -8,8 +8,8 @@ pub type Site {
   pub readonly listing: read Listing,
   pub readonly known: read Catalog,
   occupied: Footprint,
-  // The sightings that a folder further in may give way to, by root.
-  hosts: Map<Str, List<Host>>,
+  // The sightings that a folder further in may give way to, by root and product.
+  hosts: Map<Str, Map<Size, Host>>,
 }
 
 // A library that many products ship brings as many sightings to its folder, so whether one is a
@@ -26,55 +26,92 @@ pub fn Site.new(
 
   claim identical(result.listing, listing) and identical(result.known, known)
 
-  var hosts = Map<Str, List<Host>>()
+  var hosts = Map<Str, Map<Size, Host>>()
   for sighting in found {
     if not is_host(sighting) { continue }
     is_whole = is_whole_release(known.products[sighting.product], sighting.root, listing)
-    hosts.get_or_insert(sighting.root, []).push(Host { sighting, is_whole })
+    hosts.get_or_insert(sighting.root, Map()).put(sighting.product, Host { sighting, is_whole })
   }
 
   Site { listing, known, occupied: Footprint(listing.map((path, _) => path[..])), hosts }
 }
 
-// True if the sighting is only a part of one further out.
-pub fn Site.is_part_of_any(self, inner: Sighting) -> Bool {
-  claim if inner.is_certain(@listing, @known) { not result } by {
-    sightings.has_a_unique_file(inner.root, inner.product, @listing, @known)
-  }
+// Returns those of one folder's sightings that aren't a part of one further out. `is_found` says
+// whether some of a sighting's files would be enough for an installation.
+pub fn Site.separate(
+  self,
+  root: Str,
+  rivals: [Sighting],
+  is_found: fn(Sighting) -> Bool,
+) -> List<Sighting> {
+  from rivals
 
-  stands_alone = @is_whole(inner) or @has_uploads(inner)
-  for root in site_path.folders_above(inner.root) {
-    for host in @hosts.get(root) else continue {
-      if @takes_in(host, inner, stands_alone) { return true }
-    }
-  }
-
-  false
-}
-
-// True if the outer sighting has all of the inner one's files.
-fn Site.covers(self, outer: Sighting, inner: Sighting) -> Bool {
-  claim if result {
-    outer.root != inner.root and every path in inner.paths {
-      sightings.is_evidence(path, outer.root, outer.product, @listing, @known)
-    }
-  }
-
-  outer.root != inner.root and inner.paths.all(path => {
-    relative = path.strip_prefix(outer.root) else return false
-    @known.products[outer.product].recognizes(relative, @listing[path])
+  groups = @hosts_sharing(root, rivals)
+  rivals.filter(inner => {
+    stands_alone = not groups.is_empty() and (@is_whole(inner) or @has_uploads(inner))
+    not groups.any(hosts => @is_part_of_any(inner, stands_alone, hosts, is_found))
   })
 }
 
-fn Site.takes_in(self, host: Host, inner: Sighting, stands_alone: Bool) -> Bool {
-  outer = host.sighting
-  has_more = outer.paths.size > inner.paths.size
+// Returns the hosts further out that have any of the rivals' files. Those in one group have just
+// the same ones, so a library that many hosts ship is compared with each rival only once.
+fn Site.hosts_sharing(self, root: Str, rivals: [Sighting]) -> List<List<Host>> {
+  from self, rivals
 
-  // When a release moves its files into a subfolder, that folder looks like an older release.
-  if has_more and outer.product == inner.product { return @covers(outer, inner) }
-  if stands_alone { return false }
-  if not has_more { return host.is_whole and @covers(outer, inner) }
-  @covers(outer, inner) and @is_shared_code(outer, inner)
+  var files = Set<Str>(), groups = Map<List<Str>, List<Host>>()
+  for rival in rivals { files.extend(rival.paths) }
+  for outer in site_path.folders_above(root).filter(folder => folder != root) {
+    hosts = @hosts.get(outer) else continue
+    var common = Map<Size, List<Str>>()
+    for path in files {
+      for product in @known.sources[@listing[path]].get(path[outer.size..]) else continue {
+        if hosts.has(product) { common.get_or_insert(product, []).push(path) }
+      }
+    }
+
+    for product, paths in common { groups.get_or_insert(paths, []).push(hosts[product]) }
+  }
+
+  groups.values()
+}
+
+// `hosts` all have the same ones of the inner sighting's files.
+fn Site.is_part_of_any(
+  self,
+  inner: Sighting,
+  stands_alone: Bool,
+  hosts: [Host],
+  is_found: fn(Sighting) -> Bool,
+) -> Bool {
+  stronger = hosts.filter(host => host.outweighs(inner, stands_alone))
+  first = stronger.first() else return false
+  strays = Sighting { ..inner, paths: inner.paths.filter(path => not @has(first.sighting, path)) }
+  is_covered = strays.paths.is_empty()
+  if not is_covered and (stands_alone or is_found(strays)) { return false }
+
+  stronger.any(host => {
+    host.sighting.product == inner.product
+      or (is_covered and not host.has_more(inner))
+      or @is_shared_code(host.sighting, inner)
+  })
+}
+
+fn Host.has_more(self, inner: Sighting) -> Bool { @sighting.paths.size > inner.paths.size }
+
+// When a release moves its files into a subfolder, that folder looks like an older release, and may
+// be a whole one. So even a sighting that stands alone can give way to more of the same product.
+fn Host.outweighs(self, inner: Sighting, stands_alone: Bool) -> Bool {
+  if stands_alone {
+    return @has_more(inner) and @sighting.product == inner.product
+  }
+
+  @has_more(inner) or @is_whole
+}
+
+// True if the listed file is one of the outer sighting's.
+fn Site.has(self, outer: Sighting, path: Str) -> Bool {
+  relative = path.strip_prefix(outer.root) else return false
+  @known.products[outer.product].recognizes(relative, @listing[path])
 }
 
 fn Site.is_whole(self, sighting: Sighting) -> Bool {
@@ -88,11 +125,11 @@ fn Site.has_uploads(self, sighting: Sighting) -> Bool {
   )
 }
 
-// True if the outer product ships all the inner one's files in releases that don't bundle it, as
-// when both include one library.
+// True if the outer product ships all the files that the two have in common in releases that don't
+// bundle the inner one, as when both include one library.
 fn Site.is_shared_code(self, outer: Sighting, inner: Sighting) -> Bool {
   subfolder = inner.root[outer.root.size..]
-  var left = copy inner.paths
+  var left = inner.paths.filter(path => @has(outer, path))
   for release in @known.products[outer.product].releases {
     rest = left.filter(path => not release.ships(path[outer.root.size..], @listing[path]))
     if rest.size == left.size { continue }

@@ -1,5 +1,6 @@
 // The rules in NOTES.md, checked in the printed report of random accounts. Each test says what must
 // or mustn't happen to the site, and leaves the choice of installations to the program.
+import random { Rng }
 import ./accounts {
   Account, Shipment, Software, each_account, each_ignoring_account, each_targeted_account,
   is_in_the_way,
@@ -513,5 +514,24 @@ test "a release that's mostly missing never has more obsolete files than intact 
         }
       }
     }
+  })
+}
+
+fn shuffled(edit rng: Rng, files: Listing) -> Listing {
+  var entries = (copy files).into_list()
+  rng.shuffle(edit entries)
+  Map.of_pairs(entries)
+}
+
+test "the order of the listing's lines, or of a release's, never changes a report" (seed: u64) {
+  var rng = random.new(seed)
+  each_targeted_account(seed, plain => {
+    account = plain.with_moved_files(rng.next())
+    var mixed = Account { ..account, site: shuffled(edit rng, account.site) }
+    for edit product in mixed.products {
+      for edit release in product.releases { release.files = shuffled(edit rng, release.files) }
+    }
+
+    expect mixed.report() == account.report()
   })
 }

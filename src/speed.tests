@@ -55,7 +55,7 @@ fn plugin_files(root: Str, product: Int, version: Int, sharing: Sharing) -> List
     files("{root}p{product}-", 2, 10 + product * 10 + version),
   ]
 
-  if sharing == :blank_index_too { parts.push(files("{root}index", 1, 1)) }
+  if sharing is :blank_index_too | :copy_above { parts.push(files("{root}index", 1, 1)) }
   parts
 }
 
