@@ -257,16 +257,38 @@ pub fn locate(listing: Listing, known: Catalog) -> Layout {
     }
 
     root = rivals[0].root
-    apart = site.separate(root, rivals, strays => search.beside_nested(strays) is not none)
-    search.settle_folder(root, apart.filter_map(rival => search.beside_nested(rival)))
+    search.settle_folder(root, search.entrants(site, root, rivals))
   }
 
   search.layout
 }
 
+// Returns the folder's sightings that are neither a part of one further out, nor too little once
+// the installations further in have their files.
+fn Search.entrants(self, site: nesting.Site, root: Str, rivals: [Sighting]) -> List<Sighting> {
+  from rivals
+
+  proved require identical(site.listing, @listing) and identical(site.known, @known)
+  proved require @is_sound() and are_rivals(rivals, root, @listing, @known)
+  claim are_rivals(result, root, @listing, @known)
+  claim every rival in rivals {
+    if rival.is_certain(@listing, @known) { @keeps(result, root, rival.product) }
+  }
+
+  site
+    .separate(root, rivals, strays => @beside_nested(strays) is not none)
+    .filter_map(rival => @beside_nested(rival))
+}
+
 // Returns what the installations further in leave of the sighting, or none if that's too little.
 fn Search.beside_nested(self, sighting: Sighting) -> Sighting? {
   from sighting
+
+  claim if result is some(rest) { rest.is_part_of(sighting) }
+  claim if @is_sound() and sighting.is_certain(@listing, @known) {
+    @layout.reports(sighting.root, sighting.product)
+      or (result is some(rest) and rest.is_certain(@listing, @known))
+  }
 
   rest = Sighting {
     ..sighting,
@@ -327,12 +349,7 @@ fn Search.still_running(self, root: Str, rivals: [Sighting]) -> List<Sighting> {
 fn Search.without_taken(self, sighting: Sighting) -> Sighting? {
   from sighting
 
-  claim if result is some(rest) {
-    rest.root == sighting.root
-      and rest.product == sighting.product
-      and every path in rest.paths { sighting.paths.has(path) }
-  }
-
+  claim if result is some(rest) { rest.is_part_of(sighting) }
   claim if @is_sound() and sighting.is_certain(@listing, @known) {
     @layout.reports(sighting.root, sighting.product)
       or (result is some(rest) and rest.is_certain(@listing, @known))

@@ -46,11 +46,23 @@ pub fn Site.separate(
 ) -> List<Sighting> {
   from rivals
 
+  claim every kept in result { rivals.has(kept) }
+  claim every inner in rivals {
+    if inner.is_certain(@listing, @known) { result.has(inner) or @has_lost_ten(inner, is_found) }
+  }
+
   groups = @hosts_sharing(root, rivals)
   rivals.filter(inner => {
     stands_alone = not groups.is_empty() and (@is_whole(inner) or @has_uploads(inner))
     not groups.any(hosts => @is_part_of_any(inner, stands_alone, hosts, is_found))
   })
+}
+
+// True if `is_found` refuses a part of the sighting that has all its ten or more unique files.
+pub spec fn Site.has_lost_ten(self, inner: Sighting, is_found: fn(Sighting) -> Bool) -> Bool {
+  any strays: Sighting {
+    strays.is_part_of(inner) and strays.is_certain(@listing, @known) and not is_found(strays)
+  }
 }
 
 // Returns the hosts further out that have any of the rivals' files. Those in one group have just
@@ -83,9 +95,11 @@ fn Site.is_part_of_any(
   hosts: [Host],
   is_found: fn(Sighting) -> Bool,
 ) -> Bool {
+  claim if result and inner.is_certain(@listing, @known) { @has_lost_ten(inner, is_found) }
+
   stronger = hosts.filter(host => host.outweighs(inner, stands_alone))
   first = stronger.first() else return false
-  strays = Sighting { ..inner, paths: inner.paths.filter(path => not @has(first.sighting, path)) }
+  strays = @strays_of(inner, first.sighting)
   is_covered = strays.paths.is_empty()
   if not is_covered and (stands_alone or is_found(strays)) { return false }
 
@@ -94,6 +108,21 @@ fn Site.is_part_of_any(
       or (is_covered and not host.has_more(inner))
       or @is_shared_code(host.sighting, inner)
   })
+}
+
+// Returns the inner sighting's files that the outer one lacks.
+fn Site.strays_of(self, inner: Sighting, outer: Sighting) -> Sighting {
+  from inner
+
+  require outer.root != inner.root
+  claim result.is_part_of(inner)
+  claim if inner.is_certain(@listing, @known) {
+    result.is_certain(@listing, @known) and not result.paths.is_empty()
+  } by {
+    sightings.has_a_unique_file(inner.root, inner.product, @listing, @known)
+  }
+
+  Sighting { ..inner, paths: inner.paths.filter(path => not @has(outer, path)) }
 }
 
 fn Host.has_more(self, inner: Sighting) -> Bool { @sighting.paths.size > inner.paths.size }
@@ -110,6 +139,10 @@ fn Host.outweighs(self, inner: Sighting, stands_alone: Bool) -> Bool {
 
 // True if the listed file is one of the outer sighting's.
 fn Site.has(self, outer: Sighting, path: Str) -> Bool {
+  claim if result {
+    sightings.is_evidence(path, outer.root, outer.product, @listing, @known)
+  }
+
   relative = path.strip_prefix(outer.root) else return false
   @known.products[outer.product].recognizes(relative, @listing[path])
 }
