@@ -215,6 +215,20 @@ pub fn Account.with_moved_files(self, seed: u64) -> Account {
   account
 }
 
+// Gives each product that has room a last release with other paths, and copies a little of it in.
+pub fn Account.with_rewrites(self, seed: u64) -> Account {
+  var dice = Dice { rng: random.new(seed), contents_used: 700 }, account = copy self
+  for edit product in account.products {
+    if product.releases.size == @versions.size { continue }
+    var files = dice.changed(Map(), dice.rng.below(3))
+    for at in 0..dice.rng.between(1, 6) { files["src/{at}"] = dice.unique_contents() }
+    product.releases.push(Shipment { files, upload_folders: [] })
+    for root in ["", "p/", "up/"] { dice.upload(edit account.site, root, files, 0.3) }
+  }
+
+  account
+}
+
 // Ignores some of the site's folders, which may overlap.
 fn Account.with_ignored_folders(self, seed: u64) -> Account {
   var rng = random.new(seed), account = copy self

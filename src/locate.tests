@@ -209,3 +209,18 @@ test "a site whose plugin has been upgraded doesn't give way to one that shares 
   site = "q=a1 r=a2 s=a3 {editor("js/", 1)} js/p=c1 js/g/g=e1"
   expect located(releases.map(words => words[..]), site) == "G2@js/g/ P1@js/ Q1@"
 }
+
+test "more files of the same product don't take in a stray file's folder if it stands alone" {
+  releases = ["Q 1: a=1 b=2 c=3 index=5 m=0 up/", "Q 2: lib/a=1 lib/b=2 lib/c=3 index=6 x=7 y=8"]
+  site = "lib/a=1 lib/b=2 lib/c=3 index=6 x=7 y=8"
+  sign = each("lib/m=e", "lib/up/cat=e")
+  expect located(releases, "{site} lib/index=5") == "Q2@"
+  expect located(releases, "{site} lib/index=e {sign}") == "Q2@"
+  expect located(releases, "{site} lib/index=5 {sign}") == "Q1@lib/ Q2@"
+}
+
+test "a folder doesn't give way to a site that's only found because of it" {
+  newest = "Q 3: top=9 lib/a=1 lib/b=2 lib/x=3 lib/y=4 lib/z=5"
+  releases = ["Q 1: a=1 b=2", "Q 2: a=1 b=2 x=3 y=4 z=5", newest]
+  expect located(releases, "top=9 lib/a=1 lib/b=2") == "Q1@lib/ Q3@"
+}

@@ -672,6 +672,13 @@ test "the report is the model's when a subfolder looks like another release" (se
   })
 }
 
+test "the report is the model's when a site has a few files from a rewrite" (seed: u64) {
+  each_account(seed, plain => {
+    account = plain.with_rewrites(seed ^ u64(plain.site.size))
+    expect account.report() == expected_report(account, true)
+  })
+}
+
 test "the report is the model's when some products have targets" (seed: u64) {
   each_targeted_account(seed, account => {
     expect account.report() == expected_report(account, true)

@@ -502,7 +502,8 @@ test "with ignored folders, the steps still give the new release, and remove non
 }
 
 test "a release that's mostly missing never has more obsolete files than intact ones" (seed: u64) {
-  each_account(seed, account => {
+  each_account(seed, plain => {
+    account = plain.with_rewrites(seed ^ u64(plain.site.size))
     text = account.report()
     for section in sections(text) {
       for named in section.named.filter(named => named.origins.is_empty()) {
