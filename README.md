@@ -227,8 +227,17 @@ was under way, since no step warns of it.
 **Brackets and braces in an `uploads` line are ordinary characters,** so `uploads 20[12]9` protects
 only a folder of that very name. Write a line for each folder.
 
-**Time** grows with the number of folders that have a common file, such as a blank index.php, times
-the number of products that ship it. 8,000 folders against 2,000 plugins take about 4 seconds.
+**Time** grows with the number of files that many products ship, such as a blank index.php or a
+library's, times the number of those products. The order of the lines hardly matters, and nor does
+the number of releases, unless each one renames all of a product's own files.
+
+- 8,000 folders with a blank index.php, against 2,000 plugins with 40 releases each, take about 4
+  seconds.
+- 200 plugins with a library of 200 files, against 300 that ship it, take about 3 seconds.
+- Each file is weighed by every installation around it. 600 add-ons in one folder, with 72,000 files
+  in and below it, take about 4 seconds.
+- **A site whose code is all edited can still take minutes,** if hundreds of releases tie. With 500
+  releases of 3,000 files, each such site takes about 12 seconds.
 
 **A release that isn't in the lists** can't be named. A healthy site on it is reported as the listed
 release that explains it best, or often as an unfinished upgrade between two, since a stopped
@@ -248,7 +257,7 @@ are numbered as in NOTES.md.
 
 **The proofs take the report's headings as given.** Apart from the rule of ten unique files, none
 says that a site is found, and none says that its release is the right one. If a site is missed, its
-upload folders and the files that it needs aren't protected. REVIEWS.md has such a case.
+upload folders and the files that it needs aren't protected.
 
 **Proved of the whole analysis** (src/explain.stet), from the input, once it's been read, to the
 statuses and steps. All of it holds with `--ignore` too.
@@ -287,8 +296,9 @@ answer is used.
   order is only tested.
 - Ties are kept (4). Releases that score the same are reported together, and so are upgrades, if
   they qualify as NOTES.md's other rules say. If the folder compares alike with two releases in a
-  row, neither is chosen alone. A product with as many files as the winner is scored against it,
-  unless it can spare the files that they share. Comparing and scoring are only tested.
+  row, and both or neither are mostly missing with more obsolete files than intact ones, neither is
+  chosen alone. A product with as many files as the winner is scored against it, unless it can spare
+  the files that they share. Comparing and scoring are only tested.
 - Ignoring a file changes no owner, and no status or step of any other path. It takes away no step
   but that file's `remove` (15).
 - Each file is sorted under its owner, and each line about it has a status or step that it was
@@ -301,7 +311,8 @@ answer is used.
 
 - Reading the files and options, including how paths and versions are spelled, and choosing targets.
 - Finding a site that has nine unique files or fewer, and telling a nested installation from a part
-  of the one around it.
+  of the one around it. That includes finding a site whose bundled plugin has been upgraded (16).
+- That the order of the input's lines changes nothing (17), and how long a run takes.
 - Which release is best, and which installation owns a file.
 - The statuses and steps that the proofs leave open. No proof says that a dropped file *is* called
   obsolete or gets `remove`, or that `add` names only the new release's files.
@@ -311,10 +322,13 @@ answer is used.
   heading, and "Nothing to do" and "No plan". The same goes for error messages and exit codes.
 
 A slow model of the whole program (src/model.tests) has to give the same report, word for word, on
-thousands of random accounts. They have up to three products, with forks, bundled plugins, nested
+thousands of random accounts. They have up to four products, with forks, bundled plugins, nested
 and half-uploaded sites, edited, blocked and optional files, `--uploads`, `--ignore` and targets.
+Some also have files from a rewrite, or a release that keeps another's files in a subfolder.
 The command itself is compared with it too, with every kind of version label, in shuffled lists.
 Other tests check the rules in the printed report without the model, follow each upgrade's and
-plan's steps, find nothing wrong with a whole release, and limit memory by the input's size. A
-script checks an account of 552,000 files against 5,100 releases, which takes about 3 seconds and
-320 MB, or 4 seconds and 390 MB with `--to latest`, whether or not its folders are ignored.
+plan's steps, find nothing wrong with a whole release, and limit memory and work. Others build a
+site with stray files, an upgraded plugin or a stopped upgrade, and expect it in the report. A
+script checks an account of 552,000 files against 5,100 releases, which takes about 2 seconds and
+310 MB, or 370 MB with `--to latest`, whether or not its folders are ignored. Two more time the
+first two accounts under "Time" above.

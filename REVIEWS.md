@@ -1,5 +1,7 @@
 # Reviews
 
+Each review describes the commit that it names. Of the numbered bugs, only 3 is still open.
+
 ## 2027-01-09, at 16b6176
 
 Tried on the built program: line ends, odd names, cut and empty input, pipes, links, folders of
