@@ -198,8 +198,8 @@ out symbolic links, and files that it can't read, so check that nothing is there
 file that the site still uses can be called obsolete. Before removing obsolete files, check that the
 site really was upgraded to the release in the heading.
 
-**A few files from a later rewrite can still decide the heading.** The rewrite is only passed over if
-more than half of its files are missing, and it would have more obsolete files than intact ones.
+**A few files from a later rewrite can still decide the heading.** The rewrite is only passed over
+if more than half of its files are missing, and it would have more obsolete files than intact ones.
 Edited files aren't missing, so a site that keeps most of the rewrite's paths is taken for it. It
 may also still be an unfinished upgrade's new release, whose steps remove the older code. And a real
 site that has lost most of its release, and kept more leftovers, is read as an older release or as
@@ -228,8 +228,8 @@ was under way, since no step warns of it.
 only a folder of that very name. Write a line for each folder.
 
 **Time** grows with the number of files that many products ship, such as a blank index.php or a
-library's, times the number of those products. The order of the lines hardly matters, and nor does
-the number of releases, unless each one renames all of a product's own files.
+library's, times the number of those products. The order of the lines hardly matters, and more
+releases add little to that, unless each one renames all of a product's own files.
 
 - 8,000 folders with a blank index.php, against 2,000 plugins with 40 releases each, take about 4
   seconds.
