@@ -264,35 +264,35 @@ statuses and steps. All of it holds with `--ignore` too.
 
 - Each listed file comes out exactly once, with at most one owner (1).
 - A folder with ten unique files is reported as that product, perhaps in a tie, and nothing in its
-  upload folders is obsolete (7).
+  upload folders is obsolete (6).
 - An installation gets a plan just when its heading names one product, which has a target, and not
   all its releases are later than that.
 - A file whose fingerprint is in no release is never outdated or obsolete (2).
-- `overwrite` and `remove` only name a file that's just as an earlier release shipped it there (11).
+- `overwrite` and `remove` only name a file that's just as an earlier release shipped it there (2).
 - No file is obsolete, or gets `remove`, if it's in an `--uploads` folder or a reported
-  installation's upload folder (3), or if any installation needs its path (12). Nor is it obsolete
-  if any reported release ships its path (5).
+  installation's upload folder, or if any installation needs its path. Nor is it obsolete
+  if any reported release ships its path (3).
 - `remove` never names a path at, above or below one that gets `add` or `unblock`.
 - `add` never names a listed file, or a path that a listed file is in the way of.
-- An optional file never gets `add` or `unblock` from its own product (14).
-- A plan or an unfinished upgrade leaves out no file of the new release (6):
+- An optional file never gets `add` or `unblock` from its own product (11).
+- A plan or an unfinished upgrade leaves out no file of the new release (5):
   - An absent file gets `add` or `unblock`, unless it's optional or a nested installation answers
     for it.
   - The installation's own copy from an older release gets `overwrite`.
   - Any other file that isn't right gets `merge`, `leave` or `skip`, if the plan or upgrade
     changes it.
 - The ignored files are just the listing's files in the `--ignore` folders, and none gets `remove`.
-  Ignoring changes no installation or release (15).
+  Ignoring changes no installation or release (12).
 
 **Proved of the command** (src/main.stet): once it has read an `uploads` line with `*` or `?`, it
-makes no report (10).
+makes no report (9).
 
 **Proved of one stage.** It's only tested that each stage is given the right input, and that its
 answer is used.
 
 - An `uploads` line is either refused, or its folder is kept for that product.
 - Each product's releases are sorted by version, whatever order the lists give them in. A patch
-  comes after the release that it patches, if their numbers are spelled alike (9). The rest of the
+  comes after the release that it patches, if their numbers are spelled alike (8). The rest of the
   order is only tested.
 - Ties are kept (4). Releases that score the same are reported together, and so are upgrades, if
   they qualify as NOTES.md's other rules say. If the folder compares alike with two releases in a
@@ -300,23 +300,23 @@ answer is used.
   chosen alone. A product with as many files as the winner is scored against it, unless it can spare
   the files that they share. Comparing and scoring are only tested.
 - Ignoring a file changes no owner, and no status or step of any other path. It takes away no step
-  but that file's `remove` (15).
+  but that file's `remove` (12).
 - Each file is sorted under its owner, and each line about it has a status or step that it was
   given. Every step gets a line. So does every status that needs attention, unless the file is
   ignored.
 - The line about unlisted releases stands above the steps just when an unfinished upgrade changes an
-  edited file. It doesn't alter the steps (8).
+  edited file. It doesn't alter the steps (7).
 
 **Only tested:**
 
 - Reading the files and options, including how paths and versions are spelled, and choosing targets.
 - Finding a site that has nine unique files or fewer, and telling a nested installation from a part
-  of the one around it. That includes finding a site whose bundled plugin has been upgraded (16).
-- That the order of the input's lines changes nothing (17), and how long a run takes.
+  of the one around it. That includes finding a site whose bundled plugin has been upgraded (13).
+- That the order of the input's lines changes nothing (14), and how long a run takes.
 - Which release is best, and which installation owns a file.
 - The statuses and steps that the proofs leave open. No proof says that a dropped file *is* called
   obsolete or gets `remove`, or that `add` names only the new release's files.
-- That `--to` and `optional` leave the rest of the report alone (13, 14).
+- That `--to` and `optional` leave the rest of the report alone (10, 11).
 - That an ignored file is counted once, and has no status line without `--all`.
 - The printed report: its headings, counts and wording, that each list of steps is printed under its
   heading, and "Nothing to do" and "No plan". The same goes for error messages and exit codes.

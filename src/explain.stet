@@ -98,7 +98,7 @@ pub fn explain(
 
   claim result.goals.are_goals_of(result.layout)
 
-  // Rule 6: an upgrade or a plan leaves out no file of the new release.
+  // Rule 5: an upgrade or a plan leaves out no file of the new release.
   claim every at, installation in result.goals.installations {
     every reading, target in installation.readings {
       if installation.aim is :reach(_) or not target.upgraded_from.is_empty() {
@@ -109,7 +109,7 @@ pub fn explain(
     }
   }
 
-  // Rules 3 and 5, and the exception in 13.
+  // Rule 3, for the statuses.
   claim every file in result.files {
     if file.statuses.has(:obsolete) {
       not is_protected(file.path, known, result.layout, named_uploads)
@@ -117,7 +117,7 @@ pub fn explain(
     }
   }
 
-  // Rule 7, which speaks of what's on the site and not of what was found.
+  // Rule 6, which speaks of what's on the site and not of what was found.
   claim every root: site_path.Root, product: Size {
     if sightings.has_ten_unique(root, product, listing, known) {
       result.layout.reports(root, product)
@@ -134,7 +134,7 @@ pub fn explain(
     }
   }
 
-  // Rules 11 and 12: no step destroys what can't be got back, or what's still needed.
+  // Rules 2 and 3: no step destroys what can't be got back, or what's still needed.
   claim every action in result.actions {
     if action.step is :overwrite | :remove {
       listing.get(action.path) is some(fingerprint) and known.has_fingerprint(fingerprint)
@@ -166,13 +166,13 @@ pub fn explain(
     }
   }
 
-  // With rule 6, an edited file gets `merge` just when the upgrade changes it, as rule 8 supposes.
+  // With rule 5, an edited file gets `merge` just when the upgrade changes it, as rule 7 supposes.
   claim every action in result.actions { not action.merges_needlessly(known, result.goals) }
 
-  // Rule 14.
+  // Rule 11.
   claim every action in result.actions { not action.adds_optional(known, result.goals) }
 
-  // Rule 15: just the listing's files in those folders are ignored, and none of them is removed.
+  // Rule 12: just the listing's files in those folders are ignored, and none of them is removed.
   claim every path: Text {
     result.ignored.has(path)
       == (listing.has(path) and any folder in ignored_folders { path.starts_with(folder) })
@@ -222,7 +222,7 @@ pub fn explain(
   explanation
 }
 
-// Rule 15: ignoring a folder never changes which installations or releases are reported.
+// Rule 12: ignoring a folder never changes which installations or releases are reported.
 pub proof fn ignoring_keeps_installations(
   listing: Listing,
   known: Catalog,
@@ -267,7 +267,7 @@ fn files_inside(folders: [Folder], listing: Listing) -> Set<Text> {
 // Sets some of the listing's files aside. They keep the statuses that they were judged to have,
 // since the report still counts them as copied, or doubts an upgrade because of them.
 fn Explanation.ignore(edit self, take paths: Set<Text>) {
-  // Rule 15: no installation, release, owner or judgment changes, and nothing of any other path.
+  // Rule 12: no installation, release, owner or judgment changes, and nothing of any other path.
   claim identical(@layout, old @layout) and identical(@goals, old @goals)
   claim identical(@files, old @files) and identical(@ignored, old paths)
   claim @gaps.size == (old @gaps).size and every at, lacking in @gaps {
@@ -291,6 +291,6 @@ fn Explanation.ignore(edit self, take paths: Set<Text>) {
   @ignored = paths
   for edit lacking in @gaps { lacking.retain(gap => not @ignored.has(gap.path)) }
 
-  // Any other step is for a file of the new release, which rule 6 doesn't let the steps leave out.
+  // Any other step is for a file of the new release, which rule 5 doesn't let the steps leave out.
   @actions.retain(action => action.step is not :remove or not @ignored.has(action.path))
 }

@@ -226,7 +226,7 @@ type Search {
 }
 
 pub fn locate(listing: Listing, known: Catalog) -> Layout {
-  // Rule 7.
+  // Rule 6.
   claim every root: Root, product: Size {
     if sightings.has_ten_unique(root, product, listing, known) { result.reports(root, product) }
   }

@@ -609,7 +609,7 @@ fn upgrade_steps(account: Account, found: Found, labels: Labels, unblocked: [Tex
       step = upgrade_step(account, found.guesses[at], path[found.root.size..], label)
       is_moved_already = step == "remove" and unblocked.any(other => is_in_the_way(other, path))
 
-      // By rule 6, an ignored file keeps its step if it's one of the new release's.
+      // By rule 5, an ignored file keeps its step if it's one of the new release's.
       is_set_aside = account.ignores(path)
         and not shipped_by(account, found.guesses[at]).has(path[found.root.size..])
       label = if is_moved_already or is_set_aside { "" } else { "{step}" }

@@ -163,7 +163,7 @@ fn steps(
   installation: Installation,
   known: Catalog,
 ) -> Text {
-  // Rule 8: the doubt stands above the steps just when it's due, and they're the same either way.
+  // Rule 7: the doubt stands above the steps just when it's due, and they're the same either way.
   claim result
     == if any file in section.files { upgrade.is_edit_to_merge(file, installation, known) } {
       unlisted_doubt + advice(section, actions, installation, known)

@@ -24,7 +24,7 @@ pub spec fn is_unique_file(
     and known.is_only_source(product, path[root.size..], fingerprint)
 }
 
-// The condition of rule 7. It has its own ten, so that a change to the code's limit is noticed.
+// The condition of rule 6. It has its own ten, so that a change to the code's limit is noticed.
 pub spec fn has_ten_unique(root: Str, product: Size, listing: Listing, known: Catalog) -> Bool {
   opaque
   listing.keys().count(path => is_unique_file(path, root, product, listing, known)) >= 10
