@@ -128,6 +128,39 @@ test "a bad listing is refused, with its line" with scenarios {
   })
 }
 
+test "a listing may have comments, CR LF, repeated lines and any spelling of a path"
+    with scenarios {
+  listing = "# made by hand\r\n\r\nA1 *./index.php\r\nb1  .//db.php\r\nb1  db.php\r\n"
+    + "ee  feed.php\r\n\\ef  odd\\nname\r\n"
+  with_tool(() => {
+    write_file("known/quill/1.list", "# Quill\nrelease Quill 1.0\na1  index.php\nb1  db.php\n")
+    write_file("known/quill/2.list", "release Quill 1.1\na1  index.php\nb1  db.php\nc1  feed.php\n")
+    expect run_command("- known", input: listing) == CommandResult {
+      stdout: """
+        4 files, 1 installation
+
+        ./: Quill 1.0 or Quill 1.1
+          2 intact, 0 to 1 edited, 1 to 2 unknown
+          edited     feed.php  (only if Quill 1.1)
+          unknown    feed.php  (only if Quill 1.0)
+          unknown    odd\\x0aname
+
+        """,
+    }
+  })
+}
+
+test "a path's second fingerprint, or one of another length, is refused" with scenarios {
+  releases = "release Quill 1.0\na1  index.php\nb1  db.php\n"
+  with_tool(() => {
+    expect run_on("a1  www/index.php\nb1  www/db.php\na2  ./www/index.php\n", releases)
+      == refusal("site.txt:3: this path was already listed with another fingerprint")
+    expect run_on("a1a1  www/index.php\n", releases) == refusal(
+      "site.txt:1: this fingerprint's length differs from the others: use one hash for all input"
+    )
+  })
+}
+
 test "a listing from sha256sum --zero is refused" with scenarios {
   with_tool(() => {
     expect run_command("- known", input: concat(["a1  index.php", [0], "b1  cat.png", [0]]))

@@ -3,10 +3,16 @@ import ./samples { catalog_of, files_of }
 import ./site_path { Folder }
 import ./targets
 
-fn reported(releases: [Str], site: Str, to: List<Text> = [], ignore: List<Folder> = []) -> Text {
+fn reported(
+  releases: [Str],
+  site: Str,
+  to: List<Text> = [],
+  ignore: List<Folder> = [],
+  all: Bool = false,
+) -> Text {
   known = catalog_of(releases)
   chosen = targets.choose(to, known)
-  render(explain.explain(files_of(site), known, [], chosen, ignore), known, false).trim_end()
+  render(explain.explain(files_of(site), known, [], chosen, ignore), known, all).trim_end()
 }
 
 test "installations come in order of folder, and files in order of status and path" {
@@ -40,6 +46,36 @@ test "what depends on the release says so" {
       edited     b
       edited     c  (only if Q 2)
       unknown    c  (only if Q 1)
+    """
+}
+
+test "--all lists the files that two products in one folder both have a path for" {
+  releases = [
+    "Quill 1.0: index.php=a1 db.php=b1 login.php=c1 feed.php=c2 admin.php=c3 LICENSE=d1",
+    "Quill 2.0: index.php=a2 db.php=b2 login.php=c1 feed.php=c2 admin.php=c3",
+    "Till 1.0: index.php=e1 shop.php=e2 cart.php=e3 LICENSE=e4",
+  ]
+
+  site = "www/index.php=e1 www/shop.php=e2 www/cart.php=e3 www/db.php=b2 www/login.php=c1 "
+    + "www/feed.php=c2 www/admin.php=c3 www/LICENSE=d1"
+  expect reported(releases, site, all: true) == """
+    8 files, 2 installations
+
+    www/: Quill 2.0
+      4 intact, 1 elsewhere, 1 disputed
+      intact     www/admin.php
+      intact     www/db.php
+      intact     www/feed.php
+      intact     www/login.php
+      elsewhere  www/index.php
+      disputed   www/LICENSE
+
+    www/: Till 1.0
+      3 intact, 1 elsewhere
+      intact     www/cart.php
+      intact     www/index.php
+      intact     www/shop.php
+      elsewhere  www/LICENSE
     """
 }
 
@@ -212,6 +248,44 @@ test "a half-uploaded site's upload folder is protected" {
     """
 }
 
+test "an intact plugin that isn't reported lets its site be found, but its files are missing" {
+  releases = [
+    "Quill 1.0: media/ index.php=a1 grid/grid.php=b1 grid/grid.js=b2",
+    "Grid 1.0: grid.php=b1 grid.js=b2",
+    "Grid 2.0: sdk/api.php=c1",
+    "Sdk 1.0: api.php=c1",
+  ]
+
+  expect reported(releases, "www/index.php=a1 www/grid/sdk/api.php=c1 www/media/cat.jpg=99") == """
+    3 files, 2 installations
+
+    www/: Quill 1.0
+      1 intact, 2 missing, 1 upload
+      missing    www/grid/grid.js
+      missing    www/grid/grid.php
+
+    www/grid/sdk/: Sdk 1.0
+      1 intact
+    """
+}
+
+test "leftovers in its own upload folder don't count against a rewrite that's mostly missing" {
+  releases = [
+    "Quill 1.0: media/a.png=a1 media/b.png=b1",
+    "Quill 1.1: media/a.png=a2 media/b.png=b2",
+    "Quill 2.0: media/ jquery.js=d2 src/app.php=c1 src/db.php=c2",
+  ]
+
+  expect reported(releases, "www/jquery.js=d2 www/media/a.png=a2 www/media/b.png=b1") == """
+    3 files, 1 installation
+
+    www/: Quill 2.0
+      1 intact, 2 missing, 2 upload
+      missing    www/src/app.php
+      missing    www/src/db.php
+    """
+}
+
 const quill_4_1 = "Quill 4.1: a.php=a1 b.php=b1 config.php=c1 version.php=f1"
 const quill_4_3 = "Quill 4.3: a.php=a2 b.php=b3 config.php=c1 version.php=f3"
 
@@ -302,6 +376,33 @@ test "no step removes a path that `unblock` has already cleared" {
   releases = ["Q 1: a=1 b=1 lib/a=3 libs=5", "Q 2: a=2 b=2 lib=4"]
   expect reported(releases, "a=2 b=1 lib/a=3 libs=5")
     .ends_with("    unblock    lib\n    overwrite  b\n    remove     libs")
+}
+
+test "an obsolete file that's in the way is left to `unblock`, and any other is removed" {
+  releases = [
+    "Quill 1.0: index.php=a1 db.php=b1 login.php=c1 cache=d1 rss.php=e1",
+    "Quill 2.0: index.php=a2 db.php=b2 login.php=c1 cache/index.php=d2 help=f2",
+  ]
+
+  site = "www/index.php=a2 www/db.php=b1 www/login.php=c1 www/cache=d1 www/rss.php=e1 "
+    + "www/help/faq.txt=99"
+  expect reported(releases, site) == """
+    6 files, 1 installation
+
+    www/: Quill 2.0 (unfinished upgrade from 1.0)
+      2 intact, 1 outdated, 2 blocked, 2 obsolete, 1 unknown
+      outdated   www/db.php
+      blocked    www/cache/index.php
+      blocked    www/help
+      obsolete   www/cache
+      obsolete   www/rss.php
+      unknown    www/help/faq.txt
+      To finish the upgrade (1 file already copied):
+        unblock    www/cache/index.php
+        unblock    www/help
+        overwrite  www/db.php
+        remove     www/rss.php
+    """
 }
 
 test "an upgrade mentions a file that it adds to a bundled plugin" {
@@ -660,6 +761,28 @@ test "an ignored file keeps a step that the new release needs, and counts as cop
           overwrite  lib/stale
           merge      lib/mine
       """
+}
+
+test "an upgrade whose old files are all ignored is still unfinished" {
+  releases = [
+    "Quill 1.0: index.php=a1 lib/db.php=b1 lib/login.php=c1 lib/theme.css=d1 lib/rss.php=e1",
+    "Quill 2.0: index.php=a1 lib/db.php=b2 lib/login.php=c2 lib/theme.css=d2 lib/feed.php=f2",
+  ]
+
+  site = "www/index.php=a1 www/lib/db.php=b2 www/lib/login.php=c1 www/lib/theme.css=d9 "
+    + "www/lib/rss.php=e1"
+  expect reported(releases, site, ignore: ["www/lib/"]) == """
+    5 files, 1 installation
+
+    www/: Quill 2.0 (unfinished upgrade from 1.0)
+      1 intact, 1 missing, 4 ignored
+      missing    www/lib/feed.php
+      This may instead be a release that isn't in the lists.
+      To finish the upgrade (1 file already copied):
+        add        www/lib/feed.php
+        overwrite  www/lib/login.php
+        merge      www/lib/theme.css
+    """
 }
 
 test "a site with old code in an ignored folder isn't told that there's nothing to do" {
