@@ -1,7 +1,8 @@
 // Gives each file in the listing to one installation, or to none, and says what it is.
 import ./catalog { Catalog }
 import ./checksums { Listing }
-import ./locate { Installation, Layout, Reading }
+import ./layout { Installation, Layout }
+import ./reading { Reading }
 import ./site_path { Folder }
 import ./status { Status }
 

@@ -1,9 +1,11 @@
 // The whole analysis, from a listing to what the report says.
+import ./aim
 import ./attribute { File, is_protected }
 import ./catalog { Catalog }
 import ./checksums { Listing }
 import ./gaps { Gap }
-import ./locate { Layout }
+import ./layout { Layout }
+import ./locate
 import ./sightings
 import ./site_path { Folder }
 import ./targets { Targets }
@@ -93,7 +95,7 @@ pub fn explain(
 
   // The right installations get plans, and the claims below hold a plan to its target.
   claim every installation in result.layout.installations {
-    locate.is_right_aim(installation.aim, installation.readings, chosen)
+    aim.is_right_aim(installation.aim, installation.readings, chosen)
   }
 
   claim result.goals.are_goals_of(result.layout)

@@ -2,7 +2,7 @@
 import ./attribute { File }
 import ./catalog { Catalog }
 import ./checksums { Listing }
-import ./locate { Layout }
+import ./layout { Layout }
 import ./site_path { Footprint }
 import ./status { Status }
 

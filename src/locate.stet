@@ -1,219 +1,15 @@
 // Turns overlapping sightings into installations, so that no file is evidence for two of them.
-import ./catalog { Catalog, Release }
+import ./catalog { Catalog }
 import ./checksums { Listing }
 import ./identify { Candidate, Seen }
+import ./layout { Installation, Layout }
 import ./nesting
+import ./reading { best_readings }
 import ./roster { Roster }
 import ./sightings { Sighting }
 import ./site_path { Root }
-import ./targets { Targets }
 
 part proofs/locate
-
-// A release that an installation may be. If `upgraded_from` isn't empty, it's the target of an
-// unfinished upgrade from one of those releases.
-pub data Reading { product: Size, release: Size, upgraded_from: List<Size> }
-
-pub fn Reading.release_in(self, known: Catalog) -> read Release {
-  known.products[@product].releases[@release]
-}
-
-// The files of the reading's release.
-pub spec fn Reading.files(self, known: Catalog) -> Listing {
-  product = known.products.get(@product) else return Map()
-  release = product.releases.get(@release) else return Map()
-  release.files
-}
-
-// True if the reading's release has a file at this path, whatever its contents.
-pub spec fn Reading.has_path(self, known: Catalog, relative: Str) -> Bool {
-  known.products.get(@product) is some(product) and product.has_path(@release, relative)
-}
-
-pub spec fn Reading.is_optional(self, known: Catalog, relative: Str) -> Bool {
-  known.products.get(@product) is some(product) and product.optional_files.has(relative)
-}
-
-// What --to means for one installation.
-pub type Aim =
-  | no_target
-  | uncertain       // It may be any of several products, and one of them has a target.
-  | past(Reading)   // Every release that it may be is later than this target.
-  | reach(Reading)  // It gets a plan, which is an upgrade from the heading's earlier releases.
-
-// It has several readings if the listing can't tell them apart.
-pub data Installation { root: Root, readings: List<Reading>, aim: Aim = :no_target }
-  where readings.size > 0
-
-// True if there's a plan just when the readings are all of one product, and not all past its
-// target, and the plan leads there from every earlier release that they name.
-pub spec fn is_right_aim(aim: Aim, readings: [Reading], chosen: Targets) -> Bool {
-  :reach(target) = aim
-    else return every product, release in chosen { not can_reach(readings, product, release) }
-  chosen.get(target.product) == target.release
-    and can_reach(readings, target.product, target.release)
-    and every origin: Size {
-      target.upgraded_from.has(origin)
-        == (origin < target.release and any reading in readings {
-          reading.release == origin or reading.upgraded_from.has(origin)
-        })
-    }
-}
-
-spec fn can_reach(readings: [Reading], product: Size, release: Size) -> Bool {
-  (every reading in readings { reading.product == product })
-    and any reading in readings { reading.release <= release }
-}
-
-fn aim_for(readings: [Reading], chosen: Targets) -> Aim {
-  claim is_right_aim(result, readings, chosen)
-
-  if not readings.any(reading => chosen.has(reading.product)) { return :no_target }
-  product = readings[0].product
-  if readings.any(reading => reading.product != product) { return :uncertain }
-
-  release = chosen[product]
-  named = readings.flat_map(reading => reading.upgraded_from + [reading.release])
-  target = Reading { product, release, upgraded_from: named.filter(each => each < release) }
-  if readings.all(reading => reading.release > release) { :past(target) } else { :reach(target) }
-}
-
-pub fn Installation.has_plan(self) -> Bool { @aim is :reach(_) }
-
-pub fn Installation.gets_steps(self, reading: Reading) -> Bool {
-  @has_plan() or not reading.upgraded_from.is_empty()
-}
-
-// A release always beats a mixture that's as good, so the readings agree on this.
-pub fn Installation.is_upgrading(self) -> Bool { not @readings[0].upgraded_from.is_empty() }
-
-// True if one of the releases that the installation may be has a file at this path of the listing.
-pub spec fn Installation.ships(self, known: Catalog, path: Str) -> Bool {
-  path.starts_with(@root)
-    and any reading in @readings { reading.has_path(known, path[@root.size..]) }
-}
-
-// True if the installation has a plan, whose target has a file at this path of the listing.
-pub spec fn Installation.will_ship(self, known: Catalog, path: Str) -> Bool {
-  path.starts_with(@root) and @aim is :reach(target) and target.has_path(known, path[@root.size..])
-}
-
-pub type Layout {
-  // Innermost first, and the best supported first within one folder.
-  pub readonly installations: List<Installation>,
-  by_root: Map<Text, List<Size>>,
-}
-  // The index has every installation, under its own folder and no other.
-  claim every at, installation in @installations {
-    @by_root.get(installation.root) is some(positions) and positions.has(at)
-  }
-
-  claim every root, positions in @by_root {
-    every at in positions { at < @installations.size and @installations[at].root == root }
-  }
-
-fn Layout.add(edit self, take installation: Installation) {
-  claim identical(@installations, old @installations + [old installation])
-
-  @by_root.get_or_insert(installation.root, []).push(@installations.size)
-  @installations.push(installation)
-}
-
-// This comes after the search, so that a target can't sway what's found.
-pub fn Layout.aim_at(edit self, chosen: Targets) {
-  claim every installation in @installations {
-    is_right_aim(installation.aim, installation.readings, chosen)
-  }
-
-  claim every root: Root, product: Size {
-    if (old self).reports(root, product) { @reports(root, product) }
-  }
-
-  for edit installation in @installations {
-    installation.aim = aim_for(installation.readings, chosen)
-  }
-}
-
-// Returns the same installations, as they're meant to end up: one with a plan has its target as its
-// only reading. So each of them needs just the paths that it ships here.
-pub fn Layout.goals(self) -> Layout {
-  claim result.are_goals_of(self)
-  claim identical(result, self) or any installation in @installations { installation.has_plan() }
-
-  var goals = copy self
-  for edit installation in goals.installations {
-    if installation.aim is :reach(target) { installation.readings = [target] }
-  }
-
-  goals
-}
-
-pub spec fn Layout.are_goals_of(self, found: Layout) -> Bool {
-  @installations.size == found.installations.size and every at, goal in @installations {
-    installation = found.installations[at]
-    goal.root == installation.root
-      and goal.aim == installation.aim
-      and if installation.aim is :reach(target) {
-        goal.readings == [target]
-      } else {
-        goal.readings == installation.readings
-      }
-  }
-}
-
-// Returns the installations whose folders hold the path, in the order of `installations`.
-pub fn Layout.around(self, path: Str) -> List<Size> {
-  claim every at in result {
-    at < @installations.size and path.starts_with(@installations[at].root)
-  }
-
-  claim every at, installation in @installations {
-    if path.starts_with(installation.root) { result.has(at) }
-  }
-
-  var enclosing = List<Size>()
-  roots = site_path.folders_above(path)
-  for done, root in roots {
-    invariant every at, installation in @installations {
-      if roots[..done].has(installation.root) { enclosing.has(at) }
-    }
-
-    enclosing.extend(@by_root.get(root) else continue)
-  }
-
-  enclosing
-}
-
-// The same as `is_left_to_nested`, but it reads the releases and not the indexes.
-pub spec fn Layout.has_nested_path(self, known: Catalog, root: Str, path: Str) -> Bool {
-  any inner in @installations {
-    inner.root.size > root.size and path.starts_with(inner.root) and any reading in inner.readings {
-      known.products.get(reading.product) is some(product)
-        and any release in product.releases { release.files.has(path[inner.root.size..]) }
-    }
-  }
-}
-
-// True if the path is one of a product's that's installed further in than `root`. A plugin that
-// came with a release is upgraded on its own, so the release has no say in which files it lacks.
-pub fn Layout.is_left_to_nested(self, known: Catalog, root: Str, path: Str) -> Bool {
-  claim if result { @has_nested_path(known, root, path) }
-
-  @around(path).any(at => {
-    inner = @installations[at]
-    inner.root.size > root.size and inner.readings.any(reading => {
-      known.products[reading.product].history.has(path[inner.root.size..])
-    })
-  })
-}
-
-// True if an installation at `root` is reported as the product, alone or in a tie.
-pub spec fn Layout.reports(self, root: Str, product: Size) -> Bool {
-  any installation in @installations {
-    installation.root == root
-      and any reading in installation.readings { reading.product == product }
-  }
-}
 
 type Search {
   listing: read Listing,
@@ -237,8 +33,7 @@ pub fn locate(listing: Listing, known: Catalog) -> Layout {
     if sighting.has_intact_release(listing, known) { intact.add(sighting.root, sighting.product) }
   }
 
-  layout = Layout { installations: [], by_root: Map() }
-  var search = Search { listing, known, intact, layout, taken: Set() }
+  var search = Search { listing, known, intact, layout: Layout(), taken: Set() }
 
   // Nothing is installed yet, so no folder gives way to one that needs it in order to be found.
   site = nesting.Site(found, listing, known, sighting => search.is_convincing(sighting))
@@ -429,60 +224,6 @@ fn Search.candidates(self, rivals: [Sighting]) -> List<Candidate> {
   rivals.flat_map(rival => {
     identify.best_candidates(@known, rival.product, path => @look(rival.root, path))
   })
-}
-
-// Upgrades to the same release become one reading.
-fn best_readings(candidates: [Candidate]) -> List<Reading> {
-  // Every tie is reported, with every release that its upgrade may have started at.
-  claim every candidate in candidates {
-    if is_best(candidate, candidates) {
-      any reading in result { reading.includes(candidate) }
-    }
-  }
-
-  // And nothing else is.
-  claim every reading in result {
-    any candidate in candidates {
-      is_best(candidate, candidates) and reading.includes(candidate)
-    }
-  }
-
-  // `Installation.is_upgrading` relies on this.
-  claim every a in result {
-    every b in result { a.upgraded_from.is_empty() == b.upgraded_from.is_empty() }
-  }
-
-  best = identify.keep_best(candidates)
-  runs = best.chunks_by(candidate => (candidate.product, candidate.release))
-  prove every candidate in best {
-    any run in runs { run.has(candidate) }
-  }
-
-  prove every run in runs { are_alike(run) }
-  runs.map(tied => merge(tied))
-}
-
-fn merge(tied: [Candidate]) -> Reading {
-  claim if are_alike(tied) {
-    every candidate in tied { result.includes(candidate) }
-  }
-
-  upgraded_from = tied.filter_map(candidate => candidate.upgraded_from)
-  Reading { product: tied[0].product, release: tied[0].release, upgraded_from }
-}
-
-spec fn is_best(candidate: Candidate, candidates: [Candidate]) -> Bool {
-  every other in candidates { other.rank() <= candidate.rank() }
-}
-
-spec fn Reading.includes(self, candidate: Candidate) -> Bool {
-  @product == candidate.product
-    and @release == candidate.release
-    and if candidate.upgraded_from is some(origin) {
-      @upgraded_from.has(origin)
-    } else {
-      @upgraded_from.is_empty()
-    }
 }
 
 fn Search.look(self, root: Str, relative: Str) -> Seen {

@@ -3,7 +3,8 @@ import ./attribute { File }
 import ./catalog { Catalog }
 import ./explain { Explanation }
 import ./gaps { Gap }
-import ./locate { Installation, Reading }
+import ./layout { Installation }
+import ./reading { Reading }
 import ./status { Status }
 import ./upgrade { Action }
 

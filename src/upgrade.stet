@@ -3,7 +3,8 @@
 import ./attribute { File }
 import ./catalog { Catalog }
 import ./gaps { Gap }
-import ./locate { Installation, Layout, Reading }
+import ./layout { Installation, Layout }
+import ./reading { Reading }
 import ./site_path { Footprint }
 import ./status { Status }
 

@@ -32,14 +32,6 @@ spec fn Search.keeps(self, rivals: [Sighting], root: Str, product: Size) -> Bool
   }
 }
 
-spec fn are_alike(tied: [Candidate]) -> Bool {
-  every candidate in tied {
-    candidate.product == tied[0].product
-      and candidate.release == tied[0].release
-      and (candidate.upgraded_from is none) == (tied[0].upgraded_from is none)
-  }
-}
-
 proof fn is_in_a_run<T: Exact + Equal>(runs: [[T]], item: T) {
   claim if runs.flat_map(run => run).has(item) {
     any run in runs { run.has(item) }
