@@ -93,7 +93,7 @@ fn gaps_of(
         if files[position].owner != at and listing.value_at(position) != fingerprint {
           gaps.push(Gap { path, reading, status: :elsewhere })
         }
-      } else if layout.is_left_to_nested(known, installation.root, path) {
+      } else if layout.roster.answers_for(known, installation.root, path) {
         gaps.push(Gap { path, reading, status: :elsewhere })
       } else {
         status: Status = if occupied.clashes_with(path) { :blocked } else { :missing }

@@ -2,6 +2,7 @@
 import ./aim { Aim, aim_for, is_right_aim }
 import ./catalog { Catalog }
 import ./reading { Reading }
+import ./roster { Roster }
 import ./site_path { Root }
 import ./targets { Targets }
 
@@ -32,8 +33,21 @@ pub spec fn Installation.will_ship(self, known: Catalog, path: Str) -> Bool {
 pub type Layout {
   // Innermost first, and the best supported first within one folder.
   pub readonly installations: List<Installation>,
+  pub readonly roster: Roster,
   by_root: Map<Text, List<Size>>,
 }
+  // The roster has no product that isn't reported.
+  claim every root: Text, product: Size {
+    if @roster.has(root, product) { @reports(root, product) }
+  }
+
+  // A plan doesn't change the product, so the same roster serves for the goals.
+  claim every installation in @installations {
+    if installation.aim is :reach(target) {
+      every reading in installation.readings { reading.product == target.product }
+    }
+  }
+
   // The index has every installation, under its own folder and no other.
   claim every at, installation in @installations {
     @by_root.get(installation.root) is some(positions) and positions.has(at)
@@ -43,13 +57,19 @@ pub type Layout {
     every at in positions { at < @installations.size and @installations[at].root == root }
   }
 
-pub fn Layout.new() -> Layout { Layout { installations: [], by_root: Map() } }
+pub fn Layout.new() -> Layout {
+  Layout { installations: [], roster: Roster(), by_root: Map() }
+}
 
-pub fn Layout.add(edit self, take installation: Installation) {
-  claim identical(@installations, old @installations + [old installation])
+pub fn Layout.add(edit self, root: Root, take readings: List<Reading>) {
+  claim identical(
+    @installations,
+    old @installations + [Installation { root, readings: old readings }],
+  )
 
-  @by_root.get_or_insert(installation.root, []).push(@installations.size)
-  @installations.push(installation)
+  @roster.add(root, Set.of(readings.map(reading => reading.product)).keys())
+  @by_root.get_or_insert(root, []).push(@installations.size)
+  @installations.push(Installation { root, readings })
 }
 
 // This comes after the search, so that a target can't sway what's found.
@@ -117,7 +137,8 @@ pub fn Layout.around(self, path: Str) -> List<Size> {
   enclosing
 }
 
-// The same as `is_left_to_nested`, but it reads the releases and not the indexes.
+// True if an installation that's further in than `root` answers for the path. Unlike `roster`, this
+// reads the installations and their releases, and not the indexes.
 pub spec fn Layout.has_nested_path(self, known: Catalog, root: Str, path: Str) -> Bool {
   any inner in @installations {
     inner.root.size > root.size and path.starts_with(inner.root) and any reading in inner.readings {
@@ -125,19 +146,6 @@ pub spec fn Layout.has_nested_path(self, known: Catalog, root: Str, path: Str) -
         and any release in product.releases { release.files.has(path[inner.root.size..]) }
     }
   }
-}
-
-// True if the path is one of a product's that's installed further in than `root`. A plugin that
-// came with a release is upgraded on its own, so the release has no say in which files it lacks.
-pub fn Layout.is_left_to_nested(self, known: Catalog, root: Str, path: Str) -> Bool {
-  claim if result { @has_nested_path(known, root, path) }
-
-  @around(path).any(at => {
-    inner = @installations[at]
-    inner.root.size > root.size and inner.readings.any(reading => {
-      known.products[reading.product].history.has(path[inner.root.size..])
-    })
-  })
 }
 
 // True if an installation at `root` is reported as the product, alone or in a tie.

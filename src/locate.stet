@@ -2,7 +2,7 @@
 import ./catalog { Catalog }
 import ./checksums { Listing }
 import ./identify { Candidate, Seen }
-import ./layout { Installation, Layout }
+import ./layout { Layout }
 import ./nesting
 import ./reading { best_readings }
 import ./roster { Roster }
@@ -30,7 +30,7 @@ pub fn locate(listing: Listing, known: Catalog) -> Layout {
   found = sightings.find(listing, known)
   var intact = Roster()
   for sighting in found {
-    if sighting.has_intact_release(listing, known) { intact.add(sighting.root, sighting.product) }
+    if sighting.has_intact_release(listing, known) { intact.add(sighting.root, [sighting.product]) }
   }
 
   var search = Search { listing, known, intact, layout: Layout(), taken: Set() }
@@ -106,7 +106,7 @@ fn Search.is_nested_copy(self, sighting: Sighting, path: Str) -> Bool {
 fn Search.is_convincing(self, sighting: Sighting) -> Bool {
   sighting.is_convincing(@listing, @known, path => {
     @intact.answers_for(@known, sighting.root, path, except: sighting.product)
-      or @layout.is_left_to_nested(@known, sighting.root, path)
+      or @layout.roster.answers_for(@known, sighting.root, path)
   })
 }
 
@@ -160,7 +160,7 @@ fn Search.install(edit self, root: Str, contenders: [Sighting]) {
 
   readings = best_readings(@candidates(contenders))
   winners = contenders.filter(rival => readings.any(reading => reading.product == rival.product))
-  @layout.add(Installation { root, readings })
+  @layout.add(root, readings)
   prove every winner in winners { @layout.reports(root, winner.product) }
   @taken.add_all(all_paths(winners))
 }
@@ -232,5 +232,5 @@ fn Search.look(self, root: Str, relative: Str) -> Seen {
     return if @taken.has(path) { :foreign } else { :file(fingerprint) }
   }
 
-  if @layout.is_left_to_nested(@known, root, path) { :foreign } else { :absent }
+  if @layout.roster.answers_for(@known, root, path) { :foreign } else { :absent }
 }

@@ -120,7 +120,7 @@ pub fn find(listing: Listing, known: Catalog) -> List<Sighting> {
       sighting.is_convincing(listing, known, path => sighted.answers_for(known, root, path))
     })
 
-    for product, _ in here { sighted.add(root, product) }
+    sighted.add(root, here.keys())
     found.append(here.values().sorted_by(sighting => sighting.product))
   }
 
