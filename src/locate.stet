@@ -14,9 +14,7 @@ part proofs/locate
 type Search {
   listing: read Listing,
   known: read Catalog,
-  // Each folder that has an intact release. It answers for its product's paths even if a fork or
-  // another folder gets its files, so that upgrading a bundled plugin never hides the site.
-  intact: read Roster,
+  intact: read Roster,  // Each folder that has an intact release, whether or not it's reported.
   layout: Layout,
   taken: Set<Text>,
 }
@@ -58,8 +56,8 @@ pub fn locate(listing: Listing, known: Catalog) -> Layout {
   search.layout
 }
 
-// Returns the folder's sightings that are neither a part of one further out, nor too little once
-// the installations further in have their files.
+// Returns the folder's sightings that don't give way to one further out, and that are still enough
+// once the installations further in have their files.
 fn Search.entrants(self, site: nesting.Site, root: Str, rivals: [Sighting]) -> List<Sighting> {
   from rivals
 
@@ -71,19 +69,16 @@ fn Search.entrants(self, site: nesting.Site, root: Str, rivals: [Sighting]) -> L
   }
 
   site
-    .separate(root, rivals, strays => @beside_nested(strays) is not none)
-    .filter_map(rival => @beside_nested(rival))
+    .separate(root, rivals, strays => @left_by_nested(strays) is not none)
+    .filter_map(rival => @left_by_nested(rival))
 }
 
 // Returns what the installations further in leave of the sighting, or none if that's too little.
-fn Search.beside_nested(self, sighting: Sighting) -> Sighting? {
+// The files that they took may still help it to be found, so those are kept as `shared`.
+fn Search.left_by_nested(self, sighting: Sighting) -> Sighting? {
   from sighting
 
-  claim if result is some(rest) { rest.is_part_of(sighting) }
-  claim if @is_sound() and sighting.is_certain(@listing, @known) {
-    @layout.reports(sighting.root, sighting.product)
-      or (result is some(rest) and rest.is_certain(@listing, @known))
-  }
+  claim @is_fair_rest(result, sighting)
 
   rest = Sighting {
     ..sighting,
@@ -92,6 +87,17 @@ fn Search.beside_nested(self, sighting: Sighting) -> Sighting? {
   }
 
   if @is_convincing(rest) { rest } else { none }
+}
+
+// Returns what's left of an entrant if rivals in its own folder get the `lost` files, or none if
+// that's too little. Unlike a nested installation's files, those are no help to it.
+fn Search.left_by_rivals(self, entrant: Sighting, lost: Set<Text>) -> Sighting? {
+  from entrant
+
+  claim if identical(lost, @taken) { @is_fair_rest(result, entrant) }
+
+  rest = Sighting { ..entrant, paths: entrant.paths.filter(path => not lost.has(path)) }
+  if rest.paths.size == entrant.paths.size or @is_convincing(rest) { rest } else { none }
 }
 
 // True if the file is also one of an installation of the same product, further in.
@@ -103,6 +109,8 @@ fn Search.is_nested_copy(self, sighting: Sighting, path: Str) -> Bool {
   })
 }
 
+// An intact release answers for its product's paths even if a fork or another folder gets its
+// files, so that upgrading a bundled plugin never hides the site (rule 13).
 fn Search.is_convincing(self, sighting: Sighting) -> Bool {
   sighting.is_convincing(@listing, @known, path => {
     @intact.answers_for(@known, sighting.root, path, except: sighting.product)
@@ -123,34 +131,12 @@ fn Search.settle_folder(edit self, root: Str, take rivals: List<Sighting>) {
       if rival.is_certain(@listing, @known) { @keeps(rivals, root, rival.product) }
     }
 
-    rivals = @still_running(root, rivals)
     most = rivals.map(rival => rival.paths.size).max() else return
     @install(root, @contenders(rivals.filter(rival => rival.paths.size == most)))
+    remaining = rivals.filter_map(rival => @left_by_rivals(rival, @taken))
+    proof are_carried_over(self, root, rivals, remaining)
+    rivals = remaining
   }
-}
-
-fn Search.still_running(self, root: Str, rivals: [Sighting]) -> List<Sighting> {
-  from rivals
-
-  proved require @is_sound() and are_rivals(rivals, root, @listing, @known)
-  claim are_rivals(result, root, @listing, @known)
-  claim every rival in rivals {
-    if rival.is_certain(@listing, @known) { @keeps(result, root, rival.product) }
-  }
-
-  rivals.filter_map(rival => @without_taken(rival))
-}
-
-fn Search.without_taken(self, sighting: Sighting) -> Sighting? {
-  from sighting
-
-  claim if result is some(rest) { rest.is_part_of(sighting) }
-  claim if @is_sound() and sighting.is_certain(@listing, @known) {
-    @layout.reports(sighting.root, sighting.product)
-      or (result is some(rest) and rest.is_certain(@listing, @known))
-  }
-
-  @without(sighting, path => @taken.has(path))
 }
 
 // Adds the best of the contenders as one installation, which takes their files.
@@ -163,14 +149,6 @@ fn Search.install(edit self, root: Str, contenders: [Sighting]) {
   @layout.add(root, readings)
   prove every winner in winners { @layout.reports(root, winner.product) }
   @taken.add_all(all_paths(winners))
-}
-
-// Returns the rest of the sighting, or none if that's too little to be an installation.
-fn Search.without(self, sighting: Sighting, is_lost: fn(Str) -> Bool) -> Sighting? {
-  from sighting
-
-  rest = Sighting { ..sighting, paths: sighting.paths.filter(path => not is_lost(path)) }
-  if rest.paths.size == sighting.paths.size or @is_convincing(rest) { rest } else { none }
 }
 
 // `leaders` recognize equally many files. Returns the ones that compete for the next installation:
@@ -206,17 +184,19 @@ fn all_paths(group: [Sighting]) -> Set<Text> {
 }
 
 fn Search.survives(self, rival: Sighting, lost: Set<Text>) -> Bool {
-  @without(rival, path => lost.has(path)) is not none
+  @left_by_rivals(rival, lost) is not none
 }
 
 // A leader that can't spare the files that it shares goes first, since the others can wait.
 fn Search.neediest(self, leaders: [Sighting]) -> Size {
-  var sharers = Map<Text, Int>()
+  var seen = Set<Text>(), contested = Set<Text>()
   for paths in Set.of(leaders.map(rival => rival.paths)) {
-    for path in paths { sharers.increment(path) }
+    for path in paths {
+      if seen.has(path) { contested.add(path) } else { seen.add(path) }
+    }
   }
 
-  leaders.find_where(rival => @without(rival, path => sharers[path] > 1) is none) else 0
+  leaders.find_where(rival => not @survives(rival, contested)) else 0
 }
 
 // Several products contend for the same files if one is a fork or an edition of another.
@@ -226,6 +206,7 @@ fn Search.candidates(self, rivals: [Sighting]) -> List<Candidate> {
   })
 }
 
+// Only a reported installation makes a path foreign, as it does for the report's gaps.
 fn Search.look(self, root: Str, relative: Str) -> Seen {
   path = root + relative
   if @listing.get(path) is some(fingerprint) {

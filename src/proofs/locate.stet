@@ -32,6 +32,33 @@ spec fn Search.keeps(self, rivals: [Sighting], root: Str, product: Size) -> Bool
   }
 }
 
+// True if `rest` has only the sighting's files, and has all its unique ones if it still needs them.
+spec fn Search.is_fair_rest(self, rest: Sighting?, sighting: Sighting) -> Bool {
+  (if rest is some(left) { left.is_part_of(sighting) })
+    and if @is_sound() and sighting.is_certain(@listing, @known) {
+      @layout.reports(sighting.root, sighting.product)
+        or (rest is some(left) and left.is_certain(@listing, @known))
+    }
+}
+
+proof fn are_carried_over(search: Search, root: Str, rivals: [Sighting], remaining: [Sighting]) {
+  require search.is_sound() and are_rivals(rivals, root, search.listing, search.known)
+  require every rest in remaining {
+    any rival in rivals { rest.is_part_of(rival) }
+  }
+
+  require every rival in rivals {
+    search.is_fair_rest(none, rival) or any rest in remaining { search.is_fair_rest(rest, rival) }
+  }
+
+  claim are_rivals(remaining, root, search.listing, search.known)
+  claim every rival in rivals {
+    if rival.is_certain(search.listing, search.known) {
+      search.keeps(remaining, root, rival.product)
+    }
+  }
+}
+
 proof fn is_in_a_run<T: Exact + Equal>(runs: [[T]], item: T) {
   claim if runs.flat_map(run => run).has(item) {
     any run in runs { run.has(item) }
