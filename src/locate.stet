@@ -3,7 +3,7 @@ import ./catalog { Catalog }
 import ./checksums { Listing }
 import ./identify { Candidate, Seen }
 import ./layout { Layout }
-import ./nesting
+import ./nesting { Surroundings }
 import ./reading { best_readings }
 import ./roster { Roster }
 import ./sightings { Sighting }
@@ -34,7 +34,7 @@ pub fn locate(listing: Listing, known: Catalog) -> Layout {
   var search = Search { listing, known, intact, layout: Layout(), taken: Set() }
 
   // Nothing is installed yet, so no folder gives way to one that needs it in order to be found.
-  site = nesting.Site(found, listing, known, sighting => search.is_convincing(sighting))
+  around = Surroundings(found, listing, known, sighting => search.is_convincing(sighting))
   folders = found.chunks_by(sighting => sighting.root)
   prove every sighting in found {
     any rivals in folders { rivals.has(sighting) }
@@ -50,7 +50,7 @@ pub fn locate(listing: Listing, known: Catalog) -> Layout {
     }
 
     root = rivals[0].root
-    search.settle_folder(root, search.entrants(site, root, rivals))
+    search.settle_folder(root, search.entrants(around, root, rivals))
   }
 
   search.layout
@@ -58,17 +58,17 @@ pub fn locate(listing: Listing, known: Catalog) -> Layout {
 
 // Returns the folder's sightings that don't give way to one further out, and that are still enough
 // once the installations further in have their files.
-fn Search.entrants(self, site: nesting.Site, root: Str, rivals: [Sighting]) -> List<Sighting> {
+fn Search.entrants(self, around: Surroundings, root: Str, rivals: [Sighting]) -> List<Sighting> {
   from rivals
 
-  proved require identical(site.listing, @listing) and identical(site.known, @known)
+  proved require identical(around.listing, @listing) and identical(around.known, @known)
   proved require @is_sound() and are_rivals(rivals, root, @listing, @known)
   claim are_rivals(result, root, @listing, @known)
   claim every rival in rivals {
     if rival.is_certain(@listing, @known) { @keeps(result, root, rival.product) }
   }
 
-  site
+  around
     .separate(root, rivals, strays => @left_by_nested(strays) is not none)
     .filter_map(rival => @left_by_nested(rival))
 }

@@ -1,44 +1,46 @@
-// Tells an installation that's inside another from a folder that's only a part of the other.
+// Decides whether a folder gives way to one further out, because it's only a part of that one.
+// `gives_way` is the rule, in the words and the order of NOTES.md.
 import ./catalog { Catalog, Product }
 import ./checksums { Listing }
 import ./sightings { Sighting }
 import ./site_path { Footprint }
 
-pub type Site {
+// All that a folder is weighed against.
+pub type Surroundings {
   pub readonly listing: read Listing,
   pub readonly known: read Catalog,
   occupied: Footprint,
-  // The sightings that a folder further in may give way to, by root and product.
-  hosts: Map<Str, Map<Size, Host>>,
+  outers: Map<Str, Map<Size, Outer>>,  // By root and product.
 }
 
-// A library that many products ship brings as many sightings to its folder, so whether one is a
-// whole release isn't worked out for each pair.
-type Host { sighting: read Sighting, is_whole: Bool }
+// A sighting that a folder further in may give way to. A library that many products ship brings as
+// many sightings to its folder, so whether one is a whole release isn't worked out for each pair.
+type Outer { sighting: read Sighting, is_whole: Bool }
 
-pub fn Site.new(
+// A folder can only give way to a sighting that `is_found`.
+pub fn Surroundings.new(
   found: [Sighting],
   listing: Listing,
   known: Catalog,
-  is_host: fn(Sighting) -> Bool,
-) -> Site {
+  is_found: fn(Sighting) -> Bool,
+) -> Surroundings {
   from found, listing, known
 
   claim identical(result.listing, listing) and identical(result.known, known)
 
-  var hosts = Map<Str, Map<Size, Host>>()
+  var outers = Map<Str, Map<Size, Outer>>()
   for sighting in found {
-    if not is_host(sighting) { continue }
+    if not is_found(sighting) { continue }
     is_whole = is_whole_release(known.products[sighting.product], sighting.root, listing)
-    hosts.get_or_insert(sighting.root, Map()).put(sighting.product, Host { sighting, is_whole })
+    outers.get_or_insert(sighting.root, Map()).put(sighting.product, Outer { sighting, is_whole })
   }
 
-  Site { listing, known, occupied: Footprint(listing.map((path, _) => path[..])), hosts }
+  Surroundings { listing, known, occupied: Footprint(listing.map((path, _) => path[..])), outers }
 }
 
-// Returns those of one folder's sightings that aren't a part of one further out. `is_found` says
-// whether some of a sighting's files would be enough for an installation.
-pub fn Site.separate(
+// Returns those of one folder's sightings that don't give way. `is_found` says whether some of a
+// sighting's files would be enough for an installation.
+pub fn Surroundings.separate(
   self,
   root: Str,
   rivals: [Sighting],
@@ -51,71 +53,85 @@ pub fn Site.separate(
     if inner.is_certain(@listing, @known) { result.has(inner) or @has_lost_ten(inner, is_found) }
   }
 
-  groups = @hosts_sharing(root, rivals)
-  rivals.filter(inner => {
-    stands_alone = not groups.is_empty() and (@is_whole(inner) or @has_uploads(inner))
-    not groups.any(hosts => @is_part_of_any(inner, stands_alone, hosts, is_found))
+  groups = @outers_sharing(root, rivals)
+  rivals.filter(inner => groups.is_empty() or not @gives_way(inner, groups, is_found))
+}
+
+// True if one of the outer sightings meets all three conditions.
+fn Surroundings.gives_way(
+  self,
+  inner: Sighting,
+  groups: [List<Outer>],
+  is_found: fn(Sighting) -> Bool,
+) -> Bool {
+  claim if result and inner.is_certain(@listing, @known) { @has_lost_ten(inner, is_found) }
+
+  stands_alone = @is_whole(inner) or @has_uploads(inner)
+  groups.any(group => {
+    // The outer one is stronger. When a release moves its files into a subfolder, that looks like
+    // an older release, and may be a whole one. So even then, more of the same product wins.
+    stronger = group.filter(outer => if stands_alone {
+      outer.has_more(inner) and outer.sighting.product == inner.product
+    } else {
+      outer.has_more(inner) or outer.is_whole
+    })
+
+    // Little is left over. All of a group lack the same files, so the first speaks for the rest.
+    first = stronger.first() else return false
+    strays = @strays_of(inner, first.sighting)
+    has_strays = not strays.paths.is_empty()
+    if has_strays and (stands_alone or is_found(strays)) { return false }
+
+    // It isn't a bundled plugin, or the two have just the same files. In that case the outer one is
+    // a whole release and the plugin isn't, and the plugin would leave it no file to be found by.
+    stronger.any(outer => {
+      has_same_files = not has_strays and not outer.has_more(inner)
+      has_same_files or not @is_bundled(inner, outer.sighting)
+    })
   })
 }
 
-// True if `is_found` refuses a part of the sighting that has all its ten or more unique files.
-pub spec fn Site.has_lost_ten(self, inner: Sighting, is_found: fn(Sighting) -> Bool) -> Bool {
+// True if `is_found` refuses a subset of the sighting that has all its ten or more unique files.
+pub spec fn Surroundings.has_lost_ten(
+  self,
+  inner: Sighting,
+  is_found: fn(Sighting) -> Bool,
+) -> Bool {
   any strays: Sighting {
-    strays.is_part_of(inner) and strays.is_certain(@listing, @known) and not is_found(strays)
+    strays.is_subset_of(inner) and strays.is_certain(@listing, @known) and not is_found(strays)
   }
 }
 
-// Returns the hosts further out that have any of the rivals' files. Those in one group have just
-// the same ones, so a library that many hosts ship is compared with each rival only once.
-fn Site.hosts_sharing(self, root: Str, rivals: [Sighting]) -> List<List<Host>> {
+// Returns the outer sightings that have any of the rivals' files. Those in one group have just the
+// same ones, so a library that many of them ship is compared with each rival only once.
+fn Surroundings.outers_sharing(self, root: Str, rivals: [Sighting]) -> List<List<Outer>> {
   from self, rivals
 
-  var files = Set<Str>(), groups = Map<List<Str>, List<Host>>()
+  var files = Set<Str>(), groups = Map<List<Str>, List<Outer>>()
   for rival in rivals { files.extend(rival.paths) }
-  for outer in site_path.folders_above(root).filter(folder => folder != root) {
-    hosts = @hosts.get(outer) else continue
+  for above in site_path.folders_above(root).filter(folder => folder != root) {
+    outers = @outers.get(above) else continue
     var common = Map<Size, List<Str>>()
     for path in files {
-      for product in @known.sources[@listing[path]].get(path[outer.size..]) else continue {
-        if hosts.has(product) { common.get_or_insert(product, []).push(path) }
+      for product in @known.sources[@listing[path]].get(path[above.size..]) else continue {
+        if outers.has(product) { common.get_or_insert(product, []).push(path) }
       }
     }
 
-    for product, paths in common { groups.get_or_insert(paths, []).push(hosts[product]) }
+    for product, paths in common { groups.get_or_insert(paths, []).push(outers[product]) }
   }
 
   groups.values()
 }
 
-// `hosts` all have the same ones of the inner sighting's files.
-fn Site.is_part_of_any(
-  self,
-  inner: Sighting,
-  stands_alone: Bool,
-  hosts: [Host],
-  is_found: fn(Sighting) -> Bool,
-) -> Bool {
-  claim if result and inner.is_certain(@listing, @known) { @has_lost_ten(inner, is_found) }
-
-  stronger = hosts.filter(host => host.outweighs(inner, stands_alone))
-  first = stronger.first() else return false
-  strays = @strays_of(inner, first.sighting)
-  is_covered = strays.paths.is_empty()
-  if not is_covered and (stands_alone or is_found(strays)) { return false }
-
-  stronger.any(host => {
-    host.sighting.product == inner.product
-      or (is_covered and not host.has_more(inner))
-      or @is_shared_code(host.sighting, inner)
-  })
-}
+fn Outer.has_more(self, inner: Sighting) -> Bool { @sighting.paths.size > inner.paths.size }
 
 // Returns the inner sighting's files that the outer one lacks.
-fn Site.strays_of(self, inner: Sighting, outer: Sighting) -> Sighting {
+fn Surroundings.strays_of(self, inner: Sighting, outer: Sighting) -> Sighting {
   from inner
 
   require outer.root != inner.root
-  claim result.is_part_of(inner)
+  claim result.is_subset_of(inner)
   claim if inner.is_certain(@listing, @known) {
     result.is_certain(@listing, @known) and not result.paths.is_empty()
   } by {
@@ -125,20 +141,8 @@ fn Site.strays_of(self, inner: Sighting, outer: Sighting) -> Sighting {
   Sighting { ..inner, paths: inner.paths.filter(path => not @has(outer, path)) }
 }
 
-fn Host.has_more(self, inner: Sighting) -> Bool { @sighting.paths.size > inner.paths.size }
-
-// When a release moves its files into a subfolder, that folder looks like an older release, and may
-// be a whole one. So even a sighting that stands alone can give way to more of the same product.
-fn Host.outweighs(self, inner: Sighting, stands_alone: Bool) -> Bool {
-  if stands_alone {
-    return @has_more(inner) and @sighting.product == inner.product
-  }
-
-  @has_more(inner) or @is_whole
-}
-
 // True if the listed file is one of the outer sighting's.
-fn Site.has(self, outer: Sighting, path: Str) -> Bool {
+fn Surroundings.has(self, outer: Sighting, path: Str) -> Bool {
   claim if result {
     sightings.is_evidence(path, outer.root, outer.product, @listing, @known)
   }
@@ -147,31 +151,32 @@ fn Site.has(self, outer: Sighting, path: Str) -> Bool {
   @known.products[outer.product].recognizes(relative, @listing[path])
 }
 
-fn Site.is_whole(self, sighting: Sighting) -> Bool {
+fn Surroundings.is_whole(self, sighting: Sighting) -> Bool {
   is_whole_release(@known.products[sighting.product], sighting.root, @listing)
 }
 
 // An upload folder shows that its product is installed, and is protected only if that's reported.
-fn Site.has_uploads(self, sighting: Sighting) -> Bool {
+fn Surroundings.has_uploads(self, sighting: Sighting) -> Bool {
   @known.products[sighting.product].upload_folders.any(
     folder => @occupied.folders.has(sighting.root + folder)
   )
 }
 
-// True if the outer product ships all the files that the two have in common in releases that don't
-// bundle the inner one, as when both include one library.
-fn Site.is_shared_code(self, outer: Sighting, inner: Sighting) -> Bool {
+// True if the outer one is another product, which ships some of their common files only along with
+// a whole release of the inner one. So it's false if the two merely include one library.
+fn Surroundings.is_bundled(self, inner: Sighting, outer: Sighting) -> Bool {
+  if outer.product == inner.product { return false }
   subfolder = inner.root[outer.root.size..]
   var left = inner.paths.filter(path => @has(outer, path))
   for release in @known.products[outer.product].releases {
     rest = left.filter(path => not release.ships(path[outer.root.size..], @listing[path]))
     if rest.size == left.size { continue }
     if is_whole_release(@known.products[inner.product], subfolder, release.files) { continue }
-    if rest.is_empty() { return true }
+    if rest.is_empty() { return false }
     left = rest
   }
 
-  false
+  true
 }
 
 // True if the folder has a file at each of one release's paths, edited or not, and no file that's

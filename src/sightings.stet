@@ -56,7 +56,7 @@ pub spec fn Sighting.is_certain(self, listing: Listing, known: Catalog) -> Bool 
   }
 }
 
-pub spec fn Sighting.is_part_of(self, whole: Sighting) -> Bool {
+pub spec fn Sighting.is_subset_of(self, whole: Sighting) -> Bool {
   @root == whole.root
     and @product == whole.product
     and every path in @paths { whole.paths.has(path) }

@@ -34,7 +34,7 @@ spec fn Search.keeps(self, rivals: [Sighting], root: Str, product: Size) -> Bool
 
 // True if `rest` has only the sighting's files, and has all its unique ones if it still needs them.
 spec fn Search.is_fair_rest(self, rest: Sighting?, sighting: Sighting) -> Bool {
-  (if rest is some(left) { left.is_part_of(sighting) })
+  (if rest is some(left) { left.is_subset_of(sighting) })
     and if @is_sound() and sighting.is_certain(@listing, @known) {
       @layout.reports(sighting.root, sighting.product)
         or (rest is some(left) and left.is_certain(@listing, @known))
@@ -44,7 +44,7 @@ spec fn Search.is_fair_rest(self, rest: Sighting?, sighting: Sighting) -> Bool {
 proof fn are_carried_over(search: Search, root: Str, rivals: [Sighting], remaining: [Sighting]) {
   require search.is_sound() and are_rivals(rivals, root, search.listing, search.known)
   require every rest in remaining {
-    any rival in rivals { rest.is_part_of(rival) }
+    any rival in rivals { rest.is_subset_of(rival) }
   }
 
   require every rival in rivals {
