@@ -6,11 +6,40 @@ import ./reading { Reading }
 import ./site_path { Folder }
 import ./status { Status }
 
-// `statuses` has one for each of the owner's readings, or just one if there's no owner.
-pub data File { path: Text, owner: Size?, statuses: List<Status> }
+pub data File {
+  path: Text,
+  owner: Size?,
+  statuses: List<Status>,  // One for each of the owner's readings, or just one if there's no owner.
+  against_target: Status? = none,  // If the owner has a plan, the status that its step comes from.
+}
 
-// True if there's a status for each reading, which gives up only an earlier release's file, and is
-// right wherever that release has the path.
+// True if the file has the status under any reading, or against its owner's target.
+pub spec fn File.is_judged(self, judged: Status) -> Bool {
+  @statuses.has(judged) or @against_target == judged
+}
+
+// The statuses that the steps come from, one for each of the owner's readings in `Layout.goals`.
+pub spec fn File.goal_statuses(self) -> List<Status> {
+  if @against_target is some(judged) { [judged] } else { @statuses }
+}
+
+// True if the status gives up only an earlier release's file, and is right wherever the reading's
+// release has the path.
+pub spec fn is_fair_under(
+  judged: Status,
+  reading: Reading,
+  known: Catalog,
+  relative: Str,
+  fingerprint: Str,
+) -> Bool {
+  known.products.get(reading.product) is some(product)
+    and status.is_recoverable(judged, product, reading.release, relative, fingerprint)
+    and if reading.has_path(known, relative) {
+      status.is_fair(judged, product, reading.release, relative, fingerprint)
+    }
+}
+
+// True if there's a fair status for each reading.
 pub spec fn are_fair(
   statuses: [Status],
   installation: Installation,
@@ -21,23 +50,25 @@ pub spec fn are_fair(
   path.starts_with(installation.root)
     and statuses.size == installation.readings.size
     and every at, reading in installation.readings {
-      relative = path[installation.root.size..]
-      known.products.get(reading.product) is some(product)
-        and status.is_recoverable(statuses[at], product, reading.release, relative, fingerprint)
-        and if reading.has_path(known, relative) {
-          status.is_fair(statuses[at], product, reading.release, relative, fingerprint)
-        }
+      is_fair_under(statuses[at], reading, known, path[installation.root.size..], fingerprint)
     }
 }
 
-// True if the file is judged fairly by its owner, or else is outside every installation.
+// True if the file is judged fairly by its owner, and against any target that the owner has, or
+// else is outside every installation.
 pub spec fn File.is_fair(self, fingerprint: Str, known: Catalog, layout: Layout) -> Bool {
-  if @owner is some(at) {
-    layout.installations.get(at) is some(installation)
-      and are_fair(@statuses, installation, known, @path, fingerprint)
-  } else {
-    every installation in layout.installations { not @path.starts_with(installation.root) }
+  at = @owner else return every installation in layout.installations {
+    not @path.starts_with(installation.root)
   }
+
+  layout.installations.get(at) is some(owner)
+    and are_fair(@statuses, owner, known, @path, fingerprint)
+    and if owner.aim is :reach(target) {
+      @against_target is some(judged)
+        and is_fair_under(judged, target, known, @path[owner.root.size..], fingerprint)
+    } else {
+      @against_target is none
+    }
 }
 
 // Returns the files in the listing's order. `named_uploads` are upload folders that staff know of.
@@ -56,24 +87,24 @@ pub fn attribute(
 
   // A listed file is never called missing or blocked, which would have it copied over.
   claim every file in result {
-    not file.statuses.has(:missing) and not file.statuses.has(:blocked)
+    not file.is_judged(:missing) and not file.is_judged(:blocked)
   }
 
   // Contents that no release has are never given up.
   claim every at, file in result {
     known.has_fingerprint(listing.value_at(at))
-      or every judged in file.statuses { not status.is_expendable(judged) }
+      or not (file.is_judged(:outdated) or file.is_judged(:obsolete))
   }
 
   // Nothing is obsolete in an upload folder, whichever installation the file belongs to.
   claim every file in result {
-    if file.statuses.has(:obsolete) {
+    if file.is_judged(:obsolete) {
       every folder in named_uploads { not file.path.starts_with(folder) }
     }
   }
 
   claim every file in result {
-    if file.statuses.has(:obsolete) {
+    if file.is_judged(:obsolete) {
       every installation in layout.installations {
         every reading in installation.readings {
           every folder in declared_uploads(reading, known) {
@@ -84,14 +115,7 @@ pub fn attribute(
     }
   }
 
-  // Nothing is obsolete while a reported release or a plan's target ships it, in any installation.
-  claim every file in result {
-    if file.statuses.has(:obsolete) {
-      every installation in layout.installations {
-        not installation.ships(known, file.path) and not installation.will_ship(known, file.path)
-      }
-    }
-  }
+  claim every file in result { file.respects_others(known, layout) }
 
   uploads = upload_folders(known, layout.installations, named_uploads)
   var files = List<File>()
@@ -120,103 +144,13 @@ pub spec fn is_protected(
     }
 }
 
-// Judges each file that belongs to an installation with a plan again, against its target. No file
-// changes hands. `files` has to be in the listing's order.
-pub fn against_targets(
-  files: [File],
-  listing: Listing,
-  known: Catalog,
-  goals: Layout,
-  named_uploads: [Folder],
-) -> List<File> {
-  proved require files.size == listing.size
-  proved require every at, file in files {
-    file.is_fair_unless_planned(listing.value_at(at), known, goals)
+// True unless the file is obsolete while an installation needs its path, or is reported as obsolete
+// while a reported release ships it.
+pub spec fn File.respects_others(self, known: Catalog, layout: Layout) -> Bool {
+  every installation in layout.installations {
+    (if @is_judged(:obsolete) { not installation.needs(known, @path) })
+      and if @statuses.has(:obsolete) { not installation.ships(known, @path) }
   }
-
-  claim result.size == files.size
-  claim every at, file in result {
-    file.path == files[at].path and file.owner == files[at].owner
-  }
-
-  claim every at, file in result { file.is_fair(listing.value_at(at), known, goals) }
-
-  // A file that's judged again has all that `attribute` promises.
-  claim every at, file in result {
-    file == files[at] or (not file.statuses.has(:missing) and not file.statuses.has(:blocked))
-  }
-
-  claim every at, file in result {
-    file == files[at]
-      or known.has_fingerprint(listing.value_at(at))
-      or every judged in file.statuses { not status.is_expendable(judged) }
-  }
-
-  claim every at, file in result {
-    if file != files[at] and file.statuses.has(:obsolete) {
-      not is_protected(file.path, known, goals, named_uploads)
-    }
-  }
-
-  uploads = upload_folders(known, goals.installations, named_uploads)
-  var rejudged = List<File>()
-  for at, file in files {
-    invariant rejudged.size == at
-    invariant every done, each in rejudged {
-      if each != files[done] and each.statuses.has(:obsolete) {
-        not is_protected(each.path, known, goals, named_uploads)
-      }
-    }
-
-    is_upload = site_path.is_inside_any(file.path, uploads)
-    next = against_target(file, listing.value_at(at), is_upload, known, goals)
-    prove if next != file and next.statuses.has(:obsolete) {
-      not is_protected(next.path, known, goals, named_uploads)
-    }
-
-    rejudged.push(next)
-  }
-
-  rejudged
-}
-
-pub spec fn File.is_fair_unless_planned(
-  self,
-  fingerprint: Str,
-  known: Catalog,
-  goals: Layout,
-) -> Bool {
-  if @owner is some(at) and goals.installations.get(at) is some(owner) and owner.has_plan() {
-    @path.starts_with(owner.root)
-  } else {
-    @is_fair(fingerprint, known, goals)
-  }
-}
-
-fn against_target(
-  file: File,
-  fingerprint: Str,
-  is_upload: Bool,
-  known: Catalog,
-  goals: Layout,
-) -> File {
-  proved require file.is_fair_unless_planned(fingerprint, known, goals)
-  claim result.path == file.path and result.owner == file.owner
-  claim result.is_fair(fingerprint, known, goals)
-  claim result == file or (not result.statuses.has(:missing) and not result.statuses.has(:blocked))
-  claim result == file
-    or known.has_fingerprint(fingerprint)
-    or every judged in result.statuses { not status.is_expendable(judged) }
-  claim if result != file and result.statuses.has(:obsolete) {
-    not is_upload
-      and every installation in goals.installations { not installation.ships(known, file.path) }
-  }
-
-  at = file.owner else return file
-  if not goals.installations[at].has_plan() { return file }
-  owner = bid(at, goals.installations[at], file.path, fingerprint, known)
-  bids = bids_for(file.path, fingerprint, known, goals)
-  award(file.path, owner, bids, is_upload)
 }
 
 pub spec fn declared_uploads(reading: Reading, known: Catalog) -> [Folder] {
@@ -250,7 +184,7 @@ data Bid {
   depth: Size,
   statuses: List<Status>,
   is_shipped: Bool,
-  is_targeted: Bool,
+  is_needed: Bool,
 }
 
 fn attribute_file(
@@ -261,39 +195,37 @@ fn attribute_file(
   layout: Layout,
 ) -> File {
   claim result.path == path
-  claim not result.statuses.has(:missing) and not result.statuses.has(:blocked)
+  claim not result.is_judged(:missing) and not result.is_judged(:blocked)
   claim result.is_fair(fingerprint, known, layout)
   claim known.has_fingerprint(fingerprint)
-    or every judged in result.statuses { not status.is_expendable(judged) }
-  claim if is_upload { not result.statuses.has(:obsolete) }
-  claim if result.statuses.has(:obsolete) {
-    every installation in layout.installations {
-      not installation.ships(known, path) and not installation.will_ship(known, path)
-    }
-  }
+    or not (result.is_judged(:outdated) or result.is_judged(:obsolete))
+  claim if is_upload { not result.is_judged(:obsolete) }
+  claim result.respects_others(known, layout)
 
-  bids = bids_for(path, fingerprint, known, layout)
+  bids = layout.around(path).map(at => bid(at, layout.installations[at], path, fingerprint, known))
   winner = bids.max_by(offer => offer.rank())
     else return File { path, owner: none, statuses: [if is_upload { :upload } else { :unknown }] }
-  award(path, winner, bids, is_upload)
-}
-
-fn bids_for(path: Str, fingerprint: Str, known: Catalog, layout: Layout) -> List<Bid> {
-  layout.around(path).map(at => bid(at, layout.installations[at], path, fingerprint, known))
-}
-
-fn award(path: Str, winner: Bid, bids: [Bid], is_upload: Bool) -> File {
   is_shipped = bids.any(offer => offer.is_shipped)
-  is_targeted = bids.any(offer => offer.is_targeted)
-  statuses = winner.statuses.map(judged => protect(judged, is_upload, is_shipped, is_targeted))
-  File { path, owner: winner.installation, statuses }
+  is_needed = bids.any(offer => offer.is_needed)
+  statuses = winner.statuses.map(judged => protect(judged, is_upload, is_shipped, is_needed))
+
+  // Once the plans have been followed, the paths that are shipped are the ones that are needed.
+  owner = layout.installations[winner.installation]
+  against_target: Status? = if owner.aim is :reach(target) {
+    judged = judge(target, known, path[owner.root.size..], fingerprint)
+    protect(judged, is_upload, is_needed, is_needed)
+  } else {
+    none
+  }
+
+  File { path, owner: winner.installation, statuses, against_target }
 }
 
 fn bid(at: Size, installation: Installation, path: Str, fingerprint: Str, known: Catalog) -> Bid {
   claim known.has_fingerprint(fingerprint)
     or every judged in result.statuses { not status.is_expendable(judged) }
   claim if installation.ships(known, path) { result.is_shipped }
-  claim if installation.will_ship(known, path) { result.is_targeted }
+  claim if installation.needs(known, path) { result.is_needed }
   claim result.installation == at
   claim not result.statuses.has(:missing) and not result.statuses.has(:blocked)
   claim if path.starts_with(installation.root) {
@@ -301,16 +233,22 @@ fn bid(at: Size, installation: Installation, path: Str, fingerprint: Str, known:
   }
 
   relative = path[installation.root.size..]
+  is_shipped = installation.readings.any(reading => reading.release_in(known).files.has(relative))
   Bid {
     installation: at,
     depth: installation.root.size,
-    statuses: installation.readings.map(reading => {
-      status.judge(known.products[reading.product], reading.release, relative, fingerprint)
-    }),
-    is_shipped: installation.readings.any(reading => reading.release_in(known).files.has(relative)),
-    is_targeted: installation.aim is :reach(target)
-      and target.release_in(known).files.has(relative),
+    statuses: installation.readings.map(reading => judge(reading, known, relative, fingerprint)),
+    is_shipped,
+    is_needed: if installation.aim is :reach(target) {
+      target.release_in(known).files.has(relative)
+    } else {
+      is_shipped
+    },
   }
+}
+
+fn judge(reading: Reading, known: Catalog, relative: Str, fingerprint: Str) -> Status {
+  status.judge(known.products[reading.product], reading.release, relative, fingerprint)
 }
 
 // The installation that knows the file best gets it, and of those that know it equally well, the
@@ -327,9 +265,9 @@ table familiarity_of(judged: Status) -> Int {
   else                 => 0
 }
 
-// `is_shipped` says whether any reported release has a file at this path, and `is_targeted` whether
-// any plan's target has.
-table protect(judged: Status, is_upload: Bool, is_shipped: Bool, is_targeted: Bool) -> Status {
+// `is_shipped` says whether any reported release has a file at this path, and `is_needed` whether
+// any installation needs one there.
+table protect(judged: Status, is_upload: Bool, is_shipped: Bool, is_needed: Bool) -> Status {
   :obsolete or :unknown | true  | _     | _    => :upload
   :edited or :newer     | true  | false | _    => :upload
   :obsolete             | false | true  | _    => :disputed

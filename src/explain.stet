@@ -191,20 +191,18 @@ pub fn explain(
   goals = layout.goals()
 
   // The steps come from comparing the site with the goals. With no plan, that's already done.
-  spec var used_files = files
   spec var used_gaps = lacking
   planned = if layout.installations.any(installation => installation.has_plan()) {
-    judged = attribute.against_targets(files, listing, known, goals, named_uploads)
-    wanted = gaps.find(listing, judged, known, goals)
-    spec used_files = judged
+    wanted = gaps.find(listing, files, known, goals)
     spec used_gaps = wanted
-    upgrade.plan(judged, wanted, known, goals)
+    upgrade.plan(files, wanted, known, goals)
   } else {
     upgrade.plan(files, lacking, known, layout)
   }
 
-  proof are_harmless(planned, used_files, used_gaps, listing, known, goals, named_uploads)
-  spec draft = Explanation { layout, files: used_files, gaps: used_gaps, goals, actions: planned }
+  proof are_fair_to_goals(files, listing, known, layout, goals)
+  proof are_harmless(planned, files, used_gaps, listing, known, goals, named_uploads)
+  spec draft = Explanation { layout, files, gaps: used_gaps, goals, actions: planned }
   prove draft.is_fully_planned(listing, known)
   prove every at, installation in goals.installations {
     every reading, target in installation.readings {

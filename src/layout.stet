@@ -25,9 +25,10 @@ pub spec fn Installation.ships(self, known: Catalog, path: Str) -> Bool {
     and any reading in @readings { reading.has_path(known, path[@root.size..]) }
 }
 
-// True if the installation has a plan, whose target has a file at this path of the listing.
-pub spec fn Installation.will_ship(self, known: Catalog, path: Str) -> Bool {
-  path.starts_with(@root) and @aim is :reach(target) and target.has_path(known, path[@root.size..])
+// The same for the release that it's to end up as, which is its target if it has a plan.
+pub spec fn Installation.needs(self, known: Catalog, path: Str) -> Bool {
+  :reach(target) = @aim else return @ships(known, path)
+  path.starts_with(@root) and target.has_path(known, path[@root.size..])
 }
 
 pub type Layout {

@@ -108,7 +108,9 @@ pub spec fn Action.merges_needlessly(self, known: Catalog, layout: Layout) -> Bo
 
 pub spec fn Action.has_cause(self, files: [File], gaps: [List<Gap>]) -> Bool {
   (any file in files {
-    file.path == @path and file.owner == @installation and file.statuses.get(@reading) == @status
+    file.path == @path
+      and file.owner == @installation
+      and file.goal_statuses().get(@reading) == @status
   })
     or (gaps.get(@installation) is some(lacking) and any gap in lacking {
       gap.path == @path and gap.reading == @reading and gap.status == @status
@@ -120,7 +122,7 @@ pub fn plan(files: [File], gaps: [List<Gap>], known: Catalog, layout: Layout) ->
   // Every status gets its step.
   claim every file in files {
     if file.owner is some(at) {
-      every reading, judged in file.statuses {
+      every reading, judged in file.goal_statuses() {
         is_planned(result, at, reading, file.path, judged, known, layout)
       }
     }
@@ -140,8 +142,12 @@ pub fn plan(files: [File], gaps: [List<Gap>], known: Catalog, layout: Layout) ->
   var actions = List<Action>()
   for file in files {
     at = file.owner else continue
-    for reading, judged in file.statuses {
-      actions.push(action_for(at, reading, file.path, judged, known, layout) else continue)
+    if file.against_target is some(judged) {
+      actions.push(action_for(at, 0, file.path, judged, known, layout) else continue)
+    } else {
+      for reading, judged in file.statuses {
+        actions.push(action_for(at, reading, file.path, judged, known, layout) else continue)
+      }
     }
   }
 

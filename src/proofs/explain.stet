@@ -1,15 +1,38 @@
 // Why the planned steps bring each file of the new release, and destroy nothing.
 part of explain
 
+// True if the statuses that the steps come from are fair, or the file is outside every
+// installation.
+spec fn is_fair_to_goal(file: File, fingerprint: Str, known: Catalog, goals: Layout) -> Bool {
+  if file.owner is some(at) {
+    goals.installations.get(at) is some(goal)
+      and attribute.are_fair(file.goal_statuses(), goal, known, file.path, fingerprint)
+  } else {
+    every goal in goals.installations { not file.path.starts_with(goal.root) }
+  }
+}
+
+proof fn are_fair_to_goals(
+  files: [File],
+  listing: Listing,
+  known: Catalog,
+  layout: Layout,
+  goals: Layout,
+) {
+  require goals.are_goals_of(layout) and files.size == listing.size
+  require every at, file in files { file.is_fair(listing.value_at(at), known, layout) }
+  claim every at, file in files { is_fair_to_goal(file, listing.value_at(at), known, goals) }
+}
+
 spec fn Explanation.is_fully_planned(self, listing: Listing, known: Catalog) -> Bool {
   @files.size == listing.size
     and @gaps.size == @goals.installations.size
     and (every at, file in @files {
-      file.path == listing.key_at(at) and file.is_fair(listing.value_at(at), known, @goals)
+      file.path == listing.key_at(at) and is_fair_to_goal(file, listing.value_at(at), known, @goals)
     })
     and (every file in @files {
       if file.owner is some(at) {
-        every reading, judged in file.statuses {
+        every reading, judged in file.goal_statuses() {
           upgrade.is_planned(@actions, at, reading, file.path, judged, known, @goals)
         }
       }
@@ -66,15 +89,15 @@ proof fn are_harmless(
   named_uploads: [Folder],
 ) {
   require files.size == listing.size and every at, file in files {
-    file.path == listing.key_at(at) and file.is_fair(listing.value_at(at), known, goals)
+    file.path == listing.key_at(at) and is_fair_to_goal(file, listing.value_at(at), known, goals)
   }
 
   require every file in files {
-    if file.statuses.has(:obsolete) { not is_protected(file.path, known, goals, named_uploads) }
+    if file.is_judged(:obsolete) { not is_protected(file.path, known, goals, named_uploads) }
   }
 
   require every file in files {
-    not file.statuses.has(:missing) and not file.statuses.has(:blocked)
+    not file.is_judged(:missing) and not file.is_judged(:blocked)
   }
 
   require every each in lacking {
