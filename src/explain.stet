@@ -192,18 +192,18 @@ pub fn explain(
 
   // The steps come from comparing the site with the goals. With no plan, that's already done.
   spec var used_gaps = lacking
-  planned = if layout.installations.any(installation => installation.has_plan()) {
+  due = if layout.installations.any(installation => installation.has_plan()) {
     wanted = gaps.find(listing, files, known, goals)
     spec used_gaps = wanted
-    upgrade.plan(files, wanted, known, goals)
+    upgrade.all_actions(files, wanted, known, goals)
   } else {
-    upgrade.plan(files, lacking, known, layout)
+    upgrade.all_actions(files, lacking, known, layout)
   }
 
   proof are_fair_to_goals(files, listing, known, layout, goals)
-  proof are_harmless(planned, files, used_gaps, listing, known, goals, named_uploads)
-  spec draft = Explanation { layout, files, gaps: used_gaps, goals, actions: planned }
-  prove draft.is_fully_planned(listing, known)
+  proof are_harmless(due, files, used_gaps, listing, known, goals, named_uploads)
+  spec draft = Explanation { layout, files, gaps: used_gaps, goals, actions: due }
+  prove draft.has_all_due_steps(listing, known)
   prove every at, installation in goals.installations {
     every reading, target in installation.readings {
       every relative, _ in target.files(known) {
@@ -216,7 +216,7 @@ pub fn explain(
     is_brought(draft, at, reading, relative, listing, known)
   }
 
-  actions = upgrade.without_cleared(planned)
+  actions = upgrade.without_cleared(due)
   var explanation = Explanation { layout, files, gaps: lacking, goals, actions }
   explanation.ignore(files_inside(ignored_folders, listing))
   explanation

@@ -39,8 +39,8 @@ pub fn render(explanation: Explanation, known: Catalog, lists_all: Bool) -> Text
   installations = explanation.layout.installations
   ignored = explanation.ignored
   (owned, loose) = by_owner(explanation.files, installations.size)
-  var planned = List.filled(installations.size, List<read Action>())
-  for action in explanation.actions { planned[action.installation].push(action) }
+  var actions = List.filled(installations.size, List<read Action>())
+  for action in explanation.actions { actions[action.installation].push(action) }
 
   found = installations.size.with_noun("installation", "installations")
   var text = "{explanation.files.size.with_noun("file", "files")}, {found}\n"
@@ -49,7 +49,7 @@ pub fn render(explanation: Explanation, known: Catalog, lists_all: Bool) -> Text
     section = Section { names, files: owned[at], gaps: explanation.gaps[at], ignored }
     text.add("\n{heading(installations[at], known)}\n")
     text.add(findings(section, lists_all))
-    text.add(steps(section, planned[at], installations[at], known))
+    text.add(steps(section, actions[at], installations[at], known))
   }
 
   if not loose.is_empty() {
@@ -184,22 +184,22 @@ fn advice(
   known: Catalog,
 ) -> Text {
   ending: Text = match installation.aim {
-    :reach(target) => return plan(release_name(target, known), actions)
+    :reach(target) => return plan_text(release_name(target, known), actions)
     :past(target) => "  No plan: already past {release_name(target, known)}.\n"
     :uncertain => "  No plan: the product isn't certain.\n"
     :no_target => ""
   }
 
   if not installation.is_upgrading() { return ending }
-  checklist(section, actions, installation, known) + ending
+  upgrade_text(section, actions, installation, known) + ending
 }
 
-fn plan(target: Text, actions: [read Action]) -> Text {
+fn plan_text(target: Text, actions: [read Action]) -> Text {
   if actions.is_empty() { return "  Nothing to do for {target}.\n" }
   "  To reach {target}:\n" + step_lines(actions).render("    ", [target])
 }
 
-fn checklist(
+fn upgrade_text(
   section: Section,
   actions: [read Action],
   installation: Installation,

@@ -1,5 +1,5 @@
-// What it takes to finish an upgrade. A plan is an upgrade too, once its target is put in the place
-// of the installation's readings, as `Layout.goals` does.
+// The steps that finish an upgrade, or that follow a plan to its target. The same code gives both,
+// since `Layout.goals` puts a plan's target in the place of the installation's readings.
 import ./attribute { File }
 import ./catalog { Catalog }
 import ./gaps { Gap }
@@ -42,7 +42,7 @@ claim every judged: Status, is_changed: Bool, is_optional: Bool {
 pub data Action { installation: Size, reading: Size, path: Text, status: Status, step: Step }
 
 // True if the path has the step that its status calls for, if any, under one reading of an upgrade.
-pub spec fn is_planned(
+pub spec fn has_due_step(
   actions: [Action],
   at: Size,
   reading: Size,
@@ -118,19 +118,24 @@ pub spec fn Action.has_cause(self, files: [File], gaps: [List<Gap>]) -> Bool {
 }
 
 // Returns the steps of all the upgrades and plans. `gaps` has a list for each installation.
-pub fn plan(files: [File], gaps: [List<Gap>], known: Catalog, layout: Layout) -> List<Action> {
+pub fn all_actions(
+  files: [File],
+  gaps: [List<Gap>],
+  known: Catalog,
+  layout: Layout,
+) -> List<Action> {
   // Every status gets its step.
   claim every file in files {
     if file.owner is some(at) {
       every reading, judged in file.goal_statuses() {
-        is_planned(result, at, reading, file.path, judged, known, layout)
+        has_due_step(result, at, reading, file.path, judged, known, layout)
       }
     }
   }
 
   claim every at, lacking in gaps {
     every gap in lacking {
-      is_planned(result, at, gap.reading, gap.path, gap.status, known, layout)
+      has_due_step(result, at, gap.reading, gap.path, gap.status, known, layout)
     }
   }
 

@@ -1,4 +1,4 @@
-// Why the planned steps bring each file of the new release, and destroy nothing.
+// Why the steps bring each file of the new release, and destroy nothing.
 part of explain
 
 // True if the statuses that the steps come from are fair, or the file is outside every
@@ -24,7 +24,7 @@ proof fn are_fair_to_goals(
   claim every at, file in files { is_fair_to_goal(file, listing.value_at(at), known, goals) }
 }
 
-spec fn Explanation.is_fully_planned(self, listing: Listing, known: Catalog) -> Bool {
+spec fn Explanation.has_all_due_steps(self, listing: Listing, known: Catalog) -> Bool {
   @files.size == listing.size
     and @gaps.size == @goals.installations.size
     and (every at, file in @files {
@@ -33,13 +33,13 @@ spec fn Explanation.is_fully_planned(self, listing: Listing, known: Catalog) -> 
     and (every file in @files {
       if file.owner is some(at) {
         every reading, judged in file.goal_statuses() {
-          upgrade.is_planned(@actions, at, reading, file.path, judged, known, @goals)
+          upgrade.has_due_step(@actions, at, reading, file.path, judged, known, @goals)
         }
       }
     })
     and every at, lacking in @gaps {
       gaps.are_complete(lacking, at, listing, @files, known, @goals) and every gap in lacking {
-        upgrade.is_planned(@actions, at, gap.reading, gap.path, gap.status, known, @goals)
+        upgrade.has_due_step(@actions, at, gap.reading, gap.path, gap.status, known, @goals)
       }
     }
 }
@@ -52,7 +52,7 @@ proof fn is_brought(
   listing: Listing,
   known: Catalog,
 ) {
-  require draft.is_fully_planned(listing, known)
+  require draft.has_all_due_steps(listing, known)
   require draft.goals.installations.get(at) is some(installation)
     and installation.readings.get(reading) is some(target)
     and installation.gets_steps(target)
