@@ -11,6 +11,7 @@ pub data File {
   owner: Size?,
   statuses: List<Status>,  // One for each of the owner's readings, or just one if there's no owner.
   against_target: Status? = none,  // If the owner has a plan, the status that its step comes from.
+  is_ignored: Bool = false,  // `Explanation.ignore` sets this, once the file has been judged.
 }
 
 // True if the file has the status under any reading, or against its owner's target.

@@ -19,7 +19,6 @@ pub data Explanation {
   gaps: List<List<Gap>>,  // One list for each of the layout's installations.
   goals: Layout,  // The same installations, with each plan's target in place of its readings.
   actions: List<upgrade.Action>,  // Each is for one of the readings in `goals`.
-  ignored: Set<Text> = Set(),  // The paths of the files that staff have set aside.
 }
 
 // True if following the steps, for one reading of an upgrade, gives one file of the new release.
@@ -175,13 +174,14 @@ pub fn explain(
   claim every action in result.actions { not action.adds_optional(known, result.goals) }
 
   // Rule 12: just the listing's files in those folders are ignored, and none of them is removed.
-  claim every path: Text {
-    result.ignored.has(path)
-      == (listing.has(path) and any folder in ignored_folders { path.starts_with(folder) })
+  claim every file in result.files {
+    file.is_ignored == any folder in ignored_folders { file.path.starts_with(folder) }
   }
 
   claim every action in result.actions {
-    if result.ignored.has(action.path) { action.step is not :remove }
+    if action.step is :remove {
+      every folder in ignored_folders { not action.path.starts_with(folder) }
+    }
   }
 
   var layout = locate.locate(listing, known)
@@ -264,22 +264,26 @@ fn files_inside(folders: [Folder], listing: Listing) -> Set<Text> {
   paths
 }
 
-// Sets some of the listing's files aside. They keep the statuses that they were judged to have,
-// since the report still counts them as copied, or doubts an upgrade because of them.
-fn Explanation.ignore(edit self, take paths: Set<Text>) {
+// All that --ignore does. It marks the files, and takes away their gaps and any `remove`. They keep
+// their statuses, since the report still counts them as copied, or doubts an upgrade because of
+// them.
+fn Explanation.ignore(edit self, paths: Set<Text>) {
   // Rule 12: no installation, release, owner or judgment changes, and nothing of any other path.
   claim identical(@layout, old @layout) and identical(@goals, old @goals)
-  claim identical(@files, old @files) and identical(@ignored, old paths)
+  claim @files.size == (old @files).size and every at, file in @files {
+    identical(file, File { ..(old @files)[at], is_ignored: paths.has(file.path) })
+  }
+
   claim @gaps.size == (old @gaps).size and every at, lacking in @gaps {
-    lacking == (old @gaps)[at].filter(gap => not @ignored.has(gap.path))
+    lacking == (old @gaps)[at].filter(gap => not paths.has(gap.path))
   }
 
   claim every action in @actions {
-    (old @actions).has(action) and not (action.step == :remove and @ignored.has(action.path))
+    (old @actions).has(action) and not (action.step == :remove and paths.has(action.path))
   }
 
   claim every action in old @actions {
-    @actions.has(action) or (action.step == :remove and @ignored.has(action.path))
+    @actions.has(action) or (action.step == :remove and paths.has(action.path))
   }
 
   claim every at: Int, reading: Int, path: Text, step: upgrade.Step {
@@ -288,9 +292,9 @@ fn Explanation.ignore(edit self, take paths: Set<Text>) {
     }
   }
 
-  @ignored = paths
-  for edit lacking in @gaps { lacking.retain(gap => not @ignored.has(gap.path)) }
+  for edit file in @files { file.is_ignored = paths.has(file.path) }
+  for edit lacking in @gaps { lacking.retain(gap => not paths.has(gap.path)) }
 
   // Any other step is for a file of the new release, which rule 5 doesn't let the steps leave out.
-  @actions.retain(action => action.step is not :remove or not @ignored.has(action.path))
+  @actions.retain(action => action.step is not :remove or not paths.has(action.path))
 }

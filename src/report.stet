@@ -9,15 +9,13 @@ import ./status { Status }
 import ./upgrade { Action }
 
 // What the report says under one heading. `names` has one for each reading.
-type Section { names: List<Text>, files: List<read File>, gaps: [Gap], ignored: read Set<Text> }
+type Section { names: List<Text>, files: List<read File>, gaps: [Gap] }
 
-fn Section.shown_status(self, file: File, judged: Status) -> Status {
-  if @ignored.has(file.path) { :ignored } else { judged }
-}
-
+// Visits each status that's reported. An ignored file's aren't.
 fn Section.each_finding(self, visit: fn(Str, Size, Status)) {
   for file in @files {
-    for reading, judged in file.statuses { visit(file.path, reading, @shown_status(file, judged)) }
+    if file.is_ignored { continue }
+    for reading, judged in file.statuses { visit(file.path, reading, judged) }
   }
 
   for gap in @gaps { visit(gap.path, gap.reading, gap.status) }
@@ -25,9 +23,7 @@ fn Section.each_finding(self, visit: fn(Str, Size, Status)) {
 
 spec fn Section.finds(self, path: Str, reading: Size, judged: Status) -> Bool {
   (any file in @files {
-    file.path == path
-      and file.statuses.get(reading) is some(own)
-      and judged == if @ignored.has(path) { Status.ignored } else { own }
+    not file.is_ignored and file.path == path and file.statuses.get(reading) == judged
   })
     or any gap in @gaps {
       gap.path == path and gap.reading == reading and gap.status == judged
@@ -37,7 +33,6 @@ spec fn Section.finds(self, path: Str, reading: Size, judged: Status) -> Bool {
 // Unless `lists_all` is set, files that need no attention are only counted.
 pub fn render(explanation: Explanation, known: Catalog, lists_all: Bool) -> Text {
   installations = explanation.layout.installations
-  ignored = explanation.ignored
   (owned, loose) = by_owner(explanation.files, installations.size)
   var actions = List.filled(installations.size, List<read Action>())
   for action in explanation.actions { actions[action.installation].push(action) }
@@ -46,7 +41,7 @@ pub fn render(explanation: Explanation, known: Catalog, lists_all: Bool) -> Text
   var text = "{explanation.files.size.with_noun("file", "files")}, {found}\n"
   for at in List.filled_by(owned.size, at => at).sorted_by(at => installations[at].root[..]) {
     names = installations[at].readings.map(reading => release_name(reading, known))
-    section = Section { names, files: owned[at], gaps: explanation.gaps[at], ignored }
+    section = Section { names, files: owned[at], gaps: explanation.gaps[at] }
     text.add("\n{heading(installations[at], known)}\n")
     text.add(findings(section, lists_all))
     text.add(steps(section, actions[at], installations[at], known))
@@ -54,7 +49,7 @@ pub fn render(explanation: Explanation, known: Catalog, lists_all: Bool) -> Text
 
   if not loose.is_empty() {
     text.add("\nOutside any installation\n")
-    text.add(findings(Section { names: [""], files: loose, gaps: [], ignored }, lists_all))
+    text.add(findings(Section { names: [""], files: loose, gaps: [] }, lists_all))
   }
 
   text
@@ -95,10 +90,29 @@ fn describe(reading: Reading, known: Catalog) -> Text {
 fn findings(section: Section, lists_all: Bool) -> Text {
   var counts = List.filled(Status.all.size, List.filled(section.names.size, 0))
   section.each_finding((_, reading, judged) => { counts[Int(judged)][reading] += 1 })
-  summary = Status.all
+  var summary = Status.all
     .filter(judged => counts[Int(judged)].any(count => count > 0))
     .map(judged => "{span(counts[Int(judged)])} {judged.name}")
-  "  {summary.join(", ")}\n" + status_lines(section, lists_all).render("  ", section.names)
+  ignored = section.files.count(file => file.is_ignored)
+  if ignored > 0 { summary.push("{ignored} ignored") }
+
+  text = "  {summary.join(", ")}\n" + status_lines(section, lists_all).render("  ", section.names)
+  if lists_all { text + ignored_lines(section).render("  ", [""]) } else { text }
+}
+
+// A file is ignored under every reading, so these lines are made as if there were just one.
+fn ignored_lines(section: Section) -> Lines {
+  claim every line: Line {
+    result.says(line, 0)
+      == any file in section.files { file.is_ignored and line.is_for(0, "ignored", file.path) }
+  }
+
+  var lines = Lines {}
+  for file in section.files {
+    if file.is_ignored { lines.add(0, "ignored", file.path, 0) }
+  }
+
+  lines
 }
 
 fn status_lines(section: Section, lists_all: Bool) -> Lines {
@@ -113,8 +127,7 @@ fn status_lines(section: Section, lists_all: Bool) -> Lines {
 
   // And none that needs attention is left out.
   claim every file in section.files {
-    every reading, own in file.statuses {
-      judged = if section.ignored.has(file.path) { Status.ignored } else { own }
+    file.is_ignored or every reading, judged in file.statuses {
       result.shows(file.path, reading, judged, lists_all)
     }
   }
@@ -123,9 +136,8 @@ fn status_lines(section: Section, lists_all: Bool) -> Lines {
 
   var lines = Lines {}
   for file in section.files {
-    for reading, judged in file.statuses {
-      lines.add_status(file.path, reading, section.shown_status(file, judged), lists_all)
-    }
+    if file.is_ignored { continue }
+    for reading, judged in file.statuses { lines.add_status(file.path, reading, judged, lists_all) }
   }
 
   for gap in section.gaps {
@@ -137,10 +149,9 @@ fn status_lines(section: Section, lists_all: Bool) -> Lines {
 
 // True if the status has its line, or is one that's only counted.
 spec fn Lines.shows(self, path: Str, reading: Size, judged: Status, lists_all: Bool) -> Bool {
-  (not lists_all and judged is :intact | :upload | :elsewhere | :ignored)
-    or any line, readings in @readings {
-      line.path == path and line.label == judged.name and readings.has(reading)
-    }
+  (not lists_all and judged is :intact | :upload | :elsewhere) or any line, readings in @readings {
+    line.path == path and line.label == judged.name and readings.has(reading)
+  }
 }
 
 fn Lines.add_status(edit self, path: Str, reading: Size, judged: Status, lists_all: Bool) {
@@ -149,7 +160,7 @@ fn Lines.add_status(edit self, path: Str, reading: Size, judged: Status, lists_a
     if (old self).shows(other, at, said, lists_all) { @shows(other, at, said, lists_all) }
   }
 
-  if lists_all or judged is not :intact | :upload | :elsewhere | :ignored {
+  if lists_all or judged is not :intact | :upload | :elsewhere {
     @add(Int(judged), judged.name, path, reading)
   }
 }

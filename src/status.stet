@@ -14,7 +14,6 @@ pub type Status =
   | disputed   // It would be obsolete, but a reported release or a plan's target has the path.
   | unknown
   | upload
-  | ignored  // Staff have set its folder aside. The report shows this in place of any other.
 
 // True if the status tells staff that they may overwrite or remove the file.
 pub spec fn is_expendable(status: Status) -> Bool { status is :outdated | :obsolete }

@@ -18,6 +18,7 @@ pub type Step =
   | skip   // The upgrade changes the file, but it's optional and the site does without it.
   | remove
 
+// An ignored file gets its step here too. `Explanation.ignore` then takes away only `remove`.
 pub table step_for(judged: Status, is_changed: Bool, is_optional: Bool) -> Step? {
   :blocked or :missing                        | true  | true  => :skip
   :blocked or :missing                        | false | true  => none
@@ -29,7 +30,6 @@ pub table step_for(judged: Status, is_changed: Bool, is_optional: Bool) -> Step?
   :edited or :newer or :elsewhere             | false | _     => none
   :obsolete                                   | _     | _     => :remove
   :intact or :disputed or :unknown or :upload | _     | _     => none
-  :ignored                                    | _     | _     => none
 }
 
 // Only these two steps lose a file's contents, and each follows from one status alone.
