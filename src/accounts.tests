@@ -5,6 +5,7 @@
 import random { Rng }
 import ./checksums { Listing }
 import ./explain
+import ./printed { Named, labeled, sections }
 import ./report
 import ./samples { parse_catalog, rising_versions }
 import ./site_path { Folder }
@@ -23,6 +24,19 @@ pub data Account {
   versions: List<Text> = ["0", "1", "2", "3", "4"],  // For each product's releases, by position.
   targets: Map<Text, Int> = Map(),  // For --to: some products' names, and a release's position.
   ignored: List<Folder> = [],  // For --ignore.
+}
+
+pub fn Account.product(self, named: Named) -> read Software {
+  from self
+
+  @products.first_where(product => product.name == named.product)
+    else panic("a heading names a listed product")
+}
+
+pub fn Account.release(self, named: Named) -> read Shipment {
+  from self
+
+  @product(named).releases[named.version]
 }
 
 // No release has these contents.
@@ -269,23 +283,31 @@ pub fn each_ignoring_account<E>(seed: u64, check: fn(Account) fails E) {
   })
 }
 
+// Accounts of every kind above, for a rule that holds whatever the options.
+pub fn each_kind_of_account<E>(seed: u64, check: fn(Account) fails E) {
+  var seeds = random.new(seed)
+  each_account(seeds.next(), check)
+  each_targeted_account(seeds.next(), check)
+  each_ignoring_account(seeds.next(), check)
+}
+
 pub fn checksum_lines(files: Listing) -> Text {
   files.map((path, contents) => "{contents}  {path}\n").join("")
 }
 
 // The newest release comes first, so the program has to put them in order.
 pub fn Account.release_sections(self) -> List<Text> {
-  var sections = List<Text>()
+  var texts = List<Text>()
   for product in reverse @products {
     for at, release in reverse product.releases {
       var text = "release {product.name} {@versions[at]}\n"
       for folder in release.upload_folders { text.add("uploads {folder}\n") }
       for path in release.optional_files { text.add("optional {path}\n") }
-      sections.push(text + checksum_lines(release.files))
+      texts.push(text + checksum_lines(release.files))
     }
   }
 
-  sections
+  texts
 }
 
 pub fn Account.release_lists(self) -> Text { @release_sections().join("") }
@@ -299,4 +321,50 @@ pub fn Account.report(self) -> Text {
   known = parse_catalog(@release_lists()) catch _ { panic("the release lists are valid") }
   chosen = targets.choose(@target_names(), known) catch _ { panic("the targets are listed") }
   report.render(explain.explain(@site, known, @named_uploads, chosen, @ignored), known, true)
+}
+
+test "random accounts reach every status and step, and ties of each kind" {
+  text = List.filled_by(400, seed => Account.random(u64(seed)).report()).join("\n")
+  for label in [
+    "intact", "outdated", "newer", "edited", "missing", "blocked", "elsewhere", "obsolete",
+    "disputed", "unknown", "upload", "unblock", "add", "overwrite", "merge", "leave", "remove",
+  ] {
+    expect text.contains("  {label} ")
+  }
+
+  for phrase in ["P 0 or P 1", "P 0 or Q 0", "from 0 or 1", "(only if", "This may instead"] {
+    expect text.contains(phrase)
+  }
+}
+
+test "random targets reach every step of a plan, and every way to have none" {
+  var reports = List<Text>()
+  for seed in 0..40 {
+    each_targeted_account(u64(seed), account => reports.push(account.report()))
+  }
+
+  plans = reports.flat_map(text => sections(text)).filter(section => section.target is not none)
+  for step in ["unblock", "add", "overwrite", "merge", "leave", "skip", "remove"] {
+    expect not labeled(plans, [step]).is_empty()
+  }
+
+  for phrase in ["Nothing to do", "already past", "isn't certain", "in the lists.\n  To reach"] {
+    expect reports.any(text => text.contains(phrase))
+  }
+}
+
+test "random ignored folders hide every status of a listed file, and reach every step for one" {
+  var hidden = Set<Text>()
+  for seed in 0..150 {
+    each_ignoring_account(u64(seed), account => {
+      usual = Account { ..account, ignored: [] }.report()
+      for line in sections(usual).flat_map(section => section.lines()) {
+        if account.ignores(line.path) { hidden.add(line.label) }
+      }
+    })
+  }
+
+  expect hidden.keys().sorted().join(" ")
+    == "disputed edited elsewhere intact leave merge newer obsolete outdated overwrite remove "
+      + "unknown upload"
 }

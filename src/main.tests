@@ -85,7 +85,8 @@ test "the command prints the slow model's report" (seed: u64, lists_all: Bool) w
 }
 
 // The model knows which release came first, and never reads a version.
-test "upgrades go forward, whatever the labels and the lists' order" (seed: u64) with scenarios {
+test "rule 8: upgrades go forward, whatever the labels and the lists' order" (seed: u64)
+    with scenarios {
   with_tool(() => each_account(seed, plain => {
     account = plain.with_labels(seed)
     var sections = account.release_sections(), rng = random.new(seed)
@@ -232,7 +233,7 @@ fn run_on_half_fixed(vulnerable: Str, fixed: Str) -> CommandResult {
     """)
 }
 
-test "an upgrade to a patch, or from dev to beta, isn't read backward" with scenarios {
+test "rule 8: an upgrade to a patch, or from dev to beta, isn't read backward" with scenarios {
   (earlier, later) = each(("2.4.3", "2.4.3-p1"), ("2.0-dev", "2.0-beta1"))
   with_tool(() => {
     expect run_on_half_fixed(earlier, later) == CommandResult {
@@ -250,7 +251,7 @@ test "an upgrade to a patch, or from dev to beta, isn't read backward" with scen
   })
 }
 
-test "each kind of label has its place, and is spelled as its list has it" with scenarios {
+test "rule 8: each kind of label has its place, and is spelled as its list has it" with scenarios {
   rising = [
     "2.0-dev5", "2.0-alpha", "2.0-RC1", "2.0", "2.0-patch", "2.0-PL.2", "2.0.0-p10", "2.0.1-dev",
   ]
@@ -311,7 +312,7 @@ fn run_on_dropped_sample(declared: Str, folder: Str) -> CommandResult {
 
 const pattern_message = "an upload folder can't have * or ?: name the folder itself"
 
-test "an `uploads` line with a pattern is refused, with its line" with scenarios {
+test "rule 9: an `uploads` line with a pattern is refused, with its line" with scenarios {
   (pattern, folder) = each(("media/*", "media"), ("20??", "2019"))
   with_tool(() => {
     expect run_on_dropped_sample(pattern, folder) == refusal("releases.txt:2: {pattern_message}")
@@ -373,7 +374,7 @@ const name_pieces: List<Text> = [
   "?",
 ]
 
-test "a declared folder is protected, unless it's a pattern and is refused" (picks: [u8; 3])
+test "rule 9: a declared folder is protected, unless it's a pattern and is refused" (picks: [u8; 3])
     with scenarios {
   middle = picks.map(pick => name_pieces[Int(pick) % name_pieces.size][..]).join("")
   with_tool(() => {

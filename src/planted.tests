@@ -65,7 +65,7 @@ fn keeps_site(report: Str) -> Bool {
 
 // The plugin is any product of a random account, so it may have forks or bundle another. The rest
 // of that account stays around the site. Z's own files have contents that no other product has.
-test "upgrading a bundled plugin to any listed release never hides the site" (seed: u64) {
+test "rule 13: upgrading a bundled plugin to any listed release never hides the site" (seed: u64) {
   var rng = random.new(seed)
   each_targeted_account(seed, account => {
     releases = account.products[rng.below(account.products.size)].releases

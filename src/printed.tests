@@ -16,9 +16,28 @@ pub data Section {
   steps: List<Line>,
 }
 
-// The releases that the steps may lead to.
+// The releases that the steps may lead to. A plan starts from each earlier one in the heading.
 pub fn Section.goals(self) -> List<Named> {
-  if @target is some(target) { [target] } else { @named }
+  target = @target else return @named
+  versions = @named.flat_map(named => named.origins + [named.version])
+  [Named { ..target, origins: versions.filter(version => version < target.version) }]
+}
+
+pub fn Section.lines(self) -> List<Line> { @findings + @steps }
+
+// True if the line gives a listed file's status, under the heading that the file belongs to.
+pub fn Line.is_of_own_file(self) -> Bool { @label is not "missing" | "blocked" | "elsewhere" }
+
+pub fn Section.lists(self, path: Str) -> Bool {
+  @findings.any(line => line.path == path and line.is_of_own_file())
+}
+
+// The paths that have one of the labels, as a status or as a step.
+pub fn labeled(report: [Section], labels: [Str]) -> List<Text> {
+  report
+    .flat_map(section => section.lines())
+    .filter(line => labels.has(line.label))
+    .map(line => "{line.path}")
 }
 
 pub fn Line.holds_for(self, named: Named) -> Bool {
