@@ -1,13 +1,14 @@
 // Random hosting accounts, for the tests of the rules and of the slow model.
 //
-// They're drawn from a seed and not from a type, since the interesting cases need a history: each
-// release is a change to the last, products fork and bundle each other, and upgrades stop partway.
+// They're drawn from a seed and not from a type, since most interesting cases need a history. In
+// `Account.random`, each release is a change to the last, products fork and bundle each other, and
+// upgrades stop partway. `crowded`, `wrecked` and `mixed` draw what such a history seldom leads to.
 import random { Rng }
 import ./checksums { Listing }
 import ./explain
 import ./printed { Named, labeled, sections }
 import ./report
-import ./samples { parse_catalog, rising_versions }
+import ./samples { files_of, parse_catalog, rising_versions }
 import ./site_path { Folder }
 import ./targets
 
@@ -15,6 +16,10 @@ pub data Shipment { files: Listing, upload_folders: List<Text>, optional_files: 
 
 // Releases are oldest first.
 pub data Software { name: Text, releases: List<Shipment> }
+
+pub fn Software.new(name: Str, releases: [Listing], declared: List<Text> = []) -> Software {
+  Software { name, releases: releases.map(files => Shipment { files, upload_folders: declared }) }
+}
 
 // Products are in order of name. `named_uploads` are for --uploads.
 pub data Account {
@@ -171,6 +176,134 @@ pub fn Account.random(seed: u64) -> Account {
   Account { products: products.sorted_by(product => product.name[..]), site, named_uploads }
 }
 
+// The folders that crowded and wrecked accounts have their sites in.
+pub const crowded_roots: List<Text> = ["", "p/", "up/"]
+
+const crowded_paths: List<Text> = ["a", "b", "c", "up/a", "p/a", "p/b"]
+
+// Shares up to `most` releases between P and Q. Each has the file "main", so that none is empty.
+fn Dice.crowded_products(edit self, most: Int) -> List<Software> {
+  var products = names[..2].map(name => Software { name, releases: [] })
+  for _ in 0..@rng.between(1, most) {
+    var files: Listing = Map()
+    for path in ["main"] + List.filled_by(@rng.below(10), _ => @pick(crowded_paths)) {
+      files[path] = "00{@rng.between(1, 4)}"
+    }
+
+    declared: List<Text> = if @one_in(2) { ["up/"] } else { [] }
+    products[@rng.below(2)].releases.push(Shipment { files, upload_folders: declared })
+  }
+
+  products.filter(product => not product.releases.is_empty())
+}
+
+// Installs the start of a release, edits a file or deletes one, so many times.
+fn Dice.crowded_site(edit self, products: [Software], actions: Int) -> Listing {
+  var site: Listing = Map()
+  for _ in 0..actions {
+    root = @pick(crowded_roots)
+    match @rng.below(3) {
+      0 => for (path, contents) in @files_of_any(products)
+          .into_list()
+          .first_items(@rng.between(1, 8)) {
+        site[root + path] = contents
+      }
+      1 => site[root + @pick(crowded_paths)] = edited_contents
+      else => _ = site.swap_remove(root + @pick(crowded_paths))
+    }
+  }
+
+  site
+}
+
+// It has few names and contents, and releases with no history, so that products, releases and
+// installations keep running into each other.
+pub fn Account.crowded(seed: u64) -> Account {
+  var dice = Dice { rng: random.new(seed), contents_used: 0 }
+  products = dice.crowded_products(6)
+  site = dice.crowded_site(products, dice.rng.below(dice.pick([8, 40])))
+  Account { products, site, named_uploads: [], versions: numbered_versions(6) }
+}
+
+pub fn numbered_versions(count: Size) -> List<Text> { List.filled_by(count, at => "{at}") }
+
+// One of forty files in a product's library. Every release changes the odd ones, and none changes
+// the even ones.
+fn library_file(product: Int, release: Int, slot: Int) -> Text {
+  (0xc00 + 160 * product + 40 * release * (slot % 2) + slot).hex(3)
+}
+
+// Adds the start of a library, whose files come from two releases, with some of them edited.
+fn Dice.add_remains(edit self, edit site: Listing, root: Str, products: [Software]) {
+  sources = List.filled_by(2, _ => {
+    product = @rng.below(products.size)
+    (product, @rng.below(products[product].releases.size))
+  })
+
+  switch_at = @rng.below(16)
+  for slot in 0..@rng.between(8, 14) {
+    (product, release) = sources[if slot < switch_at { 0 } else { 1 }]
+    site["{root}lib/{slot}"] = library_file(product, release, slot)
+  }
+
+  for _ in 0..@rng.below(4) { site["{root}lib/{@rng.below(16)}"] = edited_contents }
+}
+
+// A crowded account whose sites have lost most of a large library. What a release borrows from a
+// library, at the same path or another, isn't unique. Each site's customer keeps a copy of the
+// plugin Grid in up/, with a file that Grid has dropped.
+pub fn Account.wrecked(seed: u64) -> Account {
+  var dice = Dice { rng: random.new(seed), contents_used: 0 }
+  var products = dice.crowded_products(4), site = dice.crowded_site(products, dice.rng.below(4))
+  for product, edit software in products {
+    for at, edit release in software.releases {
+      if not dice.one_in(3) {
+        for slot in 0..40 {
+          release.files["lib/{slot}"] = library_file(product, at, slot)
+        }
+      }
+
+      for _ in 0..dice.rng.below(4) {
+        (root, slot) = (dice.pick(crowded_roots), dice.rng.below(16))
+        release.files["{root}lib/{slot}"] = library_file(dice.rng.below(2), 0, slot)
+      }
+    }
+  }
+
+  for _ in 0..dice.rng.between(1, 4) {
+    root = dice.pick(crowded_roots)
+    dice.add_remains(edit site, root, products)
+    site["{root}up/g/grid"] = "aa2"
+    site["{root}up/g/old"] = "bb1"
+  }
+
+  products.insert(0, Software("Grid", [files_of("grid=aa1 old=bb1"), files_of("grid=aa2")]))
+  Account { products, site, named_uploads: [] }
+}
+
+// Gives "main" and some of five more files, each with one of the first few contents.
+fn Dice.five_files(edit self, root: Str, contents_count: Int) -> Listing {
+  var files = files_of("{root}main=009")
+  for path in 0..5 {
+    contents = @rng.between(0, contents_count)
+    if contents > 0 { files["{root}{path}"] = "00{contents}" }
+  }
+
+  files
+}
+
+// Eight sites of one small product, each with any mixture of its releases' files and of edits.
+pub fn Account.mixed(seed: u64) -> Account {
+  var dice = Dice { rng: random.new(seed), contents_used: 0 }
+  releases = List.filled_by(dice.rng.between(3, 5), _ => dice.five_files("", 3))
+  var site: Listing = Map()
+  for at in 0..8 {
+    dice.upload(edit site, "", dice.five_files("s{at}/", 4), 1.0)
+  }
+
+  Account { products: [Software("Q", releases)], site, named_uploads: [] }
+}
+
 // Gives the releases versions that are close together, so that their labels often decide.
 pub fn Account.with_labels(self, seed: u64) -> Account {
   var rng = random.new(seed)
@@ -259,10 +392,14 @@ pub fn Account.ignores(self, path: Str) -> Bool {
   @site.has(path) and @ignored.any(folder => path.starts_with(folder))
 }
 
-// Calls `check` on several accounts, so that a test tries more of them than it's given seeds.
-pub fn each_account<E>(seed: u64, check: fn(Account) fails E) {
+// Calls `check` with several seeds, so that a test tries more accounts than it's given seeds.
+pub fn each_seed<E>(seed: u64, check: fn(u64) fails E) {
   var seeds = random.new(seed)
-  for _ in 0..10 { check(Account.random(seeds.next())) }
+  for _ in 0..10 { check(seeds.next()) }
+}
+
+pub fn each_account<E>(seed: u64, check: fn(Account) fails E) {
+  each_seed(seed, next => check(Account.random(next)))
 }
 
 // The same with targets, and in half of the accounts, optional files.
@@ -283,12 +420,17 @@ pub fn each_ignoring_account<E>(seed: u64, check: fn(Account) fails E) {
   })
 }
 
-// Accounts of every kind above, for a rule that holds whatever the options.
+// Accounts of every kind above, for a rule that holds whatever the site and the options.
 pub fn each_kind_of_account<E>(seed: u64, check: fn(Account) fails E) {
   var seeds = random.new(seed)
   each_account(seeds.next(), check)
   each_targeted_account(seeds.next(), check)
   each_ignoring_account(seeds.next(), check)
+  each_seed(seeds.next(), next => {
+    for account in [Account.crowded(next), Account.wrecked(next), Account.mixed(next)] {
+      check(account)
+    }
+  })
 }
 
 pub fn checksum_lines(files: Listing) -> Text {

@@ -690,3 +690,9 @@ test "the report is the model's when some folders are ignored" (seed: u64) {
     expect account.report() == expected_report(account, true)
   })
 }
+
+test "the report is the model's for crowded, wrecked and mixed accounts" (seed: u64) {
+  for account in [Account.crowded(seed), Account.wrecked(seed), Account.mixed(seed)] {
+    expect account.report() == expected_report(account, true)
+  }
+}

@@ -1,7 +1,7 @@
 // Sites that are built in a known way, so that a test knows the right answer without any rule for
 // finding it. Each test draws one kind of site, in many sizes.
 import random { Rng }
-import ./accounts { Account, Shipment, Software, each_targeted_account, is_in_the_way }
+import ./accounts { Account, Software, each_targeted_account, is_in_the_way }
 import ./checksums { Listing }
 import ./printed { sections }
 
@@ -20,10 +20,6 @@ fn joined(parts: [Listing]) -> Listing {
   all
 }
 
-fn software(name: Str, releases: [Listing], upload_folders: List<Text> = []) -> Software {
-  Software { name, releases: releases.map(files => Shipment { files, upload_folders }) }
-}
-
 fn report_on(products: List<Software>, site: Listing) -> Text {
   Account { products, site, named_uploads: [] }.report()
 }
@@ -38,7 +34,7 @@ test "scripts from a rewrite don't make a stopped upgrade's code obsolete" (seed
   code_size = copied + script_count + rng.between(1, 20)
 
   (old_code, scripts) = (files("code", code_size, 1), files("js/", script_count, 2))
-  quill = software("Q", [
+  quill = Software("Q", [
     joined([old_code, scripts]),
     joined([files("code", code_size, 3), scripts]),
     joined([files("src/", script_count + rng.between(1, 40), 4), files("js/", script_count, 5)]),
@@ -83,7 +79,7 @@ test "rule 13: upgrading a bundled plugin to any listed release never hides the 
     expect keeps_site(
       Account {
         ..account,
-        products: account.products + [software("Z", [shipped], ["up/"])],
+        products: account.products + [Software("Z", [shipped], ["up/"])],
         site: joined([site, moved_to("plugin/", upgraded.files)]),
       }.report()
     )
@@ -97,11 +93,11 @@ test "reporting a bundled library doesn't change whether a site with a unique fi
   (left, library) = (rng.between(1, 5), files("", rng.between(1, 20), 1))
   shipped = joined([files("own", left + rng.below(25), 2), moved_to("lib/", library)])
   site = joined([files("own", left, 2), moved_to("lib/", library)])
-  bundler = software("Z", [shipped], ["up/"])
+  bundler = Software("Z", [shipped], ["up/"])
 
   // This one isn't found in lib/, but it keeps the library's files from being unique to Z too.
-  other = software("L", [moved_to("vendor/", library)])
-  expect keeps_site(report_on([software("L", [library]), bundler], site))
+  other = Software("L", [moved_to("vendor/", library)])
+  expect keeps_site(report_on([Software("L", [library]), bundler], site))
     == keeps_site(report_on([other, bundler], site))
 }
 
@@ -127,9 +123,9 @@ test "a few stray files in a whole site's subfolder leave it one site, with noth
   own = files("own", rng.between(1, 4), 3)
   whole = joined([own, moved_to("core/", code)])
   products: List<Software> = if rng.chance(0.5) {
-    [software("Z", [lookalike, whole], ["up/"])]
+    [Software("Z", [lookalike, whole], ["up/"])]
   } else {
-    [software("P", [lookalike]), software("Z", [own, whole], ["up/"])]
+    [Software("P", [lookalike]), Software("Z", [own, whole], ["up/"])]
   }
 
   strays = files("core/other", rng.between(1, other_count / 2), 2)

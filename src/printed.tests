@@ -9,6 +9,7 @@ pub data Line { label: Str, path: Str, only_if: List<Str> }
 // The files outside any installation have a section that names no release. `target` is none
 // unless there's a plan.
 pub data Section {
+  text: Str,
   root: Str,
   named: List<Named>,
   target: Named?,
@@ -45,13 +46,15 @@ pub fn Line.holds_for(self, named: Named) -> Bool {
 }
 
 pub fn sections(report: Str) -> List<Section> {
-  report.split_text("\n\n").list()[1..].map(text => read_section(text.lines()))
+  report.split_text("\n\n").list()[1..].map(text => read_section(text))
 }
 
-fn read_section(lines: [Str]) -> Section {
+fn read_section(text: Str) -> Section {
+  lines = text.lines()
   (folder, releases) = lines[0].cut(':')
   listed = lines[2..].filter(line => line.trim_start()[0] is 'a'..='z')
   Section {
+    text,
     root: folder.trim_prefix("./"),
     named: read_named(releases else ""),
     target: lines.filter_map(line => read_target(line)).first(),

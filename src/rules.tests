@@ -5,11 +5,26 @@
 // `stet test --only "rule 3:"` runs one rule's tests, including those that are in other files.
 import random { Rng }
 import ./accounts {
-  Account, Shipment, Software, each_account, each_ignoring_account, each_kind_of_account,
+  Account, Shipment, Software, each_account, each_ignoring_account, each_kind_of_account, each_seed,
   each_targeted_account, is_in_the_way,
 }
 import ./checksums { Listing }
 import ./printed { Line, Named, Section, labeled, sections }
+
+test "rule 1: every file is reported under exactly one heading, and none as missing" (seed: u64) {
+  each_kind_of_account(seed, account => {
+    text = account.report()
+    report = sections(text)
+    expect labeled(report, ["missing", "add"]).all(path => not account.site.has(path))
+    own = report.flat_map(section => section.findings).filter(line => line.is_of_own_file())
+    expect own.all(line => account.site.has(line.path))
+    for path, _ in account.site {
+      expect report.count(section => section.lists(path)) == 1
+      lines = own.filter(line => line.path == path)
+      expect lines.size == 1 or lines.all(line => not line.only_if.is_empty())
+    }
+  })
+}
 
 // True if one of the product's first `count` releases has this very file.
 fn is_shipped_by_first(
@@ -84,6 +99,28 @@ test "rule 3: --uploads changes no heading, and nothing outside its folder" (see
         == after[at].lines().filter(line => not line.path.starts_with(folder))
     }
   })
+}
+
+test "rule 4: a release is never reported without its twin" (seed: u64) {
+  each_seed(
+    seed,
+    next => for plain in [Account.random(next), Account.crowded(next)] {
+      var account = Account { ..plain, versions: accounts.numbered_versions(12) }
+      for edit product in account.products {
+        product.releases = product.releases.flat_map(release => List.filled(2, release))
+      }
+
+      text = account.report()
+      for section in sections(text) {
+        for named in section.named {
+          twin = named.version ^ 1  // Each release is next to its twin.
+          expect section.named.any(
+            other => other.product == named.product and other.version == twin
+          )
+        }
+      }
+    },
+  )
 }
 
 // A product whose every release also ships two files of its own.
@@ -238,6 +275,127 @@ test "rule 5: each file that changes is already there, or has a step" (seed: u64
   }))
 }
 
+// The site is one release, with some of another's files copied over it.
+test "rule 5: once its steps are taken, an upgrade is no longer unfinished" (seed: u64) {
+  var rng = random.new(seed)
+  each_seed(seed, next => {
+    crowded = Account.crowded(next)
+    var releases = crowded.products.flat_map(product => product.releases)
+    for edit release in releases {
+      release.files.retain((path, _) => not path.starts_with("p/"))
+    }
+
+    var site = copy releases[rng.below(releases.size)].files
+    for path, contents in releases[rng.below(releases.size)].files {
+      if rng.chance(0.5) { site[path] = contents }
+    }
+
+    account = Account { ..crowded, products: [Software { name: "Q", releases }], site }
+    each_goal(account, (_, section, target) => {
+      var finished = after_steps(account, section, target)
+
+      // A disputed file is kept only until staff know which release they mean to have.
+      for line in section.findings.filter(
+        line => line.label == "disputed" and line.holds_for(target)
+      ) {
+        _ = finished.swap_remove(line.path)
+      }
+
+      expect account.release(target).files.all((path, contents) => finished.get(path) == contents)
+      expect not Account { ..account, site: finished }.report().contains("unfinished")
+    })
+  })
+}
+
+// Counts the folder's unchanged files whose contents only this product ships, and only at that
+// path.
+fn count_unique_files(account: Account, root: Str, product: Software) -> Int {
+  var places = Map<Text, Set<(Text, Text)>>()
+  for shipper in account.products {
+    for release in shipper.releases {
+      for path, contents in release.files {
+        places.get_or_insert(contents, Set()).add((shipper.name, path))
+      }
+    }
+  }
+
+  account.site.count((path, contents) => {
+    relative = path.strip_prefix(root) else return false
+    places.get(contents) is some(all) and all.size == 1 and all.has((product.name, relative))
+  })
+}
+
+// True if a product has the path, and is reported further in than `root` or has an intact release
+// there.
+fn is_answered_for(account: Account, report: [Section], root: Str, path: Str) -> Bool {
+  is_nested_path(account, report, root, path) or accounts.crowded_roots.any(inner => {
+    relative = path.strip_prefix(inner) else return false
+    inner.size > root.size and account.products.any(product => {
+      product.releases.any(release => release.files.has(relative))
+        and product.releases.any(release => {
+          release.files.all((own, contents) => account.site.get(inner + own) == contents)
+        })
+    })
+  })
+}
+
+// True if more of the product's files are in the folder, unchanged, than one of its releases lacks.
+fn is_mostly_there(account: Account, report: [Section], root: Str, product: Software) -> Bool {
+  unchanged = account.site.count((path, contents) => {
+    relative = path.strip_prefix(root) else return false
+    product.releases.any(release => release.files.get(relative) == contents)
+  })
+
+  product.releases.any(
+    release => unchanged > release.files.count((relative, _) => {
+      not account.site.has(root + relative)
+        and not is_answered_for(account, report, root, root + relative)
+    })
+  )
+}
+
+test "rule 6: ten unique files make an installation, and fewer don't if most are missing" (
+  seed: u64,
+) {
+  each_seed(seed, next => {
+    account = Account.wrecked(next)
+    text = account.report()
+    report = sections(text)
+    for root in accounts.crowded_roots {
+      for product in account.products {
+        is_reported = report.any(section => {
+          section.root == root and section.named.any(named => named.product == product.name)
+        })
+
+        if count_unique_files(account, root, product) >= 10 {
+          expect is_reported
+        } else if not is_mostly_there(account, report, root, product) {
+          expect not is_reported
+        }
+      }
+    }
+  })
+}
+
+// This goes by what's on the site, and not by which installations the report names.
+test "rule 6: nothing is obsolete in the upload folder of a site with ten unique files" (
+  seed: u64,
+) {
+  each_seed(seed, next => {
+    account = Account.wrecked(next)
+    text = account.report()
+    given_up = labeled(sections(text), ["obsolete", "remove"])
+    for root in accounts.crowded_roots {
+      for product in account.products {
+        if count_unique_files(account, root, product) < 10 { continue }
+        for folder in product.releases.flat_map(release => release.upload_folders) {
+          expect not given_up.any(path => path.starts_with(root + folder))
+        }
+      }
+    }
+  })
+}
+
 // Each account gains a product, of which only ten of forty files are left, from two releases.
 test "rule 6: the steps finish a site that only its ten unique files revealed" (
   seed: u64,
@@ -264,6 +422,40 @@ test "rule 6: the steps finish a site that only its ten unique files revealed" (
     expect found.size == 1
     finished = after_steps(wreck, found[0], target)
     expect releases[1].files.all((path, contents) => finished.get(root + path) == contents)
+  })
+}
+
+const doubt = "  This may instead be a release that isn't in the lists.\n"
+
+test "rule 7: the doubt is shown once, above the steps, just where an edited file is to be merged" (
+  seed: u64,
+) {
+  each_seed(seed, next => {
+    text = Account.mixed(next).report()
+    for section in sections(text) {
+      edited = labeled([section], ["edited"])
+      if labeled([section], ["merge"]).any(path => edited.has(path)) {
+        expect section.text.count(doubt) == 1
+        expect section.text.contains("\n{doubt}  To finish the upgrade")
+      } else {
+        expect not section.text.contains("This may")
+      }
+    }
+  })
+}
+
+test "rule 7: a healthy site on an unlisted release is never unfinished without the doubt" (
+  seed: u64,
+) {
+  each_seed(seed, next => {
+    // Each release has a version file of its own.
+    var releases = Account.mixed(next).products[0].releases.map(release => release.files)
+    for at, edit files in releases { files["version"] = "f0{at}" }
+    for unlisted, site in releases {
+      listed = Software("Q", releases[..unlisted] + releases[unlisted + 1..])
+      text = Account { products: [listed], site, named_uploads: [] }.report()
+      expect text.contains("unfinished") == text.contains(doubt)
+    }
   })
 }
 
@@ -332,7 +524,7 @@ test "rule 12: an ignored file is counted and listed once, under the same headin
 ) {
   each_ignoring_account(seed, account => {
     (usual, text) = (Account { ..account, ignored: [] }.report(), account.report())
-    (report, texts) = (sections(text), text.split_text("\n\n").list()[1..])
+    report = sections(text)
     ignored = account.site.keys().filter(path => account.ignores(path)).sorted()
     expect labeled(report, ["ignored"]).sorted() == ignored
     for at, before in sections(usual) {
@@ -340,7 +532,7 @@ test "rule 12: an ignored file is counted and listed once, under the same headin
       expect report[at].findings.filter(line => account.ignores(line.path))
         == own.map(path => Line { label: "ignored", path, only_if: [] })
 
-      counts = texts[at].lines()[1]
+      counts = report[at].text.lines()[1]
       expect not counts.is_blank()
       expect counts.ends_with(" {own.size} ignored") == not own.is_empty()
     }
@@ -376,13 +568,18 @@ test "rule 14: the order of the listing's lines, or of a release's, never change
 ) {
   var rng = random.new(seed)
   each_targeted_account(seed, plain => {
-    account = plain.with_moved_files(rng.next())
-    var mixed = Account { ..account, site: shuffled(edit rng, account.site) }
-    for edit product in mixed.products {
-      for edit release in product.releases { release.files = shuffled(edit rng, release.files) }
-    }
+    for account in [plain.with_moved_files(rng.next()), Account.crowded(rng.next())] {
+      usual = account.report()
+      reversed: Listing = Map.of_pairs((copy account.site).into_list().reversed())
+      expect Account { ..account, site: reversed }.report() == usual
 
-    expect mixed.report() == account.report()
+      var mixed = Account { ..account, site: shuffled(edit rng, account.site) }
+      for edit product in mixed.products {
+        for edit release in product.releases { release.files = shuffled(edit rng, release.files) }
+      }
+
+      expect mixed.report() == usual
+    }
   })
 }
 
@@ -413,6 +610,18 @@ test "a whole release has nothing wrong with it, apart from a file that's edited
       healthy.site[edited] = accounts.edited_contents
       expect complaints(healthy)
         .all(line => line == "edited {edited}" or line == "unknown {edited}")
+    }
+  })
+}
+
+test "an untouched release has nothing to give up or look at, even with upload folders" (
+  seed: u64,
+) {
+  each_seed(seed, next => {
+    account = Account.crowded(next)
+    for release in account.products.flat_map(product => product.releases) {
+      text = Account { ..account, site: release.files }.report()
+      expect labeled(sections(text), ["edited", "obsolete", "unknown", "overwrite"]).is_empty()
     }
   })
 }
