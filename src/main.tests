@@ -1,4 +1,5 @@
-// These tests run the real main on a simulated machine.
+// These tests run the real main on a simulated machine, to try its options, input and exit codes.
+// What the report says is tried in report.tests and finding.tests.
 import random
 import server/scenarios { CommandResult, run_command, start_command, write_file }
 import ./accounts {
@@ -26,6 +27,15 @@ fn refusal(message: Str) -> CommandResult {
   CommandResult { exit_code: 2, stderr: "sitefiles: {message}\n" }
 }
 
+// Runs the command on a listing and one release list.
+fn run_on(site: Str, releases: Str, options: Str = "") -> CommandResult {
+  write_file("site.txt", site)
+  write_file("releases.txt", releases)
+  run_command("{options} site.txt releases.txt")
+}
+
+// The README's examples, and the slow model.
+
 const readme: [u8] = embed "../README.md"
 const example_site: [u8] = embed "../example/site.txt"
 const example_quillpress: [u8] = embed "../example/releases/quillpress.txt"
@@ -41,34 +51,6 @@ test "the example prints what the README shows" with scenarios {
 
     planned = run_command("example quillpress snapgrid --to " + each("latest", `"Quillpress 2.0"`))
     expect readme.contains("```text\n{planned.stdout.split_text("\n\n").list()[2]}\n```")
-  })
-}
-
-test "the listing comes from a file or from standard input" with scenarios {
-  with_tool(() => {
-    expect run_command("site known")
-      == CommandResult { stdout: report("1 intact, 1 unknown\n  unknown    pics/cat.png") }
-    expect run_command("- known/shop.list", input: "# a note\r\n\r\nc1  a/shop.php\r\n").stdout
-      == "1 file, 1 installation\n\na/: Shop 1\n  1 intact\n"
-  })
-}
-
-test "--uploads names an upload folder, and --all lists every file" with scenarios {
-  with_tool(() => {
-    expect run_command("site known --uploads ./pics/").stdout == report("1 intact, 1 upload")
-    expect run_command("site known --uploads pics --all").stdout
-      == report("1 intact, 1 upload\n  intact     index.php\n  upload     pics/cat.png")
-    expect run_command("site known --uploads pic")
-      == refusal("--uploads pic: the listing has no such folder")
-  })
-}
-
-test "--uploads and --ignore can name a folder whose name isn't UTF-8" with scenarios {
-  with_tool(() => {
-    write_file("site", concat(["a1  index.php\nb1  caf", [0xe9], "/cat.png\n"]))
-    typed = system.decode_file_name(concat(["caf", [0xe9]]))
-    expect run_command("site known --uploads {typed}").stdout == report("1 intact, 1 upload")
-    expect run_command("site known --ignore {typed}").stdout == report("1 intact, 1 ignored")
   })
 }
 
@@ -119,6 +101,17 @@ test "the command ignores what the slow model does" (seed: u64) with scenarios {
     expect run_on(checksum_lines(account.site), account.release_lists(), options.join(" "))
       == CommandResult { stdout: model.expected_report(account, false) }
   }))
+}
+
+// Reading the listing and the release lists.
+
+test "the listing comes from a file or from standard input" with scenarios {
+  with_tool(() => {
+    expect run_command("site known")
+      == CommandResult { stdout: report("1 intact, 1 unknown\n  unknown    pics/cat.png") }
+    expect run_command("- known/shop.list", input: "# a note\r\n\r\nc1  a/shop.php\r\n").stdout
+      == "1 file, 1 installation\n\na/: Shop 1\n  1 intact\n"
+  })
 }
 
 test "a bad listing is refused, with its line" with scenarios {
@@ -202,20 +195,7 @@ test "bad release lists are refused" with scenarios {
   })
 }
 
-test "a reader that goes away ends the tool with 141" with scenarios {
-  with_tool(() => {
-    process = start_command("site known")
-    process.close_output()
-    expect process.wait_for_exit(1m) == 141
-  })
-}
-
-// Runs the command on a listing and one release list.
-fn run_on(site: Str, releases: Str, options: Str = "") -> CommandResult {
-  write_file("site.txt", site)
-  write_file("releases.txt", releases)
-  run_command("{options} site.txt releases.txt")
-}
+// Versions.
 
 // The second release fixes login.php and adds csrf.php, and the site has stopped on the way to it.
 fn run_on_half_fixed(vulnerable: Str, fixed: Str) -> CommandResult {
@@ -291,6 +271,27 @@ test "two spellings of one patch are a release that's listed twice" with scenari
   with_tool(() => {
     expect run_on_half_fixed("2.4.3-p1", "2.4.3-patch.1")
       == refusal("releases.txt:5: this release was already listed")
+  })
+}
+
+// Upload folders.
+
+test "--uploads names an upload folder, and --all lists every file" with scenarios {
+  with_tool(() => {
+    expect run_command("site known --uploads ./pics/").stdout == report("1 intact, 1 upload")
+    expect run_command("site known --uploads pics --all").stdout
+      == report("1 intact, 1 upload\n  intact     index.php\n  upload     pics/cat.png")
+    expect run_command("site known --uploads pic")
+      == refusal("--uploads pic: the listing has no such folder")
+  })
+}
+
+test "--uploads and --ignore can name a folder whose name isn't UTF-8" with scenarios {
+  with_tool(() => {
+    write_file("site", concat(["a1  index.php\nb1  caf", [0xe9], "/cat.png\n"]))
+    typed = system.decode_file_name(concat(["caf", [0xe9]]))
+    expect run_command("site known --uploads {typed}").stdout == report("1 intact, 1 upload")
+    expect run_command("site known --ignore {typed}").stdout == report("1 intact, 1 ignored")
   })
 }
 
@@ -389,6 +390,8 @@ test "rule 9: a declared folder is protected, unless it's a pattern and is refus
   })
 }
 
+// Optional files and targets.
+
 const with_installer = """
   release Quill 1.0
   a1  a.php
@@ -418,6 +421,8 @@ test "a target that isn't listed, or a product's second, is refused and quoted" 
   })
 }
 
+// Ignored folders.
+
 const one_quill = """
   release Quill 1.0
   uploads media
@@ -436,18 +441,6 @@ const cached_site = """
   f3  www/cache2/c.html
   f4  www/cache.php
   f5  www/media/p.jpg
-  """
-
-const quill_with_dropped_docs = """
-  release Quill 1.0
-  a1  index.php
-  b1  lib/db.php
-  c1  lib/rss.php
-  e1  docs/guide.txt
-  release Quill 2.0
-  a2  index.php
-  b2  lib/db.php
-  c2  lib/feed.php
   """
 
 test "--ignore covers a folder and its subfolders, and no name that only begins alike"
@@ -506,101 +499,6 @@ test "ignored folders may overlap or hold uploads, and --all lists their files l
   })
 }
 
-test "an installation in an ignored folder keeps its heading and its missing files" with scenarios {
-  site = """
-    a1  www/index.php
-    b1  www/lib/db.php
-    c1  www/lib/login.php
-    f1  www/plugins/paid/paid.php
-    d1  www/plugins/grid/grid.php
-    d2  www/plugins/grid/grid.js
-    d3  www/plugins/grid/grid.css
-    f2  www/plugins/grid/help.txt
-    """
-
-  releases = one_quill + """
-    release Grid 1.0
-    d1  grid.php
-    d2  grid.js
-    d3  grid.css
-    d4  help.txt
-    d6  icon.png
-    release Grid 1.1
-    d1  grid.php
-    d2  grid.js
-    d3  grid.css
-    d5  help.txt
-    d6  icon.png
-    """
-
-  with_tool(() => {
-    expect run_on(site, releases, "--ignore www/plugins") == CommandResult {
-      stdout: """
-        8 files, 2 installations
-
-        www/: Quill 1.0
-          3 intact, 1 ignored
-
-        www/plugins/grid/: Grid 1.0 or Grid 1.1
-          1 missing, 4 ignored
-          missing    www/plugins/grid/icon.png
-
-        """,
-    }
-  })
-}
-
-test "an upgrade doesn't remove an ignored file" with scenarios {
-  site = """
-    a2  www/index.php
-    b1  www/lib/db.php
-    c1  www/lib/rss.php
-    e1  www/docs/guide.txt
-    f1  www/docs/notes.txt
-    """
-
-  with_tool(() => {
-    expect run_on(site, quill_with_dropped_docs, "--ignore www/docs") == CommandResult {
-      stdout: """
-        5 files, 1 installation
-
-        www/: Quill 2.0 (unfinished upgrade from 1.0)
-          1 intact, 1 outdated, 1 missing, 1 obsolete, 2 ignored
-          outdated   www/lib/db.php
-          missing    www/lib/feed.php
-          obsolete   www/lib/rss.php
-          To finish the upgrade (1 file already copied):
-            add        www/lib/feed.php
-            overwrite  www/lib/db.php
-            remove     www/lib/rss.php
-
-        """,
-    }
-  })
-}
-
-test "a plan that would only remove ignored files has nothing to do" with scenarios {
-  site = """
-    a2  www/index.php
-    b2  www/lib/db.php
-    c2  www/lib/feed.php
-    e1  www/docs/guide.txt
-    """
-
-  with_tool(() => {
-    expect run_on(site, quill_with_dropped_docs, "--to latest --ignore www/docs") == CommandResult {
-      stdout: """
-        4 files, 1 installation
-
-        www/: Quill 2.0
-          3 intact, 1 ignored
-          Nothing to do for Quill 2.0.
-
-        """,
-    }
-  })
-}
-
 test "--ignore refuses anything but one of the listing's folders" with scenarios {
   name = each("www/cahce", "www/cach", "www/cache.php", "www/lib/../cache", "www/*", ".", "/")
   with_tool(() => {
@@ -609,347 +507,18 @@ test "--ignore refuses anything but one of the listing's folders" with scenarios
   })
 }
 
+// Help, and lost output.
+
 test "--help describes --ignore" with scenarios {
   with_tool(() => {
     expect run_command("--help").stdout.contains("--ignore FOLDER")
   })
 }
 
-const quill_with_a_rewrite = """
-  release Quill 1.0
-  a1  admin.php
-  a2  db.php
-  a3  feed.php
-  a4  login.php
-  d1  jquery.js
-  release Quill 1.1
-  b1  admin.php
-  b2  db.php
-  b3  feed.php
-  b4  login.php
-  d1  jquery.js
-  release Quill 2.0
-  c1  src/app.php
-  c2  src/auth.php
-  c3  src/db.php
-  d2  jquery.js
-  """
-
-test "a stopped upgrade with one newer script isn't a later rewrite" with scenarios {
-  site = """
-    b1  www/admin.php
-    b2  www/db.php
-    a3  www/feed.php
-    a4  www/login.php
-    d2  www/jquery.js
-    """
-
+test "a reader that goes away ends the tool with 141" with scenarios {
   with_tool(() => {
-    expect run_on(site, quill_with_a_rewrite) == CommandResult {
-      stdout: """
-        5 files, 1 installation
-
-        www/: Quill 1.1 (unfinished upgrade from 1.0)
-          2 intact, 2 outdated, 1 newer
-          outdated   www/feed.php
-          outdated   www/login.php
-          newer      www/jquery.js
-          To finish the upgrade (2 files already copied):
-            overwrite  www/feed.php
-            overwrite  www/login.php
-
-        """,
-    }
-  })
-}
-
-test "a rewrite whose files are edited is still there" with scenarios {
-  site = """
-    b1  www/admin.php
-    b2  www/db.php
-    a3  www/feed.php
-    a4  www/login.php
-    d2  www/jquery.js
-    e1  www/src/app.php
-    e2  www/src/auth.php
-    """
-
-  with_tool(() => {
-    expect run_on(site, quill_with_a_rewrite) == CommandResult {
-      stdout: """
-        7 files, 1 installation
-
-        www/: Quill 2.0
-          1 intact, 2 edited, 1 missing, 4 obsolete
-          edited     www/src/app.php
-          edited     www/src/auth.php
-          missing    www/src/db.php
-          obsolete   www/admin.php
-          obsolete   www/db.php
-          obsolete   www/feed.php
-          obsolete   www/login.php
-
-        """,
-    }
-  })
-}
-
-test "a site is still found after its bundled plugin is upgraded" with scenarios {
-  site = """
-    a1  www/index.php
-    a2  www/db.php
-    a3  www/login.php
-    d1  www/grid/grid.php
-    d2  www/grid/grid.js
-    e4  www/grid/icons.svg
-    d1  www/media/g/grid.php
-    d2  www/media/g/grid.js
-    e4  www/media/g/icons.svg
-    e1  www/media/g/a.png
-    """
-
-  releases = """
-    release Quill 1.0
-    uploads media
-    a1  index.php
-    a2  db.php
-    a3  login.php
-    d1  grid/grid.php
-    d2  grid/grid.js
-    e1  grid/a.png
-    e2  grid/b.png
-    e3  grid/c.png
-    release Grid 1.0
-    d1  grid.php
-    d2  grid.js
-    e1  a.png
-    e2  b.png
-    e3  c.png
-    release Grid 2.0
-    d1  grid.php
-    d2  grid.js
-    e4  icons.svg
-    """
-
-  with_tool(() => {
-    expect run_on(site, releases, "--to latest") == CommandResult {
-      stdout: """
-        10 files, 3 installations
-
-        www/: Quill 1.0
-          3 intact, 3 elsewhere
-          Nothing to do for Quill 1.0.
-
-        www/grid/: Grid 2.0
-          3 intact
-          Nothing to do for Grid 2.0.
-
-        www/media/g/: Grid 2.0
-          3 intact, 1 upload
-          Nothing to do for Grid 2.0.
-
-        """,
-    }
-  })
-}
-
-test "a site with a unique file is found by the library that it bundles" with scenarios {
-  site = """
-    00  www/index.php
-    a2  www/db.php
-    d1  www/lib/api.php
-    d2  www/lib/http.php
-    d3  www/lib/json.php
-    99  www/media/cat.jpg
-    00  tools/index.php
-    d1  tools/lib/api.php
-    d2  tools/lib/http.php
-    d3  tools/lib/json.php
-    """
-
-  releases = """
-    release Quill 1.0
-    uploads media
-    optional install.php
-    00  index.php
-    a2  db.php
-    a3  README
-    a4  install.php
-    d1  lib/api.php
-    d2  lib/http.php
-    d3  lib/json.php
-    release Lib 1.0
-    d1  api.php
-    d2  http.php
-    d3  json.php
-    release Blank 1.0
-    00  index.php
-    f1  blank.css
-    """
-
-  with_tool(() => {
-    expect run_on(site, releases) == CommandResult {
-      stdout: """
-        10 files, 3 installations
-
-        tools/lib/: Lib 1.0
-          3 intact
-
-        www/: Quill 1.0
-          2 intact, 2 missing, 1 upload
-          missing    www/README
-          missing    www/install.php
-
-        www/lib/: Lib 1.0
-          3 intact
-
-        Outside any installation
-          1 unknown
-          unknown    tools/index.php
-
-        """,
-    }
-  })
-}
-
-const quill_that_moved_its_code = """
-  release Quill 1.0
-  uploads media
-  a1  index.php
-  b1  .htaccess
-  c1  db.php
-  c2  login.php
-  c3  feed.php
-  release Quill 2.0
-  a2  index.php
-  b1  .htaccess
-  c1  core/db.php
-  c2  core/login.php
-  c3  core/feed.php
-  """
-
-test "files that are a nested copy's of the same product don't make a site" with scenarios {
-  site = """
-    b1  www/.htaccess
-    a1  www/core/index.php
-    b1  www/core/.htaccess
-    c1  www/core/db.php
-    c2  www/core/login.php
-    """
-
-  with_tool(() => {
-    expect run_on(site, quill_that_moved_its_code) == CommandResult {
-      stdout: """
-        5 files, 1 installation
-
-        www/core/: Quill 1.0
-          4 intact, 1 missing
-          missing    www/core/feed.php
-
-        Outside any installation
-          1 unknown
-          unknown    www/.htaccess
-
-        """,
-    }
-  })
-}
-
-test "a stray file doesn't make a site's code a second installation" with scenarios {
-  site = """
-    a2  www/index.php
-    b1  www/.htaccess
-    c1  www/core/db.php
-    c2  www/core/login.php
-    c3  www/core/feed.php
-    b1  www/core/.htaccess
-    99  www/media/cat.jpg
-    """
-
-  with_tool(() => {
-    expect run_on(site, quill_that_moved_its_code, "--to latest") == CommandResult {
-      stdout: """
-        7 files, 1 installation
-
-        www/: Quill 2.0
-          5 intact, 1 unknown, 1 upload
-          unknown    www/core/.htaccess
-          Nothing to do for Quill 2.0.
-
-        """,
-    }
-  })
-}
-
-test "a stray file doesn't get the code of an edited site removed" with scenarios {
-  site = """
-    ee  www/index.php
-    ef  www/.htaccess
-    c1  www/core/db.php
-    c2  www/core/login.php
-    c3  www/core/feed.php
-    b1  www/core/.htaccess
-    99  www/media/cat.jpg
-    """
-
-  with_tool(() => {
-    expect run_on(site, quill_that_moved_its_code, "--to latest") == CommandResult {
-      stdout: """
-        7 files, 1 installation
-
-        www/: Quill 2.0
-          3 intact, 2 edited, 1 unknown, 1 upload
-          edited     www/.htaccess
-          edited     www/index.php
-          unknown    www/core/.htaccess
-          Nothing to do for Quill 2.0.
-
-        """,
-    }
-  })
-}
-
-test "a blank index.php doesn't make a shared library another plugin" with scenarios {
-  site = """
-    00  p/alpha/index.php
-    a1  p/alpha/alpha.php
-    a2  p/alpha/admin.php
-    d1  p/alpha/vendor/sdk/api.php
-    d2  p/alpha/vendor/sdk/auth.php
-    d3  p/alpha/vendor/sdk/http.php
-    d4  p/alpha/vendor/sdk/json.php
-    00  p/alpha/vendor/index.php
-    """
-
-  releases = """
-    release Alpha 1.0
-    00  index.php
-    a1  alpha.php
-    a2  admin.php
-    d1  vendor/sdk/api.php
-    d2  vendor/sdk/auth.php
-    d3  vendor/sdk/http.php
-    d4  vendor/sdk/json.php
-    release Beta 1.0
-    00  index.php
-    b1  beta.php
-    d1  sdk/api.php
-    d2  sdk/auth.php
-    d3  sdk/http.php
-    d4  sdk/json.php
-    """
-
-  with_tool(() => {
-    expect run_on(site, releases, "--to latest") == CommandResult {
-      stdout: """
-        8 files, 1 installation
-
-        p/alpha/: Alpha 1.0
-          7 intact, 1 unknown
-          unknown    p/alpha/vendor/index.php
-          Nothing to do for Alpha 1.0.
-
-        """,
-    }
+    process = start_command("site known")
+    process.close_output()
+    expect process.wait_for_exit(1m) == 141
   })
 }

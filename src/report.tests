@@ -1,19 +1,7 @@
-import ./explain
-import ./samples { catalog_of, files_of }
+import ./samples { reported }
 import ./site_path { Folder }
-import ./targets
 
-fn reported(
-  releases: [Str],
-  site: Str,
-  to: List<Text> = [],
-  ignore: List<Folder> = [],
-  all: Bool = false,
-) -> Text {
-  known = catalog_of(releases)
-  chosen = targets.choose(to, known)
-  render(explain.explain(files_of(site), known, [], chosen, ignore), known, all).trim_end()
-}
+// Headings and statuses.
 
 test "installations come in order of folder, and files in order of status and path" {
   releases = ["Q 1: a=1 b=2 x=3 up/", "Q 2: a=4 b=2 up/", "P 1: p=5"]
@@ -91,6 +79,10 @@ test "missing files are listed for the releases that ship them" {
     """
 }
 
+expect reported(["Q 1: a=1"], "") == "0 files, 0 installations"
+
+// The steps of an unfinished upgrade.
+
 test "an unfinished upgrade lists its steps, and never overwrites an edit" {
   releases = [
     "Q 1: done=1 stale=2 mine=3 config=4 gone=5 kept=6 same=7",
@@ -140,151 +132,98 @@ test "an upgrade leaves a bundled plugin's files to the plugin" {
   expect reported(releases, "a=4 b=2 p/p=7").contains("    overwrite  b\n    leave      p/p\n")
 }
 
-expect reported(["Q 1: a=1"], "") == "0 files, 0 installations"
+test "no step removes a path that `unblock` has already cleared" {
+  expect reported(["Q 1: a=1 b=1 lib=3", "Q 2: a=2 b=2 lib/a=4"], "a=2 b=1 lib=3") == """
+    3 files, 1 installation
 
-// Gives inc/f01.php and on, up to `last`, as Press 1.0 or 2.0 ships them.
-fn includes(root: Str, major: Int, last: Int) -> Text {
-  numbers = List.filled_by(last, at => (at + 1).zero_pad(2))
-  numbers.map(number => "{root}inc/f{number}.php={major}{number}").join(" ")
-}
-
-// Press has 22 files, and 2.0 changes them all.
-fn reported_with_press(others: [Str], site: Str) -> Text {
-  press = [1, 2].map(major => {
-    "Press {major}.0: media/ index.php={major}a0 version.php={major}b0 {includes("", major, 20)}"
-  })
-
-  reported(press.map(release => release[..]) + others, site)
-}
-
-const old_press_files = "www/index.php=1a0 www/version.php=1b0"
-
-test "a site whose upload stopped early is found by ten unique files, of any releases" {
-  site = "{old_press_files} {includes("www/", 2, 8)} www/media/cat.jpg=eee"
-  expect reported_with_press([], site) == """
-    11 files, 1 installation
-
-    www/: Press 2.0 (unfinished upgrade from 1.0)
-      8 intact, 2 outdated, 12 missing, 1 upload
-      outdated   www/index.php
-      outdated   www/version.php
-      missing    www/inc/f09.php
-      missing    www/inc/f10.php
-      missing    www/inc/f11.php
-      missing    www/inc/f12.php
-      missing    www/inc/f13.php
-      missing    www/inc/f14.php
-      missing    www/inc/f15.php
-      missing    www/inc/f16.php
-      missing    www/inc/f17.php
-      missing    www/inc/f18.php
-      missing    www/inc/f19.php
-      missing    www/inc/f20.php
-      To finish the upgrade (8 files already copied):
-        add        www/inc/f09.php
-        add        www/inc/f10.php
-        add        www/inc/f11.php
-        add        www/inc/f12.php
-        add        www/inc/f13.php
-        add        www/inc/f14.php
-        add        www/inc/f15.php
-        add        www/inc/f16.php
-        add        www/inc/f17.php
-        add        www/inc/f18.php
-        add        www/inc/f19.php
-        add        www/inc/f20.php
-        overwrite  www/index.php
-        overwrite  www/version.php
-    """
-}
-
-test "an edited file, or one that another product ships too, isn't one of the ten" {
-  nothing_found = """
-    10 files, 0 installations
-
-    Outside any installation
-      10 unknown
-      unknown    www/inc/f01.php
-      unknown    www/inc/f02.php
-      unknown    www/inc/f03.php
-      unknown    www/inc/f04.php
-      unknown    www/inc/f05.php
-      unknown    www/inc/f06.php
-      unknown    www/inc/f07.php
-      unknown    www/inc/f08.php
-      unknown    www/index.php
-      unknown    www/version.php
+    ./: Q 2 (unfinished upgrade from 1)
+      1 intact, 1 outdated, 1 blocked, 1 obsolete
+      outdated   b
+      blocked    lib/a
+      obsolete   lib
+      To finish the upgrade (1 file already copied):
+        unblock    lib/a
+        overwrite  b
     """
 
-  nine = "{old_press_files} {includes("www/", 2, 7)}"
-  expect reported_with_press([], "{nine} www/inc/f08.php=eee") == nothing_found
-  shop = "Shop 1.0: shop.php=5a0 lib/mail.php=208"
-  expect reported_with_press([shop], "{nine} www/inc/f08.php=208") == nothing_found
+  releases = ["Q 1: a=1 b=1 lib/a=3 libs=5", "Q 2: a=2 b=2 lib=4"]
+  expect reported(releases, "a=2 b=1 lib/a=3 libs=5")
+    .ends_with("    unblock    lib\n    overwrite  b\n    remove     libs")
 }
 
-test "a half-uploaded site's upload folder is protected" {
-  grid = ["Grid 1.0: grid.php=6a1 old.js=6b1", "Grid 2.0: grid.php=6a2"]
-  site = "{includes("www/", 2, 10)} www/media/grid/grid.php=6a2 www/media/grid/old.js=6b1"
-  expect reported_with_press(grid, site) == """
-    12 files, 2 installations
-
-    www/: Press 2.0
-      10 intact, 12 missing
-      missing    www/inc/f11.php
-      missing    www/inc/f12.php
-      missing    www/inc/f13.php
-      missing    www/inc/f14.php
-      missing    www/inc/f15.php
-      missing    www/inc/f16.php
-      missing    www/inc/f17.php
-      missing    www/inc/f18.php
-      missing    www/inc/f19.php
-      missing    www/inc/f20.php
-      missing    www/index.php
-      missing    www/version.php
-
-    www/media/grid/: Grid 2.0
-      1 intact, 1 upload
-    """
-}
-
-test "an intact plugin that isn't reported lets its site be found, but its files are missing" {
+test "an obsolete file that's in the way is left to `unblock`, and any other is removed" {
   releases = [
-    "Quill 1.0: media/ index.php=a1 grid/grid.php=b1 grid/grid.js=b2",
-    "Grid 1.0: grid.php=b1 grid.js=b2",
-    "Grid 2.0: sdk/api.php=c1",
-    "Sdk 1.0: api.php=c1",
+    "Quill 1.0: index.php=a1 db.php=b1 login.php=c1 cache=d1 rss.php=e1",
+    "Quill 2.0: index.php=a2 db.php=b2 login.php=c1 cache/index.php=d2 help=f2",
   ]
 
-  expect reported(releases, "www/index.php=a1 www/grid/sdk/api.php=c1 www/media/cat.jpg=99") == """
+  site = "www/index.php=a2 www/db.php=b1 www/login.php=c1 www/cache=d1 www/rss.php=e1 "
+    + "www/help/faq.txt=99"
+  expect reported(releases, site) == """
+    6 files, 1 installation
+
+    www/: Quill 2.0 (unfinished upgrade from 1.0)
+      2 intact, 1 outdated, 2 blocked, 2 obsolete, 1 unknown
+      outdated   www/db.php
+      blocked    www/cache/index.php
+      blocked    www/help
+      obsolete   www/cache
+      obsolete   www/rss.php
+      unknown    www/help/faq.txt
+      To finish the upgrade (1 file already copied):
+        unblock    www/cache/index.php
+        unblock    www/help
+        overwrite  www/db.php
+        remove     www/rss.php
+    """
+}
+
+test "an upgrade mentions a file that it adds to a bundled plugin" {
+  releases = ["Q 1: a=1 b=1 p/p=5", "Q 2: a=2 b=2 p/p=5 p/new=6", "P 1: p=5", "P 2: p=5 new=6"]
+  expect reported(releases, "a=2 b=1 p/p=5") == """
     3 files, 2 installations
 
-    www/: Quill 1.0
-      1 intact, 2 missing, 1 upload
-      missing    www/grid/grid.js
-      missing    www/grid/grid.php
+    ./: Q 2 (unfinished upgrade from 1)
+      1 intact, 1 outdated, 1 elsewhere
+      outdated   b
+      To finish the upgrade (1 file already copied):
+        overwrite  b
+        leave      p/new
 
-    www/grid/sdk/: Sdk 1.0
+    p/: P 1
       1 intact
     """
 }
 
-test "leftovers in its own upload folder don't count against a rewrite that's mostly missing" {
-  releases = [
-    "Quill 1.0: media/a.png=a1 media/b.png=b1",
-    "Quill 1.1: media/a.png=a2 media/b.png=b2",
-    "Quill 2.0: media/ jquery.js=d2 src/app.php=c1 src/db.php=c2",
-  ]
+// README.md warns of this, and the owner has chosen to keep it.
+test "two upgrades in one folder may both add one path" {
+  releases = ["Q 1: a=1 b=2", "Q 2: a=3 b=4 new=5", "P 1: c=6 d=7", "P 2: c=8 d=9 new=a"]
+  expect reported(releases, "a=3 b=2 c=8 d=7").count("    add        new\n") == 2
+}
 
-  expect reported(releases, "www/jquery.js=d2 www/media/a.png=a2 www/media/b.png=b1") == """
+test "an upgrade skips an absent optional file if it changes it, and overwrites one that's there" {
+  releases = ["Q 1: a=1 b=2 c=3 same=4 setup=5 same? setup? b?", "Q 2: a=6 b=7 c=3 same=4 setup=8"]
+  expect reported(releases, "a=6 b=2 c=3") == """
     3 files, 1 installation
 
-    www/: Quill 2.0
-      1 intact, 2 missing, 2 upload
-      missing    www/src/app.php
-      missing    www/src/db.php
+    ./: Q 2 (unfinished upgrade from 1)
+      2 intact, 1 outdated, 2 missing
+      outdated   b
+      missing    same
+      missing    setup
+      To finish the upgrade (1 file already copied):
+        overwrite  b
+        skip       setup
     """
 }
+
+test "an obsolete file that's only in the way of a skipped one is removed" {
+  releases = ["Q 1: a=1 b=2 setup=3", "Q 2: a=4 b=5 setup/run=6 setup/run?"]
+  expect reported(releases, "a=4 b=2 setup=3")
+    .ends_with(":\n    overwrite  b\n    skip       setup/run\n    remove     setup")
+}
+
+// The line about unlisted releases.
 
 const quill_4_1 = "Quill 4.1: a.php=a1 b.php=b1 config.php=c1 version.php=f1"
 const quill_4_3 = "Quill 4.3: a.php=a2 b.php=b3 config.php=c1 version.php=f3"
@@ -359,145 +298,7 @@ test "a newer file to merge brings no doubt" {
     """
 }
 
-test "no step removes a path that `unblock` has already cleared" {
-  expect reported(["Q 1: a=1 b=1 lib=3", "Q 2: a=2 b=2 lib/a=4"], "a=2 b=1 lib=3") == """
-    3 files, 1 installation
-
-    ./: Q 2 (unfinished upgrade from 1)
-      1 intact, 1 outdated, 1 blocked, 1 obsolete
-      outdated   b
-      blocked    lib/a
-      obsolete   lib
-      To finish the upgrade (1 file already copied):
-        unblock    lib/a
-        overwrite  b
-    """
-
-  releases = ["Q 1: a=1 b=1 lib/a=3 libs=5", "Q 2: a=2 b=2 lib=4"]
-  expect reported(releases, "a=2 b=1 lib/a=3 libs=5")
-    .ends_with("    unblock    lib\n    overwrite  b\n    remove     libs")
-}
-
-test "an obsolete file that's in the way is left to `unblock`, and any other is removed" {
-  releases = [
-    "Quill 1.0: index.php=a1 db.php=b1 login.php=c1 cache=d1 rss.php=e1",
-    "Quill 2.0: index.php=a2 db.php=b2 login.php=c1 cache/index.php=d2 help=f2",
-  ]
-
-  site = "www/index.php=a2 www/db.php=b1 www/login.php=c1 www/cache=d1 www/rss.php=e1 "
-    + "www/help/faq.txt=99"
-  expect reported(releases, site) == """
-    6 files, 1 installation
-
-    www/: Quill 2.0 (unfinished upgrade from 1.0)
-      2 intact, 1 outdated, 2 blocked, 2 obsolete, 1 unknown
-      outdated   www/db.php
-      blocked    www/cache/index.php
-      blocked    www/help
-      obsolete   www/cache
-      obsolete   www/rss.php
-      unknown    www/help/faq.txt
-      To finish the upgrade (1 file already copied):
-        unblock    www/cache/index.php
-        unblock    www/help
-        overwrite  www/db.php
-        remove     www/rss.php
-    """
-}
-
-test "an upgrade mentions a file that it adds to a bundled plugin" {
-  releases = ["Q 1: a=1 b=1 p/p=5", "Q 2: a=2 b=2 p/p=5 p/new=6", "P 1: p=5", "P 2: p=5 new=6"]
-  expect reported(releases, "a=2 b=1 p/p=5") == """
-    3 files, 2 installations
-
-    ./: Q 2 (unfinished upgrade from 1)
-      1 intact, 1 outdated, 1 elsewhere
-      outdated   b
-      To finish the upgrade (1 file already copied):
-        overwrite  b
-        leave      p/new
-
-    p/: P 1
-      1 intact
-    """
-}
-
-// The next three are limits that README.md warns of, and that the owner has chosen to keep.
-test "a finished upgrade with leftovers wins over a stopped one that explains the same files" {
-  releases = ["Q 1: a=1 b=2 x=3", "Q 2: a=4 b=5 x=3", "Q 3: a=4 b=2"]
-  expect reported(releases, "a=4 b=2 x=3") == """
-    3 files, 1 installation
-
-    ./: Q 3
-      2 intact, 1 obsolete
-      obsolete   x
-    """
-}
-
-test "an upgrade isn't unfinished if only a bundled plugin's files are left to copy" {
-  releases = [
-    "Q 1: a=1 b=2 p/m=3 p/n=4",
-    "Q 2: a=5 b=2 p/m=6 p/n=4",
-    "P 1: m=3 n=4",
-    "P 2: m=6 n=4",
-  ]
-  expect reported(releases, "a=5 b=2 p/m=3 p/n=4") == """
-    4 files, 2 installations
-
-    ./: Q 2
-      2 intact, 1 elsewhere
-
-    p/: P 1
-      2 intact
-    """
-}
-
-test "two upgrades in one folder may both add one path" {
-  releases = ["Q 1: a=1 b=2", "Q 2: a=3 b=4 new=5", "P 1: c=6 d=7", "P 2: c=8 d=9 new=a"]
-  expect reported(releases, "a=3 b=2 c=8 d=7").count("    add        new\n") == 2
-}
-
-test "a patch that brings back an older file ties with the upgrade from that older release" {
-  releases = ["Q 1: login=1 v=2", "Q 2: login=3 v=4", "Q 2-p1: login=1 v=5"]
-  expect reported(releases, "login=1 v=4") == """
-    2 files, 1 installation
-
-    ./: Q 2 (unfinished upgrade from 1) or Q 2-p1 (unfinished upgrade from 2)
-      1 intact, 1 outdated
-      outdated   login  (only if Q 2)
-      outdated   v  (only if Q 2-p1)
-      To finish the upgrade (1 file already copied):
-        overwrite  login  (only if Q 2)
-        overwrite  v  (only if Q 2-p1)
-    """
-}
-
-test "that older upgrade wins if a file that it dropped was left behind" {
-  releases = ["Q 1: login=1 v=2 old=6", "Q 2: login=3 v=4", "Q 2-p1: login=1 v=5"]
-  expect reported(releases, "login=1 v=4 old=6").contains("./: Q 2 (unfinished upgrade from 1)\n")
-}
-
-test "an upgrade skips an absent optional file if it changes it, and overwrites one that's there" {
-  releases = ["Q 1: a=1 b=2 c=3 same=4 setup=5 same? setup? b?", "Q 2: a=6 b=7 c=3 same=4 setup=8"]
-  expect reported(releases, "a=6 b=2 c=3") == """
-    3 files, 1 installation
-
-    ./: Q 2 (unfinished upgrade from 1)
-      2 intact, 1 outdated, 2 missing
-      outdated   b
-      missing    same
-      missing    setup
-      To finish the upgrade (1 file already copied):
-        overwrite  b
-        skip       setup
-    """
-}
-
-test "an obsolete file that's only in the way of a skipped one is removed" {
-  releases = ["Q 1: a=1 b=2 setup=3", "Q 2: a=4 b=5 setup/run=6 setup/run?"]
-  expect reported(releases, "a=4 b=2 setup=3")
-    .ends_with(":\n    overwrite  b\n    skip       setup/run\n    remove     setup")
-}
+// Plans.
 
 test "an installation that's past its target keeps its steps, and gets no plan" {
   releases = ["Q 1.0: a=1 b=2", "Q 2.0: a=3 b=4"]
@@ -742,6 +543,8 @@ test "a plan skips an absent optional file, if it changes it" {
     """
 }
 
+// Ignored folders.
+
 test "an ignored file keeps a step that the new release needs, and counts as copied or doubtful" {
   releases = [
     "Q 1: a=1 lib/done=2 lib/stale=3 lib/mine=4 lib/gone=5",
@@ -820,4 +623,60 @@ test "`unblock` says the same whether an upload or an ignored file is in the way
   ignore = each<List<Folder>>([], ["up/"])
   expect reported(releases, "a=1 b=2 up/x/cat=e", ["latest"], ignore)
     .ends_with("  To reach Q 2:\n    unblock    up/x\n    overwrite  b")
+}
+
+test "an installation in an ignored folder keeps its heading and its missing files" {
+  releases = [
+    "Quill 1.0: media/ index.php=a1 lib/db.php=b1 lib/login.php=c1",
+    "Grid 1.0: grid.php=d1 grid.js=d2 grid.css=d3 help.txt=d4 icon.png=d6",
+    "Grid 1.1: grid.php=d1 grid.js=d2 grid.css=d3 help.txt=d5 icon.png=d6",
+  ]
+
+  site = "www/index.php=a1 www/lib/db.php=b1 www/lib/login.php=c1 www/plugins/paid/paid.php=f1 "
+    + "www/plugins/grid/grid.php=d1 www/plugins/grid/grid.js=d2 www/plugins/grid/grid.css=d3 "
+    + "www/plugins/grid/help.txt=f2"
+  expect reported(releases, site, ignore: ["www/plugins/"]) == """
+    8 files, 2 installations
+
+    www/: Quill 1.0
+      3 intact, 1 ignored
+
+    www/plugins/grid/: Grid 1.0 or Grid 1.1
+      1 missing, 4 ignored
+      missing    www/plugins/grid/icon.png
+    """
+}
+
+const quill_with_dropped_docs: List<Text> = [
+  "Quill 1.0: index.php=a1 lib/db.php=b1 lib/rss.php=c1 docs/guide.txt=e1",
+  "Quill 2.0: index.php=a2 lib/db.php=b2 lib/feed.php=c2",
+]
+
+test "an upgrade doesn't remove an ignored file" {
+  site = "www/index.php=a2 www/lib/db.php=b1 www/lib/rss.php=c1 www/docs/guide.txt=e1 "
+    + "www/docs/notes.txt=f1"
+  expect reported(quill_with_dropped_docs, site, ignore: ["www/docs/"]) == """
+    5 files, 1 installation
+
+    www/: Quill 2.0 (unfinished upgrade from 1.0)
+      1 intact, 1 outdated, 1 missing, 1 obsolete, 2 ignored
+      outdated   www/lib/db.php
+      missing    www/lib/feed.php
+      obsolete   www/lib/rss.php
+      To finish the upgrade (1 file already copied):
+        add        www/lib/feed.php
+        overwrite  www/lib/db.php
+        remove     www/lib/rss.php
+    """
+}
+
+test "a plan that would only remove ignored files has nothing to do" {
+  site = "www/index.php=a2 www/lib/db.php=b2 www/lib/feed.php=c2 www/docs/guide.txt=e1"
+  expect reported(quill_with_dropped_docs, site, ["latest"], ignore: ["www/docs/"]) == """
+    4 files, 1 installation
+
+    www/: Quill 2.0
+      3 intact, 1 ignored
+      Nothing to do for Quill 2.0.
+    """
 }

@@ -1,7 +1,11 @@
-// Short ways for tests to write their input.
+// Short ways for tests to write their input, and to get its report.
 import ./catalog { Catalog }
 import ./checksums { EntryReader, Fingerprint }
+import ./explain
 import ./release_lists { ListReader }
+import ./report
+import ./site_path { Folder }
+import ./targets
 
 pub fn parse_catalog(text: Str) -> Catalog {
   var reader = ListReader.new(), entries = EntryReader.new()
@@ -38,6 +42,19 @@ pub fn catalog_of(releases: [Str]) -> Catalog {
   }
 
   parse_catalog(text)
+}
+
+// What the program prints for releases and a site that are written in those ways.
+pub fn reported(
+  releases: [Str],
+  site: Str,
+  to: List<Text> = [],
+  ignore: List<Folder> = [],
+  all: Bool = false,
+) -> Text {
+  known = catalog_of(releases)
+  chosen = targets.choose(to, known)
+  report.render(explain.explain(files_of(site), known, [], chosen, ignore), known, all).trim_end()
 }
 
 // The words that a label may have, earliest first, in all their spellings. One stage has no label.
