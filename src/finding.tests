@@ -15,7 +15,7 @@ fn reported_with_press(others: [Str], site: Str) -> Text {
     "Press {major}.0: media/ index.php={major}a0 version.php={major}b0 {includes("", major, 20)}"
   })
 
-  reported(press.map(release => release[..]) + others, site)
+  reported(press + others, site)
 }
 
 const old_press_files = "www/index.php=1a0 www/version.php=1b0"

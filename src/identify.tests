@@ -9,7 +9,7 @@ fn describe(candidate: Candidate) -> Text {
 fn identify(releases: [Str], site: Str) -> Text {
   var numbered = List<Text>()
   for at, release in releases { numbered.push("Q {at + 1}: {release}") }
-  known = catalog_of(numbered.map(release => release[..]))
+  known = catalog_of(numbered)
   files = files_of(site)
   best_candidates(known, 0, path => if files.get(path) is some(fingerprint) {
     :file(fingerprint)
@@ -86,7 +86,7 @@ test "a later rewrite doesn't turn a working site into its leftovers" {
 // The site is halfway from 1 to 2, and has 3's j.
 fn identify_with_rewrite(rewrite: Str, more: Str = "") -> Text {
   releases = ["a=1 b=1 c=1 d=1 j=1", "a=2 b=2 c=2 d=2 j=1", "j=3 {rewrite}"]
-  identify(releases.map(words => words[..]), "a=2 b=2 c=1 d=1 j=3 {more}")
+  identify(releases, "a=2 b=2 c=1 d=1 j=3 {more}")
 }
 
 test "a rewrite is passed over only if more than half of it is missing" {
@@ -109,7 +109,7 @@ test "leftovers in an upload folder don't count against a release" {
 
 test "a release that's passed over isn't an upgrade's start, but may be its new release" {
   releases = ["a=1 b=1 c=1", "j=2 k=2 m=2 n=2 o=2", "j=2 k=3 m=3 n=3 o=3 p=3"]
-  expect identify(releases.map(words => words[..]), "a=1 b=1 c=1 k=2 p=3") == "1 to 2 or 1 to 3"
+  expect identify(releases, "a=1 b=1 c=1 k=2 p=3") == "1 to 2 or 1 to 3"
 }
 
 // Release 3 could explain this too, but only by calling two files that may be in use obsolete.
@@ -184,6 +184,5 @@ fn words_of(contents: [Int]) -> Text {
 
 test "agrees with a slow model" (history: History, site: [OnSite; 3]) {
   releases = history.map(release => words_of(release.map(shipped => Int(shipped))))
-  expect identify(releases.map(words => words[..]), words_of(site.map(seen => Int(seen))))
-    == model(history, site)
+  expect identify(releases, words_of(site.map(seen => Int(seen)))) == model(history, site)
 }

@@ -92,12 +92,11 @@ fn editor(folder: Str, version: Int) -> Text {
 }
 
 test "a library that two products ship doesn't put one inside the other" {
-  lines = [1, 2].flat_map(version => [
+  releases = [1, 2].flat_map(version => [
     "Q {version}: q=a{version} r=b{version} {editor("js/", version)}",
     "P {version}: p=c{version} {editor("", version)}",
   ])
 
-  releases = lines.map(line => line[..])
   expect located(releases, "q=a1 r=b1 {editor("js/", 1)}") == "Q1@"
   expect located(releases, "q=a2 r=b1 {editor("js/", 1)} js/editor/0=20") == "Q1>2@"
   expect located(releases, "q=a1 r=b1 {editor("js/", 1)} js/p=c1") == "P1@js/ Q1@"
@@ -133,7 +132,7 @@ test "a plugin that a release ships in part is found if its upload folder is the
 test "a site is found though its plugin has changed every file, even with no unique file" {
   plugin = "p/a=1 p/b=2 p/c=3"
   releases = ["P 1: a=1 b=2 c=3", "P 2: n=4 o=5 r=6", "Q 1: q=9 {plugin}", "R 1: q=9 r=8"]
-  expect located(releases.map(words => words[..]), "q=9 p/n=4 p/o=5") == "P2@p/ Q1@"
+  expect located(releases, "q=9 p/n=4 p/o=5") == "P2@p/ Q1@"
 }
 
 test "a folder that isn't an installation answers for nothing" {
@@ -167,7 +166,7 @@ test "a library still gives way to a site whose plugin has been upgraded" {
   ]
 
   site = "q=a1 {editor("js/", 1)} plugins/g/g=e1"
-  expect located(releases.map(words => words[..]), site) == "G2@plugins/g/ Q1@"
+  expect located(releases, site) == "G2@plugins/g/ Q1@"
 }
 
 // Q's own files, and a library that P ships too.
@@ -176,16 +175,16 @@ const q_with_library = "Q 1: q=a1 r=a2 s=a3 {editor("js/", 1)}"
 test "stray files keep a folder apart once they're enough to be found" {
   releases = ["P 1: x=c1 y=c2 z=c3 {editor("", 1)}", q_with_library]
   site = "q=a1 r=a2 s=a3 {editor("js/", 1)} js/x=c1"
-  expect located(releases.map(words => words[..]), site) == "Q1@"
-  expect located(releases.map(words => words[..]), "{site} js/y=c2") == "P1@js/ Q1@"
+  expect located(releases, site) == "Q1@"
+  expect located(releases, "{site} js/y=c2") == "P1@js/ Q1@"
 }
 
 test "a folder with stray files gives way only to more files, or to a whole release" {
   releases = ["P 1: x=c1 y=c2 {editor("", 1)}", q_with_library]
   site = "q=a1 {editor("js/", 1)} js/x=c1"
-  expect located(releases.map(words => words[..]), "{site} r=a2") == "Q1@"
-  expect located(releases.map(words => words[..]), "{site} r=e s=e") == "Q1@"
-  expect located(releases.map(words => words[..]), "{site} r=e") == "P1@js/ Q1@"
+  expect located(releases, "{site} r=a2") == "Q1@"
+  expect located(releases, "{site} r=e s=e") == "Q1@"
+  expect located(releases, "{site} r=e") == "P1@js/ Q1@"
 }
 
 test "a folder with stray files stays apart if it's whole, has uploads or is a bundled plugin" {
@@ -207,7 +206,7 @@ test "a site whose plugin has been upgraded doesn't give way to one that shares 
   ]
 
   site = "q=a1 r=a2 s=a3 {editor("js/", 1)} js/p=c1 js/g/g=e1"
-  expect located(releases.map(words => words[..]), site) == "G2@js/g/ P1@js/ Q1@"
+  expect located(releases, site) == "G2@js/g/ P1@js/ Q1@"
 }
 
 test "more files of the same product don't take in a stray file's folder if it stands alone" {

@@ -4,21 +4,7 @@ import random { Rng }
 import ./accounts { Account, Software, each_targeted_account, is_in_the_way }
 import ./checksums { Listing }
 import ./printed { sections }
-
-// Returns files such as "code0" and "code1". Each `series` has contents of its own.
-fn files(prefix: Str, count: Int, series: Int) -> Listing {
-  Map.of_pairs(List.filled_by(count, at => ("{prefix}{at}", "{series.hex(2)}{at.hex(2)}")))
-}
-
-// A later part's file replaces an earlier one's.
-fn joined(parts: [Listing]) -> Listing {
-  var all: Listing = Map()
-  for part in parts {
-    for path, contents in part { all[path] = contents }
-  }
-
-  all
-}
+import ./samples { file_series, joined }
 
 fn report_on(products: List<Software>, site: Listing) -> Text {
   Account { products, site, named_uploads: [] }.report()
@@ -33,14 +19,17 @@ test "scripts from a rewrite don't make a stopped upgrade's code obsolete" (seed
   copied = script_count + rng.between(1, 20)
   code_size = copied + script_count + rng.between(1, 20)
 
-  (old_code, scripts) = (files("code", code_size, 1), files("js/", script_count, 2))
+  (old_code, scripts) = (file_series("code", code_size, 1), file_series("js/", script_count, 2))
   quill = Software("Q", [
     joined([old_code, scripts]),
-    joined([files("code", code_size, 3), scripts]),
-    joined([files("src/", script_count + rng.between(1, 40), 4), files("js/", script_count, 5)]),
+    joined([file_series("code", code_size, 3), scripts]),
+    joined([
+      file_series("src/", script_count + rng.between(1, 40), 4),
+      file_series("js/", script_count, 5),
+    ]),
   ])
 
-  site = joined([old_code, scripts, files("code", copied, 3), files("js/", updated, 5)])
+  site = joined([old_code, scripts, file_series("code", copied, 3), file_series("js/", updated, 5)])
   report = report_on([quill], site)
   expect headings(report) == ["./: Q 1 (unfinished upgrade from 0)"]
   expect not report.contains("obsolete")
@@ -90,9 +79,9 @@ test "reporting a bundled library doesn't change whether a site with a unique fi
   seed: u64,
 ) {
   var rng = random.new(seed)
-  (left, library) = (rng.between(1, 5), files("", rng.between(1, 20), 1))
-  shipped = joined([files("own", left + rng.below(25), 2), moved_to("lib/", library)])
-  site = joined([files("own", left, 2), moved_to("lib/", library)])
+  (left, library) = (rng.between(1, 5), file_series("", rng.between(1, 20), 1))
+  shipped = joined([file_series("own", left + rng.below(25), 2), moved_to("lib/", library)])
+  site = joined([file_series("own", left, 2), moved_to("lib/", library)])
   bundler = Software("Z", [shipped], ["up/"])
 
   // This one isn't found in lib/, but it keeps the library's files from being unique to Z too.
@@ -105,7 +94,7 @@ test "reporting a bundled library doesn't change whether a site with a unique fi
 fn edited(edit rng: Rng, take shipped: Listing) -> Listing {
   chance = [0.0, 0.5, 1.0][rng.below(3)]
   for _, edit contents in shipped {
-    if rng.chance(chance) { contents = "eeee" }
+    if rng.chance(chance) { contents = accounts.edited_contents }
   }
 
   shipped
@@ -118,9 +107,10 @@ test "a few stray files in a whole site's subfolder leave it one site, with noth
 ) {
   var rng = random.new(seed)
   other_count = rng.between(2, 12)
-  (code, others) = (files("code", rng.between(1, 40), 1), files("other", other_count, 2))
+  (code, others) =
+    (file_series("code", rng.between(1, 40), 1), file_series("other", other_count, 2))
   lookalike = joined([code, others])
-  own = files("own", rng.between(1, 4), 3)
+  own = file_series("own", rng.between(1, 4), 3)
   whole = joined([own, moved_to("core/", code)])
   products: List<Software> = if rng.chance(0.5) {
     [Software("Z", [lookalike, whole], ["up/"])]
@@ -128,8 +118,8 @@ test "a few stray files in a whole site's subfolder leave it one site, with noth
     [Software("P", [lookalike]), Software("Z", [own, whole], ["up/"])]
   }
 
-  strays = files("core/other", rng.between(1, other_count / 2), 2)
-  site = joined([whole, edited(edit rng, own), strays, files("up/", 1, 4)])
+  strays = file_series("core/other", rng.between(1, other_count / 2), 2)
+  site = joined([whole, edited(edit rng, own), strays, file_series("up/", 1, 4)])
   report = Account { products, site, named_uploads: [], targets: Map.of_pairs([("Z", 1)]) }.report()
   expect headings(report) == ["./: Z 1"]
   expect report.ends_with("  Nothing to do for Z 1.\n")

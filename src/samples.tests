@@ -1,6 +1,6 @@
 // Short ways for tests to write their input, and to get its report.
 import ./catalog { Catalog }
-import ./checksums { EntryReader, Fingerprint }
+import ./checksums { EntryReader, Listing }
 import ./explain
 import ./release_lists { ListReader }
 import ./report
@@ -15,14 +15,34 @@ pub fn parse_catalog(text: Str) -> Catalog {
 }
 
 // Reads words such as "index.php=a1", each a path and its fingerprint.
-pub fn files_of(words: Str) -> Map<Text, Fingerprint> {
-  var files = Map<Text, Fingerprint>()
+pub fn files_of(words: Str) -> Listing {
+  var files: Listing = Map()
   for word in words.words() {
     (path, fingerprint) = word.cut('=')
     files[path] = fingerprint else panic("a file needs a fingerprint")
   }
 
   files
+}
+
+// The reverse of `files_of`.
+pub fn as_words(files: Listing) -> Text {
+  files.map((path, fingerprint) => "{path}={fingerprint}").join(" ")
+}
+
+// Returns files such as "code0" and "code1". Each `series` has contents of its own.
+pub fn file_series(prefix: Str, count: Int, series: Int) -> Listing {
+  Map.of_pairs(List.filled_by(count, at => ("{prefix}{at}", "{series.hex(4)}{at.hex(2)}")))
+}
+
+// A later part's file replaces an earlier one's.
+pub fn joined(parts: [Listing]) -> Listing {
+  var all: Listing = Map()
+  for part in parts {
+    for path, contents in part { all[path] = contents }
+  }
+
+  all
 }
 
 // Reads releases such as "Quill 1.0: setup=a1 media/ setup?", where media/ is an upload folder, and
