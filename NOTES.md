@@ -2,9 +2,9 @@
 
 ## Rules that always hold
 1. Every file in the listing is accounted for once, and belongs to at most one installation.
-2. A file is only called outdated or obsolete, or gets `overwrite` or `remove`, if an earlier release
-   shipped those very contents there. For a plan's steps, that means earlier than its target. So a
-   file whose fingerprint matches no release is never given up.
+2. A file is only called outdated or obsolete, or gets `overwrite` or `remove`, if an earlier
+   release shipped those very contents there. For a plan's steps, that means earlier than its
+   target. So a file whose fingerprint matches no release is never given up.
 3. No file is called obsolete, or gets `remove`, if it's in a customer's upload folder or if any
    installation needs its path. One with a plan needs its target's paths, and any other needs those
    of all its reported releases. Nor is a file obsolete while any reported release has its path. An
@@ -23,7 +23,8 @@
 9. An `uploads` line with a pattern, which is a `*` or a `?` anywhere, never leads to a report.
 10. `--to` changes no heading, owner, count or status, except that an obsolete file is disputed if
     any plan's target has its path.
-11. An absent optional file never gets `add` or `unblock`. `optional` lines change nothing but steps.
+11. An absent optional file never gets `add` or `unblock`. `optional` lines change nothing but
+    steps.
 12. `--ignore` changes no installation, release or owner, no count of files already copied, and no
     status or step of any path but the listing's files in its folders. Those are counted as
     `ignored`, and have only the steps that rule 5 needs.
@@ -32,6 +33,7 @@
 14. The order of the input's lines never changes a report.
 
 ## Other rules
+README.md says how many files it takes to find an installation, and gives the statuses and steps.
 
 ### Finding installations
 - A nested installation *answers for* every path that any release of its product has, so an absent
@@ -41,10 +43,10 @@
 - The files that a folder shares with a nested installation of another product count towards finding
   it, if it has a unique file. A file that a nested installation of the same product has never does,
   even if it's a library's too. Neither kind counts in ranking the products in one folder.
-- A folder *gives way*, and isn't an installation, if one further out has some of its unchanged files
-  and all three of these hold. The outer one has to have enough files to be found, and for that only
-  intact releases answer for what's absent. A folder *stands alone* if it has its product's upload
-  folder, or is a whole release. Edits don't stop a release from being whole.
+- A folder *gives way*, and isn't an installation, if one further out has some of its unchanged
+  files and all three of these hold. The outer one has to have enough files to be found, and for
+  that only intact releases answer for what's absent. A folder *stands alone* if it has its
+  product's upload folder, or is a whole release. Edits don't stop a release from being whole.
   - **The outer one is stronger.** It has more unchanged files, or is a whole release. A folder that
     stands alone gives way only to more files of the same product.
   - **Little is left over.** The folder's *strays*, which are its unchanged files that the outer one
@@ -63,14 +65,12 @@
 - A release isn't chosen on its own, or as an upgrade's start, if an older one matches all the same
   files and more. Nor is it if more than half of its files are missing, and it would have more
   obsolete files than intact ones. For that count, an edited file isn't missing, an absent optional
-  one is, and a leftover in an upload folder isn't obsolete if the product itself declares the folder.
+  one is, and a leftover in an upload folder isn't obsolete if the product itself declares the
+  folder.
 - An upgrade is unfinished if some file is only the old release's, some file is only the new one's,
   and something is left to copy. If one release explains as many files, it's preferred, unless the
   upgrade accounts for both its leftovers and its missing files. A mixture is never read as a
   rollback.
-- One file from a later release is enough for an unfinished upgrade, even if someone only copied it
-  in. So is a deleted file that a finished upgrade added, if that upgrade kept old files. The count
-  of files already copied lets staff judge.
 
 ### Statuses and steps
 - A file that several installations could claim goes to the one that knows it best, and then to the
@@ -90,8 +90,8 @@
 - An `optional` line's path is spelled like any other, but spaces around it are ignored. It's never
   a pattern or a folder.
 - A release that has no files is refused, as is one that's listed twice, in any spelling.
-- Paths are case-sensitive, and use `/`. `./` and doubled slashes are ignored, and `..` is refused.
-  Control characters and bytes that aren't UTF-8 print as `\xNN`, and a backslash is doubled.
+- Paths use `/`. `./` and doubled slashes are ignored, and `..` is refused. Control characters and
+  bytes that aren't UTF-8 print as `\xNN`, and a backslash is doubled.
 - Blank lines and lines that begin with `#` are skipped. Any other line that can't be read stops the
   run, as do a NUL byte and two fingerprints for one path.
 - A folder of release lists is read with its subfolders, apart from names that begin with a dot.

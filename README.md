@@ -1,9 +1,12 @@
 # sitefiles
 
-Explains a hosted site's file listing as known software releases plus leftovers. It finds each
-installation, names its release or its unfinished upgrade, and lists the edited, missing, obsolete
-and unknown files. It can also plan the way to a release that you name. It only reads lists, and
-never touches the site.
+sitefiles is a command for support staff who have to find out what's installed in an old hosting
+account. You give it a listing of the account's files, and the file lists of the releases that you
+know. It finds each installation, names its release or its unfinished upgrade, and lists the edited,
+missing, obsolete and unknown files. It can also plan the way to a release that you name. It only
+reads the lists, and never touches the site.
+
+To try it on a small example, run these from the top of this project:
 
     stet build
     tmp/main example/site.txt example/releases
@@ -41,7 +44,14 @@ Outside any installation
   unknown    backup.sql
 ```
 
-## Input
+Here the site in www/ stopped partway through an upgrade, so its section ends with the steps that
+would finish it. Before you take such steps on a real site, read
+[what to check first](#before-you-remove-or-overwrite-a-file).
+
+## Running it on an account
+
+The built program is tmp/main, which you can copy to your PATH as `sitefiles`. It takes these
+arguments:
 
     sitefiles [--all] [--uploads FOLDER]... [--ignore FOLDER]... [--to RELEASE]... LISTING RELEASES...
 
@@ -76,10 +86,10 @@ number. The numbers decide first. Versions with the same numbers rise in the ord
 and a final `.0` in the numbers are ignored, so 2.0-p1 and 2.0.0-PATCH.1 are one version. The report
 spells it as its list does. Any other word or style is refused, since its place would be a guess.
 
-`--uploads` names one more upload folder, and `--ignore` a folder to set aside. Each is spelled as in
-the listing, and is refused if the listing lacks it. `--all` also lists the files that are otherwise
-only counted. The exit code is 0 for a report, whatever it finds, 2 for bad input, 3 if the report
-couldn't be written, and 141 if its reader went away, as after `| head`.
+`--uploads` names one more upload folder, and `--ignore` a folder to set aside. Each is spelled as
+in the listing, and is refused if the listing lacks it. `--all` also lists the files that are
+otherwise only counted. The exit code is 0 for a report, whatever it finds, 2 for bad input, 3 if
+the report couldn't be written, and 141 if its reader went away, as after `| head`.
 
 ## Reading the report
 
@@ -166,89 +176,88 @@ unfinished upgrade, that means the new release.
 
 ## Limits
 
-**How little of a site is still found.** Ten unchanged files that are unique to a product are always
-enough, however many are missing, and they may come from different releases. A file is unique if
-only that product ships its contents, and only at that path. Edited files don't count.
+### Before you remove or overwrite a file
 
-With nine or fewer, the folder's unchanged files of the product have to outnumber the files missing
-from one of its releases, by more than three to one if none is unique. Anything smaller isn't found:
-its files are listed as unknown, and its upload folders have to be named by `--uploads` to be
-protected. A listing can't always tell a site from a stray copy of some of its files, so a copy of
-ten unique files is reported as an installation too.
+**Check the release in the heading.**
 
-An absent file isn't missing there if a nested installation answers for it, so upgrading a bundled
-plugin doesn't hide its site. The files that a nested installation of another product has count for
-the folder too, but only if the folder has a unique file. So a small site without one can still be
-missed if it has lost a file of its own, as can a site whose plugin has changed to a release that
-isn't listed. The other way round, one stray file beside a plugin or library can be enough for a
-product that bundles it: any unique file, or even a blank index.php if the product has no other.
+- A finished upgrade with leftovers wins over a stopped one that explains the same files, so a file
+  that's still in use can be called obsolete.
+- Doubt a heading with many missing and many obsolete files. A few files from a later rewrite can
+  decide it if the site keeps most of the rewrite's paths, or can make the rewrite an unfinished
+  upgrade's new release, whose steps remove the older code. And a site that has lost most of its
+  release, but kept more leftovers, is read as an older release or as an upgrade from one.
+- One file from a later release, even an empty one, can make a healthy site look like an unfinished
+  upgrade. So can deleting a file that an upgrade added, if it kept old files. The count of files
+  already copied helps you to judge.
+- A patch that brings back an older release's file can look like an unfinished upgrade from that
+  release, whose steps overwrite the file without warning. That upgrade is reported too, or alone if
+  the older release left other files behind.
+- A release that isn't in the lists is reported as the listed one that fits best, and may be told
+  "Nothing to do". Often it's reported as an unfinished upgrade. The line "This may instead be a
+  release that isn't in the lists." appears only if such an upgrade changes an edited file, whatever
+  a plan's steps are, so a site without that line may be healthy too.
+- An unlisted theme or plugin can be taken for a listed one with the same file names or library. One
+  stray file can turn a product into its larger edition.
 
-**A subfolder that looks like another release** is read as a part of the site around it, if what the
-site lacks of its unchanged files is too little to be found alone. That takes a site with more
-unchanged files, or a whole release, edits aside. So a real installation that has lost most of its
-own files can be swallowed, and those that are left are then unknown. The other way round, one stray
-file still makes a false installation if the subfolder then is a whole release, or if it has its
-product's upload folder or is a bundled plugin. So do strays that are enough to be found. Before
-following a nested installation's plan, check that the site around it doesn't run on those files.
+**Check the input.**
 
-**A file that the listing leaves out is called missing,** and may get `add`. The command above leaves
-out symbolic links, and files that it can't read, so check that nothing is there before adding one.
+- Lists are trusted as written. Nothing warns of a list that's cut short, has extra spaces before
+  its paths or was made from the wrong folder, or of lines that end in CR alone. Other capitals or a
+  comment in a heading make another product.
+- Quotes, commas, comments, brackets and braces in an `uploads` line are part of the folder's name.
+  So `uploads "media"` doesn't protect media, and `uploads 20[12]9` doesn't protect 2019.
+- Capitals count in paths, and so does the way that an accent is encoded. A file that's renamed only
+  in its capitals gets `add` and then `remove`, which loses it on a disk that ignores case. And
+  `uploads media` doesn't protect Media.
+- The version 1.05 is read as 1.5, so it comes after 1.1.
+- A file that the listing leaves out is called missing, and may get `add`. The `find` command above
+  leaves out symbolic links and unreadable files, so check that nothing is there.
 
-**A finished upgrade with leftovers wins** over a stopped one that explains the same files, so a
-file that the site still uses can be called obsolete. Before removing obsolete files, check that the
-site really was upgraded to the release in the heading.
+**Check whose file it is.**
 
-**A few files from a later rewrite can still decide the heading.** The rewrite is only passed over
-if more than half of its files are missing, and it would have more obsolete files than intact ones.
-Edited files aren't missing, so a site that keeps most of the rewrite's paths is taken for it. It
-may also still be an unfinished upgrade's new release, whose steps remove the older code. And a real
-site that has lost most of its release, and kept more leftovers, is read as an older release or as
-an upgrade from one. So check the heading if many files are missing and many are obsolete.
+- A site that isn't found has no protection for its uploads. Name their folders with `--uploads`.
+- A nested installation may really be a part of the site around it, so check that the site doesn't
+  run on the files in its plan.
+- A bundled plugin's plan follows its own target. It removes no path that the release around it
+  needs, but may overwrite that release's files, so check that the two versions go together.
+- `unblock` doesn't say if what's in the way is an upload, or another installation's file.
+- Two upgrades or plans may both `add` one path, and the second copy would replace the first.
 
-**An upgrade isn't unfinished if only a bundled plugin's files are left to copy,** since the plugin
-may be upgraded on its own. If a release's count has `elsewhere`, list those files with `--all`, and
-check that the plugin's heading has the version that the site needs. Ignoring the plugin's folder
-takes its files out of that count.
+### What can be missed, or found by mistake
 
-**Two upgrades or plans may both say `add` for one path,** and the second copy would replace the
-first. Compare their steps before you start, and check which product's file belongs there.
+- Ten unchanged files that are unique to a product are always enough to find it, even if they come
+  from different releases or are only a stray copy. A file is unique if only that product ships its
+  contents, and only at that path.
+- With nine or fewer, the unchanged files have to outnumber those that are missing from one release.
+  If none is unique, it takes more than three different ones for each that's missing. Edited files
+  count on neither side. The files of anything smaller are listed as unknown.
+- A small site that bundles a plugin can be missed if it has no unique file and has lost a file of
+  its own, or if the plugin has changed to a release that isn't listed.
+- One stray file beside a plugin or library can be enough to report a product that bundles it. It
+  may be any unique file, or even a blank index.php if the product has no other.
+- A nested installation that has lost most of its own files can be read as a part of the site around
+  it, and those that are left are then unknown.
+- Stray files can turn a site's subfolder into a false installation. One is enough if the subfolder
+  is then a whole release, has its product's upload folder or is a bundled plugin.
+- An upgrade isn't called unfinished if only a bundled plugin's files are left to copy. If a count
+  has `elsewhere`, list those files with `--all`, and check that the plugin has the version that the
+  site needs. Ignoring the plugin's folder takes its files out of that count.
 
-**`unblock` gives no warning if what's in the way is an upload,** or another installation's file.
-Check whose file it is before you move it.
+### Time
 
-**A bundled plugin's plan follows its own target.** It removes no path that the release around it
-needs, but may overwrite a file that came with that release. Check that the two versions go together.
+A run usually takes seconds, but **a site whose code is all edited can take minutes** if hundreds of
+releases tie. With 500 releases of 3,000 files, each such site takes about 12 seconds.
 
-**A patch that brings back an older release's file** can look just like an unfinished upgrade from
-that older release, whose steps overwrite the file. That upgrade is then reported too, or alone if
-the older release has left other files behind. If the lists have such a patch, check which upgrade
-was under way, since no step warns of it.
+Otherwise, time grows with the number of files that many products ship, times the number of those
+products, and each file is weighed by every installation around it. The order of the lines hardly
+matters, and more releases add little, unless each one renames all of a product's own files.
 
-**Brackets and braces in an `uploads` line are ordinary characters,** so `uploads 20[12]9` protects
-only a folder of that very name. Write a line for each folder.
-
-**Time** grows with the number of files that many products ship, such as a blank index.php or a
-library's, times the number of those products. The order of the lines hardly matters, and more
-releases add little to that, unless each one renames all of a product's own files.
-
-- 8,000 folders with a blank index.php, against 2,000 plugins with 40 releases each, take about 4
-  seconds.
-- 200 plugins with a library of 200 files, against 300 that ship it, take about 3 seconds.
-- Each file is weighed by every installation around it. 600 add-ons in one folder, with 72,000 files
-  in and below it, take about 4 seconds.
-- **A site whose code is all edited can still take minutes,** if hundreds of releases tie. With 500
-  releases of 3,000 files, each such site takes about 12 seconds.
-
-**A release that isn't in the lists** can't be named. A healthy site on it is reported as the listed
-release that explains it best, or often as an unfinished upgrade between two, since a stopped
-upgrade with an edited file looks the same. So if an edited file gets the step `merge`, under any of
-the reported releases, this line stands above the steps:
-
-    This may instead be a release that isn't in the lists.
-
-Nothing else brings the line, so an upgrade without it may still be a healthy site. An unlisted
-release with no contents of its own gets no such line, and nor does one whose own contents are all
-at paths that the upgrade doesn't change. A plan's steps neither bring the line nor take it away.
+| Account | Time |
+|-|-|
+| 552,000 files, against 5,100 releases | about 2 seconds, in 310 to 360 MB |
+| 8,000 folders with a blank index.php, against 2,000 plugins with 40 releases each | about 4 seconds |
+| 200 plugins with a library of 200 files, against 300 that ship it | about 3 seconds |
+| 600 add-ons in one folder, with 72,000 files in and below it | about 4 seconds |
 
 ## What's proved, and what's tested
 
@@ -270,8 +279,8 @@ statuses and steps. All of it holds with `--ignore` too.
 - A file whose fingerprint is in no release is never outdated or obsolete (2).
 - `overwrite` and `remove` only name a file that's just as an earlier release shipped it there (2).
 - No file is obsolete, or gets `remove`, if it's in an `--uploads` folder or a reported
-  installation's upload folder, or if any installation needs its path. Nor is it obsolete
-  if any reported release ships its path (3).
+  installation's upload folder, or if any installation needs its path. Nor is it obsolete if any
+  reported release ships its path (3).
 - `remove` never names a path at, above or below one that gets `add` or `unblock`.
 - `add` never names a listed file, or a path that a listed file is in the way of.
 - An optional file never gets `add` or `unblock` from its own product (11).
@@ -321,14 +330,15 @@ answer is used.
 - The printed report: its headings, counts and wording, that each list of steps is printed under its
   heading, and "Nothing to do" and "No plan". The same goes for error messages and exit codes.
 
-A slow model of the whole program (src/model.tests) has to give the same report, word for word, on
-thousands of random accounts. They have up to four products, with forks, bundled plugins, nested
-and half-uploaded sites, edited, blocked and optional files, `--uploads`, `--ignore` and targets.
-Some also have files from a rewrite, or a release that keeps another's files in a subfolder.
-The command itself is compared with it too, with every kind of version label, in shuffled lists.
-Other tests check the rules in the printed report without the model, follow each upgrade's and
-plan's steps, find nothing wrong with a whole release, and limit memory and work. Others build a
-site with stray files, an upgraded plugin or a stopped upgrade, and expect it in the report. A
-script checks an account of 552,000 files against 5,100 releases, which takes about 2 seconds and
-310 MB, or 370 MB with `--to latest`, whether or not its folders are ignored. Two more time the
-first two accounts under "Time" above.
+`stet prove` checks the proofs, and `stet test --scripts` runs these tests:
+
+- A slow model of the whole program (src/model.tests) has to give the same report, word for word, on
+  thousands of random accounts (src/accounts.tests). Those have forks, bundled plugins, nested and
+  half-uploaded sites, rewrites and moved files, with optional files, `--uploads`, `--ignore` and
+  targets. The command itself is compared with the model too, with every kind of version label.
+- src/rules.tests checks the rules in those accounts' reports without the model, and follows each
+  upgrade's and plan's steps. `stet test --only "rule 3:"` runs the tests of one rule.
+- src/planted.tests builds sites with stray files, an upgraded plugin or a stopped upgrade, and
+  expects to find them. src/finding.tests and src/report.tests have worked cases.
+- src/costs.tests limits memory and work, and the scripts in test/ run the built program on the
+  first three accounts under "Time" above.
