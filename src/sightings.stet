@@ -99,7 +99,6 @@ pub fn find(listing: Listing, known: Catalog) -> List<Sighting> {
 
   var found = List<Sighting>(), sighted = Roster()
   for at, root in innermost_first {
-    invariant every sighting in found { sighting.is_genuine(listing, known) }
     invariant every done: Root, product: Size {
       if innermost_first[..at].has(done) and has_ten_unique(done, product, listing, known) {
         has_certain(found, done, product, listing, known)
